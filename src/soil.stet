@@ -2,7 +2,7 @@
 import json { Json }
 import ./spring { Curve }
 
-type Meters = Decimal(3)
+pub type Meters = Decimal(3)
 
 // A height above the datum. It's exact, so that layers either meet or don't.
 pub type Level = Meters where -1000 <= it <= 1000

@@ -1,0 +1,121 @@
+// A slice of a quay wall as the engineer describes it, and the checks on that description.
+import json { Json }
+import ./soil { Layer, Level }
+
+type Name = Text where not it.is_blank(), "can't be blank"
+type Position = F64 where -1000.0 <= it <= 1000.0, "must be from -1,000 to 1,000"
+type Diameter = F64 where 10.0 <= it <= 5000.0, "must be from 10 to 5,000"
+type Slant = F64 where -60.0 <= it <= 60.0, "must be from -60 to 60"
+type Fraction = F64 where 0.01 <= it <= 1.0, "must be from 0.01 to 1"
+type Modulus = F64 where 100.0 <= it <= 1e6, "must be from 100 to 1,000,000"
+type Positive = F64 where 0.01 <= it <= 1e4, "must be from 0.01 to 10,000"
+type Force = F64 where -1e9 <= it <= 1e9, "must be from -1,000,000,000 to 1,000,000,000"
+
+pub data Timber is Json {
+  modulus_mpa: Modulus,
+  bending_mpa: Positive,
+  compression_mpa: Positive,
+  tension_mpa: Positive,
+  shear_mpa: Positive,
+}
+
+pub type Joint = pinned | fixed
+
+pub data Pile is Json {
+  name: Name,
+  x_m: Position,  // of the head, and rises toward the canal
+  head_m: Level,
+  ground_m: Level,
+  tip_m: Level,
+  diameter_mm: Diameter,  // what remains of it, at the head
+  tip_diameter_mm: Diameter? = none,
+  slant_degrees: Slant = 0.0,  // positive if the tip is nearer the canal than the head
+  joint: Joint = :pinned,
+  lateral_factor: Fraction = 1.0,  // weakens the soil in another pile's shadow or on a slope
+  sound: Bool = false,
+} where tip_m < head_m and tip_m < ground_m, "tip_m must be below head_m and ground_m"
+
+pub fn Pile.buried_top(self) -> Level { min(@head_m, @ground_m) }
+
+pub type LoadKind = permanent | traffic
+
+pub data Load is Json {
+  name: Name,
+  kind: LoadKind,
+  x_m: Position,
+  level_m: Level,
+  down_kn: Force = 0.0,
+  toward_canal_kn: Force = 0.0,
+  moment_knm: Force = 0.0,  // positive if it tips the wall toward the canal
+}
+
+fn Load.is_zero(self) -> Bool {
+  @down_kn == 0.0 and @toward_canal_kn == 0.0 and @moment_knm == 0.0
+}
+
+pub data Wall is Json {
+  name: Name,
+  max_movement_mm: Positive,
+  timber: Timber,
+  layers: List<Layer>,
+  piles: List<Pile>,
+  loads: List<Load>,
+}
+
+pub type Problem =
+  | no_piles
+  | no_traffic
+  | repeated_name(pile: Text)
+  | gap(pile: Text, level: Level)
+  | overlap(pile: Text, level: Level, layers: List<Text>)
+
+pub fn Problem.message(self) -> Text {
+  match self {
+    :no_piles => "there are no piles"
+    :no_traffic => "there is no traffic load to raise"
+    :repeated_name(pile) => "two piles are named {pile}"
+    :gap(pile, level) => "pile {pile}: no layer covers the soil just below {level} m"
+    :overlap(pile, level, layers) =>
+      "pile {pile}: layers overlap just below {level} m: {layers.join(", ")}"
+  }
+}
+
+// Every pile is in exactly one layer, from its head or the ground, whichever is lower, to its tip.
+pub spec fn is_covered(wall: Wall) -> Bool {
+  every pile in wall.piles {
+    soil.covers_once(wall.layers, min(pile.head_m, pile.ground_m), pile.tip_m)
+  }
+}
+
+pub fn parse(source: [u8]) -> Wall {
+  claim if succeeds { is_covered(result) }
+
+  wall = json.decode_strict<Wall>(source, accepts_non_finite: false)
+  if wall.piles.is_empty() { fail Problem.no_piles }
+  if not wall.loads.any(load => load.kind is :traffic and not load.is_zero()) {
+    fail Problem.no_traffic
+  }
+
+  check_names(wall.piles)
+  check_cover(wall)
+  wall
+}
+
+fn check_names(piles: [Pile]) {
+  var names = Set<Text>()
+  for pile in piles {
+    if names.has(pile.name) { fail Problem.repeated_name(pile.name) }
+    names.add(pile.name)
+  }
+}
+
+fn check_cover(wall: Wall) {
+  claim succeeds == is_covered(wall)
+
+  for pile in wall.piles {
+    level = soil.find_gap_or_overlap(wall.layers, pile.buried_top(), pile.tip_m) else continue
+    found = wall.layers.filter(layer => layer.lies_under(level))
+    if found.is_empty() { fail Problem.gap(pile.name, level) }
+    fail Problem.overlap(pile.name, level, found.map(layer => layer.name))
+  }
+}
