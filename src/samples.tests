@@ -1,0 +1,30 @@
+// Walls and parts of walls that the tests share.
+import ./soil { Layer }
+import ./spring { Curve }
+import ./wall { Pile, Timber }
+
+pub const timber = Timber {
+  modulus_mpa: 8000.0,
+  bending_mpa: 16.0,
+  compression_mpa: 10.0,
+  tension_mpa: 8.0,
+  shear_mpa: 2.0,
+}
+
+pub const no_resistance = Curve { stiffness_kn_m3: 1.0, limit_kpa: 0.0 }
+
+// Under the tests' loads, this stays so far from its limit that it's a linear spring.
+pub fn elastic(stiffness_kn_m3: F64) -> Curve { Curve { stiffness_kn_m3, limit_kpa: 1e5 } }
+
+pub fn uniform_soil(lateral: Curve, shaft: Curve, tip: Curve) -> Layer {
+  Layer { name: "soil", top_m: 0, bottom_m: -30, lateral, shaft, tip }
+}
+
+// An upright pile that's 10 m long, 200 mm thick and wholly buried.
+pub fn pile_at(x_m: F64) -> Pile {
+  Pile { name: "at {x_m}", x_m, head_m: 0, ground_m: 0, tip_m: -10, diameter_mm: 200.0 }
+}
+
+pub fn is_within_percent(value: F64, expected: F64, percent: F64) -> Bool {
+  value.is_near(expected, expected.abs() * percent / 100.0)
+}
