@@ -1,7 +1,7 @@
 // Walls and parts of walls that the tests share.
 import ./soil { Layer }
 import ./spring { Curve }
-import ./wall { Pile, Timber }
+import ./wall { Load, Pile, Timber, Wall }
 
 pub const timber = Timber {
   modulus_mpa: 8000.0,
@@ -27,4 +27,8 @@ pub fn pile_at(x_m: F64) -> Pile {
 
 pub fn is_within_percent(value: F64, expected: F64, percent: F64) -> Bool {
   value.is_near(expected, expected.abs() * percent / 100.0)
+}
+
+pub fn wall_on(layer: Layer, piles: [Pile], loads: [Load] = []) -> Wall {
+  Wall { name: "wall", max_movement_mm: 1e4, timber, layers: [layer], piles, loads }
 }

@@ -1,0 +1,176 @@
+// A pile as a beam on springs: the forces in it, and its stiffness, for a given deflected shape.
+//
+// The axial strain includes the shortening that comes from bowing (von Karman's strain), so
+// compression weakens a pile sideways, and can buckle it.
+import math { dot }
+import ./band { Equations }
+import ./mesh { Mesh, Node, Vector, element_size, node_size }
+import ./wall { Joint, Pile, Wall }
+
+type Matrix = [Vector; element_size]
+
+// A node's unknowns, or the forces that go with them. These are their positions.
+pub type Triple = [F64; node_size]
+pub const turning = 0
+pub const along = 1
+pub const across = 2
+
+// The unknowns of all of a pile's nodes.
+pub type Shape = List<F64>
+
+pub type Beam { mesh: Mesh, joint: Joint, bending: Matrix, bowing: Matrix }
+
+pub fn Beam.new(pile: Pile, wall: Wall) -> Beam {
+  mesh = Mesh(pile, wall.timber, wall.layers)
+  h = mesh.spacing
+  Beam { mesh, joint: pile.joint, bending: bending_matrix(h), bowing: bowing_matrix(h) }
+}
+
+// The bending stiffness of an element of length h, for an EI of 1.
+fn bending_matrix(h: F64) -> Matrix {
+  lateral_matrix(12.0 / h.powi(3), 6.0 / h.powi(2), 4.0 / h, 2.0 / h)
+}
+
+// The sideways stiffness that a tension of 1 gives an element of length h.
+fn bowing_matrix(h: F64) -> Matrix { lateral_matrix(1.2 / h, 0.1, h * 2.0 / 15.0, -h / 30.0) }
+
+fn lateral_matrix(sway: F64, coupling: F64, near: F64, far: F64) -> Matrix {
+  [
+    [near, 0.0, coupling, far, 0.0, -coupling],
+    [0.0; element_size],
+    [coupling, 0.0, sway, coupling, 0.0, -sway],
+    [far, 0.0, coupling, near, 0.0, -coupling],
+    [0.0; element_size],
+    [-coupling, 0.0, -sway, -coupling, 0.0, sway],
+  ]
+}
+
+pub fn Beam.at_rest(self) -> Shape { List.filled(@mesh.nodes.size * node_size, 0.0) }
+
+// How many unknowns the cap doesn't hold. They come first, and include a pinned head's rotation.
+fn Beam.free_count(self) -> Int { @mesh.elements.size * node_size + Int(@joint is :pinned) }
+
+// The forces that hold an element in a shape, and how they change with that shape.
+data Response { forces: Vector, stiffness: Matrix }
+
+fn Response.add(edit self, weights: Vector, force: F64, stiffness: F64) {
+  for row in 0..element_size {
+    @forces[row] += force * weights[row]
+    for column in 0..element_size {
+      @stiffness[row][column] += stiffness * weights[row] * weights[column]
+    }
+  }
+}
+
+fn Beam.element_response(self, index: Int, shape: Shape) -> Response {
+  element = @mesh.elements[index]
+  moved = shape[index * node_size..index * node_size + element_size]
+  var response = Response {
+    forces: [0.0; element_size],
+    stiffness: [[0.0; element_size]; element_size],
+  }
+
+  // `stretch` is how fast the element lengthens with each unknown.
+  var stretch = [0.0; element_size]
+  for row in 0..element_size { stretch[row] = dot(@bowing[row], moved) }
+  elongation = moved[along] - moved[node_size + along] + dot(stretch, moved) / 2.0
+  stretch[along] = 1.0
+  stretch[node_size + along] = -1.0
+  axial_stiffness = element.axial_rigidity / @mesh.spacing
+  tension = axial_stiffness * elongation
+  response.add(stretch, tension, axial_stiffness)
+
+  for row in 0..element_size {
+    response.forces[row] += element.bending_rigidity * dot(@bending[row], moved)
+    for column in 0..element_size {
+      response.stiffness[row][column] += element.bending_rigidity * @bending[row][column]
+        + tension * @bowing[row][column]
+    }
+  }
+
+  for spring in element.springs {
+    soil = spring.curve.at(dot(spring.weights, moved))
+    response.add(spring.weights, spring.area * soil.stress, spring.area * soil.slope)
+  }
+
+  response
+}
+
+// Returns the force under the tip and its stiffness. Soil can't pull on a tip.
+fn Beam.tip_response(self, shape: Shape) -> (F64, F64) {
+  if shape[along] < 0.0 { return (0.0, 0.0) }
+
+  area = mesh.section_area(@mesh.nodes[0].diameter)
+  soil = @mesh.tip.at(shape[along])
+  (area * soil.stress, area * soil.slope)
+}
+
+// Newton's equations for a correction to the shape. Their loads are the unbalanced forces.
+fn Beam.equations(self, shape: Shape) -> Equations {
+  var equations = Equations.new(shape.size)
+  for index in 0..@mesh.elements.size {
+    response = @element_response(index, shape)
+    equations.add_block(index * node_size, response.stiffness)
+    for row, force in response.forces { equations.loads[index * node_size + row] -= force }
+  }
+
+  (tip_force, tip_stiffness) = @tip_response(shape)
+  equations.add_block(along, [[tip_stiffness]])
+  equations.loads[along] -= tip_force
+  equations
+}
+
+// A pile as the cap sees it, near one shape.
+pub type Reduced {
+  pub readonly imbalance: F64,  // the total of the unbalanced forces and moments along the pile
+  pub readonly force: Triple,   // on the head, once those have been corrected
+  pub readonly stiffness: [Triple; node_size],
+  equations: Equations,
+  first_held: Int,
+}
+
+pub fn Beam.reduce(self, shape: Shape) -> Reduced {
+  var equations = @equations(shape)
+  var imbalance = 0.0
+  for load in equations.loads[..@free_count()] { imbalance += load.abs() }
+  equations.eliminate(@free_count())
+
+  head = shape.size - node_size
+  first_held = @free_count() - head
+  var force = [0.0; node_size], stiffness = [[0.0; node_size]; node_size]
+  for row in first_held..node_size {
+    force[row] = -equations.loads[head + row]
+    for column in first_held..node_size {
+      stiffness[row][column] = equations.entry(head + row, head + column)
+    }
+  }
+
+  Reduced { imbalance, force, stiffness, equations, first_held }
+}
+
+// Takes one Newton step, in which the cap moves the head by `head_step`.
+pub fn Reduced.correct(self, edit shape: Shape, head_step: Triple) {
+  for index, step in @equations.substitute(head_step[@first_held..]) { shape[index] += step }
+}
+
+// The forces in the pile at a node. The shear is at right angles to the pile's original axis.
+pub data Section { node: Node, compression: F64, shear: F64, moment: F64 }
+
+// Returns a section for each node, from the tip to the head.
+pub fn Beam.sections(self, shape: Shape) -> List<Section> {
+  (tip_force, _) = @tip_response(shape)
+  var sections: List<Section> = [
+    Section { node: @mesh.nodes[0], compression: tip_force, shear: 0.0, moment: 0.0 },
+  ]
+  for index in 0..@mesh.elements.size {
+    forces = @element_response(index, shape).forces
+    sections.push(Section {
+      node: @mesh.nodes[index + 1],
+      compression: forces[node_size + along],
+      shear: forces[node_size + across],
+      moment: forces[node_size + turning],
+    })
+  }
+
+  sections
+}
