@@ -122,8 +122,9 @@ fn Beam.equations(self, shape: Shape) -> Equations {
 
 // A pile as the cap sees it, near one shape.
 pub type Reduced {
-  pub readonly imbalance: F64,  // the total of the unbalanced forces and moments along the pile
-  pub readonly force: Triple,   // on the head, once those have been corrected
+  pub readonly imbalance: F64,           // the total of the unbalanced forces along the pile
+  pub readonly force: Triple,            // what the cap exerts on the head
+  pub readonly corrected_force: Triple,  // the same, once the imbalance has been corrected
   pub readonly stiffness: [Triple; node_size],
   equations: Equations,
   first_held: Int,
@@ -133,19 +134,27 @@ pub fn Beam.reduce(self, shape: Shape) -> Reduced {
   var equations = @equations(shape)
   var imbalance = 0.0
   for load in equations.loads[..@free_count()] { imbalance += load.abs() }
-  equations.eliminate(@free_count())
 
   head = shape.size - node_size
   first_held = @free_count() - head
-  var force = [0.0; node_size], stiffness = [[0.0; node_size]; node_size]
+  force = head_force(equations, first_held)
+  equations.eliminate(@free_count())
+  corrected_force = head_force(equations, first_held)
+  var stiffness = [[0.0; node_size]; node_size]
   for row in first_held..node_size {
-    force[row] = -equations.loads[head + row]
     for column in first_held..node_size {
       stiffness[row][column] = equations.entry(head + row, head + column)
     }
   }
 
-  Reduced { imbalance, force, stiffness, equations, first_held }
+  Reduced { imbalance, force, corrected_force, stiffness, equations, first_held }
+}
+
+fn head_force(equations: Equations, first_held: Int) -> Triple {
+  loads = equations.loads.last_items(node_size)
+  var force = [0.0; node_size]
+  for row in first_held..node_size { force[row] = -loads[row] }
+  force
 }
 
 // Takes one Newton step, in which the cap moves the head by `head_step`.

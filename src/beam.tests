@@ -1,6 +1,8 @@
 // Single piles, compared with formulas from textbooks.
 import math { pi }
-import ./samples { elastic, is_within_percent, no_resistance, pile_at, uniform_soil, wall_on }
+import ./samples {
+  elastic, firm_soil, is_within_percent, no_resistance, pile_at, uniform_soil, wall_on,
+}
 import ./soil { Layer }
 import ./spring { Curve }
 
@@ -27,10 +29,6 @@ fn Beam.head_after(self, head: Triple) -> Section {
 
 // Hetenyi's parameter, for a pile of 200 mm in soil of 20,000 kN/m3.
 fn beta() -> F64 { (4000.0 / (4.0 * bending_rigidity)).sqrt().sqrt() }
-
-fn firm_soil() -> Layer {
-  uniform_soil(elastic(20000.0), elastic(20000.0), elastic(1e6))
-}
 
 test "a long pinned pile matches Hetenyi's beam on an elastic foundation" {
   beam = beam_in(firm_soil())

@@ -32,3 +32,11 @@ pub fn is_within_percent(value: F64, expected: F64, percent: F64) -> Bool {
 pub fn wall_on(layer: Layer, piles: [Pile], loads: [Load] = []) -> Wall {
   Wall { name: "wall", max_movement_mm: 1e4, timber, layers: [layer], piles, loads }
 }
+
+pub fn firm_soil() -> Layer {
+  uniform_soil(elastic(20000.0), elastic(20000.0), elastic(1e6))
+}
+
+pub fn truck(x_m: F64, down_kn: F64, toward_canal_kn: F64 = 0.0) -> Load {
+  Load { name: "truck", kind: :traffic, x_m, level_m: 0, down_kn, toward_canal_kn }
+}

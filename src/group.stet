@@ -1,0 +1,160 @@
+// The rigid cap on its piles, and the iteration that balances it.
+import math { dot }
+import ./band { Equations }
+import ./beam { Beam, Reduced, Shape, Triple }
+import ./loads { Intensity, Loads, Point, Resultant }
+import ./soil { meters }
+import ./wall { Pile, Wall }
+
+const max_iterations = 25
+const tolerance = 1e-6  // of the load
+
+// A pile in its place. Row i of `axes` is how its head's unknown i follows the cap's movement.
+pub data Member { beam: Beam, axes: [Triple; 3] }
+
+fn Member.new(pile: Pile, wall: Wall, center: Point) -> Member {
+  out = pile.x_m - center.x
+  up = meters(pile.head_m) - center.level
+  sin = pile.slant_degrees.to_radians().sin()
+  cos = pile.slant_degrees.to_radians().cos()
+  axes = [[0.0, 0.0, 1.0], [sin, cos, sin * up + cos * out], [cos, -sin, cos * up - sin * out]]
+  Member { beam: Beam(pile, wall), axes }
+}
+
+pub fn Member.head_movement(self, cap: Triple) -> Triple {
+  [dot(@axes[0], cap), dot(@axes[1], cap), dot(@axes[2], cap)]
+}
+
+// The part of the cap's load that a force on this pile's head accounts for.
+pub fn Member.resultant(self, force: Triple) -> Resultant {
+  var total = [0.0; 3]
+  for row in 0..3 {
+    for axis in 0..3 { total[axis] += force[row] * @axes[row][axis] }
+  }
+
+  total
+}
+
+pub type Group {
+  pub readonly wall: Wall,
+  pub readonly center: Point,  // of the pile heads. The cap's loads and movement are taken here.
+  pub readonly members: List<Member>,
+  loads: Loads,
+}
+
+pub fn Group.new(take wall: Wall) -> Group {
+  var x = 0.0, level = 0.0
+  for pile in wall.piles {
+    x += pile.x_m
+    level += meters(pile.head_m)
+  }
+
+  center = Point { x: x / F64(wall.piles.size), level: level / F64(wall.piles.size) }
+  members = wall.piles.map(pile => Member(pile, wall, center))
+  Group { center, members, loads: Loads(wall, center), wall }
+}
+
+// Positions in the wall's list of piles.
+pub type Piles = List<Size>
+
+pub fn Group.all_piles(self) -> Piles { List.filled_by(@wall.piles.size, pile => pile) }
+
+// What one pile carries.
+pub data Share { pile: Size, shape: Shape, head_force: Triple, imbalance: F64 }
+
+// `cap` is the cap's movement toward the canal, its settlement, and its tilt toward the canal.
+pub data Equilibrium { intensity: Intensity, cap: Triple, shares: List<Share> }
+
+// Only a pile that has a share carries anything.
+pub spec fn Equilibrium.rests_on(self, standing: [Size]) -> Bool {
+  @shares.size == standing.size and every at, share in @shares { share.pile == standing[at] }
+}
+
+// The forces that are left over, on the cap and along all the piles, are negligible. This is false
+// if any of them isn't a number.
+pub fn Group.is_converged(self, state: Equilibrium) -> Bool {
+  var unbalanced = @loads.at(state.intensity), imbalance = 0.0
+  for share in state.shares {
+    imbalance += share.imbalance
+    for axis, force in @members[share.pile].resultant(share.head_force) {
+      unbalanced[axis] -= force
+    }
+  }
+
+  loads.magnitude(unbalanced) + imbalance <= tolerance * @loads.size_at(state.intensity)
+}
+
+// Looks for a stable balance on the standing piles, by Newton's method. It starts from `near`,
+// which rests on the same piles, or else from rest.
+pub fn Group.balance(
+  self,
+  standing: [Size],
+  intensity: Intensity,
+  near: Equilibrium?,
+) -> Equilibrium? {
+  claim if result is some(state) {
+    @is_converged(state) and state.intensity == intensity and state.rests_on(standing)
+  }
+
+  var cap = near?.cap else [0.0; 3]
+  var shapes = if near is some(start) {
+    start.shares.map(share => share.shape)
+  } else {
+    standing.map(pile => @members[pile].beam.at_rest())
+  }
+
+  for _ in 0..max_iterations {
+    reduced = List.filled_by(standing.size, at => @members[standing[at]].beam.reduce(shapes[at]))
+    step = try @cap_step(standing, reduced, @loads.at(intensity))
+    shares = List.filled_by(standing.size, at => Share {
+      pile: standing[at],
+      shape: shapes[at],
+      head_force: reduced[at].force,
+      imbalance: reduced[at].imbalance,
+    })
+
+    found = Equilibrium { intensity, cap, shares }
+    if @is_converged(found) { return found }
+
+    for axis in 0..3 { cap[axis] += step[axis] }
+    for at, pile in standing {
+      reduced[at].correct(edit shapes[at], @members[pile].head_movement(step))
+    }
+  }
+
+  none
+}
+
+// Returns the correction to the cap's movement, or none if the piles don't hold the cap stably.
+fn Group.cap_step(self, standing: [Size], reduced: [Reduced], load: Resultant) -> Triple? {
+  var equations = Equations.new(3)
+  equations.loads = copy load[..]
+  for at, pile in standing {
+    member = @members[pile]
+    equations.add_block(0, member.cap_stiffness(reduced[at].stiffness))
+    for axis, force in member.resultant(reduced[at].corrected_force) {
+      equations.loads[axis] -= force
+    }
+  }
+
+  diagonal = [equations.entry(0, 0), equations.entry(1, 1), equations.entry(2, 2)]
+  equations.eliminate(3)
+
+  // The pivot of a mechanism, such as a cap on one hinge, is rounding noise of either sign.
+  for axis in 0..3 {
+    if not (equations.entry(axis, axis) > 1e-10 * diagonal[axis].abs()) { return none }
+  }
+
+  step = equations.substitute([])
+  [step[0], step[1], step[2]]
+}
+
+fn Member.cap_stiffness(self, head: [Triple; 3]) -> [Triple; 3] {
+  var stiffness = [[0.0; 3]; 3]
+  for axis in 0..3 {
+    moved = [@axes[0][axis], @axes[1][axis], @axes[2][axis]]
+    stiffness[axis] = @resultant([dot(head[0], moved), dot(head[1], moved), dot(head[2], moved)])
+  }
+
+  stiffness
+}
