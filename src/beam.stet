@@ -62,7 +62,8 @@ fn Response.add(edit self, weights: Vector, force: F64, stiffness: F64) {
   }
 }
 
-fn Beam.element_response(self, index: Int, shape: Shape) -> Response {
+// `amplification` scales the axial force's effect on the stiffness, to test for buckling.
+fn Beam.element_response(self, index: Int, shape: Shape, amplification: F64 = 1.0) -> Response {
   element = @mesh.elements[index]
   moved = shape[index * node_size..index * node_size + element_size]
   var response = Response {
@@ -84,7 +85,7 @@ fn Beam.element_response(self, index: Int, shape: Shape) -> Response {
     response.forces[row] += element.bending_rigidity * dot(@bending[row], moved)
     for column in 0..element_size {
       response.stiffness[row][column] += element.bending_rigidity * @bending[row][column]
-        + tension * @bowing[row][column]
+        + amplification * tension * @bowing[row][column]
     }
   }
 
@@ -106,10 +107,10 @@ fn Beam.tip_response(self, shape: Shape) -> (F64, F64) {
 }
 
 // Newton's equations for a correction to the shape. Their loads are the unbalanced forces.
-fn Beam.equations(self, shape: Shape) -> Equations {
+fn Beam.equations(self, shape: Shape, amplification: F64 = 1.0) -> Equations {
   var equations = Equations.new(shape.size)
   for index in 0..@mesh.elements.size {
-    response = @element_response(index, shape)
+    response = @element_response(index, shape, amplification)
     equations.add_block(index * node_size, response.stiffness)
     for row, force in response.forces { equations.loads[index * node_size + row] -= force }
   }
@@ -118,6 +119,14 @@ fn Beam.equations(self, shape: Shape) -> Equations {
   equations.add_block(along, [[tip_stiffness]])
   equations.loads[along] -= tip_force
   equations
+}
+
+// Whether the pile, held in place by the cap, would buckle if its axial forces were this many times
+// as large. The soil keeps the stiffness that it has in this shape.
+pub fn Beam.would_buckle(self, shape: Shape, amplification: F64) -> Bool {
+  var equations = @equations(shape, amplification)
+  equations.eliminate(@free_count())
+  not equations.has_positive_pivots(@free_count())
 }
 
 // A pile as the cap sees it, near one shape.
