@@ -1,0 +1,123 @@
+// Raises the load from zero, and finds the first thing that goes wrong.
+import ./beam { across, along }
+import ./group { Equilibrium, Group, Share }
+import ./loads { Intensity }
+import ./strength { Mode, Usage }
+
+pub type Reason = no_balance | pile_fails(pile: Size, mode: Mode) | moves_too_far
+pub data Obstacle { intensity: Intensity, reason: Reason }
+
+// `reached` is the highest load that was solved with nothing wrong.
+pub data Climb { reached: Equilibrium?, obstacle: Obstacle? }
+
+pub fn usage(piles: Group, share: Share) -> Usage {
+  strength.usage(piles.members[share.pile].beam, share.shape, piles.wall.timber)
+}
+
+// How far the cap has moved at the pile head where that's most, counting piles that are gone.
+pub fn movement_mm(piles: Group, state: Equilibrium) -> F64 {
+  var most = 0.0
+  for member in piles.members {
+    moved = member.head_movement(state.cap)
+    most = max(most, moved[along].hypot(moved[across]))
+  }
+
+  most * 1000.0
+}
+
+// No pile is beyond its resistance, and the cap hasn't moved too far.
+spec fn is_within_limits(piles: Group, state: Equilibrium, max_movement_mm: F64) -> Bool {
+  (every share in state.shares { usage(piles, share).ratio <= 1.0 })
+    and movement_mm(piles, state) <= max_movement_mm
+}
+
+pub spec fn is_safe(piles: Group, state: Equilibrium, max_movement_mm: F64) -> Bool {
+  piles.is_converged(state) and is_within_limits(piles, state, max_movement_mm)
+}
+
+// Goes up in strides, and bisects a stride that meets an obstacle. Newton's method may miss a
+// balance that's far away, so an obstacle counts only once it's been met from a thousandth below.
+pub fn raise_load(piles: Group, standing: [Size], until: Intensity, max_movement_mm: F64) -> Climb {
+  require until > 0
+
+  claim if result.reached is some(state) {
+    is_safe(piles, state, max_movement_mm) and state.rests_on(standing)
+  }
+
+  claim match result.obstacle {
+    none => height(result.reached) == until
+    some(obstacle) => height(result.reached) + 1 == obstacle.intensity <= until
+  }
+
+  claim if result.obstacle?.reason is some(:pile_fails(pile, _)) { standing.has(pile) }
+
+  var reached: Equilibrium? = none
+  var blocked: Intensity? = none
+  while height(reached) < until {
+    invariant height(reached) <= until
+    invariant if blocked is some(above) { height(reached) < above <= until }
+    invariant if reached is some(state) {
+      is_safe(piles, state, max_movement_mm) and state.rests_on(standing)
+    }
+
+    done = height(reached)
+    target: Intensity = if blocked is some(above) {
+      (done + above + 1) / 2
+    } else {
+      min(next_stride(done), until)
+    }
+
+    found = piles.balance(standing, target, reached)
+    if find_obstacle(piles, found, max_movement_mm) is some(reason) {
+      if target == done + 1 {
+        return Climb { reached, obstacle: Obstacle { intensity: target, reason } }
+      }
+
+      blocked = target
+    } else {
+      reached = found
+      if blocked == target { blocked = none }
+    }
+  }
+
+  Climb { reached, obstacle: none }
+}
+
+pub fn height(reached: Equilibrium?) -> Intensity { reached?.intensity else 0 }
+
+// Strides end on every quarter of the permanent load and of the given traffic, and then lengthen.
+fn next_stride(done: Intensity) -> Int {
+  if done < loads.as_given {
+    (done + 1).round_up(250)
+  } else {
+    done + (done - loads.permanent_only) / 4
+  }
+}
+
+// If several piles fail at once, this names the one that's furthest gone, or the first of equals.
+fn find_obstacle(piles: Group, found: Equilibrium?, max_movement_mm: F64) -> Reason? {
+  claim if result is none {
+    found is some(state) and is_within_limits(piles, state, max_movement_mm)
+  }
+
+  claim if result is some(:pile_fails(pile, _)) {
+    found is some(state) and any share in state.shares { share.pile == pile }
+  }
+
+  state = found else return :no_balance
+  var worst: (Size, Usage)? = none
+  for at, share in state.shares {
+    invariant match worst {
+      none => every seen in state.shares[..at] { usage(piles, seen).ratio <= 1.0 }
+      some((pile, _)) => any seen in state.shares { seen.pile == pile }
+    }
+
+    used = usage(piles, share)
+    if not used.is_failure() { continue }
+    if worst is some((_, most)) and used.ratio <= most.ratio { continue }
+    worst = (share.pile, used)
+  }
+
+  if worst is some((pile, used)) { return :pile_fails(pile, used.mode) }
+  if movement_mm(piles, state) <= max_movement_mm { none } else { :moves_too_far }
+}

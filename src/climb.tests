@@ -1,0 +1,64 @@
+import ./samples { elastic, firm_soil, no_resistance, pile_at, truck, uniform_soil, wall_on }
+import ./spring { Curve }
+import ./wall { Load, Pile, Wall }
+
+fn climb_on(wall: Wall, until: Intensity = loads.highest) -> Climb {
+  piles = Group(wall)
+  raise_load(piles, piles.all_piles(), until, wall.max_movement_mm)
+}
+
+// Statics gives the second pile three quarters of the load, and it's crushed at 314.16 kN.
+fn two_piles(permanent_kn: F64, traffic_kn: F64) -> Wall {
+  weight = Load { ..truck(0.5, permanent_kn), kind: :permanent }
+  wall_on(firm_soil(), [pile_at(-1.0), pile_at(1.0)], [weight, truck(0.5, traffic_kn)])
+}
+
+test "the first failure is found to a thousandth of the traffic" {
+  climb = climb_on(two_piles(200.0, 100.0))
+  expect climb.obstacle == Obstacle { intensity: 3189, reason: :pile_fails(1, :crushing) }
+  expect height(climb.reached) == 3188
+}
+
+test "a pile may fail before all of the permanent load is on, or under the first thousandth" {
+  expect climb_on(two_piles(1000.0, 100.0)).obstacle?.intensity == 419
+  climb = climb_on(two_piles(5e5, 100.0))
+  expect climb.obstacle?.intensity == 1 and climb.reached is none
+}
+
+test "a climb that meets nothing ends at the load that was asked for" {
+  until = each(1, 1234, loads.as_given, loads.highest)
+  climb = climb_on(two_piles(0.0, 1e-4), until)
+  expect climb.obstacle is none and height(climb.reached) == until
+}
+
+test "traffic that lifts the wall doesn't hide a failure under the permanent load" {
+  expect climb_on(two_piles(420.0, -420.0)).obstacle?.intensity == 998
+  expect climb_on(two_piles(400.0, -400.0), loads.as_given).obstacle is none
+}
+
+test "the limit on movement stops the climb where it's reached" {
+  wall = Wall { ..two_piles(0.0, 100.0), max_movement_mm: 2.0 }
+  climb = climb_on(wall)
+  state = climb.reached else panic("a light load is fine")
+  expect climb.obstacle?.reason == :moves_too_far
+  expect 1.998 < movement_mm(Group(wall), state) <= 2.0
+}
+
+test "a wall that sways over has no balance, though each pile alone would stand" {
+  rock = uniform_soil(elastic(1e7), elastic(1e7), elastic(1e7))
+  stilts = [-1.0, 1.0].map(x => Pile { ..pile_at(x), ground_m: -8, tip_m: -10 })
+  obstacle = climb_on(wall_on(rock, stilts, [truck(0.0, 10.0)])).obstacle else panic("it sways")
+
+  // Two of Euler's cantilevers, clamped 0.188 m below the ground, carry 46.25 kN.
+  expect obstacle.reason is :no_balance and (obstacle.intensity - 5625).abs() <= 5
+}
+
+test "a stride that Newton's method can't take is split, and the climb goes on" {
+  // The traffic unloads springs that have all but yielded, so a whole stride overshoots.
+  shaft = Curve { stiffness_kn_m3: 1e6, limit_kpa: 20.0 }
+  layer = uniform_soil(elastic(20000.0), shaft, no_resistance)
+  piles = Group(Wall { ..two_piles(165.0, -300.0), layers: [layer] })
+  loaded = raise_load(piles, [0, 1], loads.permanent_only, 100.0).reached
+  expect height(loaded) == 1000 and piles.balance([0, 1], 1250, loaded) is none
+  expect raise_load(piles, [0, 1], loads.as_given, 100.0).obstacle is none
+}
