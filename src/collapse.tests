@@ -1,0 +1,71 @@
+import ./beam { along }
+import ./samples { elastic, no_resistance, pile_at, truck, uniform_soil, wall_on }
+import ./soil
+import ./wall { Pile }
+
+// Pairs of piles that stand on rock, in soil that only holds them upright. The pairs are
+// symmetric, so the piles all shorten alike, and the shortest are crushed first.
+fn on_rock(tips: [soil.Level]) -> Group {
+  layer = uniform_soil(elastic(1e6), no_resistance, elastic(1e7))
+  var piles = List<Pile>()
+  for tip_m in tips {
+    for x in [-1.0, 1.0] { piles.push(Pile { ..pile_at(x), tip_m }) }
+  }
+
+  Group(wall_on(layer, piles, [truck(0.0, 100.0)]))
+}
+
+fn Collapse.order(self) -> List<Size> { @failures.map(failure => failure.pile) }
+
+// A short pile in the middle attracts load, and is crushed long before the four around it.
+fn with_stub(traffic_kn: F64) -> Group {
+  var wall = copy on_rock([-20, -20]).wall
+  wall.piles.push(Pile { ..pile_at(0.0), tip_m: -2 })
+  wall.loads = [truck(0.0, traffic_kn)]
+  Group(wall)
+}
+
+test "a wall outlives its first failure, and then fails all at once" {
+  collapse = trace_collapse(with_stub(100.0))
+  expect collapse.order().size == 3 and collapse.order()[0] == 4
+  expect collapse.failures.all(failure => failure.mode is :crushing)
+
+  // At 314.16 kN the stub has shortened 2.5 mm and sunk 1.11 mm, so each other pile has 43.6 kN.
+  expect (collapse.failures[0].intensity - 5886).abs() <= 2
+
+  // Four piles carry 1,256.64 kN. When one goes, the one beside it follows, and the cap falls.
+  expect collapse.failures[1].intensity == 13567 and collapse.failures[2].intensity == 13567
+  expect collapse.order()[1] % 2 == collapse.order()[2] % 2
+  expect climb.height(collapse.failures[2].before) == 7283
+  expect collapse.no_balance_at == 13567
+}
+
+test "a failed pile carries nothing, and the others take its load" {
+  piles = with_stub(800.0)
+  collapse = trace_collapse(piles)
+  state = collapse.state_at(piles, loads.as_given) else panic("four piles carry it")
+  expect state.shares.map(share => share.pile) == [0, 1, 2, 3]
+  expect state.shares.all(share => share.head_force[along].is_near(200.0, 0.01))
+}
+
+test "a pile stands until the very load at which it fails" {
+  piles = with_stub(100.0)
+  collapse = trace_collapse(piles)
+  first = collapse.failures[0].intensity
+  expect collapse.state_at(piles, first - 1)?.shares.size == 5
+  expect collapse.state_at(piles, first)?.shares.size == 4
+  expect collapse.state_at(piles, 13567) is none
+}
+
+test "a pile that has all but rotted away fails first, and doesn't end the analysis" {
+  var wall = copy on_rock([-20]).wall
+  wall.piles.push(Pile { ..pile_at(0.0), ground_m: -5, diameter_mm: 10.0 })
+  collapse = trace_collapse(Group(wall))
+  expect collapse.failures[0].pile == 2 and collapse.failures[0].mode is :buckling
+  expect collapse.no_balance_at == 7284
+}
+
+test "nothing fails under a load that's too small to matter" {
+  collapse = trace_collapse(with_stub(1e-5))
+  expect collapse.failures.is_empty() and collapse.no_balance_at is none
+}
