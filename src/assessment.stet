@@ -1,0 +1,48 @@
+// The verdict on a wall, and everything else that's worked out about it.
+import ./climb { Climb }
+import ./collapse { Collapse }
+import ./group { Equilibrium, Group }
+import ./loads
+
+pub data Assessment {
+  is_allowable: Bool,
+  limit: Climb,         // the highest allowable load, and what goes wrong above it
+  given: Equilibrium?,  // under the given load, on the piles that last that long
+  collapse: Collapse,
+}
+
+pub fn assess(piles: Group) -> Assessment {
+  // The given load is allowable only if it was itself solved, safely, with every pile standing.
+  claim if result.is_allowable {
+    result.given is some(state)
+      and state.intensity == loads.as_given
+      and state.shares.size == piles.wall.piles.size
+      and climb.is_safe(piles, state, piles.wall.max_movement_mm)
+  }
+
+  claim if result.limit.reached is some(state) {
+    climb.is_safe(piles, state, piles.wall.max_movement_mm)
+      and (result.is_allowable or state.intensity < loads.as_given)
+  }
+
+  // The forces that are reported balance the load, and none is on a pile that has failed.
+  claim if result.given is some(state) { piles.is_converged(state) }
+  claim if not result.is_allowable {
+    every failure in result.collapse.failures {
+      if failure.intensity <= loads.as_given { collapse.is_absent(failure.pile, result.given) }
+    }
+  }
+
+  claim collapse.is_orderly(result.collapse.failures)
+
+  max_movement_mm = piles.wall.max_movement_mm
+  traced = collapse.trace_collapse(piles)
+  run = climb.raise_load(piles, piles.all_piles(), loads.as_given, max_movement_mm)
+  if run.obstacle is not none {
+    given = traced.state_at(piles, loads.as_given)
+    return Assessment { is_allowable: false, limit: run, given, collapse: traced }
+  }
+
+  limit = climb.raise_load(piles, piles.all_piles(), loads.highest, max_movement_mm)
+  Assessment { is_allowable: true, limit, given: run.reached, collapse: traced }
+}

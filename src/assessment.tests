@@ -1,0 +1,35 @@
+import ./samples { elastic, firm_soil, no_resistance, pile_at, truck, uniform_soil, wall_on }
+import ./wall { Pile, Wall }
+
+// Each of the two piles is crushed at 314.159 kN.
+fn two_piles(traffic_kn: F64) -> Wall {
+  wall_on(firm_soil(), [pile_at(-1.0), pile_at(1.0)], [truck(0.0, traffic_kn)])
+}
+
+test "the verdict turns at the load that breaks a pile" {
+  under = assess(Group(two_piles(628.3)))
+  expect under.is_allowable and climb.height(under.limit.reached) == 2000
+  over = assess(Group(two_piles(628.4)))
+  expect not over.is_allowable and climb.height(over.limit.reached) == 1999
+  expect over.given is none
+}
+
+test "a wall that moves too far isn't allowable, though its forces are known" {
+  found = assess(Group(Wall { ..two_piles(200.0), max_movement_mm: 1.0 }))
+  expect not found.is_allowable and found.limit.obstacle?.reason == :moves_too_far
+  expect found.given?.shares.size == 2
+}
+
+test "a wall that loses a pile isn't allowable, though the others hold" {
+  var wall = two_piles(200.0)
+  wall.piles.push(Pile { ..pile_at(0.0), ground_m: -5, diameter_mm: 30.0 })
+  found = assess(Group(wall))
+  expect not found.is_allowable and found.given?.shares.size == 2
+}
+
+test "a load with no balance isn't allowable" {
+  slurry = uniform_soil(elastic(20000.0), no_resistance, no_resistance)
+  found = assess(Group(Wall { ..two_piles(1.0), layers: [slurry] }))
+  expect not found.is_allowable and found.limit.obstacle?.reason == :no_balance
+  expect found.limit.reached is none and found.given is none
+}
