@@ -4,7 +4,7 @@
 // compression weakens a pile sideways, and can buckle it.
 import math { dot }
 import ./band { Equations }
-import ./mesh { Mesh, Node, Vector, element_size, node_size }
+import ./mesh { Element, Mesh, Node, Vector, element_size, node_size }
 import ./wall { Joint, Pile, Wall }
 
 type Matrix = [Vector; element_size]
@@ -62,30 +62,40 @@ fn Response.add(edit self, weights: Vector, force: F64, stiffness: F64) {
   }
 }
 
-// `amplification` scales the axial force's effect on the stiffness, to test for buckling.
-fn Beam.element_response(self, index: Int, shape: Shape, amplification: F64 = 1.0) -> Response {
-  element = @mesh.elements[index]
-  moved = shape[index * node_size..index * node_size + element_size]
+fn element_part(shape: Shape, index: Int) -> [F64] {
+  shape[index * node_size..index * node_size + element_size]
+}
+
+// How fast a straight element lengthens with each unknown.
+const straight: Vector = [0.0, 1.0, 0.0, 0.0, -1.0, 0.0]
+
+// `weights` is how fast an element lengthens with each unknown, now that it's bowed.
+data Stretch { weights: Vector, tension: F64, stiffness: F64 }
+
+fn Beam.stretch(self, element: Element, moved: [F64]) -> Stretch {
+  var weights = straight, elongation = 0.0
+  for row in 0..element_size {
+    bow = dot(@bowing[row], moved)
+    weights[row] += bow
+    elongation += (straight[row] + bow / 2.0) * moved[row]
+  }
+
+  stiffness = element.axial_rigidity / @mesh.spacing
+  Stretch { weights, tension: stiffness * elongation, stiffness }
+}
+
+// All of an element's response but its stretch.
+fn Beam.bending_and_soil(self, element: Element, moved: [F64], tension: F64) -> Response {
   var response = Response {
     forces: [0.0; element_size],
     stiffness: [[0.0; element_size]; element_size],
   }
 
-  // `stretch` is how fast the element lengthens with each unknown.
-  var stretch = [0.0; element_size]
-  for row in 0..element_size { stretch[row] = dot(@bowing[row], moved) }
-  elongation = moved[along] - moved[node_size + along] + dot(stretch, moved) / 2.0
-  stretch[along] = 1.0
-  stretch[node_size + along] = -1.0
-  axial_stiffness = element.axial_rigidity / @mesh.spacing
-  tension = axial_stiffness * elongation
-  response.add(stretch, tension, axial_stiffness)
-
   for row in 0..element_size {
-    response.forces[row] += element.bending_rigidity * dot(@bending[row], moved)
+    response.forces[row] = element.bending_rigidity * dot(@bending[row], moved)
     for column in 0..element_size {
-      response.stiffness[row][column] += element.bending_rigidity * @bending[row][column]
-        + amplification * tension * @bowing[row][column]
+      response.stiffness[row][column] =
+        element.bending_rigidity * @bending[row][column] + tension * @bowing[row][column]
     }
   }
 
@@ -94,6 +104,13 @@ fn Beam.element_response(self, index: Int, shape: Shape, amplification: F64 = 1.
     response.add(spring.weights, spring.area * soil.stress, spring.area * soil.slope)
   }
 
+  response
+}
+
+fn Beam.element_response(self, element: Element, moved: [F64]) -> Response {
+  stretch = @stretch(element, moved)
+  var response = @bending_and_soil(element, moved, stretch.tension)
+  response.add(stretch.weights, stretch.tension, stretch.stiffness)
   response
 }
 
@@ -107,10 +124,10 @@ fn Beam.tip_response(self, shape: Shape) -> (F64, F64) {
 }
 
 // Newton's equations for a correction to the shape. Their loads are the unbalanced forces.
-fn Beam.equations(self, shape: Shape, amplification: F64 = 1.0) -> Equations {
+fn Beam.equations(self, shape: Shape, respond: fn(Element, [F64]) -> Response) -> Equations {
   var equations = Equations.new(shape.size)
-  for index in 0..@mesh.elements.size {
-    response = @element_response(index, shape, amplification)
+  for index, element in @mesh.elements {
+    response = respond(element, element_part(shape, index))
     equations.add_block(index * node_size, response.stiffness)
     for row, force in response.forces { equations.loads[index * node_size + row] -= force }
   }
@@ -124,7 +141,15 @@ fn Beam.equations(self, shape: Shape, amplification: F64 = 1.0) -> Equations {
 // Whether the pile, held in place by the cap, would buckle if its axial forces were this many times
 // as large. The soil keeps the stiffness that it has in this shape.
 pub fn Beam.would_buckle(self, shape: Shape, amplification: F64) -> Bool {
-  var equations = @equations(shape, amplification)
+  var equations = @equations(shape, (element, moved) => {
+    stretch = @stretch(element, moved)
+    var response = @bending_and_soil(element, moved, amplification * stretch.tension)
+
+    // Taken as bowed, a pile that had already buckled would seem stable, like an arch.
+    response.add(straight, 0.0, stretch.stiffness)
+    response
+  })
+
   equations.eliminate(@free_count())
   not equations.has_positive_pivots(@free_count())
 }
@@ -140,7 +165,7 @@ pub type Reduced {
 }
 
 pub fn Beam.reduce(self, shape: Shape) -> Reduced {
-  var equations = @equations(shape)
+  var equations = @equations(shape, (element, moved) => @element_response(element, moved))
   var imbalance = 0.0
   for load in equations.loads[..@free_count()] { imbalance += load.abs() }
 
@@ -180,8 +205,8 @@ pub fn Beam.sections(self, shape: Shape) -> List<Section> {
   var sections: List<Section> = [
     Section { node: @mesh.nodes[0], compression: tip_force, shear: 0.0, moment: 0.0 },
   ]
-  for index in 0..@mesh.elements.size {
-    forces = @element_response(index, shape).forces
+  for index, element in @mesh.elements {
+    forces = @element_response(element, element_part(shape, index)).forces
     sections.push(Section {
       node: @mesh.nodes[index + 1],
       compression: forces[node_size + along],

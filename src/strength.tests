@@ -1,5 +1,5 @@
 import math { pi }
-import ./group { Group }
+import ./group { Equilibrium, Group }
 import ./loads
 import ./samples {
   elastic, firm_soil, is_within_percent, no_resistance, pile_at, timber, truck, uniform_soil,
@@ -66,6 +66,18 @@ test "a thin pile in deep water buckles at Euler's load, and is seen to be past 
   length = 8.076 * if thin.joint is :pinned { 0.6992 } else { 0.5 }
   euler_load = pi * pi * 8e6 * mesh.second_moment(0.06) / (length * length)
   expect found.is_about(force / (0.9 * euler_load), :buckling)
+}
+
+test "a pile that has bowed out under its buckling load has failed, though it's in balance" {
+  rock = uniform_soil(elastic(1e7), elastic(1e7), elastic(1e7))
+  thin = Pile { ..pile_at(0.0), ground_m: -8, tip_m: -9, diameter_mm: 60.0 }
+  group = Group(wall_on(rock, [pile_at(-1.0), thin, pile_at(1.0)], [truck(0.0, 2000.0, 200.0)]))
+  var state: Equilibrium? = none
+  for intensity in 1010..=2000 by 10 { state = group.balance([0, 1, 2], intensity, state) }
+
+  share = (state else panic("it should balance")).shares[1]
+  expect is_within_percent(share.head_force[along], 1.575, 1.0)  // Euler's load
+  expect usage(group.members[1].beam, share.shape, timber).is_about(1.0 / 0.9, :buckling)
 }
 
 test "a stout buried pile is crushed before it buckles" {
