@@ -1,12 +1,18 @@
 // quay FILE
 //
-// Reads the description of a quay wall, and checks it.
+// Reads the description of a quay wall, and reports how its piles share the load and how they fail.
 import cli
 import io
 import json
 import system
+import ./assessment
+import ./group { Group }
+import ./report
+import ./summary
 import ./wall { Wall }
 
+const exit_allowable: u8 = 0
+const exit_not_allowable: u8 = 1
 const exit_bad_input: u8 = 2
 const exit_lost_output: u8 = 3
 
@@ -36,9 +42,11 @@ fn main() -> u8 {
     }
   }
 
-  io.with_stdout(add => add("{described.piles.size.with_noun("pile", "piles")}\n")) catch e {
+  piles = Group(described)
+  found = summary.summarize(piles, assessment.assess(piles))
+  io.with_stdout(add => add(report.render(found))) catch e {
     return report_error(exit_lost_output, "the output is incomplete: {e}")
   }
 
-  0
+  if found.allowable { exit_allowable } else { exit_not_allowable }
 }

@@ -2,6 +2,7 @@
 import server/scenarios { CommandResult, run_command, start_command }
 
 const canal_bytes: [u8] = embed "../examples/canal.json"
+const canal_report: [u8] = embed "../examples/canal.txt"
 
 fn canal() -> Text { canal_bytes.utf8_lossy() }
 
@@ -15,9 +16,69 @@ fn expect_refusal(from: Str, to: Str, message: Str) {
     == CommandResult { exit_code: 2, stderr: "quay: {message}\n" }
 }
 
-test "the example is read" with scenarios {
+// Returns the report on the example, once `from` has been replaced with `to`.
+fn report_with(from: Str, to: Str, exit_code: Int) -> Text {
+  run = run_command("-", input: canal().replace(from, to))
+  expect run.exit_code == exit_code and run.stderr == ""
+  run.stdout
+}
+
+test "the example's report" with scenarios {
   with_tool(() => {
-    expect run_command("canal.json") == CommandResult { stdout: "8 piles\n" }
+    expect run_command("canal.json") == CommandResult { stdout: canal_report.utf8_lossy() }
+  })
+}
+
+test "a rotten pile fails under the wall's own weight, is listed once and carries nothing"
+    with scenarios {
+  with_tool(() => {
+    text = report_with(": 140", ": 25", 1)
+    expect text.contains("The given load is NOT ALLOWABLE.\n")
+    expect text.contains(" x permanent, no traffic, pile A1 fails by buckling.\n")
+    row = text.lines().first_where(line => line.starts_with("A1")) else panic("A1 has a row")
+    expect row.words().list() == ["A1", "0.0", "0.0", "0.00", "0.00", "has", "failed"]
+    expect text.count("  A1  ") == 1 and text.contains("\n1  A1    buckling")
+  })
+}
+
+test "a load that brings the wall down has no forces to report" with scenarios {
+  with_tool(() => {
+    text = report_with(`"toward_canal_kn": 9`, `"toward_canal_kn": 90`, 1)
+    expect text.contains("The given load is NOT ALLOWABLE.\n")
+    expect text.contains(
+      "No balance was found under the given load.\n\nUnder the highest allowable"
+    )
+    expect not text.contains("Under the given load")
+  })
+}
+
+test "a wall with no balance at all has no allowable load" with scenarios {
+  with_tool(() => {
+    var hinged = wall.parse(canal_bytes)
+    hinged.piles.truncate(2)
+    expected = """
+      An invented canal wall, a slice of 2.2 m
+
+      The given load is NOT ALLOWABLE.
+      Highest allowable load: none.
+      At 0.001 x permanent, no traffic, the solution doesn't converge to a stable balance.
+
+      No balance was found under the given load.
+
+      Order of failure as the load rises
+      No pile fails while the wall has a balance.
+      The wall has no balance at 0.001 x permanent, no traffic.
+
+      """
+    expect run_command("-", input: json.encode(hinged))
+      == CommandResult { exit_code: 1, stdout: expected }
+  })
+}
+
+test "a name can't forge a line of the report" with scenarios {
+  with_tool(() => {
+    text = report_with(each("An invented", "D1"), `\nforged`, 0)
+    expect text.contains("forged") and not text.contains("\nforged")
   })
 }
 

@@ -21,7 +21,11 @@ expect_text() {
 example=$(dirname "$0")/../examples/canal.json
 
 expect_exit 0 "$PROGRAM" "$example"
-expect_text out '8 piles'
+diff "${example%.json}.txt" out
+
+sed 's/"down_kn": 60/"down_kn": 2000/' "$example" > heavy.json
+expect_exit 1 "$PROGRAM" - < heavy.json
+expect_text out 'NOT ALLOWABLE'
 
 expect_exit 2 "$PROGRAM" missing
 expect_text err 'no such file or folder'

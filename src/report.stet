@@ -1,0 +1,97 @@
+// The report that a person reads.
+import printf
+import unicode { Align }
+import ./summary { Factors, Forces, Limit, State, Summary }
+
+pub fn render(found: Summary) -> Text {
+  parts = ["{printable(found.wall)}\n", verdict(found), forces(found), failure_order(found)]
+  parts.join("\n")
+}
+
+fn printable(name: Str) -> Text { printf.replace_control_chars(name) }
+
+// Adding zero turns -0 into 0.
+fn fixed(value: F64, places: Int) -> Text { (value.round_to(places) + 0.0).to_fixed(places) }
+
+fn describe_load(load: Factors) -> Text {
+  if load.permanent < 1.0 { return "{fixed(load.permanent, 3)} x permanent, no traffic" }
+  "permanent + {fixed(load.traffic, 3)} x traffic"
+}
+
+fn verdict(found: Summary) -> Text {
+  headline = if found.allowable { "ALLOWABLE" } else { "NOT ALLOWABLE" }
+  highest = found.highest_allowable.map(state => describe_load(state.load)) else "none"
+  beyond = found.limit.map(limit => describe_limit(limit, found.max_movement_mm))
+    else "No higher load was tried."
+  "The given load is {headline}.\nHighest allowable load: {highest}.\n{beyond}\n"
+}
+
+fn describe_limit(limit: Limit, max_movement_mm: F64) -> Text {
+  cause = match limit.cause {
+    :no_balance => "the solution doesn't converge to a stable balance"
+    :pile_fails(failure) => "pile {printable(failure.pile)} fails by {failure.mode.words}"
+    :moves_too_far => "the cap moves more than {max_movement_mm} mm"
+  }
+
+  "At {describe_load(limit.load)}, {cause}."
+}
+
+fn forces(found: Summary) -> Text {
+  if found.given is some(state) { return "Under the given load\n{describe_state(state)}" }
+
+  warning = "No balance was found under the given load.\n"
+  state = found.highest_allowable else return warning
+  "{warning}\nUnder the highest allowable load\n{describe_state(state)}"
+}
+
+fn describe_state(state: State) -> Text {
+  cap = state.cap
+  var rows: List<List<Text>> = [
+    [
+      "Pile", "Axial kN", "Shear kN", "Head kNm", "Peak kNm", "Peak at m", "Usage",
+      "Nearest failure",
+    ],
+  ]
+  for pile in state.piles {
+    cells: List<Text> = pile.forces.map(carried => force_cells(carried))
+      else ["0.0", "0.0", "0.00", "0.00", "", "", "has failed"]
+    rows.push([printable(pile.name)] + cells)
+  }
+
+  alignments: List<Align> = [:left, :right, :right, :right, :right, :right, :right]
+  "The cap moves {fixed(cap.toward_canal_mm, 1)} mm toward the canal and {fixed(cap.down_mm, 1)} mm "
+    + "down, and tilts {fixed(cap.tilt_mrad, 2)} mrad.\n"
+    + "Its largest movement at a pile head is {fixed(cap.largest_mm, 1)} mm.\n"
+    + unicode.format_table(rows, alignments)
+}
+
+fn force_cells(carried: Forces) -> List<Text> {
+  [
+    fixed(carried.axial_kn, 1),
+    fixed(carried.shear_kn, 1),
+    fixed(carried.head_moment_knm, 2),
+    fixed(carried.peak_moment_knm, 2),
+    if carried.peak_moment_knm < 0.005 { "" } else { fixed(carried.peak_level_m, 2) },
+    "{fixed(carried.usage * 100.0, 0)}%",
+    carried.nearest_failure.words,
+  ]
+}
+
+fn failure_order(found: Summary) -> Text {
+  var text = "Order of failure as the load rises\n"
+  var rows: List<List<Text>> = [["", "Pile", "Fails by", "At"]]
+  for index, failure in found.failures {
+    follows = index > 0 and found.failures[index - 1].load == failure.load
+    load = if follows { "the same load" } else { describe_load(failure.load) }
+    rows.push(["{index + 1}", failure.pile, failure.mode.words, load])
+  }
+
+  if found.failures.is_empty() {
+    text.add("No pile fails while the wall has a balance.\n")
+  } else {
+    text.add(unicode.format_table(rows, [:right]))
+  }
+
+  load = found.no_balance_at else return text + "The wall still stands at the highest load tried.\n"
+  text + "The wall has no balance at {describe_load(load)}.\n"
+}

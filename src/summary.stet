@@ -1,0 +1,113 @@
+// An assessment in the engineer's terms: piles by name, and numbers in the units of the report.
+import ./assessment { Assessment }
+import ./beam { across, along, turning }
+import ./climb { Obstacle }
+import ./collapse
+import ./group { Equilibrium, Group, Share }
+import ./loads { Intensity }
+import ./strength { Mode }
+
+// What the permanent loads and the traffic are multiplied by.
+pub data Factors { permanent: F64, traffic: F64 }
+
+pub data CapMovement { toward_canal_mm: F64, down_mm: F64, tilt_mrad: F64, largest_mm: F64 }
+
+// The first three are what the cap exerts on the head.
+pub data Forces {
+  axial_kn: F64,
+  shear_kn: F64,
+  head_moment_knm: F64,
+  peak_moment_knm: F64,
+  peak_level_m: F64,
+  usage: F64,
+  nearest_failure: Mode,
+}
+
+// A pile that has failed has no forces.
+pub data PileState { name: Text, forces: Forces? }
+
+pub data State { load: Factors, cap: CapMovement, piles: List<PileState> }
+pub data PileFailure { pile: Text, mode: Mode }
+pub type Cause = no_balance | pile_fails(PileFailure) | moves_too_far
+pub data Limit { load: Factors, cause: Cause }
+pub data Failure { pile: Text, mode: Mode, load: Factors, before: State? }
+
+pub data Summary {
+  wall: Text,
+  allowable: Bool,
+  max_movement_mm: F64,
+  center: loads.Point,
+  given: State?,
+  highest_allowable: State?,
+  limit: Limit?,
+  failures: List<Failure>,
+  no_balance_at: Factors?,
+}
+
+pub fn summarize(piles: Group, found: Assessment) -> Summary {
+  claim result.allowable == found.is_allowable
+
+  Summary {
+    wall: piles.wall.name,
+    allowable: found.is_allowable,
+    max_movement_mm: piles.wall.max_movement_mm,
+    center: piles.center,
+    given: found.given.map(state => state_of(piles, state)),
+    highest_allowable: found.limit.reached.map(state => state_of(piles, state)),
+    limit: found.limit.obstacle.map(obstacle => limit_of(piles, obstacle)),
+    failures: found.collapse.failures.map(failure => failure_of(piles, failure)),
+    no_balance_at: found.collapse.no_balance_at.map(intensity => factors(intensity)),
+  }
+}
+
+fn factors(intensity: Intensity) -> Factors {
+  Factors { permanent: loads.permanent_factor(intensity), traffic: loads.traffic_factor(intensity) }
+}
+
+fn limit_of(piles: Group, obstacle: Obstacle) -> Limit {
+  cause: Cause = match obstacle.reason {
+    :no_balance => :no_balance
+    :pile_fails(pile, mode) => :pile_fails(PileFailure { pile: piles.wall.piles[pile].name, mode })
+    :moves_too_far => :moves_too_far
+  }
+
+  Limit { load: factors(obstacle.intensity), cause }
+}
+
+fn failure_of(piles: Group, failure: collapse.Failure) -> Failure {
+  Failure {
+    pile: piles.wall.piles[failure.pile].name,
+    mode: failure.mode,
+    load: factors(failure.intensity),
+    before: failure.before.map(state => state_of(piles, state)),
+  }
+}
+
+fn state_of(piles: Group, state: Equilibrium) -> State {
+  var rows = piles.wall.piles.map(pile => PileState { name: pile.name, forces: none })
+  for share in state.shares { rows[share.pile].forces = forces_of(piles, share) }
+
+  cap = CapMovement {
+    toward_canal_mm: state.cap[0] * 1000.0,
+    down_mm: state.cap[1] * 1000.0,
+    tilt_mrad: state.cap[2] * 1000.0,
+    largest_mm: climb.movement_mm(piles, state),
+  }
+
+  State { load: factors(state.intensity), cap, piles: rows }
+}
+
+fn forces_of(piles: Group, share: Share) -> Forces {
+  sections = piles.members[share.pile].beam.sections(share.shape)
+  peak = sections.max_by(section => section.moment.abs()) else panic("a pile has sections")
+  used = climb.usage(piles, share)
+  Forces {
+    axial_kn: share.head_force[along],
+    shear_kn: share.head_force[across],
+    head_moment_knm: share.head_force[turning],
+    peak_moment_knm: peak.moment.abs(),
+    peak_level_m: peak.node.level,
+    usage: used.ratio,
+    nearest_failure: used.mode,
+  }
+}
