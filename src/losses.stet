@@ -1,0 +1,99 @@
+// How many decayed piles a wall can lose, whichever they are, and still carry the given load.
+//
+// Losing a pile can also relieve its neighbors, so no choice of piles stands for another, and all
+// of them are tried: every single pile, then every pair, and so on.
+import ./climb { Obstacle }
+import ./group { Group, Piles }
+import ./loads
+
+// Why the count is no higher.
+pub type End = none_left | fatal(lost: Piles, obstacle: Obstacle) | out_of_trials
+
+pub data Losses { count: Size, end: End }
+
+// What keeps the wall from carrying the given load without these piles, if anything.
+pub fn obstacle_without(piles: Group, lost: [Size]) -> Obstacle? {
+  standing = piles.all_piles().filter(pile => not lost.has(pile))
+  climb.raise_load(piles, standing, loads.as_given, piles.wall.max_movement_mm).obstacle
+}
+
+// Some of the decayed piles, in the order of the file.
+pub spec fn is_choice(piles: Group, lost: [Size]) -> Bool {
+  (every pile in lost {
+    pile < piles.wall.piles.size and not piles.wall.piles[pile].sound
+  }) and every at in 1..lost.size { lost[at - 1] < lost[at] }
+}
+
+pub fn decayed_count(piles: Group) -> Size { piles.wall.piles.count(pile => not pile.sound) }
+
+// The wall has to be allowable with all of its piles. A trial is one choice of piles to lose.
+pub fn count_losses(piles: Group, max_trials: Size) -> Losses {
+  claim every lost: Piles {
+    if is_choice(piles, lost) and 1 <= lost.size <= result.count {
+      obstacle_without(piles, lost) is none
+    }
+  }
+
+  claim if result.end is :fatal(lost, obstacle) {
+    is_choice(piles, lost)
+      and lost.size == result.count + 1
+      and obstacle_without(piles, lost) == obstacle
+  }
+
+  var trials_left = max_trials
+  for count in 0..decayed_count(piles) {
+    invariant every lost: Piles {
+      if is_choice(piles, lost) and 1 <= lost.size <= count {
+        obstacle_without(piles, lost) is none
+      }
+    }
+
+    if try_choices(piles, [], count + 1, edit trials_left) is some(end) {
+      return Losses { count, end }
+    }
+  }
+
+  Losses { count: decayed_count(piles), end: :none_left }
+}
+
+spec fn extends(lost: [Size], chosen: [Size], size: Int) -> Bool {
+  lost.size == size and chosen.size <= size and every at, pile in chosen { lost[at] == pile }
+}
+
+// Tries each choice of `size` piles that begins with `chosen`. Returns none if the wall can lose
+// them all.
+fn try_choices(piles: Group, chosen: [Size], size: Size, edit trials_left: Size) -> End? {
+  proved require is_choice(piles, chosen) and chosen.size <= size
+
+  claim if result is none {
+    every lost: Piles {
+      if is_choice(piles, lost) and extends(lost, chosen, size) {
+        obstacle_without(piles, lost) is none
+      }
+    }
+  }
+
+  claim if result is some(:fatal(lost, obstacle)) {
+    is_choice(piles, lost) and lost.size == size and obstacle_without(piles, lost) == obstacle
+  }
+
+  if chosen.size == size {
+    if trials_left == 0 { return :out_of_trials }
+    trials_left -= 1
+    return :fatal(copy chosen, try obstacle_without(piles, chosen))
+  }
+
+  first = if chosen.last() is some(last) { last + 1 } else { 0 }
+  for next in first..piles.wall.piles.size {
+    invariant every lost: Piles {
+      if is_choice(piles, lost) and extends(lost, chosen, size) and lost[chosen.size] < next {
+        obstacle_without(piles, lost) is none
+      }
+    }
+
+    if piles.wall.piles[next].sound { continue }
+    if try_choices(piles, chosen + [next], size, edit trials_left) is some(end) { return end }
+  }
+
+  none
+}
