@@ -26,3 +26,8 @@ Order of failure as the load rises
 5  B1    bending   the same load
 6  B2    bending   the same load
 The wall has no balance at permanent + 5.188 x traffic.
+
+Loss of decayed piles under the given load
+The wall can lose any 3 of its 6 decayed piles.
+It can't lose A1 + A2 + B1 + B2.
+At permanent + 0.443 x traffic, the cap moves more than 50 mm.

@@ -3,15 +3,17 @@ import ./climb { Climb }
 import ./collapse { Collapse }
 import ./group { Equilibrium, Group }
 import ./loads
+import ./losses { Losses }
 
 pub data Assessment {
   is_allowable: Bool,
   limit: Climb,         // the highest allowable load, and what goes wrong above it
   given: Equilibrium?,  // under the given load, on the piles that last that long
   collapse: Collapse,
+  losses: Losses?,  // if the wall is allowable
 }
 
-pub fn assess(piles: Group) -> Assessment {
+pub fn assess(piles: Group, max_trials: Size = losses.default_trials) -> Assessment {
   // The given load is allowable only if it was itself solved, safely, with every pile standing.
   claim if result.is_allowable {
     result.given is some(state)
@@ -34,15 +36,17 @@ pub fn assess(piles: Group) -> Assessment {
   }
 
   claim collapse.is_orderly(result.collapse.failures)
+  claim (result.losses is not none) == result.is_allowable
 
   max_movement_mm = piles.wall.max_movement_mm
   traced = collapse.trace_collapse(piles)
   run = climb.raise_load(piles, piles.all_piles(), loads.as_given, max_movement_mm)
   if run.obstacle is not none {
     given = traced.state_at(piles, loads.as_given)
-    return Assessment { is_allowable: false, limit: run, given, collapse: traced }
+    return Assessment { is_allowable: false, limit: run, given, collapse: traced, losses: none }
   }
 
   limit = climb.raise_load(piles, piles.all_piles(), loads.highest, max_movement_mm)
-  Assessment { is_allowable: true, limit, given: run.reached, collapse: traced }
+  counted = losses.count_losses(piles, max_trials)
+  Assessment { is_allowable: true, limit, given: run.reached, collapse: traced, losses: counted }
 }

@@ -7,6 +7,7 @@ import json
 import system
 import ./assessment
 import ./group { Group }
+import ./losses
 import ./report
 import ./summary
 import ./wall { Wall }
@@ -18,7 +19,8 @@ const exit_lost_output: u8 = 3
 
 // Works out whether the piles under a quay wall can carry its traffic.
 data Options {
-  file: cli.FileOrDash,  // the wall, in JSON, or - for standard input
+  file: cli.FileOrDash,                  // the wall, in JSON, or - for standard input
+  trials: Size = losses.default_trials,  // try at most N choices of piles to lose
 }
 
 Options is cli.Cli { file as "FILE" }
@@ -43,7 +45,7 @@ fn main() -> u8 {
   }
 
   piles = Group(described)
-  found = summary.summarize(piles, assessment.assess(piles))
+  found = summary.summarize(piles, assessment.assess(piles, options.trials))
   io.with_stdout(add => add(report.render(found))) catch e {
     return report_error(exit_lost_output, "the output is incomplete: {e}")
   }

@@ -69,9 +69,31 @@ test "a wall with no balance at all has no allowable load" with scenarios {
       No pile fails while the wall has a balance.
       The wall has no balance at 0.001 x permanent, no traffic.
 
+      Loss of decayed piles under the given load
+      The wall has no reserve, since the load isn't allowable.
+
       """
     expect run_command("-", input: json.encode(hinged))
       == CommandResult { exit_code: 1, stdout: expected }
+  })
+}
+
+test "a count of losses says so if the trials ran out" with scenarios {
+  with_tool(() => {
+    more = "It may be able to lose more. To find out, raise --trials.\n"
+    expect run_command("canal.json --trials 6").stdout
+      .ends_with("any 1 of its 6 decayed piles.\n{more}")
+    expect run_command("canal.json --trials 5").stdout
+      .ends_with("even 1 of its 6 decayed piles.\n{more}")
+    expect run_command("canal.json --trials=-1").exit_code == 2
+  })
+}
+
+test "a wall of sound piles has none to lose" with scenarios {
+  with_tool(() => {
+    var sound = wall.parse(canal_bytes)
+    for edit pile in sound.piles { pile.sound = true }
+    expect run_command("-", input: json.encode(sound)).stdout.ends_with("\nNo pile is decayed.\n")
   })
 }
 

@@ -4,8 +4,8 @@ import unicode { Align }
 import ./summary { Factors, Forces, Limit, State, Summary }
 
 pub fn render(found: Summary) -> Text {
-  parts = ["{printable(found.wall)}\n", verdict(found), forces(found), failure_order(found)]
-  parts.join("\n")
+  title = "{printable(found.wall)}\n"
+  [title, verdict(found), forces(found), failure_order(found), losses(found)].join("\n")
 }
 
 fn printable(name: Str) -> Text { printf.replace_control_chars(name) }
@@ -94,4 +94,30 @@ fn failure_order(found: Summary) -> Text {
 
   load = found.no_balance_at else return text + "The wall still stands at the highest load tried.\n"
   text + "The wall has no balance at {describe_load(load)}.\n"
+}
+
+fn losses(found: Summary) -> Text {
+  heading = "Loss of decayed piles under the given load\n"
+  counted =
+    found.losses else return heading + "The wall has no reserve, since the load isn't allowable.\n"
+  if counted.decayed == 0 { return heading + "No pile is decayed.\n" }
+
+  decayed = counted.decayed.with_noun("decayed pile", "decayed piles")
+  var text = heading
+    + if counted.can_lose > 0 {
+      "The wall can lose any {counted.can_lose} of its {decayed}.\n"
+    } else {
+      "The wall can't be relied on to lose even 1 of its {decayed}.\n"
+    }
+
+  if counted.fatal is some(fatal) {
+    text.add("It can't lose {printable(fatal.piles.join(" + "))}.\n")
+    text.add("{describe_limit(fatal.limit, found.max_movement_mm)}\n")
+  }
+
+  if not counted.is_exact {
+    text.add("It may be able to lose more. To find out, raise --trials.\n")
+  }
+
+  text
 }

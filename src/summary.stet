@@ -5,6 +5,7 @@ import ./climb { Obstacle }
 import ./collapse
 import ./group { Equilibrium, Group, Share }
 import ./loads { Intensity }
+import ./losses
 import ./strength { Mode }
 
 // What the permanent loads and the traffic are multiplied by.
@@ -32,6 +33,12 @@ pub type Cause = no_balance | pile_fails(PileFailure) | moves_too_far
 pub data Limit { load: Factors, cause: Cause }
 pub data Failure { pile: Text, mode: Mode, load: Factors, before: State? }
 
+// A choice of piles that the wall can't lose, and what goes wrong without them.
+pub data FatalLoss { piles: List<Text>, limit: Limit }
+
+// If `is_exact` is false the trials ran out, and the wall may be able to lose more.
+pub data Losses { decayed: Int, can_lose: Int, is_exact: Bool, fatal: FatalLoss? }
+
 pub data Summary {
   wall: Text,
   allowable: Bool,
@@ -42,6 +49,7 @@ pub data Summary {
   limit: Limit?,
   failures: List<Failure>,
   no_balance_at: Factors?,
+  losses: Losses?,
 }
 
 pub fn summarize(piles: Group, found: Assessment) -> Summary {
@@ -57,6 +65,7 @@ pub fn summarize(piles: Group, found: Assessment) -> Summary {
     limit: found.limit.obstacle.map(obstacle => limit_of(piles, obstacle)),
     failures: found.collapse.failures.map(failure => failure_of(piles, failure)),
     no_balance_at: found.collapse.no_balance_at.map(intensity => factors(intensity)),
+    losses: found.losses.map(counted => losses_of(piles, counted)),
   }
 }
 
@@ -80,6 +89,24 @@ fn failure_of(piles: Group, failure: collapse.Failure) -> Failure {
     mode: failure.mode,
     load: factors(failure.intensity),
     before: failure.before.map(state => state_of(piles, state)),
+  }
+}
+
+fn losses_of(piles: Group, counted: losses.Losses) -> Losses {
+  fatal: FatalLoss? = if counted.end is :fatal(lost, obstacle) {
+    FatalLoss {
+      piles: lost.map(pile => piles.wall.piles[pile].name),
+      limit: limit_of(piles, obstacle),
+    }
+  } else {
+    none
+  }
+
+  Losses {
+    decayed: losses.decayed_count(piles),
+    can_lose: counted.count,
+    is_exact: counted.end is not :out_of_trials,
+    fatal,
   }
 }
 
