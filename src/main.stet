@@ -1,4 +1,4 @@
-// quay FILE
+// quay [--json] [--trials N] FILE
 //
 // Reads the description of a quay wall, and reports how its piles share the load and how they fail.
 import cli
@@ -20,6 +20,7 @@ const exit_lost_output: u8 = 3
 // Works out whether the piles under a quay wall can carry its traffic.
 data Options {
   file: cli.FileOrDash,                  // the wall, in JSON, or - for standard input
+  json: Bool,                            // print the results as JSON
   trials: Size = losses.default_trials,  // try at most N choices of piles to lose
 }
 
@@ -46,7 +47,8 @@ fn main() -> u8 {
 
   piles = Group(described)
   found = summary.summarize(piles, assessment.assess(piles, options.trials))
-  io.with_stdout(add => add(report.render(found))) catch e {
+  output = if options.json { json.pretty(json.encode(found)) + "\n" } else { report.render(found) }
+  io.with_stdout(add => add(output)) catch e {
     return report_error(exit_lost_output, "the output is incomplete: {e}")
   }
 

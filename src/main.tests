@@ -97,6 +97,31 @@ test "a wall of sound piles has none to lose" with scenarios {
   })
 }
 
+test "--json gives the same results, with null for a pile that has failed" with scenarios {
+  with_tool(() => {
+    intact = json.parse(run_command("--json canal.json").stdout)
+    expect intact.at("allowable").bool()
+    expect intact.at("highest_allowable").at("load").at("traffic").float() == 4.914
+    expect intact.at("limit").at("cause").at("kind").text() == "moves_too_far"
+    expect intact
+      .at("given")
+      .at("piles")
+      .item(0)
+      .at("forces")
+      .at("axial_kn")
+      .float()
+      .is_near(31.1, 0.05)
+    expect intact.at("losses").at("can_lose").int() == 3
+
+    run = run_command("--json -", input: canal().replace(": 140", ": 25"))
+    rotten = json.parse(run.stdout)
+    expect run.exit_code == 1 and not rotten.at("allowable").bool()
+    expect rotten.at("limit").at("cause").at("pile").text() == "A1"
+    expect rotten.at("failures").item(0).at("mode").text() == "buckling"
+    expect rotten.at("given").at("piles").item(0).json() == `{"name":"A1","forces":null}`
+  })
+}
+
 test "a name can't forge a line of the report" with scenarios {
   with_tool(() => {
     text = report_with(each("An invented", "D1"), `\nforged`, 0)

@@ -1,4 +1,5 @@
 // An assessment in the engineer's terms: piles by name, and numbers in the units of the report.
+import json { Json }
 import ./assessment { Assessment }
 import ./beam { across, along, turning }
 import ./climb { Obstacle }
@@ -10,6 +11,9 @@ import ./strength { Mode }
 
 // What the permanent loads and the traffic are multiplied by.
 pub data Factors { permanent: F64, traffic: F64 }
+
+// The middle of the pile heads, where the cap's movement is given.
+pub data Center { x_m: F64, level_m: F64 }
 
 pub data CapMovement { toward_canal_mm: F64, down_mm: F64, tilt_mrad: F64, largest_mm: F64 }
 
@@ -43,7 +47,7 @@ pub data Summary {
   wall: Text,
   allowable: Bool,
   max_movement_mm: F64,
-  center: loads.Point,
+  center: Center,
   given: State?,
   highest_allowable: State?,
   limit: Limit?,
@@ -52,6 +56,12 @@ pub data Summary {
   losses: Losses?,
 }
 
+pub Summary is Json { writes_null = true }
+pub PileState is Json { writes_null = true }
+pub Failure is Json { writes_null = true }
+pub Losses is Json { writes_null = true }
+pub Cause is Json { tag = :member("kind") }
+
 pub fn summarize(piles: Group, found: Assessment) -> Summary {
   claim result.allowable == found.is_allowable
 
@@ -59,7 +69,7 @@ pub fn summarize(piles: Group, found: Assessment) -> Summary {
     wall: piles.wall.name,
     allowable: found.is_allowable,
     max_movement_mm: piles.wall.max_movement_mm,
-    center: piles.center,
+    center: Center { x_m: piles.center.x, level_m: piles.center.level },
     given: found.given.map(state => state_of(piles, state)),
     highest_allowable: found.limit.reached.map(state => state_of(piles, state)),
     limit: found.limit.obstacle.map(obstacle => limit_of(piles, obstacle)),

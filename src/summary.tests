@@ -54,7 +54,7 @@ fn expect_close(value: F64, expected: F64, percent: F64, slack: F64) {
 fn expect_same_as_model(described: Wall) {
   found = summary_of(described)
   state = found.given else panic("the wall stands under these loads")
-  model = frame_model.solve(described, found.center.x, found.center.level)
+  model = frame_model.solve(described, found.center.x_m, found.center.level_m)
   expect_close(state.cap.toward_canal_mm, model.toward_canal_mm, 1.0, 0.01)
   expect_close(state.cap.down_mm, model.down_mm, 1.0, 0.01)
   expect_close(state.cap.tilt_mrad, model.tilt_mrad, 1.0, 0.01)
