@@ -6,8 +6,8 @@ import ./climb { Obstacle }
 import ./group { Group, Piles }
 import ./loads
 
-// This is enough to try every choice from twelve decayed piles.
-pub const default_trials = 5000
+// This is enough to try every choice from ten decayed piles.
+pub const default_trials = 1024
 
 // Why the count is no higher.
 pub type End = none_left | fatal(lost: Piles, obstacle: Obstacle) | out_of_trials
