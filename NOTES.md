@@ -16,3 +16,17 @@
 4. A failed pile appears once in the failure order, and carries nothing afterward.
 5. A wall is refused unless the soil layers cover each pile's buried length without gaps or overlaps.
 6. The wall is never said to be able to lose more piles than it can, whichever decayed piles they are.
+
+## Other rules
+
+- A wall needs at least one pile, and a traffic load that isn't zero. Piles' names must differ.
+- A field that's unknown or out of its range is refused. The ranges catch wrong units, so a diameter is from 10 to 5,000 mm. A pile that's gone is left out of the file.
+- Layers may come in any order, and may have gaps or overlaps where no pile passes through them.
+- A pile whose head is below the ground is buried from its head.
+- A tip that's exactly on a boundary bears on the layer with the lower tip limit. Soil never pulls on a tip.
+- The soil acts on a pile's remaining diameter, and not on its decayed shell.
+- If several piles fail within the same thousandth of load, the one with the highest usage goes first, and of equals the first in the file.
+- The order of failure ends when the wall has no balance, so the last piles may not be in it.
+- The traffic is raised to at most a million times what's given.
+- If there's no balance under the given load, the report shows the forces under the highest allowable one.
+- Losses are counted only for a wall that's allowable with all of its piles.
