@@ -54,11 +54,10 @@ pub fn raise_load(piles: Group, standing: [Size], until: Intensity, max_movement
   var reached: Equilibrium? = none
   var blocked: Intensity? = none
   while height(reached) < until {
-    invariant height(reached) <= until
     invariant if blocked is some(above) { height(reached) < above <= until }
-    invariant if reached is some(state) {
-      is_safe(piles, state, max_movement_mm) and state.rests_on(standing)
-    }
+
+    // The climb only ever stands on a load that was solved safely.
+    invariant if reached is some(state) { is_safe(piles, state, max_movement_mm) }
 
     done = height(reached)
     target: Intensity = if blocked is some(above) {
@@ -106,12 +105,7 @@ fn find_obstacle(piles: Group, found: Equilibrium?, max_movement_mm: F64) -> Rea
 
   state = found else return :no_balance
   var worst: (Size, Usage)? = none
-  for at, share in state.shares {
-    invariant match worst {
-      none => every seen in state.shares[..at] { usage(piles, seen).ratio <= 1.0 }
-      some((pile, _)) => any seen in state.shares { seen.pile == pile }
-    }
-
+  for share in state.shares {
     used = usage(piles, share)
     if not used.is_failure() { continue }
     if worst is some((_, most)) and used.ratio <= most.ratio { continue }

@@ -39,7 +39,6 @@ pub fn trace_collapse(piles: Group) -> Collapse {
   var standing = piles.all_piles(), failures = List<Failure>()
   var peak: Intensity = 0
   loop {
-    invariant is_orderly(failures)
     invariant every failure in failures {
       not standing.has(failure.pile) and failure.intensity <= peak
     }

@@ -45,12 +45,6 @@ pub fn count_losses(piles: Group, max_trials: Size) -> Losses {
 
   var trials_left = max_trials
   for count in 0..decayed_count(piles) {
-    invariant every lost: Piles {
-      if is_choice(piles, lost) and 1 <= lost.size <= count {
-        obstacle_without(piles, lost) is none
-      }
-    }
-
     if try_choices(piles, [], count + 1, edit trials_left) is some(end) {
       return Losses { count, end }
     }

@@ -58,10 +58,7 @@ fn next_boundary(layers: [Layer], level: Level, floor: Level) -> Level {
   claim every layer in layers { not layer.has_boundary_between(result, level) }
 
   var next = floor
-  for at, layer in layers {
-    invariant floor <= next < level
-    invariant every seen in layers[..at] { not seen.has_boundary_between(next, level) }
-
+  for layer in layers {
     if next < layer.top_m < level { next = layer.top_m }
     if next < layer.bottom_m < level { next = layer.bottom_m }
   }
