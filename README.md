@@ -64,5 +64,5 @@ Checked on every solution, and proved never to be skipped for a load that's call
 Only tested:
 - The mechanics, including the sums in those checks and the test for stability. They're compared with textbook formulas, with statics, and with a separately written frame model, which agrees to 1% in movement and axial force and to 2% in moment.
 - That the iteration finds a balance where there is one. If it misses one, the load isn't allowable.
-- That the first failure is found. Loads are tried a quarter of the permanent load or of the traffic apart, so trouble that came and went within one such step would be missed.
+- That the first failure is found. Loads are tried in steps of a quarter of the permanent load or of the traffic, which lengthen beyond the given load, so trouble that came and went within one such step would be missed.
 - Turning the results into the report, the JSON and the exit code.

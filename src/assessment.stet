@@ -19,6 +19,7 @@ pub fn assess(piles: Group, max_trials: Size = losses.default_trials) -> Assessm
     result.given is some(state)
       and state.intensity == loads.as_given
       and state.shares.size == piles.wall.piles.size
+      and (every at, share in state.shares { share.pile == at })
       and climb.is_safe(piles, state, piles.wall.max_movement_mm)
   }
 

@@ -3,7 +3,7 @@
 // Losing a pile can also relieve its neighbors, so no choice of piles stands for another, and all
 // of them are tried: every single pile, then every pair, and so on.
 import ./climb { Obstacle }
-import ./group { Group, Piles }
+import ./group { Equilibrium, Group, Piles }
 import ./loads
 
 // This is enough to try every choice from ten decayed piles.
@@ -16,8 +16,23 @@ pub data Losses { count: Size, end: End }
 
 // What keeps the wall from carrying the given load without these piles, if anything.
 pub fn obstacle_without(piles: Group, lost: [Size]) -> Obstacle? {
+  claim if result is none {
+    any state: Equilibrium { carries_without(piles, lost, state) }
+  }
+
   standing = piles.all_piles().filter(pile => not lost.has(pile))
-  climb.raise_load(piles, standing, loads.as_given, piles.wall.max_movement_mm).obstacle
+  run = climb.raise_load(piles, standing, loads.as_given, piles.wall.max_movement_mm)
+  prove if run.obstacle is none {
+    run.reached is some(state) and carries_without(piles, lost, state)
+  }
+
+  run.obstacle
+}
+
+pub spec fn carries_without(piles: Group, lost: [Size], state: Equilibrium) -> Bool {
+  state.intensity == loads.as_given
+    and climb.is_safe(piles, state, piles.wall.max_movement_mm)
+    and every share in state.shares { not lost.has(share.pile) }
 }
 
 // Some of the decayed piles, in the order of the file.
