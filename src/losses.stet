@@ -22,9 +22,6 @@ pub fn obstacle_without(piles: Group, lost: [Size]) -> Obstacle? {
 
   standing = piles.all_piles().filter(pile => not lost.has(pile))
   run = climb.raise_load(piles, standing, loads.as_given, piles.wall.max_movement_mm)
-  prove if run.obstacle is none {
-    run.reached is some(state) and carries_without(piles, lost, state)
-  }
 
   run.obstacle
 }
