@@ -29,7 +29,7 @@ pub fn assess(piles: Group, max_trials: Size = losses.default_trials) -> Assessm
   }
 
   // The forces that are reported balance the load, and none is on a pile that has failed.
-  claim if result.given is some(state) { piles.is_converged(state) }
+  claim if result.given is some(state) { piles.is_solution(state) }
   claim if not result.is_allowable {
     every failure in result.collapse.failures {
       if failure.intensity <= loads.as_given { collapse.is_absent(failure.pile, result.given) }

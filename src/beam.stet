@@ -47,6 +47,26 @@ fn lateral_matrix(sway: F64, coupling: F64, near: F64, far: F64) -> Matrix {
 
 pub fn Beam.at_rest(self) -> Shape { List.filled(@mesh.nodes.size * node_size, 0.0) }
 
+// The shape is one of this pile, whose head has moved by just `head`. A pinned head turns freely.
+pub spec fn Beam.has_head_at(self, shape: Shape, head: Triple) -> Bool {
+  first = shape.size - node_size
+  shape.size == (@mesh.elements.size + 1) * node_size
+    and identical(shape[first + along], head[along])
+    and identical(shape[first + across], head[across])
+    and (@joint is :pinned or identical(shape[first + turning], head[turning]))
+}
+
+pub fn Beam.place_head(self, edit shape: Shape, head: Triple) {
+  require shape.size == (@mesh.elements.size + 1) * node_size
+
+  claim @has_head_at(shape, head)
+
+  first = shape.size - node_size
+  shape[first + along] = head[along]
+  shape[first + across] = head[across]
+  if @joint is :fixed { shape[first + turning] = head[turning] }
+}
+
 // How many unknowns the cap doesn't hold. They come first, and include a pinned head's rotation.
 fn Beam.free_count(self) -> Int { @mesh.elements.size * node_size + Int(@joint is :pinned) }
 

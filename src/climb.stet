@@ -32,7 +32,7 @@ spec fn is_within_limits(piles: Group, state: Equilibrium, max_movement_mm: F64)
 }
 
 pub spec fn is_safe(piles: Group, state: Equilibrium, max_movement_mm: F64) -> Bool {
-  piles.is_converged(state) and is_within_limits(piles, state, max_movement_mm)
+  piles.is_solution(state) and is_within_limits(piles, state, max_movement_mm)
 }
 
 // Goes up in strides, and bisects a stride that meets an obstacle. Newton's method may miss a

@@ -65,7 +65,7 @@ pub fn Collapse.state_at(self, piles: Group, intensity: Intensity) -> Equilibriu
     if failure.intensity <= intensity { is_absent(failure.pile, result) }
   }
 
-  claim if result is some(state) { piles.is_converged(state) and state.intensity == intensity }
+  claim if result is some(state) { piles.is_solution(state) and state.intensity == intensity }
 
   standing = piles.all_piles().filter(pile => not @has_failed(pile, intensity))
   run = climb.raise_load(piles, standing, intensity, F64.infinity())

@@ -84,6 +84,19 @@ pub fn Group.is_converged(self, state: Equilibrium) -> Bool {
   loads.magnitude(unbalanced) + imbalance <= tolerance * @loads.size_at(state.intensity)
 }
 
+// The pile's head is where the cap puts it, and its forces are those that its shape gives.
+pub spec fn Group.follows_cap(self, share: Share, cap: Triple) -> Bool {
+  member = @members.get(share.pile) else return false
+  member.beam.has_head_at(share.shape, member.head_movement(cap))
+    and identical(share.head_force, member.beam.reduce(share.shape).force)
+    and identical(share.imbalance, member.beam.reduce(share.shape).imbalance)
+}
+
+// The cap's movement, the piles' shapes and their forces belong together, and balance the load.
+pub spec fn Group.is_solution(self, state: Equilibrium) -> Bool {
+  (every share in state.shares { @follows_cap(share, state.cap) }) and @is_converged(state)
+}
+
 // Looks for a stable balance on the standing piles, by Newton's method. It starts from `near`,
 // which rests on the same piles, or else from rest.
 pub fn Group.balance(
@@ -93,7 +106,7 @@ pub fn Group.balance(
   near: Equilibrium?,
 ) -> Equilibrium? {
   claim if result is some(state) {
-    @is_converged(state) and state.intensity == intensity and state.rests_on(standing)
+    @is_solution(state) and state.intensity == intensity and state.rests_on(standing)
   }
 
   var cap = near?.cap else [0.0; 3]
@@ -104,15 +117,14 @@ pub fn Group.balance(
   }
 
   for _ in 0..max_iterations {
-    reduced = List.filled_by(standing.size, at => @members[standing[at]].beam.reduce(shapes[at]))
-    step = try @cap_step(standing, reduced, @loads.at(intensity))
-    shares = List.filled_by(standing.size, at => Share {
-      pile: standing[at],
-      shape: shapes[at],
-      head_force: reduced[at].force,
-      imbalance: reduced[at].imbalance,
-    })
+    var shares = List<Share>(), reduced = List<Reduced>()
+    for at, pile in standing {
+      (share, near_shape) = @attach(pile, edit shapes[at], cap)
+      shares.push(share)
+      reduced.push(near_shape)
+    }
 
+    step = try @cap_step(standing, reduced, @loads.at(intensity))
     found = Equilibrium { intensity, cap, shares }
     if @is_converged(found) { return found }
 
@@ -123,6 +135,17 @@ pub fn Group.balance(
   }
 
   none
+}
+
+// Puts a pile's head on the cap, and works out what it carries there. A step of Newton's method
+// moves the two together, but only to within rounding.
+fn Group.attach(self, pile: Size, edit shape: Shape, cap: Triple) -> (Share, Reduced) {
+  claim result.0.pile == pile and @follows_cap(result.0, cap)
+
+  member = @members[pile]
+  member.beam.place_head(edit shape, member.head_movement(cap))
+  reduced = member.beam.reduce(shape)
+  (Share { pile, shape, head_force: reduced.force, imbalance: reduced.imbalance }, reduced)
 }
 
 // Returns the correction to the cap's movement, or none if the piles don't hold the cap stably.
