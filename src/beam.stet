@@ -180,6 +180,7 @@ pub type Reduced {
   pub readonly force: Triple,            // what the cap exerts on the head
   pub readonly corrected_force: Triple,  // the same, once the imbalance has been corrected
   pub readonly stiffness: [Triple; node_size],
+  pub readonly is_stable: Bool,  // whether it would return to this shape, with its head held still
   equations: Equations,
   first_held: Int,
 }
@@ -201,7 +202,8 @@ pub fn Beam.reduce(self, shape: Shape) -> Reduced {
     }
   }
 
-  Reduced { imbalance, force, corrected_force, stiffness, equations, first_held }
+  is_stable = equations.has_positive_pivots(@free_count())
+  Reduced { imbalance, force, corrected_force, stiffness, is_stable, equations, first_held }
 }
 
 fn head_force(equations: Equations, first_held: Int) -> Triple {

@@ -32,7 +32,9 @@ spec fn is_within_limits(piles: Group, state: Equilibrium, max_movement_mm: F64)
 }
 
 pub spec fn is_safe(piles: Group, state: Equilibrium, max_movement_mm: F64) -> Bool {
-  piles.is_solution(state) and is_within_limits(piles, state, max_movement_mm)
+  piles.is_solution(state)
+    and piles.is_stable(state)
+    and is_within_limits(piles, state, max_movement_mm)
 }
 
 // Goes up in strides, and bisects a stride that meets an obstacle. Newton's method may miss a
@@ -96,7 +98,9 @@ fn next_stride(done: Intensity) -> Int {
 // If several piles fail at once, this names the one that's furthest gone, or the first of equals.
 fn find_obstacle(piles: Group, found: Equilibrium?, max_movement_mm: F64) -> Reason? {
   claim if result is none {
-    found is some(state) and is_within_limits(piles, state, max_movement_mm)
+    found is some(state)
+      and is_within_limits(piles, state, max_movement_mm)
+      and every share in state.shares { share.is_stable }
   }
 
   claim if result is some(:pile_fails(pile, _)) {
@@ -113,5 +117,6 @@ fn find_obstacle(piles: Group, found: Equilibrium?, max_movement_mm: F64) -> Rea
   }
 
   if worst is some((pile, used)) { return :pile_fails(pile, used.mode) }
+  if not state.shares.all(share => share.is_stable) { return :no_balance }
   if movement_mm(piles, state) <= max_movement_mm { none } else { :moves_too_far }
 }

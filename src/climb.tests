@@ -62,3 +62,11 @@ test "a stride that Newton's method can't take is split, and the climb goes on" 
   expect height(loaded) == 1000 and piles.balance([0, 1], 1250, loaded) is none
   expect raise_load(piles, [0, 1], loads.as_given, 100.0).obstacle is none
 }
+
+test "a balance with an unstable pile is no balance, whatever its usage" {
+  piles = Group(two_piles(0.0, 100.0))
+  var state = piles.balance([0, 1], loads.as_given, none) else panic("it should balance")
+  expect find_obstacle(piles, state, 100.0) is none
+  state.shares[each(0, 1)].is_stable = false
+  expect find_obstacle(piles, state, 100.0) == :no_balance
+}

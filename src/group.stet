@@ -59,8 +59,15 @@ pub type Piles = List<Size>
 
 pub fn Group.all_piles(self) -> Piles { List.filled_by(@wall.piles.size, pile => pile) }
 
-// What one pile carries.
-pub data Share { pile: Size, shape: Shape, head_force: Triple, imbalance: F64 }
+// What one pile carries. All that comes after `shape` is worked out from it, by `Beam.reduce`.
+pub data Share {
+  pile: Size,
+  shape: Shape,
+  head_force: Triple,
+  imbalance: F64,
+  stiffness: [Triple; 3],
+  is_stable: Bool,
+}
 
 // `cap` is the cap's movement toward the canal, its settlement, and its tilt toward the canal.
 pub data Equilibrium { intensity: Intensity, cap: Triple, shares: List<Share> }
@@ -84,12 +91,30 @@ pub fn Group.is_converged(self, state: Equilibrium) -> Bool {
   loads.magnitude(unbalanced) + imbalance <= tolerance * @loads.size_at(state.intensity)
 }
 
-// The pile's head is where the cap puts it, and its forces are those that its shape gives.
+// The piles push the cap back, whichever way it's nudged.
+pub fn Group.holds_cap(self, state: Equilibrium) -> Bool {
+  var equations = @cap_equations(state.shares)
+  diagonal = [equations.entry(0, 0), equations.entry(1, 1), equations.entry(2, 2)]
+  equations.eliminate(3)
+
+  // The pivot of a mechanism, such as a cap on one hinge, is rounding noise of either sign.
+  every axis in 0..3 { equations.entry(axis, axis) > 1e-10 * diagonal[axis].abs() }
+}
+
+// The whole wall's stiffness is positive definite just when both of these hold.
+pub spec fn Group.is_stable(self, state: Equilibrium) -> Bool {
+  @holds_cap(state) and every share in state.shares { share.is_stable }
+}
+
+// The pile's head is where the cap puts it, and the rest of the share is what its shape gives.
 pub spec fn Group.follows_cap(self, share: Share, cap: Triple) -> Bool {
   member = @members.get(share.pile) else return false
+  reduced = member.beam.reduce(share.shape)
   member.beam.has_head_at(share.shape, member.head_movement(cap))
-    and identical(share.head_force, member.beam.reduce(share.shape).force)
-    and identical(share.imbalance, member.beam.reduce(share.shape).imbalance)
+    and identical(share.head_force, reduced.force)
+    and identical(share.imbalance, reduced.imbalance)
+    and identical(share.stiffness, reduced.stiffness)
+    and share.is_stable == reduced.is_stable
 }
 
 // The cap's movement, the piles' shapes and their forces belong together, and balance the load.
@@ -97,8 +122,8 @@ pub spec fn Group.is_solution(self, state: Equilibrium) -> Bool {
   (every share in state.shares { @follows_cap(share, state.cap) }) and @is_converged(state)
 }
 
-// Looks for a stable balance on the standing piles, by Newton's method. It starts from `near`,
-// which rests on the same piles, or else from rest.
+// Looks for a balance on the standing piles, by Newton's method. It starts from `near`, which rests
+// on the same piles, or else from rest. A pile in it may be unstable, so that it's seen to buckle.
 pub fn Group.balance(
   self,
   standing: [Size],
@@ -106,7 +131,10 @@ pub fn Group.balance(
   near: Equilibrium?,
 ) -> Equilibrium? {
   claim if result is some(state) {
-    @is_solution(state) and state.intensity == intensity and state.rests_on(standing)
+    @is_solution(state)
+      and @holds_cap(state)
+      and state.intensity == intensity
+      and state.rests_on(standing)
   }
 
   var cap = near?.cap else [0.0; 3]
@@ -124,10 +152,11 @@ pub fn Group.balance(
       reduced.push(near_shape)
     }
 
-    step = try @cap_step(standing, reduced, @loads.at(intensity))
     found = Equilibrium { intensity, cap, shares }
+    if not @holds_cap(found) { return none }
     if @is_converged(found) { return found }
 
+    step = @cap_step(found, reduced)
     for axis in 0..3 { cap[axis] += step[axis] }
     for at, pile in standing {
       reduced[at].correct(edit shapes[at], @members[pile].head_movement(step))
@@ -145,29 +174,39 @@ fn Group.attach(self, pile: Size, edit shape: Shape, cap: Triple) -> (Share, Red
   member = @members[pile]
   member.beam.place_head(edit shape, member.head_movement(cap))
   reduced = member.beam.reduce(shape)
-  (Share { pile, shape, head_force: reduced.force, imbalance: reduced.imbalance }, reduced)
+  share = Share {
+    pile,
+    shape,
+    head_force: reduced.force,
+    imbalance: reduced.imbalance,
+    stiffness: reduced.stiffness,
+    is_stable: reduced.is_stable,
+  }
+
+  (share, reduced)
 }
 
-// Returns the correction to the cap's movement, or none if the piles don't hold the cap stably.
-fn Group.cap_step(self, standing: [Size], reduced: [Reduced], load: Resultant) -> Triple? {
+// The piles' stiffness against the cap's movement, with no load yet.
+fn Group.cap_equations(self, shares: [Share]) -> Equations {
   var equations = Equations.new(3)
-  equations.loads = copy load[..]
-  for at, pile in standing {
-    member = @members[pile]
-    equations.add_block(0, member.cap_stiffness(reduced[at].stiffness))
-    for axis, force in member.resultant(reduced[at].corrected_force) {
+  for share in shares {
+    equations.add_block(0, @members[share.pile].cap_stiffness(share.stiffness))
+  }
+
+  equations
+}
+
+// Returns the correction to the cap's movement.
+fn Group.cap_step(self, state: Equilibrium, reduced: [Reduced]) -> Triple {
+  var equations = @cap_equations(state.shares)
+  equations.loads = copy @loads.at(state.intensity)[..]
+  for at, share in state.shares {
+    for axis, force in @members[share.pile].resultant(reduced[at].corrected_force) {
       equations.loads[axis] -= force
     }
   }
 
-  diagonal = [equations.entry(0, 0), equations.entry(1, 1), equations.entry(2, 2)]
   equations.eliminate(3)
-
-  // The pivot of a mechanism, such as a cap on one hinge, is rounding noise of either sign.
-  for axis in 0..3 {
-    if not (equations.entry(axis, axis) > 1e-10 * diagonal[axis].abs()) { return none }
-  }
-
   step = equations.substitute([])
   [step[0], step[1], step[2]]
 }

@@ -111,3 +111,25 @@ test "each head moves as a point of the rigid cap, even from a start in which it
   head = state.shares[1].shape.last_items(3)
   expect_near(head, [tilt, 0.5 * out + cos * down, cos * out - 0.5 * down], 1e-15)
 }
+
+fn rock() -> soil.Layer { uniform_soil(elastic(1e7), elastic(1e7), elastic(1e7)) }
+
+test "a straight pile is stable up to Euler's load, and not above it" {
+  thin = Pile { ..pile_at(0.0), ground_m: -8, tip_m: -9, diameter_mm: 60.0 }
+  (down_kn, is_stable) = each((1385.0, true), (1415.0, false))
+  wall = wall_on(rock(), [pile_at(-1.0), thin, pile_at(1.0)], [truck(0.0, down_kn)])
+  state = solve(wall) else panic("it should balance")
+  euler_load = 1.575
+  force = state.shares[1].head_force[along]
+  expect is_within_percent(force, euler_load, 2.0) and (force < euler_load) == is_stable
+  expect state.shares.map(share => share.is_stable) == [true, is_stable, true]
+}
+
+test "piles don't hold the cap if they give way in any one direction" {
+  wall = wall_on(firm_soil(), [Pile { ..pile_at(0.0), joint: :fixed }], [truck(0.5, 2.0)])
+  var state = solve(wall) else panic("it should balance")
+  expect Group(wall).holds_cap(state)
+  axis = each(0..3)
+  state.shares[0].stiffness[axis][axis] *= each(-1.0, 0.0, F64.nan())
+  expect not Group(wall).holds_cap(state)
+}
