@@ -1,7 +1,7 @@
 // The verdict on a wall, and everything else that's worked out about it.
 import ./climb { Climb }
 import ./collapse { Collapse }
-import ./group { Equilibrium, Group }
+import ./group { Equilibrium, Group, Piles }
 import ./loads
 import ./losses { Losses }
 
@@ -38,6 +38,22 @@ pub fn assess(piles: Group, max_trials: Size = losses.default_trials) -> Assessm
 
   claim collapse.is_orderly(result.collapse.failures)
   claim (result.losses is not none) == result.is_allowable
+
+  // The wall carries the given load without any choice of as many piles as it's said to spare.
+  claim if result.losses is some(counted) {
+    counted.count <= losses.decayed_count(piles) and every lost: Piles {
+      if losses.is_choice(piles, lost) and 1 <= lost.size <= counted.count {
+        losses.obstacle_without(piles, lost) is none and losses.survives(piles, lost)
+      }
+    }
+  }
+
+  // A choice that it can't lose has one pile more, and does meet the obstacle that's named.
+  claim if result.losses is some(counted) and counted.end is :fatal(lost, obstacle) {
+    losses.is_choice(piles, lost)
+      and lost.size == counted.count + 1
+      and losses.obstacle_without(piles, lost) == obstacle
+  }
 
   max_movement_mm = piles.wall.max_movement_mm
   traced = collapse.trace_collapse(piles)

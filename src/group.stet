@@ -59,6 +59,14 @@ pub type Piles = List<Size>
 
 pub fn Group.all_piles(self) -> Piles { List.filled_by(@wall.piles.size, pile => pile) }
 
+pub fn Group.piles_without(self, gone: [Size]) -> Piles {
+  claim every state: Equilibrium {
+    if state.rests_on(result) { @stands_without(gone, state) }
+  }
+
+  @all_piles().filter(pile => not gone.has(pile))
+}
+
 // What one pile carries. All that comes after `shape` is worked out from it, by `Beam.reduce`.
 pub data Share {
   pile: Size,
@@ -75,6 +83,18 @@ pub data Equilibrium { intensity: Intensity, cap: Triple, shares: List<Share> }
 // Only a pile that has a share carries anything.
 pub spec fn Equilibrium.rests_on(self, standing: [Size]) -> Bool {
   @shares.size == standing.size and every at, share in @shares { share.pile == standing[at] }
+}
+
+// The piles that are gone carry nothing, and each of the wall's others stands exactly once.
+pub spec fn Group.stands_without(self, gone: [Size], state: Equilibrium) -> Bool {
+  shares = state.shares
+  (every share in shares { share.pile < @wall.piles.size and not gone.has(share.pile) })
+    and (every pile in 0..@wall.piles.size {
+      gone.has(pile) or any share in shares { share.pile == pile }
+    })
+    and every later in 0..shares.size {
+      every earlier in 0..later { shares[earlier].pile != shares[later].pile }
+    }
 }
 
 // The forces that are left over, on the cap and along all the piles, are negligible. This is false

@@ -16,11 +16,9 @@ pub data Losses { count: Size, end: End }
 
 // What keeps the wall from carrying the given load without these piles, if anything.
 pub fn obstacle_without(piles: Group, lost: [Size]) -> Obstacle? {
-  claim if result is none {
-    any state: Equilibrium { carries_without(piles, lost, state) }
-  }
+  claim if result is none { survives(piles, lost) }
 
-  standing = piles.all_piles().filter(pile => not lost.has(pile))
+  standing = piles.piles_without(lost)
   run = climb.raise_load(piles, standing, loads.as_given, piles.wall.max_movement_mm)
 
   run.obstacle
@@ -29,7 +27,11 @@ pub fn obstacle_without(piles: Group, lost: [Size]) -> Obstacle? {
 pub spec fn carries_without(piles: Group, lost: [Size], state: Equilibrium) -> Bool {
   state.intensity == loads.as_given
     and climb.is_safe(piles, state, piles.wall.max_movement_mm)
-    and every share in state.shares { not lost.has(share.pile) }
+    and piles.stands_without(lost, state)
+}
+
+pub spec fn survives(piles: Group, lost: [Size]) -> Bool {
+  any state: Equilibrium { carries_without(piles, lost, state) }
 }
 
 // Some of the decayed piles, in the order of the file.
@@ -45,7 +47,7 @@ pub fn decayed_count(piles: Group) -> Size { piles.wall.piles.count(pile => not 
 pub fn count_losses(piles: Group, max_trials: Size) -> Losses {
   claim every lost: Piles {
     if is_choice(piles, lost) and 1 <= lost.size <= result.count {
-      obstacle_without(piles, lost) is none
+      obstacle_without(piles, lost) is none and survives(piles, lost)
     }
   }
 
@@ -54,6 +56,9 @@ pub fn count_losses(piles: Group, max_trials: Size) -> Losses {
       and lost.size == result.count + 1
       and obstacle_without(piles, lost) == obstacle
   }
+
+  claim result.count <= decayed_count(piles)
+  claim (result.end is :none_left) == (result.count == decayed_count(piles))
 
   var trials_left = max_trials
   for count in 0..decayed_count(piles) {
@@ -77,7 +82,7 @@ fn try_choices(piles: Group, chosen: [Size], size: Size, edit trials_left: Size)
   claim if result is none {
     every lost: Piles {
       if is_choice(piles, lost) and extends(lost, chosen, size) {
-        obstacle_without(piles, lost) is none
+        obstacle_without(piles, lost) is none and survives(piles, lost)
       }
     }
   }
@@ -85,6 +90,8 @@ fn try_choices(piles: Group, chosen: [Size], size: Size, edit trials_left: Size)
   claim if result is some(:fatal(lost, obstacle)) {
     is_choice(piles, lost) and lost.size == size and obstacle_without(piles, lost) == obstacle
   }
+
+  claim result is not some(:none_left)
 
   if chosen.size == size {
     if trials_left == 0 { return :out_of_trials }
@@ -96,7 +103,7 @@ fn try_choices(piles: Group, chosen: [Size], size: Size, edit trials_left: Size)
   for next in first..piles.wall.piles.size {
     invariant every lost: Piles {
       if is_choice(piles, lost) and extends(lost, chosen, size) and lost[chosen.size] < next {
-        obstacle_without(piles, lost) is none
+        obstacle_without(piles, lost) is none and survives(piles, lost)
       }
     }
 
