@@ -23,9 +23,17 @@ pub fn assess(piles: Group, max_trials: Size = losses.default_trials) -> Assessm
       and climb.is_safe(piles, state, piles.wall.max_movement_mm)
   }
 
+  // So was the highest allowable load, which reaches the given load just when that's allowable.
   claim if result.limit.reached is some(state) {
-    climb.is_safe(piles, state, piles.wall.max_movement_mm)
-      and (result.is_allowable or state.intensity < loads.as_given)
+    climb.is_safe(piles, state, piles.wall.max_movement_mm) and piles.stands_without([], state)
+  }
+
+  claim result.is_allowable == (climb.height(result.limit.reached) >= loads.as_given)
+
+  // What's said to limit the load happens a thousandth above it.
+  claim match result.limit.obstacle {
+    none => climb.height(result.limit.reached) == loads.highest
+    some(obstacle) => climb.height(result.limit.reached) + 1 == obstacle.intensity
   }
 
   // The forces that are reported balance the load, and none is on a pile that has failed.
@@ -63,7 +71,7 @@ pub fn assess(piles: Group, max_trials: Size = losses.default_trials) -> Assessm
     return Assessment { is_allowable: false, limit: run, given, collapse: traced, losses: none }
   }
 
-  limit = climb.raise_load(piles, piles.all_piles(), loads.highest, max_movement_mm)
+  limit = climb.raise_load(piles, piles.all_piles(), loads.highest, max_movement_mm, run.reached)
   counted = losses.count_losses(piles, max_trials)
   Assessment { is_allowable: true, limit, given: run.reached, collapse: traced, losses: counted }
 }

@@ -39,13 +39,24 @@ pub spec fn is_safe(piles: Group, state: Equilibrium, max_movement_mm: F64) -> B
 
 // Goes up in strides, and bisects a stride that meets an obstacle. Newton's method may miss a
 // balance that's far away, so an obstacle counts only once it's been met from a thousandth below.
-pub fn raise_load(piles: Group, standing: [Size], until: Intensity, max_movement_mm: F64) -> Climb {
-  require until > 0
+// It begins from rest, or goes on from `start`, which an earlier climb reached.
+pub fn raise_load(
+  piles: Group,
+  standing: [Size],
+  until: Intensity,
+  max_movement_mm: F64,
+  start: Equilibrium? = none,
+) -> Climb {
+  require until > 0 and until >= height(start)
+  proved require if start is some(state) {
+    is_safe(piles, state, max_movement_mm) and state.rests_on(standing)
+  }
 
   claim if result.reached is some(state) {
     is_safe(piles, state, max_movement_mm) and state.rests_on(standing)
   }
 
+  claim height(result.reached) >= height(start)
   claim match result.obstacle {
     none => height(result.reached) == until
     some(obstacle) => height(result.reached) + 1 == obstacle.intensity <= until
@@ -53,7 +64,7 @@ pub fn raise_load(piles: Group, standing: [Size], until: Intensity, max_movement
 
   claim if result.obstacle?.reason is some(:pile_fails(pile, _)) { standing.has(pile) }
 
-  var reached: Equilibrium? = none
+  var reached = start
   var blocked: Intensity? = none
   while height(reached) < until {
     invariant if blocked is some(above) { height(reached) < above <= until }

@@ -70,3 +70,10 @@ test "a balance with an unstable pile is no balance, whatever its usage" {
   state.shares[each(0, 1)].is_stable = false
   expect find_obstacle(piles, state, 100.0) == :no_balance
 }
+
+test "a climb that goes on from an earlier one meets the same obstacle" {
+  piles = Group(two_piles(200.0, 100.0))
+  start = raise_load(piles, [0, 1], each(1, 1234, loads.as_given, 3188), 100.0).reached
+  expect raise_load(piles, [0, 1], loads.highest, 100.0, start).obstacle
+    == Obstacle { intensity: 3189, reason: :pile_fails(1, :crushing) }
+}
