@@ -38,11 +38,14 @@ pub fn assess(piles: Group, max_trials: Size = losses.default_trials) -> Assessm
 
   // The forces that are reported balance the load, and none is on a pile that has failed.
   claim if result.given is some(state) { piles.is_solution(state) }
-  claim if not result.is_allowable {
-    every failure in result.collapse.failures {
-      if failure.intensity <= loads.as_given { collapse.is_absent(failure.pile, result.given) }
-    }
+  claim every failure in result.collapse.failures {
+    if failure.intensity <= loads.as_given { collapse.is_absent(failure.pile, result.given) }
   }
+
+  // Nothing fails at or below a load that's allowable, and a failure that limits the load is first.
+  claim if result.is_allowable { result.collapse.is_above(loads.as_given) }
+  claim result.collapse.is_above(climb.height(result.limit.reached))
+  claim if result.limit.obstacle is some(obstacle) { result.collapse.begins_with(obstacle) }
 
   claim collapse.is_orderly(result.collapse.failures)
   claim (result.losses is not none) == result.is_allowable
@@ -64,14 +67,15 @@ pub fn assess(piles: Group, max_trials: Size = losses.default_trials) -> Assessm
   }
 
   max_movement_mm = piles.wall.max_movement_mm
-  traced = collapse.trace_collapse(piles)
   run = climb.raise_load(piles, piles.all_piles(), loads.as_given, max_movement_mm)
   if run.obstacle is not none {
+    traced = collapse.trace_collapse(piles, run)
     given = traced.state_at(piles, loads.as_given)
     return Assessment { is_allowable: false, limit: run, given, collapse: traced, losses: none }
   }
 
   limit = climb.raise_load(piles, piles.all_piles(), loads.highest, max_movement_mm, run.reached)
+  traced = collapse.trace_collapse(piles, limit)
   counted = losses.count_losses(piles, max_trials)
   Assessment { is_allowable: true, limit, given: run.reached, collapse: traced, losses: counted }
 }

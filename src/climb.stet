@@ -37,6 +37,18 @@ pub spec fn is_safe(piles: Group, state: Equilibrium, max_movement_mm: F64) -> B
     and is_within_limits(piles, state, max_movement_mm)
 }
 
+// What was reached is safe on these piles, and any obstacle is a thousandth above it.
+pub spec fn is_climb(piles: Group, standing: [Size], run: Climb, max_movement_mm: F64) -> Bool {
+  if run.reached is some(state)
+      and not (is_safe(piles, state, max_movement_mm) and state.rests_on(standing)) {
+    return false
+  }
+
+  obstacle = run.obstacle else return true
+  if obstacle.reason is :pile_fails(pile, _) and not standing.has(pile) { return false }
+  obstacle.intensity == height(run.reached) + 1
+}
+
 // Goes up in strides, and bisects a stride that meets an obstacle. Newton's method may miss a
 // balance that's far away, so an obstacle counts only once it's been met from a thousandth below.
 // It begins from rest, or goes on from `start`, which an earlier climb reached.

@@ -1,5 +1,5 @@
 // The order in which piles fail as the load rises.
-import ./climb
+import ./climb { Climb, Obstacle }
 import ./group { Equilibrium, Group }
 import ./loads { Intensity }
 import ./strength { Mode }
@@ -30,26 +30,70 @@ pub spec fn is_orderly(failures: [Failure]) -> Bool {
   }
 }
 
+// Up to and including this load, no pile fails and the wall has a balance.
+pub spec fn Collapse.is_above(self, intensity: Int) -> Bool {
+  (every failure in @failures { failure.intensity > intensity })
+    and if @no_balance_at is some(end) { end > intensity } else { true }
+}
+
+// If this obstacle is a failure or a loss of balance, it's the first thing that happens.
+pub spec fn Collapse.begins_with(self, obstacle: Obstacle) -> Bool {
+  match obstacle.reason {
+    :pile_fails(pile, mode) => @failures.first() is some(first)
+      and first.pile == pile
+      and first.mode == mode
+      and first.intensity == obstacle.intensity
+    :no_balance => @failures.is_empty() and @no_balance_at == obstacle.intensity
+    :moves_too_far => true
+  }
+}
+
+// `intact` is a climb on all of the piles, within the wall's limit on movement. The order begins
+// where that ended, so the two can't disagree.
+//
 // After each failure, the piles that are left are loaded again from zero. Springs have no memory,
 // so that gives the same balance as handing them the lost pile's load. It also puts in order the
 // piles that can't take that load, which all fail at the same intensity.
-pub fn trace_collapse(piles: Group) -> Collapse {
+pub fn trace_collapse(piles: Group, intact: Climb) -> Collapse {
+  proved require climb.is_climb(piles, piles.all_piles(), intact, piles.wall.max_movement_mm)
+
   claim is_orderly(result.failures)
+  claim result.is_above(climb.height(intact.reached))
+  claim if intact.obstacle is some(obstacle) { result.begins_with(obstacle) }
 
   var standing = piles.all_piles(), failures = List<Failure>()
-  var peak: Intensity = 0
+  var peak = climb.height(intact.reached)
+  var run = if intact.obstacle?.reason == :moves_too_far {
+    climb.raise_load(piles, standing, loads.highest, F64.infinity(), intact.reached)
+  } else {
+    intact
+  }
+
   loop {
+    invariant climb.is_climb(piles, standing, run, F64.infinity())
+    invariant every failure in failures { failure.intensity > climb.height(intact.reached) }
+    invariant if failures.is_empty() {
+      peak == climb.height(intact.reached) <= climb.height(run.reached)
+        and (intact.obstacle?.reason == :moves_too_far or run.obstacle == intact.obstacle)
+    } else {
+      peak > climb.height(intact.reached)
+    }
+
+    invariant if not failures.is_empty() and intact.obstacle is some(first) {
+      Collapse { failures, no_balance_at: none }.begins_with(first)
+    }
+
     invariant every failure in failures {
       not standing.has(failure.pile) and failure.intensity <= peak
     }
 
-    run = climb.raise_load(piles, standing, loads.highest, F64.infinity())
     obstacle = run.obstacle else return Collapse { failures, no_balance_at: none }
     peak = max(peak, obstacle.intensity)
     match obstacle.reason {
       :pile_fails(pile, mode) => {
         failures.push(Failure { pile, mode, intensity: peak, before: run.reached })
         standing.retain(other => other != pile)
+        run = climb.raise_load(piles, standing, loads.highest, F64.infinity())
       }
       :no_balance => return Collapse { failures, no_balance_at: peak }
       :moves_too_far => panic("a balance is finite, and movement has no limit here")

@@ -15,6 +15,11 @@ fn on_rock(tips: [soil.Level]) -> Group {
   Group(wall_on(layer, piles, [truck(0.0, 100.0)]))
 }
 
+fn collapse_of(piles: Group) -> Collapse {
+  intact = climb.raise_load(piles, piles.all_piles(), loads.highest, piles.wall.max_movement_mm)
+  trace_collapse(piles, intact)
+}
+
 fn Collapse.order(self) -> List<Size> { @failures.map(failure => failure.pile) }
 
 // A short pile in the middle attracts load, and is crushed long before the four around it.
@@ -26,7 +31,7 @@ fn with_stub(traffic_kn: F64) -> Group {
 }
 
 test "a wall outlives its first failure, and then fails all at once" {
-  collapse = trace_collapse(with_stub(100.0))
+  collapse = collapse_of(with_stub(100.0))
   expect collapse.order().size == 3 and collapse.order()[0] == 4
   expect collapse.failures.all(failure => failure.mode is :crushing)
 
@@ -42,7 +47,7 @@ test "a wall outlives its first failure, and then fails all at once" {
 
 test "a failed pile carries nothing, and the others take its load" {
   piles = with_stub(800.0)
-  collapse = trace_collapse(piles)
+  collapse = collapse_of(piles)
   state = collapse.state_at(piles, loads.as_given) else panic("four piles carry it")
   expect state.shares.map(share => share.pile) == [0, 1, 2, 3]
   expect state.shares.all(share => share.head_force[along].is_near(200.0, 0.01))
@@ -50,7 +55,7 @@ test "a failed pile carries nothing, and the others take its load" {
 
 test "a pile stands until the very load at which it fails" {
   piles = with_stub(100.0)
-  collapse = trace_collapse(piles)
+  collapse = collapse_of(piles)
   first = collapse.failures[0].intensity
   expect collapse.state_at(piles, first - 1)?.shares.size == 5
   expect collapse.state_at(piles, first)?.shares.size == 4
@@ -60,12 +65,22 @@ test "a pile stands until the very load at which it fails" {
 test "a pile that has all but rotted away fails first, and doesn't end the analysis" {
   var wall = copy on_rock([-20]).wall
   wall.piles.push(Pile { ..pile_at(0.0), ground_m: -5, diameter_mm: 10.0 })
-  collapse = trace_collapse(Group(wall))
+  collapse = collapse_of(Group(wall))
   expect collapse.failures[0].pile == 2 and collapse.failures[0].mode is :buckling
   expect collapse.no_balance_at == 7284
 }
 
 test "nothing fails under a load that's too small to matter" {
-  collapse = trace_collapse(with_stub(1e-5))
+  collapse = collapse_of(with_stub(1e-5))
   expect collapse.failures.is_empty() and collapse.no_balance_at is none
+}
+
+test "the order of failure ignores the limit on movement" {
+  var wall = copy with_stub(100.0).wall
+  unlimited = collapse_of(Group(wall))
+  wall.max_movement_mm = each(0.01, 1.0, 5.0)
+  limited = collapse_of(Group(wall))
+  expect limited.failures.map(failure => failure.intensity)
+    == unlimited.failures.map(failure => failure.intensity)
+  expect limited.order()[0] == 4 and limited.no_balance_at == 13567
 }
