@@ -36,8 +36,20 @@ pub fn assess(piles: Group, max_trials: Size = losses.default_trials) -> Assessm
     some(obstacle) => climb.height(result.limit.reached) + 1 == obstacle.intensity
   }
 
-  // The forces that are reported balance the load, and none is on a pile that has failed.
-  claim if result.given is some(state) { piles.is_solution(state) }
+  // The forces that are reported balance their load, on just the piles that haven't failed.
+  claim if result.given is some(state) {
+    state.intensity == loads.as_given
+      and collapse.holds_without(piles, result.collapse.failed_by(loads.as_given), state)
+  }
+
+  claim every at, failure in result.collapse.failures {
+    collapse.held_before(piles, failure, result.collapse.failures[..at])
+  }
+
+  claim if result.collapse.no_balance_at is some(end) and end <= loads.as_given {
+    result.given is none
+  }
+
   claim every failure in result.collapse.failures {
     if failure.intensity <= loads.as_given { collapse.is_absent(failure.pile, result.given) }
   }

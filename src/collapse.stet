@@ -1,6 +1,6 @@
 // The order in which piles fail as the load rises.
 import ./climb { Climb, Obstacle }
-import ./group { Equilibrium, Group }
+import ./group { Equilibrium, Group, Piles }
 import ./loads { Intensity }
 import ./strength { Mode }
 
@@ -28,6 +28,18 @@ pub spec fn is_orderly(failures: [Failure]) -> Bool {
         and failures[earlier].intensity <= failures[later].intensity
     }
   }
+}
+
+// The state is safe, however far the cap has moved, and rests on just the piles that aren't gone.
+pub spec fn holds_without(piles: Group, gone: [Size], state: Equilibrium) -> Bool {
+  climb.is_safe(piles, state, F64.infinity()) and piles.stands_without(gone, state)
+}
+
+// Before this failure, a lower load was held by just the piles that hadn't failed earlier.
+pub spec fn held_before(piles: Group, failure: Failure, earlier: [Failure]) -> Bool {
+  state = failure.before else return true
+  state.intensity < failure.intensity
+    and holds_without(piles, earlier.map(each => each.pile), state)
 }
 
 // Up to and including this load, no pile fails and the wall has a balance.
@@ -58,6 +70,7 @@ pub fn trace_collapse(piles: Group, intact: Climb) -> Collapse {
   proved require climb.is_climb(piles, piles.all_piles(), intact, piles.wall.max_movement_mm)
 
   claim is_orderly(result.failures)
+  claim every at, failure in result.failures { held_before(piles, failure, result.failures[..at]) }
   claim result.is_above(climb.height(intact.reached))
   claim if intact.obstacle is some(obstacle) { result.begins_with(obstacle) }
 
@@ -71,6 +84,11 @@ pub fn trace_collapse(piles: Group, intact: Climb) -> Collapse {
 
   loop {
     invariant climb.is_climb(piles, standing, run, F64.infinity())
+    invariant every at, failure in failures { held_before(piles, failure, failures[..at]) }
+    invariant if run.reached is some(state) {
+      piles.stands_without(failures.map(failure => failure.pile), state)
+    }
+
     invariant every failure in failures { failure.intensity > climb.height(intact.reached) }
     invariant if failures.is_empty() {
       peak == climb.height(intact.reached) <= climb.height(run.reached)
@@ -92,7 +110,7 @@ pub fn trace_collapse(piles: Group, intact: Climb) -> Collapse {
     match obstacle.reason {
       :pile_fails(pile, mode) => {
         failures.push(Failure { pile, mode, intensity: peak, before: run.reached })
-        standing.retain(other => other != pile)
+        standing = piles.piles_without(failures.map(failure => failure.pile))
         run = climb.raise_load(piles, standing, loads.highest, F64.infinity())
       }
       :no_balance => return Collapse { failures, no_balance_at: peak }
@@ -109,13 +127,24 @@ pub fn Collapse.state_at(self, piles: Group, intensity: Intensity) -> Equilibriu
     if failure.intensity <= intensity { is_absent(failure.pile, result) }
   }
 
-  claim if result is some(state) { piles.is_solution(state) and state.intensity == intensity }
+  claim if result is some(state) {
+    state.intensity == intensity and holds_without(piles, @failed_by(intensity), state)
+  }
 
-  standing = piles.all_piles().filter(pile => not @has_failed(pile, intensity))
+  claim if @no_balance_at is some(end) and end <= intensity { result is none }
+
+  if @no_balance_at is some(end) and end <= intensity { return none }
+
+  standing = piles.piles_without(@failed_by(intensity))
   run = climb.raise_load(piles, standing, intensity, F64.infinity())
   if run.obstacle is none { run.reached } else { none }
 }
 
-fn Collapse.has_failed(self, pile: Size, intensity: Intensity) -> Bool {
-  @failures.any(failure => failure.pile == pile and failure.intensity <= intensity)
+pub fn Collapse.failed_by(self, intensity: Intensity) -> Piles {
+  claim every pile: Size {
+    result.has(pile)
+      == any failure in @failures { failure.pile == pile and failure.intensity <= intensity }
+  }
+
+  @failures.filter(failure => failure.intensity <= intensity).map(failure => failure.pile)
 }
