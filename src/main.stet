@@ -36,6 +36,15 @@ fn report_error(exit_code: u8, message: Str) -> u8 {
 }
 
 fn main() -> u8 {
+  claim before assessment.assess(assessed, _) {
+    wall.is_covered(assessed.wall) and wall.have_distinct_names(assessed.wall.piles)
+  }
+
+  // Apart from --help, it exits with 0 only if the load is allowable.
+  claim if result == 0 and cli.report never called {
+    any assessment.assess(_, _) returned verdict { verdict.is_allowable }
+  }
+
   options = cli.read<Options>("quay") catch e { return cli.report(e) }
   described = read_wall(options.file) catch e {
     return match e {

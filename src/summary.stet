@@ -62,8 +62,48 @@ pub Failure is Json { writes_null = true }
 pub Losses is Json { writes_null = true }
 pub Cause is Json { tag = :member("kind") }
 
+// Each pile has a row under its own name, with its own forces, or with none if it has no share.
+spec fn shows_state(shown: State, piles: Group, state: Equilibrium) -> Bool {
+  identical(shown.load, factors(state.intensity))
+    and shown.piles.size == piles.wall.piles.size
+    and every at, row in shown.piles {
+      row.name == piles.wall.piles[at].name and shows_share(row.forces, at, state.shares)
+    }
+}
+
+spec fn shows_share(shown: Forces?, pile: Int, shares: [Share]) -> Bool {
+  forces = shown else return every share in shares { share.pile != pile }
+  any share in shares {
+    share.pile == pile
+      and identical(forces.axial_kn, share.head_force[along])
+      and identical(forces.shear_kn, share.head_force[across])
+      and identical(forces.head_moment_knm, share.head_force[turning])
+  }
+}
+
+spec fn shows(shown: State?, piles: Group, found: Equilibrium?) -> Bool {
+  state = found else return shown is none
+  shown is some(rows) and shows_state(rows, piles, state)
+}
+
+spec fn shows_failure(shown: Failure, piles: Group, failure: collapse.Failure) -> Bool {
+  piles.wall.piles.get(failure.pile)?.name == shown.pile
+    and shown.mode == failure.mode
+    and identical(shown.load, factors(failure.intensity))
+    and shows(shown.before, piles, failure.before)
+}
+
 pub fn summarize(piles: Group, found: Assessment) -> Summary {
   claim result.allowable == found.is_allowable
+  claim shows(result.given, piles, found.given)
+  claim shows(result.highest_allowable, piles, found.limit.reached)
+  claim result.failures.size == found.collapse.failures.size
+    and every at, failure in found.collapse.failures {
+      shows_failure(result.failures[at], piles, failure)
+    }
+
+  claim result.losses?.can_lose == found.losses?.count
+  claim if found.losses?.end is some(:out_of_trials) { result.losses?.is_exact == false }
 
   Summary {
     wall: piles.wall.name,
@@ -94,6 +134,8 @@ fn limit_of(piles: Group, obstacle: Obstacle) -> Limit {
 }
 
 fn failure_of(piles: Group, failure: collapse.Failure) -> Failure {
+  claim shows_failure(result, piles, failure)
+
   Failure {
     pile: piles.wall.piles[failure.pile].name,
     mode: failure.mode,
@@ -121,6 +163,8 @@ fn losses_of(piles: Group, counted: losses.Losses) -> Losses {
 }
 
 fn state_of(piles: Group, state: Equilibrium) -> State {
+  claim shows_state(result, piles, state)
+
   var rows = piles.wall.piles.map(pile => PileState { name: pile.name, forces: none })
   for share in state.shares { rows[share.pile].forces = forces_of(piles, share) }
 

@@ -87,8 +87,15 @@ pub spec fn is_covered(wall: Wall) -> Bool {
   }
 }
 
+// The results name piles, so a name that's used twice would seem to fail twice.
+pub spec fn have_distinct_names(piles: [Pile]) -> Bool {
+  every later in 0..piles.size {
+    every earlier in 0..later { piles[earlier].name != piles[later].name }
+  }
+}
+
 pub fn parse(source: [u8]) -> Wall {
-  claim if succeeds { is_covered(result) }
+  claim if succeeds { is_covered(result) and have_distinct_names(result.piles) }
 
   wall = json.decode_strict<Wall>(source, accepts_non_finite: false)
   if wall.piles.is_empty() { fail Problem.no_piles }
@@ -102,8 +109,14 @@ pub fn parse(source: [u8]) -> Wall {
 }
 
 fn check_names(piles: [Pile]) {
+  claim succeeds == have_distinct_names(piles)
+
   var names = Set<Text>()
-  for pile in piles {
+  for at, pile in piles {
+    invariant every name: Text {
+      names.has(name) == any earlier in 0..at { piles[earlier].name == name }
+    }
+
     if names.has(pile.name) { fail Problem.repeated_name(pile.name) }
     names.add(pile.name)
   }
