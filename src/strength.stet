@@ -25,6 +25,12 @@ pub data Usage { ratio: F64, mode: Mode }
 pub fn Usage.is_failure(self) -> Bool { not (@ratio <= 1.0) }
 
 pub fn usage(pile: Beam, shape: Shape, timber: Timber) -> Usage {
+  // A pile passes only if its tip and every one of its sections do.
+  claim if result.ratio <= 1.0 {
+    tip_usage(shape[along], pile.sections(shape)[0].node.diameter).ratio <= 1.0
+      and every section in pile.sections(shape) { timber_usage(section, timber).ratio <= 1.0 }
+  }
+
   sections = pile.sections(shape)
   var worst = tip_usage(shape[along], sections[0].node.diameter)
   for section in sections { worst = worse(worst, timber_usage(section, timber)) }
@@ -32,7 +38,9 @@ pub fn usage(pile: Beam, shape: Shape, timber: Timber) -> Usage {
 }
 
 fn worse(a: Usage, b: Usage) -> Usage {
-  if b.ratio > a.ratio { b } else { a }
+  claim (result.ratio <= 1.0) == (a.ratio <= 1.0 and b.ratio <= 1.0)
+
+  if b.ratio > a.ratio or b.ratio.is_nan() { b } else { a }
 }
 
 fn tip_usage(sinking: F64, diameter: F64) -> Usage {
@@ -63,10 +71,14 @@ fn mpa(stress_kpa: F64) -> F64 { stress_kpa.abs() / 1000.0 }
 // Returns the usage by buckling if it's above `floor`. It's found by bisection and rounded up, to a
 // grid that has 1 on it, and a result of 2 means 2 or more.
 fn buckling_usage_above(floor: F64, pile: Beam, shape: Shape) -> Usage? {
-  if floor == 0.0 or floor >= 2.0 or not buckling_exceeds(floor, pile, shape) { return none }
+  claim if result is some(buckling) { buckling.ratio > floor }
+
+  if not (0.0 < floor < 2.0) or not buckling_exceeds(floor, pile, shape) { return none }
 
   var low = 0.0, high = 2.0
   for _ in 0..11 {
+    invariant 0.0 <= low <= 2.0 and floor < high <= 2.0
+
     middle = (low + high) / 2.0
     if middle <= floor or buckling_exceeds(middle, pile, shape) {
       low = middle

@@ -84,3 +84,11 @@ test "a stout buried pile is crushed before it buckles" {
   (found, force) = middle_usage(firm_soil(), pile_at(0.0), 600.0)
   expect force.is_near(200.0, 0.01) and found.is_about(2.0 / pi, :crushing)
 }
+
+test "a section whose forces aren't numbers fails the whole pile" {
+  pile = Group(wall_on(firm_soil(), [pile_at(0.0)])).members[0].beam
+  var shape = pile.at_rest()
+  expect not usage(pile, shape, timber).is_failure()
+  shape[shape.size / 2] = F64.nan()
+  expect usage(pile, shape, timber).is_failure()
+}
