@@ -1,9 +1,9 @@
 // A slow second opinion, which shares no code and no method with the solver. The whole wall is one
 // plane frame in global coordinates, with springs lumped at nodes 0.1 m apart in level. It's solved
-// as a dense matrix, again and again with secant stiffnesses.
+// as a sparse matrix, again and again with secant stiffnesses.
 import math { pi }
 import ./spring { Curve }
-import ./wall { Pile, Wall }
+import ./wall { Pile, Timber, Wall }
 
 // A movement, as a weighted sum of the frame's unknowns.
 type Terms = List<(Int, F64)>
@@ -15,26 +15,36 @@ fn minus(a: Terms, b: Terms) -> Terms { a + scaled(b, -1.0) }
 // x is toward the canal, z is up, and angles are counterclockwise.
 data Joint { x: Terms, z: Terms, angle: Terms }
 
-// `values` is the last solution. Each row of the matrix ends with its load.
-data Frame { values: List<F64>, rows: List<List<F64>> }
+// `values` is the last solution. The matrix is symmetric, so each row starts at the diagonal.
+data Frame { values: List<F64>, rows: List<Terms>, loads: List<F64> }
 
 fn Frame.new(take values: List<F64>) -> Frame {
-  Frame { rows: List.filled(values.size, List.filled(values.size + 1, 0.0)), values }
+  rows: List<Terms> = List.filled_by(values.size, at => [(at, 0.0)])
+  Frame { rows, loads: List.filled(values.size, 0.0), values }
 }
 
-fn Frame.value(self, terms: Terms) -> F64 {
+fn Frame.add_entry(edit self, row: Int, column: Int, amount: F64) {
+  if column < row { return }
+  if @rows[row].find_where(entry => entry.0 == column) is some(at) {
+    @rows[row][at].1 += amount
+  } else {
+    @rows[row].push((column, amount))
+  }
+}
+
+fn Frame.value(self, terms: [(Int, F64)]) -> F64 {
   var total = 0.0
   for (at, weight) in terms { total += weight * @values[at] }
   total
 }
 
 fn Frame.add_load(edit self, terms: Terms, force: F64) {
-  for (at, weight) in terms { @rows[at][@values.size] += weight * force }
+  for (at, weight) in terms { @loads[at] += weight * force }
 }
 
 fn Frame.add_spring(edit self, terms: Terms, stiffness: F64) {
   for (row, a) in terms {
-    for (column, b) in terms { @rows[row][column] += stiffness * a * b }
+    for (column, b) in terms { @add_entry(row, column, stiffness * a * b) }
   }
 }
 
@@ -43,24 +53,24 @@ fn Frame.add_soil(edit self, terms: Terms, curve: Curve, area: F64) {
   @add_spring(terms, area / (1.0 / curve.stiffness_kn_m3 + @value(terms).abs() / curve.limit_kpa))
 }
 
-fn Frame.solved(take self) -> List<F64> {
-  size = @values.size
-  for pivot in 0..size {
-    source = copy @rows[pivot]
-    columns = List.filled_by(size + 1 - pivot, at => pivot + at).filter(at => source[at] != 0.0)
-    for row in pivot + 1..size {
-      factor = @rows[row][pivot] / source[pivot]
-      if factor == 0.0 { continue }
-      for column in columns { @rows[row][column] -= factor * source[column] }
+fn Frame.eliminate(edit self) {
+  for pivot in 0..@rows.size {
+    others = copy @rows[pivot][1..]
+    for (row, coupling) in others {
+      factor = coupling / @rows[pivot][0].1
+      for (column, entry) in others { @add_entry(row, column, -factor * entry) }
+      @loads[row] -= factor * @loads[pivot]
     }
   }
+}
 
-  var values = List.filled(size, 0.0)
-  for row in reverse 0..size {
-    values[row] = (@rows[row][size] - math.dot(@rows[row][..size], values)) / @rows[row][row]
+fn Frame.solved(take self) -> List<F64> {
+  @eliminate()
+  for at in reverse 0..@rows.size {
+    @values[at] = (@loads[at] - @value(@rows[at][1..])) / @rows[at][0].1
   }
 
-  values
+  @values
 }
 
 // The cap's unknowns are the last three, and are taken at x = 0 and level 0.
@@ -84,7 +94,79 @@ fn diameter_at(pile: Pile, fraction: F64) -> F64 {
   (pile.diameter_mm * (1.0 - fraction) + tip * fraction) / 1000.0
 }
 
-pub data PileResult { compression: F64, peak_moment: F64 }
+// What decides whether a piece of a pile buckles. `support` is the soil's tangent stiffness.
+pub data Segment { length: F64, flexural: F64, tension: F64, support: F64 }
+
+// The first three are at the head. `usages` has the highest for each mode of failure, by its name.
+pub data PileResult {
+  compression: F64 = 0.0,
+  shear: F64 = 0.0,
+  head_moment: F64 = 0.0,
+  peak_moment: F64 = 0.0,
+  usages: Map<Text, F64> = Map(),
+  segments: List<Segment> = [],
+}
+
+pub fn PileResult.usage(self) -> F64 { @usages.values().max() else panic("a pile has a tip") }
+
+fn PileResult.note(edit self, mode: Str, usage: F64) {
+  edit highest = @usages.get_or_insert(mode, 0.0)
+  highest = max(highest, usage)
+}
+
+fn PileResult.check_section(
+  edit self,
+  timber: Timber,
+  diameter: F64,
+  tension: F64,
+  shear: F64,
+  moment: F64,
+) {
+  kn_per_mpa = 250.0 * pi * diameter * diameter
+  strength = if tension > 0.0 { timber.tension_mpa } else { timber.compression_mpa }
+  axial = tension.abs() / (strength * kn_per_mpa)
+  bending = moment.abs() / (timber.bending_mpa * kn_per_mpa * diameter / 8.0)
+
+  // Where the two parts are nearly equal, either may name the mode.
+  if bending > 0.95 * axial { @note("bending", axial + bending) }
+  if axial > 0.95 * bending {
+    @note(if tension > 0.0 { "tearing" } else { "crushing" }, axial + bending)
+  }
+
+  @note("shearing", shear.abs() / (0.75 * timber.shear_mpa * kn_per_mpa))
+  @peak_moment = max(@peak_moment, moment.abs())
+}
+
+// Whether a pile whose head is held stays straight, under this many times its axial forces.
+fn stays_straight(pile: Pile, segments: [Segment], factor: F64) -> Bool {
+  var column = Frame(List.filled(2 * segments.size + 1, 0.0))
+  var upper = Joint { x: [], z: [], angle: [] }
+  if pile.joint is :pinned { upper.angle = [(0, 1.0)] } else { column.add_spring([(0, 1.0)], 1.0) }
+
+  for index, segment in segments {
+    lower = Joint { x: [(2 * index + 1, 1.0)], z: [], angle: [(2 * index + 2, 1.0)] }
+    chord = scaled(minus(lower.x, upper.x), 1.0 / segment.length)
+    column.add_spring(chord, factor * segment.tension * segment.length)
+    column.add_spring(minus(lower.angle, upper.angle), segment.flexural)
+    column.add_spring(minus(lower.angle + upper.angle, scaled(chord, 2.0)), 3.0 * segment.flexural)
+    for end in [upper.x, lower.x] { column.add_spring(end, segment.support / 2.0) }
+    upper = lower
+  }
+
+  column.eliminate()
+  column.rows.all(row => row[0].1 > 0.0)
+}
+
+// A pile fails at 90% of its buckling load.
+fn buckling_usage(pile: Pile, segments: [Segment]) -> F64 {
+  var fraction = 1.0, step = 0.5
+  while step > 1e-4 {
+    fraction += if stays_straight(pile, segments, 1.0 / fraction) { -step } else { step }
+    step /= 2.0
+  }
+
+  fraction / 0.9
+}
 
 // Adds a pile from its head down, and returns its forces in the last solution.
 fn Frame.add_pile(edit self, wall: Wall, pile: Pile, first: Int) -> PileResult {
@@ -98,7 +180,7 @@ fn Frame.add_pile(edit self, wall: Wall, pile: Pile, first: Int) -> PileResult {
     @add_spring([(first + 3 * count, 1.0)], 1.0)
   }
 
-  var result = PileResult { compression: 0.0, peak_moment: 0.0 }
+  var result = PileResult {}
   for index in 0..count {
     lower = free_joint(first + 3 * index)
     diameter = diameter_at(pile, (F64(index) + 0.5) / F64(count))
@@ -115,19 +197,28 @@ fn Frame.add_pile(edit self, wall: Wall, pile: Pile, first: Int) -> PileResult {
     @add_spring(chord, tension * length)
     @add_spring(bend, flexural)
     @add_spring(skew, 3.0 * flexural)
-    result.peak_moment =
-      max(result.peak_moment, flexural * (@value(bend).abs() + 3.0 * @value(skew).abs()))
-    if index == 0 { result.compression = -tension }
 
+    shear = 6.0 * flexural * @value(skew) / length - tension * @value(chord)
+    moments = [-3.0, 3.0].map(part => flexural * (@value(bend) + part * @value(skew)))
+    for end, moment in moments {
+      thickness = diameter_at(pile, F64(index + end) / F64(count))
+      result.check_section(wall.timber, thickness, tension, shear, moment)
+    }
+
+    if index == 0 {
+      result.compression = -tension
+      result.shear = shear
+      result.head_moment = moments[0]
+    }
+
+    var support = 0.0
     middle = pile.head_m.units - 100 * index - 50
     for layer in wall.layers {
       if not (layer.bottom_m.units < middle < min(layer.top_m, pile.ground_m).units) { continue }
+      face = pile.lateral_factor * diameter * length / 2.0
       for joint in [upper, lower] {
-        @add_soil(
-          sideways(joint, slant),
-          layer.lateral,
-          pile.lateral_factor * diameter * length / 2.0,
-        )
+        support += face * slope(layer.lateral, @value(sideways(joint, slant)))
+        @add_soil(sideways(joint, slant), layer.lateral, face)
         @add_soil(downward(joint, slant), layer.shaft, pi * diameter * length / 2.0)
       }
 
@@ -136,10 +227,18 @@ fn Frame.add_pile(edit self, wall: Wall, pile: Pile, first: Int) -> PileResult {
       }
     }
 
+    result.segments.push(Segment { length, flexural, tension, support })
     upper = lower
   }
 
+  sunk = @value(downward(upper, slant)) / diameter_at(pile, 1.0)
+  result.note(if sunk < 0.0 { "pulling_out" } else { "sinking" }, 10.0 * sunk.abs())
   result
+}
+
+fn slope(curve: Curve, movement: F64) -> F64 {
+  flexibility = 1.0 / curve.stiffness_kn_m3
+  flexibility / (flexibility + movement.abs() / curve.limit_kpa).powi(2)
 }
 
 fn downward(joint: Joint, slant: F64) -> Terms {
@@ -150,13 +249,19 @@ fn sideways(joint: Joint, slant: F64) -> Terms {
   scaled(joint.x, slant.cos()) + scaled(joint.z, slant.sin())
 }
 
-pub data FrameResult { toward_canal_mm: F64, down_mm: F64, tilt_mrad: F64, piles: List<PileResult> }
+pub data FrameResult {
+  toward_canal_mm: F64,
+  down_mm: F64,
+  tilt_mrad: F64,
+  largest_mm: F64,
+  piles: List<PileResult>,
+}
 
 // Solves the wall under all of its loads, and gives the cap's movement at (x, z). Levels have to be
 // whole decimeters, and each head has to be above the ground.
 pub fn solve(wall: Wall, x: F64, z: F64) -> FrameResult {
   var values = List.filled(wall.piles.sum(pile => 3 * segment_count(pile) + 1) + 3, 0.0)
-  for _ in 0..200 {
+  for _ in 0..5000 {
     var frame = Frame(values), piles = List<PileResult>(), first = 0
     for pile in wall.piles {
       piles.push(frame.add_pile(wall, pile, first))
@@ -171,15 +276,25 @@ pub fn solve(wall: Wall, x: F64, z: F64) -> FrameResult {
     }
 
     center = frame.on_cap(x, z)
-    result = FrameResult {
+    heads = wall.piles.map(pile => frame.on_cap(pile.x_m, F64(pile.head_m.units) / 1000.0))
+    moved = heads.map(head => frame.value(head.x).hypot(frame.value(head.z)))
+    var result = FrameResult {
       toward_canal_mm: frame.value(center.x) * 1000.0,
       down_mm: frame.value(center.z) * -1000.0,
       tilt_mrad: frame.value(center.angle) * -1000.0,
+      largest_mm: (moved.max() else panic("a wall has piles")) * 1000.0,
       piles,
     }
 
     next = frame.solved()
-    if every at, value in next { value.is_near(values[at], 1e-8) } { return result }
+    if every at, value in next { value.is_near(values[at], 1e-8) } {
+      for at, edit pile in result.piles {
+        pile.note("buckling", buckling_usage(wall.piles[at], pile.segments))
+      }
+
+      return result
+    }
+
     values = next
   }
 

@@ -1,6 +1,6 @@
 // The numbers that are reported, for whole walls, against statics and against a second model.
 import random
-import ./frame_model
+import ./frame_model { FrameResult }
 import ./soil { Level }
 import ./wall { Load, Pile, Wall }
 
@@ -51,18 +51,29 @@ fn expect_close(value: F64, expected: F64, percent: F64, slack: F64) {
   expect value.is_near(expected, expected.abs() * percent / 100.0 + slack)
 }
 
-fn expect_same_as_model(described: Wall) {
-  found = summary_of(described)
-  state = found.given else panic("the wall stands under these loads")
-  model = frame_model.solve(described, found.center.x_m, found.center.level_m)
+fn expect_same_state(state: State, model: FrameResult) {
   expect_close(state.cap.toward_canal_mm, model.toward_canal_mm, 1.0, 0.01)
   expect_close(state.cap.down_mm, model.down_mm, 1.0, 0.01)
   expect_close(state.cap.tilt_mrad, model.tilt_mrad, 1.0, 0.01)
-  for at, pile in state.piles {
-    carried = pile.forces else panic("no pile fails under these loads")
-    expect_close(carried.axial_kn, model.piles[at].compression, 1.0, 0.01)
-    expect_close(carried.peak_moment_knm, model.piles[at].peak_moment, 2.0, 0.01)
+  expect_close(state.cap.largest_mm, model.largest_mm, 1.0, 0.01)
+  standing = state.piles.filter_map(pile => pile.forces)
+  expect standing.size == model.piles.size
+  for at, carried in standing {
+    expected = model.piles[at]
+    expect_close(carried.axial_kn, expected.compression, 1.0, 0.01)
+    expect_close(carried.shear_kn, expected.shear, 1.0, 0.01)
+    expect_close(carried.head_moment_knm, expected.head_moment, 1.0, 0.01)
+    expect_close(carried.peak_moment_knm, expected.peak_moment, 2.0, 0.01)
+    expect_close(carried.usage, expected.usage(), 2.0, 0.001)
+    expect expected.usages.get(carried.nearest_failure.name) is some(usage)
+      and usage >= 0.98 * expected.usage()
   }
+}
+
+fn expect_same_as_model(described: Wall) {
+  found = summary_of(described)
+  state = found.given else panic("the wall stands under these loads")
+  expect_same_state(state, frame_model.solve(described, found.center.x_m, found.center.level_m))
 }
 
 test "the example matches the frame model" { expect_same_as_model(wall.parse(canal)) }
