@@ -53,7 +53,8 @@ fn Frame.add_soil(edit self, terms: Terms, curve: Curve, area: F64) {
   @add_spring(terms, area / (1.0 / curve.stiffness_kn_m3 + @value(terms).abs() / curve.limit_kpa))
 }
 
-fn Frame.eliminate(edit self) {
+// Returns whether the matrix is positive definite.
+fn Frame.eliminate(edit self) -> Bool {
   for pivot in 0..@rows.size {
     others = copy @rows[pivot][1..]
     for (row, coupling) in others {
@@ -62,10 +63,12 @@ fn Frame.eliminate(edit self) {
       @loads[row] -= factor * @loads[pivot]
     }
   }
+
+  @rows.all(row => row[0].1 > 0.0)
 }
 
-fn Frame.solved(take self) -> List<F64> {
-  @eliminate()
+fn Frame.solved(take self) -> List<F64>? {
+  if not @eliminate() { return none }
   for at in reverse 0..@rows.size {
     @values[at] = (@loads[at] - @value(@rows[at][1..])) / @rows[at][0].1
   }
@@ -154,7 +157,6 @@ fn stays_straight(pile: Pile, segments: [Segment], factor: F64) -> Bool {
   }
 
   column.eliminate()
-  column.rows.all(row => row[0].1 > 0.0)
 }
 
 // A pile fails at 90% of its buckling load.
@@ -192,9 +194,13 @@ fn Frame.add_pile(edit self, wall: Wall, pile: Pile, first: Int) -> PileResult {
     skew = minus(lower.angle + upper.angle, scaled(chord, 2.0))
     sag = length * @value(chord).powi(2) / 2.0
     tension = axial * (@value(stretch) + sag)
-    @add_spring(stretch, axial)
-    @add_load(stretch, -axial * sag)
+
+    // The sag is linearized. If it lagged a round behind, a wall near failure would never settle.
+    lengthening = stretch + scaled(chord, length * @value(chord))
+    @add_spring(lengthening, axial)
+    @add_load(lengthening, axial * sag)
     @add_spring(chord, tension * length)
+    @add_load(chord, tension * length * @value(chord))
     @add_spring(bend, flexural)
     @add_spring(skew, 3.0 * flexural)
 
@@ -258,8 +264,8 @@ pub data FrameResult {
 }
 
 // Solves the wall under all of its loads, and gives the cap's movement at (x, z). Levels have to be
-// whole decimeters, and each head has to be above the ground.
-pub fn solve(wall: Wall, x: F64, z: F64) -> FrameResult {
+// whole decimeters, and each head has to be above the ground. Returns none if the wall gives way.
+pub fn solve(wall: Wall, x: F64, z: F64) -> FrameResult? {
   var values = List.filled(wall.piles.sum(pile => 3 * segment_count(pile) + 1) + 3, 0.0)
   for _ in 0..5000 {
     var frame = Frame(values), piles = List<PileResult>(), first = 0
@@ -286,7 +292,7 @@ pub fn solve(wall: Wall, x: F64, z: F64) -> FrameResult {
       piles,
     }
 
-    next = frame.solved()
+    next = try frame.solved()
     if every at, value in next { value.is_near(values[at], 1e-8) } {
       for at, edit pile in result.piles {
         pile.note("buckling", buckling_usage(wall.piles[at], pile.segments))

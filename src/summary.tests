@@ -73,7 +73,8 @@ fn expect_same_state(state: State, model: FrameResult) {
 fn expect_same_as_model(described: Wall) {
   found = summary_of(described)
   state = found.given else panic("the wall stands under these loads")
-  expect_same_state(state, frame_model.solve(described, found.center.x_m, found.center.level_m))
+  model = frame_model.solve(described, found.center.x_m, found.center.level_m)
+  expect_same_state(state, model else panic("the model stands too"))
 }
 
 test "the example matches the frame model" { expect_same_as_model(wall.parse(canal)) }
@@ -148,4 +149,108 @@ test "a wall and its mirror image fail alike" (seed: u32) {
   expect original.limit == mirror.limit and original.no_balance_at == mirror.no_balance_at
   expect original.failures.map(failure => failure.pile)
     == mirror.failures.map(failure => failure.pile)
+}
+
+// A random wall with a thin twin beside each pile. Between them, such walls fail in every mode.
+fn rotten_wall(seed: u32) -> Wall {
+  var rng = random.new(~seed), described = random_wall(seed)
+  if rng.chance(0.2) { described.timber.shear_mpa = 0.3 }
+  if rng.chance(0.2) { described.loads[1].down_kn *= -1.0 }
+  for pile in copy described.piles {
+    diameter_mm = between(edit rng, 40.0, 130.0)
+    described.piles.push(Pile { ..pile, name: "{pile.name}b", diameter_mm, tip_diameter_mm: none })
+  }
+
+  if rng.chance(0.7) {
+    for edit pile in described.piles { pile.tip_m = -13 }
+  }
+
+  described
+}
+
+// Solves the frame model without the piles that are gone, under `scale` times this load.
+fn model_without(described: Wall, gone: [Text], at: Factors, scale: F64 = 1.0) -> FrameResult? {
+  var changed = copy described
+  changed.piles.retain(pile => not gone.has(pile.name))
+  for edit load in changed.loads {
+    factor = scale * if load.kind is :traffic { at.traffic } else { at.permanent }
+    load.down_kn *= factor
+    load.toward_canal_kn *= factor
+    load.moment_knm *= factor
+  }
+
+  center = Group(described).center
+  frame_model.solve(changed, center.x, center.level)
+}
+
+fn is_sound(model: FrameResult?, max_movement_mm: F64) -> Bool {
+  model is some(solved)
+    and solved.largest_mm <= max_movement_mm
+    and solved.piles.all(pile => pile.usage() <= 1.0)
+}
+
+const given_load = Factors { permanent: 1.0, traffic: 1.0 }
+
+fn next_load(load: Factors) -> Factors {
+  if load.permanent < 1.0 {
+    Factors { ..load, permanent: load.permanent + 0.001 }
+  } else {
+    Factors { ..load, traffic: load.traffic + 0.001 }
+  }
+}
+
+test "each pile fails in the frame model too, in the same mode and within 2% of the load" {
+  set_time_limit(120s)
+  var modes = List<Mode>()
+  for seed in [0, 1, 2, 4, 6, 18] {
+    described = rotten_wall(u32(seed))
+    var gone = List<Text>()
+    for failure in summary_of(described).failures {
+      held = failure.before else panic("the wall holds some load")
+      expect is_sound(model_without(described, gone, held.load, 0.98), F64.infinity())
+
+      above = model_without(described, gone, next_load(held.load), 1.02) else panic("it balances")
+      standing = described.piles.filter(pile => not gone.has(pile.name))
+      at = standing.find_where(pile => pile.name == failure.pile) else panic("the pile stands")
+      expect above.piles[at].usages.get(failure.mode.name) is some(usage) and usage > 1.0
+      gone.push(failure.pile)
+      modes.push(failure.mode)
+    }
+  }
+
+  expect Mode.all.all(mode => modes.has(mode))
+}
+
+test "a wall that has lost piles under the given load matches the frame model" {
+  var described = wall.parse(canal)
+  for at in [0, 3] { described.piles[at].diameter_mm = 20.0 }
+  state = summary_of(described).given else panic("the other piles hold")
+  expect state.piles.filter(pile => pile.forces is none).map(pile => pile.name) == ["A1", "B2"]
+  model = model_without(described, ["A1", "B2"], given_load) else panic("the model stands too")
+  expect_same_state(state, model)
+}
+
+test "the frame model finds the same highest allowable load, to 2%" {
+  described = Wall { ..rotten_wall(u32(each(0..6))), max_movement_mm: each(10.0, 50.0) }
+  highest = summary_of(described).highest_allowable else panic("the wall holds some load")
+  expect is_sound(model_without(described, [], highest.load, 0.98), described.max_movement_mm)
+  expect not is_sound(model_without(described, [], highest.load, 1.02), described.max_movement_mm)
+}
+
+test "the frame model can lose any choice of as many piles, and not the choice that's named" {
+  set_time_limit(120s)
+  described = each(wall.parse(canal), rotten_wall(2), rotten_wall(4), rotten_wall(11))
+  counted = summary_of(described).losses else panic("the wall is allowable")
+  var choices: List<List<Text>> = [[]]
+  for pile in described.piles {
+    if not pile.sound { choices += choices.map(choice => choice + [pile.name]) }
+  }
+
+  for gone in choices.filter(choice => choice.size <= counted.can_lose) {
+    expect is_sound(model_without(described, gone, given_load), described.max_movement_mm)
+  }
+
+  fatal = counted.fatal else panic("the wall can't lose every decayed pile")
+  expect fatal.piles.size == counted.can_lose + 1
+  expect not is_sound(model_without(described, fatal.piles, given_load), described.max_movement_mm)
 }
