@@ -11,11 +11,12 @@
 ## Rules that must always hold
 
 1. A load whose solution doesn't converge is never reported as allowable.
-2. Nor is a load that breaks a pile, or that moves the cap further than the engineer permits.
+2. Nor is a load whose balance is unstable, that breaks a pile, or that moves the cap further than the engineer permits.
 3. The piles' reported forces balance the loads on the cap.
 4. A failed pile appears once in the failure order, and carries nothing afterward.
 5. A wall is refused unless the soil layers cover each pile's buried length without gaps or overlaps.
 6. The wall is never said to be able to lose more piles than it can, whichever decayed piles they are.
+7. No pile is listed as failing at or below a load that's allowable.
 
 ## Other rules
 

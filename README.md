@@ -51,18 +51,27 @@ The model is a plane slice with a rigid cap that tilts only a little. Each pile 
 
 ## What's proved, and what's tested
 
-Proved, for every input:
-- A wall is read only if each pile's buried length lies in exactly one layer at every level, and the layer check refuses no other wall.
-- No pile appears twice in the order of failure, and the load in that order never goes down. A failed pile has no force when a later pile fails. If the given load isn't allowable, a pile that has failed by then has no force under it.
-- The given load is allowable only if its own solution passed the checks below with every pile standing. The highest allowable load passed them too, and is below the given load if that isn't allowable.
-- If the wall can lose any N, the given load passed the checks without each choice of 1 to N decayed piles. A choice that's named as one it can't lose has N + 1 decayed piles, and didn't pass.
-
-Checked on every solution, and proved never to be skipped for a load that's called allowable:
+A solution is *safe* if it passes these checks, which are made at run time on every solution:
 - It has converged: the unbalanced forces on the cap and along the piles add up to at most a millionth of the load.
+- It's stable: the piles push the cap back whichever way it's nudged, and no pile would spring out of its shape.
 - No pile's usage is above 100%, and the cap's movement is within the limit.
 
+Proved, for every run that finishes without a panic:
+- A wall is assessed only if its piles' names differ, and each pile's buried length lies in exactly one layer at every level. Those two checks refuse no other wall.
+- The checks on a solution all look at the same wall. Each pile's head is exactly where the cap puts it, and its forces, stiffness and usage come from one shape. A pile passes only if its tip and each of its sections do.
+- The given load is allowable only if it has a safe solution with every pile standing. The highest allowable load has one too, and it's at least the given load just when that's allowable.
+- No failure or loss of balance is listed at or below an allowable load. If one of those limits the load, the order of failure begins with it, a thousandth higher.
+- No pile appears twice in the order of failure, and the load in that order never goes down.
+- The forces under the given load, and before each failure, come from a solution that's safe apart from the limit on movement. A pile that has failed by then has no force in it, and each other pile stands exactly once.
+- If the wall can lose any N, the given load has a safe solution without each choice of 1 to N decayed piles, in which each other pile stands exactly once. A choice that's named as one it can't lose has N + 1 decayed piles, and the search for its solution met an obstacle.
+- The summary that the report and the JSON are written from keeps the verdict, the order of failure and the count of losses. It has each pile's own head forces under its name, and none for a failed pile. The count isn't called exact if the trials ran out.
+- Apart from `--help`, the exit code is 0 only if the given load is allowable.
+
 Only tested:
-- The mechanics, including the sums in those checks and the test for stability. They're compared with textbook formulas, with statics, and with a separately written frame model, which agrees to 1% in movement and axial force and to 2% in moment.
-- That the iteration finds a balance where there is one. If it misses one, the load isn't allowable.
+- The mechanics: the formulas for forces, stiffness, usage and movement, the sums in the checks and the test for stability. The proofs show that these are applied, and not that they're right. They're compared with textbook formulas, with statics, and with a separately written frame model. That model agrees:
+  - under the given load, also after piles have failed, to 1% in movement, axial force, shear and head moment, and to 2% in peak moment and usage
+  - to 2% of the whole load on the highest allowable load, and on the load and the mode of each failure in turn, in all seven modes
+  - on how many piles a wall can lose, and on the choice that it can't
+- That the iteration finds a balance where there is one. If it misses one, the load isn't allowable. So no proof says that a good wall is accepted, or that the count of losses is as high as it could be.
 - That the first failure is found. Loads are tried in steps of a quarter of the permanent load or of the traffic, which lengthen beyond the given load, so trouble that came and went within one such step would be missed.
-- Turning the results into the report, the JSON and the exit code.
+- The summary's other numbers and names, and writing it out as the report or as JSON.
