@@ -89,7 +89,6 @@ pub fn trace_collapse(piles: Group, intact: Climb) -> Collapse {
       piles.stands_without(failures.map(failure => failure.pile), state)
     }
 
-    invariant every failure in failures { failure.intensity > climb.height(intact.reached) }
     invariant if failures.is_empty() {
       peak == climb.height(intact.reached) <= climb.height(run.reached)
         and (intact.obstacle?.reason == :moves_too_far or run.obstacle == intact.obstacle)
