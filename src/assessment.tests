@@ -1,5 +1,8 @@
 import ./samples { elastic, firm_soil, no_resistance, pile_at, truck, uniform_soil, wall_on }
-import ./wall { Pile, Wall }
+import ./soil { Level }
+import ./wall { Load, Pile, Wall }
+
+const canal: [u8] = embed "../examples/canal.json"
 
 // Each of the two piles is crushed at 314.159 kN.
 fn two_piles(traffic_kn: F64) -> Wall {
@@ -32,4 +35,16 @@ test "a load with no balance isn't allowable" {
   found = assess(Group(Wall { ..two_piles(1.0), layers: [slurry] }))
   expect not found.is_allowable and found.limit.obstacle?.reason == :no_balance
   expect found.limit.reached is none and found.given is none
+}
+
+// The two piles resist a tilt with about 270 kNm per radian, and 160 kN that stands 2 m above
+// their heads tips the wall with 320.
+test "a wall that would topple off its one row of piles isn't allowable" {
+  var described = wall.parse(canal)
+  pile = Pile { ..described.piles[0], diameter_mm: 200.0, slant_degrees: 0.0, joint: :fixed }
+  described.piles = [pile, Pile { ..pile, name: "A2" }]
+  (level_m, is_allowable) = each((Level(-1), true), (Level(1), false))
+  weight = Load { ..truck(0.0, 80.0), kind: :permanent, level_m }
+  described.loads = [weight, Load { ..truck(0.02, 80.0), level_m }]
+  expect assess(Group(described)).is_allowable == is_allowable
 }
