@@ -1,4 +1,8 @@
-import ./samples { elastic, firm_soil, no_resistance, pile_at, truck, uniform_soil, wall_on }
+import ./mesh
+import ./soil
+import ./samples {
+  elastic, firm_soil, is_within_percent, no_resistance, pile_at, truck, uniform_soil, wall_on,
+}
 import ./spring { Curve }
 import ./wall { Load, Pile, Wall }
 
@@ -51,6 +55,28 @@ test "a wall that sways over has no balance, though each pile alone would stand"
 
   // Two of Euler's cantilevers, clamped 0.188 m below the ground, carry 46.25 kN.
   expect obstacle.reason is :no_balance and (obstacle.intensity - 5625).abs() <= 5
+}
+
+test "a wall topples when its load times its height outgrows the piles' resistance to a tilt" {
+  load = Load { ..truck(0.0, 100.0), level_m: each(3, 5, 20) }
+  layer = uniform_soil(elastic(20000.0), no_resistance, elastic(1e6))
+  wall = wall_on(layer, [Pile { ..pile_at(0.0), joint: :fixed }], [load])
+  obstacle = climb_on(wall).obstacle else panic("it topples")
+  expect obstacle.reason is :no_balance
+
+  // This is a long beam-column on an elastic foundation, whose head is free to sway.
+  weight_kn = 100.0 * loads.traffic_factor(obstacle.intensity)
+  rigidity = 8e6 * mesh.second_moment(0.2)
+  beta_squared = (4000.0 / (4.0 * rigidity)).sqrt()
+  rate = (beta_squared - weight_kn / (4.0 * rigidity)).sqrt()
+  resistance = rigidity * (2.0 * rate * rate - beta_squared) / rate
+  expect is_within_percent(weight_kn * soil.meters(load.level_m), resistance, 0.5)
+}
+
+test "a cap on one hinge has no balance, even if its load hangs below the hinge" {
+  load = Load { ..truck(each(0.0, 0.1), 100.0), level_m: -2 }
+  wall = wall_on(firm_soil(), [pile_at(0.0)], [Load { ..load, kind: :permanent }, load])
+  expect climb_on(wall).obstacle == Obstacle { intensity: 1, reason: :no_balance }
 }
 
 test "a stride that Newton's method can't take is split, and the climb goes on" {

@@ -86,6 +86,11 @@ fn Frame.on_cap(self, x: F64, z: F64) -> Joint {
   }
 }
 
+// A force on the cap at (x, z) is carried along as the cap turns, which changes its moment.
+fn Frame.add_leverage(edit self, x: F64, z: F64, outward: F64, upward: F64) {
+  @add_spring(@on_cap(x, z).angle, outward * x + upward * z)
+}
+
 fn free_joint(first: Int) -> Joint {
   Joint { x: [(first, 1.0)], z: [(first + 1, 1.0)], angle: [(first + 2, 1.0)] }
 }
@@ -215,6 +220,12 @@ fn Frame.add_pile(edit self, wall: Wall, pile: Pile, first: Int) -> PileResult {
       result.compression = -tension
       result.shear = shear
       result.head_moment = moments[0]
+      @add_leverage(
+        pile.x_m,
+        F64(pile.head_m.units) / 1000.0,
+        tension * slant.sin() - shear * slant.cos(),
+        -tension * slant.cos() - shear * slant.sin(),
+      )
     }
 
     var support = 0.0
@@ -275,10 +286,12 @@ pub fn solve(wall: Wall, x: F64, z: F64) -> FrameResult? {
     }
 
     for load in wall.loads {
-      point = frame.on_cap(load.x_m, F64(load.level_m.units) / 1000.0)
+      level = F64(load.level_m.units) / 1000.0
+      point = frame.on_cap(load.x_m, level)
       frame.add_load(point.x, load.toward_canal_kn)
       frame.add_load(point.z, -load.down_kn)
       frame.add_load(point.angle, -load.moment_knm)
+      frame.add_leverage(load.x_m, level, load.toward_canal_kn, -load.down_kn)
     }
 
     center = frame.on_cap(x, z)

@@ -47,6 +47,24 @@ fn random_wall(seed: u32) -> Wall {
   described
 }
 
+// A tall wall on fixed piles that stand close together, so that it tilts easily.
+fn narrow_wall(seed: u32) -> Wall {
+  var described = random_wall(seed)
+  for edit pile in described.piles {
+    pile.x_m /= 50.0
+    pile.joint = :fixed
+  }
+
+  for edit load in described.loads {
+    load.x_m /= 50.0
+    load.level_m += 2
+    load.toward_canal_kn /= 5.0
+    load.moment_knm /= 5.0
+  }
+
+  described
+}
+
 fn expect_close(value: F64, expected: F64, percent: F64, slack: F64) {
   expect value.is_near(expected, expected.abs() * percent / 100.0 + slack)
 }
@@ -81,6 +99,15 @@ test "the example matches the frame model" { expect_same_as_model(wall.parse(can
 
 test "random walls match the frame model" { expect_same_as_model(random_wall(u32(each(0..30)))) }
 
+test "narrow walls match the frame model" { expect_same_as_model(narrow_wall(u32(each(0..30)))) }
+
+// A force's moment about the origin, once the point where it acts has tilted with the cap. The
+// cap's sliding is left out, since that moves all of the forces alike.
+fn tilted_moment(x: F64, level: Level, out: F64, down: F64, cap: CapMovement) -> F64 {
+  tilt = cap.tilt_mrad / 1000.0
+  down * (x + tilt * soil.meters(level)) + out * (soil.meters(level) - tilt * x)
+}
+
 // Adds up forces, and moments about the origin, from the file's numbers and the report's alone.
 fn expect_balance(described: Wall, state: State) {
   var out = 0.0, down = 0.0, moment = 0.0
@@ -88,9 +115,10 @@ fn expect_balance(described: Wall, state: State) {
     factor = if load.kind is :traffic { state.load.traffic } else { state.load.permanent }
     out += factor * load.toward_canal_kn
     down += factor * load.down_kn
-    moment += factor * (
-      load.moment_knm + load.down_kn * load.x_m + load.toward_canal_kn * soil.meters(load.level_m)
-    )
+    moment += factor * load.moment_knm
+      + factor * tilted_moment(
+        load.x_m, load.level_m, load.toward_canal_kn, load.down_kn, state.cap,
+      )
   }
 
   for at, pile in described.piles {
@@ -100,14 +128,15 @@ fn expect_balance(described: Wall, state: State) {
     pile_down = carried.axial_kn * slant.cos() - carried.shear_kn * slant.sin()
     out -= pile_out
     down -= pile_down
-    moment -= carried.head_moment_knm + pile_down * pile.x_m + pile_out * soil.meters(pile.head_m)
+    moment -= carried.head_moment_knm
+      + tilted_moment(pile.x_m, pile.head_m, pile_out, pile_down, state.cap)
   }
 
   expect out.abs() + down.abs() + moment.abs() < 0.01
 }
 
 test "every reported state balances, and holds no pile that has failed" (seed: u32) {
-  described = random_wall(seed)
+  described = each(random_wall(seed), narrow_wall(seed))
   found = summary_of(described)
   for state in [found.given, found.highest_allowable] {
     if state is some(reported) { expect_balance(described, reported) }
