@@ -12,7 +12,7 @@
 
 1. A load whose solution doesn't converge is never reported as allowable.
 2. Nor is a load whose balance is unstable, that breaks a pile, or that moves the cap further than the engineer permits.
-3. The piles' reported forces balance the loads on the cap.
+3. The piles' reported forces balance the loads on the cap, as it stands tilted.
 4. A failed pile appears once in the failure order, and carries nothing afterward.
 5. A wall is refused unless the soil layers cover each pile's buried length without gaps or overlaps.
 6. The wall is never said to be able to lose more piles than it can, whichever decayed piles they are.
@@ -25,6 +25,7 @@
 - Layers may come in any order, and may have gaps or overlaps where no pile passes through them.
 - A pile whose head is below the ground is buried from its head.
 - A tip that's exactly on a boundary bears on the layer with the lower tip limit. Soil never pulls on a tip.
+- A cap on one hinge has no balance, even if its load hangs below the hinge.
 - The soil acts on a pile's remaining diameter, and not on its decayed shell.
 - If several piles fail within the same thousandth of load, the one with the highest usage goes first, and of equals the first in the file.
 - The order of failure ends when the wall has no balance, so the last piles may not be in it.

@@ -47,13 +47,13 @@ The permanent loads go on first, and then the traffic rises, to the nearest thou
 
 The example takes a third of a second. With the default trials, 16 piles take about 10 seconds, and 96 take over a minute.
 
-The model is a plane slice with a rigid cap that tilts only a little. Each pile is an elastic beam that compression weakens sideways. It leaves out creep, downdrag, a slip of the whole bank, the strength of the floor and of the joints (which can pull as well as push), and the shock of a pile's breaking.
+The model is a plane slice with a rigid cap that tilts only a little. The loads ride on the cap, so a weight that stands high tips a tilting wall further: give each load its true `level_m`. Each pile is an elastic beam that compression weakens sideways. It leaves out creep, downdrag, a slip of the whole bank, the strength of the floor and of the joints (which can pull as well as push), and the shock of a pile's breaking.
 
 ## What's proved, and what's tested
 
 A solution is *safe* if it passes these checks, which are made at run time on every solution:
 - It has converged: the unbalanced forces on the cap and along the piles add up to at most a millionth of the load.
-- It's stable: the piles push the cap back whichever way it's nudged, and no pile would spring out of its shape.
+- It's stable: the piles push the cap back whichever way it's nudged, harder than the loads tip it on, and no pile would spring out of its shape.
 - No pile's usage is above 100%, and the cap's movement is within the limit.
 
 Proved, for every run that finishes without a panic:

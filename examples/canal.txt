@@ -1,8 +1,8 @@
 An invented canal wall, a slice of 2.2 m
 
 The given load is ALLOWABLE.
-Highest allowable load: permanent + 4.914 x traffic.
-At permanent + 4.915 x traffic, the cap moves more than 50 mm.
+Highest allowable load: permanent + 4.909 x traffic.
+At permanent + 4.910 x traffic, the cap moves more than 50 mm.
 
 Under the given load
 The cap moves 13.0 mm toward the canal and 1.7 mm down, and tilts -0.30 mrad.
@@ -19,15 +19,15 @@ D2        35.1       5.2      0.00      3.26      -2.09    30%  bending
 
 Order of failure as the load rises
    Pile  Fails by  At
-1  D1    bending   permanent + 5.188 x traffic
+1  D1    bending   permanent + 5.180 x traffic
 2  D2    bending   the same load
 3  C1    bending   the same load
 4  C2    bending   the same load
 5  B1    bending   the same load
 6  B2    bending   the same load
-The wall has no balance at permanent + 5.188 x traffic.
+The wall has no balance at permanent + 5.180 x traffic.
 
 Loss of decayed piles under the given load
 The wall can lose any 3 of its 6 decayed piles.
 It can't lose A1 + A2 + B1 + B2.
-At permanent + 0.443 x traffic, the cap moves more than 50 mm.
+At permanent + 0.427 x traffic, the cap moves more than 50 mm.

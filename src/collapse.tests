@@ -41,8 +41,11 @@ test "a wall outlives its first failure, and then fails all at once" {
   // Four piles carry 1,256.64 kN. When one goes, the one beside it follows, and the cap falls.
   expect collapse.failures[1].intensity == 13567 and collapse.failures[2].intensity == 13567
   expect collapse.order()[1] % 2 == collapse.order()[2] % 2
-  expect climb.height(collapse.failures[2].before) == 7283
   expect collapse.no_balance_at == 13567
+
+  // That one has half of the load, and is crushed 0.8% short of 314.16 kN. The cap has tilted,
+  // which draws its head inward and bends it.
+  expect climb.height(collapse.failures[2].before) == 7232
 }
 
 test "a failed pile carries nothing, and the others take its load" {

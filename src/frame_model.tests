@@ -86,9 +86,12 @@ fn Frame.on_cap(self, x: F64, z: F64) -> Joint {
   }
 }
 
-// A force on the cap at (x, z) is carried along as the cap turns, which changes its moment.
-fn Frame.add_leverage(edit self, x: F64, z: F64, outward: F64, upward: F64) {
-  @add_spring(@on_cap(x, z).angle, outward * x + upward * z)
+// A force on the cap at (x, z) is carried along as the cap turns, which changes its moment. Any
+// pivot will do once the forces balance, but the piles' lag a round behind, so it has to be near.
+fn Frame.add_leverage(edit self, wall: Wall, x: F64, z: F64, outward: F64, upward: F64) {
+  pivot = wall.piles[0]
+  leverage = outward * (x - pivot.x_m) + upward * (z - F64(pivot.head_m.units) / 1000.0)
+  @add_spring(@on_cap(x, z).angle, leverage)
 }
 
 fn free_joint(first: Int) -> Joint {
@@ -221,6 +224,7 @@ fn Frame.add_pile(edit self, wall: Wall, pile: Pile, first: Int) -> PileResult {
       result.shear = shear
       result.head_moment = moments[0]
       @add_leverage(
+        wall,
         pile.x_m,
         F64(pile.head_m.units) / 1000.0,
         tension * slant.sin() - shear * slant.cos(),
@@ -291,7 +295,7 @@ pub fn solve(wall: Wall, x: F64, z: F64) -> FrameResult? {
       frame.add_load(point.x, load.toward_canal_kn)
       frame.add_load(point.z, -load.down_kn)
       frame.add_load(point.angle, -load.moment_knm)
-      frame.add_leverage(load.x_m, level, load.toward_canal_kn, -load.down_kn)
+      frame.add_leverage(wall, load.x_m, level, load.toward_canal_kn, -load.down_kn)
     }
 
     center = frame.on_cap(x, z)

@@ -9,8 +9,9 @@ import ./wall { Pile, Wall }
 const max_iterations = 25
 const tolerance = 1e-6  // of the load
 
-// A pile in its place. Row i of `axes` is how its head's unknown i follows the cap's movement.
-pub data Member { beam: Beam, axes: [Triple; 3] }
+// A pile in its place. Row i of `axes` is how its head's unknown i follows the cap's movement from
+// rest. The head swings on an arc, so the last column grows by `swing` for each radian of tilt.
+pub data Member { beam: Beam, axes: [Triple; 3], swing: Triple }
 
 fn Member.new(pile: Pile, wall: Wall, center: Point) -> Member {
   out = pile.x_m - center.x
@@ -18,18 +19,29 @@ fn Member.new(pile: Pile, wall: Wall, center: Point) -> Member {
   sin = pile.slant_degrees.to_radians().sin()
   cos = pile.slant_degrees.to_radians().cos()
   axes = [[0.0, 0.0, 1.0], [sin, cos, sin * up + cos * out], [cos, -sin, cos * up - sin * out]]
-  Member { beam: Beam(pile, wall), axes }
+  Member { beam: Beam(pile, wall), axes, swing: [0.0, axes[2][2], -axes[1][2]] }
 }
 
-pub fn Member.head_movement(self, cap: Triple) -> Triple {
-  [dot(@axes[0], cap), dot(@axes[1], cap), dot(@axes[2], cap)]
+fn Member.axes_at(self, tilt: F64) -> [Triple; 3] {
+  var axes = @axes
+  for row in 0..3 { axes[row][2] += tilt * @swing[row] }
+  axes
 }
+
+// How far the head moves when the cap, which has this tilt, moves by `step`.
+fn Member.head_step(self, tilt: F64, step: Triple) -> Triple {
+  axes = @axes_at(tilt + step[2] / 2.0)
+  [dot(axes[0], step), dot(axes[1], step), dot(axes[2], step)]
+}
+
+pub fn Member.head_movement(self, cap: Triple) -> Triple { @head_step(0.0, cap) }
 
 // The part of the cap's load that a force on this pile's head accounts for.
-pub fn Member.resultant(self, force: Triple) -> Resultant {
+fn Member.resultant(self, force: Triple, tilt: F64) -> Resultant {
+  axes = @axes_at(tilt)
   var total = [0.0; 3]
   for row in 0..3 {
-    for axis in 0..3 { total[axis] += force[row] * @axes[row][axis] }
+    for axis in 0..3 { total[axis] += force[row] * axes[row][axis] }
   }
 
   total
@@ -80,6 +92,8 @@ pub data Share {
 // `cap` is the cap's movement toward the canal, its settlement, and its tilt toward the canal.
 pub data Equilibrium { intensity: Intensity, cap: Triple, shares: List<Share> }
 
+fn Equilibrium.tilt(self) -> F64 { @cap[2] }
+
 // Only a pile that has a share carries anything.
 pub spec fn Equilibrium.rests_on(self, standing: [Size]) -> Bool {
   @shares.size == standing.size and every at, share in @shares { share.pile == standing[at] }
@@ -100,10 +114,10 @@ pub spec fn Group.stands_without(self, gone: [Size], state: Equilibrium) -> Bool
 // The forces that are left over, on the cap and along all the piles, are negligible. This is false
 // if any of them isn't a number.
 pub fn Group.is_converged(self, state: Equilibrium) -> Bool {
-  var unbalanced = @loads.at(state.intensity), imbalance = 0.0
+  var unbalanced = @loads.at(state.intensity, state.tilt()), imbalance = 0.0
   for share in state.shares {
     imbalance += share.imbalance
-    for axis, force in @members[share.pile].resultant(share.head_force) {
+    for axis, force in @members[share.pile].resultant(share.head_force, state.tilt()) {
       unbalanced[axis] -= force
     }
   }
@@ -111,9 +125,10 @@ pub fn Group.is_converged(self, state: Equilibrium) -> Bool {
   loads.magnitude(unbalanced) + imbalance <= tolerance * @loads.size_at(state.intensity)
 }
 
-// The piles push the cap back, whichever way it's nudged.
+// The piles push the cap back, whichever way it's nudged, and harder than the loads tip it on.
+// Loads that steady it don't count, or a cap could hang from one hinge like a pendulum.
 pub fn Group.holds_cap(self, state: Equilibrium) -> Bool {
-  var equations = @cap_equations(state.shares)
+  var equations = @cap_equations(state, max(@tipping(state), 0.0))
   diagonal = [equations.entry(0, 0), equations.entry(1, 1), equations.entry(2, 2)]
   equations.eliminate(3)
 
@@ -179,7 +194,7 @@ pub fn Group.balance(
     step = @cap_step(found, reduced)
     for axis in 0..3 { cap[axis] += step[axis] }
     for at, pile in standing {
-      reduced[at].correct(edit shapes[at], @members[pile].head_movement(step))
+      reduced[at].correct(edit shapes[at], @members[pile].head_step(found.tilt(), step))
     }
   }
 
@@ -206,22 +221,30 @@ fn Group.attach(self, pile: Size, edit shape: Shape, cap: Triple) -> (Share, Red
   (share, reduced)
 }
 
-// The piles' stiffness against the cap's movement, with no load yet.
-fn Group.cap_equations(self, shares: [Share]) -> Equations {
+// How fast the unbalanced moment grows with the tilt, if the forces on the cap stay as they are.
+fn Group.tipping(self, state: Equilibrium) -> F64 {
+  var tipping = @loads.lean_at(state.intensity)
+  for share in state.shares { tipping -= dot(share.head_force, @members[share.pile].swing) }
+  tipping
+}
+
+// The piles' stiffness against the cap's movement, less the tipping.
+fn Group.cap_equations(self, state: Equilibrium, tipping: F64) -> Equations {
   var equations = Equations.new(3)
-  for share in shares {
-    equations.add_block(0, @members[share.pile].cap_stiffness(share.stiffness))
+  for share in state.shares {
+    equations.add_block(0, @members[share.pile].cap_stiffness(share.stiffness, state.tilt()))
   }
 
+  equations.add_block(2, [[-tipping]])
   equations
 }
 
 // Returns the correction to the cap's movement.
 fn Group.cap_step(self, state: Equilibrium, reduced: [Reduced]) -> Triple {
-  var equations = @cap_equations(state.shares)
-  equations.loads = copy @loads.at(state.intensity)[..]
+  var equations = @cap_equations(state, @tipping(state))
+  equations.loads = copy @loads.at(state.intensity, state.tilt())[..]
   for at, share in state.shares {
-    for axis, force in @members[share.pile].resultant(reduced[at].corrected_force) {
+    for axis, force in @members[share.pile].resultant(reduced[at].corrected_force, state.tilt()) {
       equations.loads[axis] -= force
     }
   }
@@ -231,11 +254,13 @@ fn Group.cap_step(self, state: Equilibrium, reduced: [Reduced]) -> Triple {
   [step[0], step[1], step[2]]
 }
 
-fn Member.cap_stiffness(self, head: [Triple; 3]) -> [Triple; 3] {
+fn Member.cap_stiffness(self, head: [Triple; 3], tilt: F64) -> [Triple; 3] {
+  axes = @axes_at(tilt)
   var stiffness = [[0.0; 3]; 3]
   for axis in 0..3 {
-    moved = [@axes[0][axis], @axes[1][axis], @axes[2][axis]]
-    stiffness[axis] = @resultant([dot(head[0], moved), dot(head[1], moved), dot(head[2], moved)])
+    moved = [axes[0][axis], axes[1][axis], axes[2][axis]]
+    force = [dot(head[0], moved), dot(head[1], moved), dot(head[2], moved)]
+    stiffness[axis] = @resultant(force, tilt)
   }
 
   stiffness

@@ -23,41 +23,49 @@ pub data Point { x: F64, level: F64 }
 // A force toward the canal, a force down, and a moment that tips the wall toward the canal.
 pub type Resultant = [F64; 3]
 
+// Loads ride on the cap, so their moment grows by `lean` for each radian that it tilts.
+pub data Total { at_rest: Resultant, lean: F64 }
+
 // The loads on the cap, about one point of it.
-pub data Loads { permanent: Resultant, traffic: Resultant }
+pub data Loads { permanent: Total, traffic: Total }
 
 pub fn Loads.new(wall: Wall, about: Point) -> Loads {
-  Loads { permanent: resultant(wall, :permanent, about), traffic: resultant(wall, :traffic, about) }
+  Loads { permanent: total_of(wall, :permanent, about), traffic: total_of(wall, :traffic, about) }
 }
 
-fn resultant(wall: Wall, kind: LoadKind, about: Point) -> Resultant {
-  var toward_canal = 0.0, down = 0.0, moment = 0.0
+fn total_of(wall: Wall, kind: LoadKind, about: Point) -> Total {
+  var toward_canal = 0.0, down = 0.0, moment = 0.0, lean = 0.0
   for load in wall.loads {
     if load.kind != kind { continue }
+    out = load.x_m - about.x
+    up = meters(load.level_m) - about.level
     toward_canal += load.toward_canal_kn
     down += load.down_kn
-    moment += load.moment_knm
-      + load.down_kn * (load.x_m - about.x)
-      + load.toward_canal_kn * (meters(load.level_m) - about.level)
+    moment += load.moment_knm + load.down_kn * out + load.toward_canal_kn * up
+    lean += load.down_kn * up - load.toward_canal_kn * out
   }
 
-  [toward_canal, down, moment]
+  Total { at_rest: [toward_canal, down, moment], lean }
 }
 
-pub fn Loads.at(self, intensity: Intensity) -> Resultant {
-  var total = [0.0; 3]
+pub fn Loads.at(self, intensity: Intensity, tilt: F64) -> Resultant {
+  var total = [0.0, 0.0, tilt * @lean_at(intensity)]
   for axis in 0..3 {
-    total[axis] =
-      permanent_factor(intensity) * @permanent[axis] + traffic_factor(intensity) * @traffic[axis]
+    total[axis] += permanent_factor(intensity) * @permanent.at_rest[axis]
+      + traffic_factor(intensity) * @traffic.at_rest[axis]
   }
 
   total
 }
 
+pub fn Loads.lean_at(self, intensity: Intensity) -> F64 {
+  permanent_factor(intensity) * @permanent.lean + traffic_factor(intensity) * @traffic.lean
+}
+
 // How large the loads are, even where the traffic cancels the permanent ones.
 pub fn Loads.size_at(self, intensity: Intensity) -> F64 {
-  permanent_factor(intensity) * magnitude(@permanent)
-    + traffic_factor(intensity) * magnitude(@traffic)
+  permanent_factor(intensity) * magnitude(@permanent.at_rest)
+    + traffic_factor(intensity) * magnitude(@traffic.at_rest)
 }
 
 // Counts a moment as a force on an arm of one meter.

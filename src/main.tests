@@ -101,7 +101,7 @@ test "--json gives the same results, with null for a pile that has failed" with 
   with_tool(() => {
     intact = json.parse(run_command("--json canal.json").stdout)
     expect intact.at("allowable").bool()
-    expect intact.at("highest_allowable").at("load").at("traffic").float() == 4.914
+    expect intact.at("highest_allowable").at("load").at("traffic").float() == 4.909
     expect intact.at("limit").at("cause").at("kind").text() == "moves_too_far"
     expect intact
       .at("given")
