@@ -1,7 +1,7 @@
 import ./beam { along }
-import ./samples { elastic, no_resistance, pile_at, truck, uniform_soil, wall_on }
+import ./samples { elastic, firm_soil, no_resistance, pile_at, truck, uniform_soil, wall_on }
 import ./soil
-import ./wall { Pile }
+import ./wall { Load, Pile }
 
 // Pairs of piles that stand on rock, in soil that only holds them upright. The pairs are
 // symmetric, so the piles all shorten alike, and the shortest are crushed first.
@@ -86,4 +86,25 @@ test "the order of failure ignores the limit on movement" {
   expect limited.failures.map(failure => failure.intensity)
     == unlimited.failures.map(failure => failure.intensity)
   expect limited.order()[0] == 4 and limited.no_balance_at == 13567
+}
+
+// The wall overhangs its front row, and pulls on the back row with 24 kN until the truck comes.
+fn overhanging(traffic_kn: F64) -> Group {
+  slender = Pile { ..pile_at(-1.0), ground_m: -3, diameter_mm: 45.0 }
+  thin = Pile { ..pile_at(-1.0), diameter_mm: 60.0 }
+  weight = Load { ..truck(0.2, 120.0), kind: :permanent }
+  piles = [pile_at(0.0), pile_at(0.0), slender, thin]
+  Group(wall_on(firm_soil(), piles, [weight, truck(-1.0, traffic_kn)]))
+}
+
+test "a pile that holds the load at which its neighbor fails doesn't fail with it" {
+  // Alone, the thin pile would tear at 22.6 kN without the truck. It's crushed at 28.3 kN.
+  piles = overhanging(50.0)
+  collapse = collapse_of(piles)
+  expect collapse.order() == [2, 3] and collapse.failures[0].intensity < loads.as_given
+  expect collapse.failures[1].mode is :crushing
+  expect (collapse.failures[1].intensity - 2045).abs() <= 5
+
+  state = collapse.state_at(piles, loads.as_given) else panic("three piles carry it")
+  expect state.shares[2].head_force[along].is_near(26.0, 0.1)
 }
