@@ -250,6 +250,48 @@ test "each pile fails in the frame model too, in the same mode and within 2% of 
   expect Mode.all.all(mode => modes.has(mode))
 }
 
+// A wall that overhangs its front row, so that the traffic first relieves its rotten back row.
+fn overhanging_wall(seed: u32) -> Wall {
+  var rng = random.new(seed), described = wall.parse(canal)
+  front = Pile { name: "A", x_m: 0.0, head_m: -1, ground_m: -1.5, tip_m: -13, diameter_mm: 300.0 }
+  described.piles = [front]
+  for name in ["B", "C", "D"] {
+    described.piles.push(Pile {
+      ..front,
+      name,
+      x_m: -1.0,
+      ground_m: decimeters(-11 - rng.below(25)),
+      diameter_mm: between(edit rng, 40.0, 75.0),
+    })
+  }
+
+  weight = Load { name: "wall", kind: :permanent, x_m: 0.2, level_m: 0, down_kn: 120.0 }
+  described.loads = [
+    Load { ..weight, x_m: between(edit rng, 0.15, 0.35) },
+    Load { ..weight, kind: :traffic, x_m: -1.0, down_kn: between(edit rng, 30.0, 70.0) },
+  ]
+  described
+}
+
+test "a pile is listed at a load that it can't carry, and so is the wall's end" {
+  set_time_limit(120s)
+  described = overhanging_wall(u32(each(0..12)))
+  found = summary_of(described)
+  var gone = List<Text>()
+  for failure in found.failures {
+    if model_without(described, gone, failure.load, 1.02) is some(model) {
+      standing = described.piles.filter(pile => not gone.has(pile.name))
+      at = standing.find_where(pile => pile.name == failure.pile) else panic("the pile stands")
+      expect model.piles[at].usage() > 1.0
+    }
+
+    gone.push(failure.pile)
+  }
+
+  end = found.no_balance_at else panic("the wall falls")
+  expect not is_sound(model_without(described, gone, end, 1.02), F64.infinity())
+}
+
 test "a wall that has lost piles under the given load matches the frame model" {
   var described = wall.parse(canal)
   for at in [0, 3] { described.piles[at].diameter_mm = 20.0 }
