@@ -17,6 +17,7 @@
 5. A wall is refused unless the soil layers cover each pile's buried length without gaps or overlaps.
 6. The wall is never said to be able to lose more piles than it can, whichever decayed piles they are.
 7. No pile is listed as failing at or below a load that's allowable.
+8. A pile is listed at a load only if it fails under that load or some fraction of it.
 
 ## Other rules
 
@@ -28,6 +29,7 @@
 - A cap on one hinge has no balance, even if its load hangs below the hinge.
 - The soil acts on a pile's remaining diameter, and not on its decayed shell.
 - If several piles fail within the same thousandth of load, the one with the highest usage goes first, and of equals the first in the file.
+- The piles that one failure brings down are listed in the order in which they fail as that same load, permanent and traffic together, is put on again from zero. The traffic isn't taken away after a failure.
 - The order of failure ends when the wall has no balance, so the last piles may not be in it.
 - The traffic is raised to at most a million times what's given.
 - If there's no balance under the given load, the report shows the forces under the highest allowable one.

@@ -17,7 +17,7 @@ pub fn assess(piles: Group, max_trials: Size = losses.default_trials) -> Assessm
   // The given load is allowable only if it was itself solved, safely, with every pile standing.
   claim if result.is_allowable {
     result.given is some(state)
-      and state.intensity == loads.as_given
+      and state.is_at(loads.as_given)
       and state.shares.size == piles.wall.piles.size
       and (every at, share in state.shares { share.pile == at })
       and climb.is_safe(piles, state, piles.wall.max_movement_mm)
@@ -25,7 +25,9 @@ pub fn assess(piles: Group, max_trials: Size = losses.default_trials) -> Assessm
 
   // So was the highest allowable load, which reaches the given load just when that's allowable.
   claim if result.limit.reached is some(state) {
-    climb.is_safe(piles, state, piles.wall.max_movement_mm) and piles.stands_without([], state)
+    state.is_at(climb.height(result.limit.reached))
+      and climb.is_safe(piles, state, piles.wall.max_movement_mm)
+      and piles.stands_without([], state)
   }
 
   claim result.is_allowable == (climb.height(result.limit.reached) >= loads.as_given)
@@ -38,7 +40,7 @@ pub fn assess(piles: Group, max_trials: Size = losses.default_trials) -> Assessm
 
   // The forces that are reported balance their load, on just the piles that haven't failed.
   claim if result.given is some(state) {
-    state.intensity == loads.as_given
+    state.is_at(loads.as_given)
       and collapse.holds_without(piles, result.collapse.failed_by(loads.as_given), state)
   }
 

@@ -51,21 +51,27 @@ pub spec fn is_climb(piles: Group, standing: [Size], run: Climb, max_movement_mm
 
 // Goes up in strides, and bisects a stride that meets an obstacle. Newton's method may miss a
 // balance that's far away, so an obstacle counts only once it's been met from a thousandth below.
-// It begins from rest, or goes on from `start`, which an earlier climb reached.
+// It begins from rest, or goes on from `start`, which an earlier climb reached. Below
+// `straight_to` it takes the short cut of `loads.factors`.
 pub fn raise_load(
   piles: Group,
   standing: [Size],
   until: Intensity,
   max_movement_mm: F64,
   start: Equilibrium? = none,
+  straight_to: Intensity = 0,
 ) -> Climb {
   require until > 0 and until >= height(start)
   proved require if start is some(state) {
-    is_safe(piles, state, max_movement_mm) and state.rests_on(standing)
+    is_safe(piles, state, max_movement_mm)
+      and state.rests_on(standing)
+      and state.straight_to == straight_to
   }
 
   claim if result.reached is some(state) {
-    is_safe(piles, state, max_movement_mm) and state.rests_on(standing)
+    is_safe(piles, state, max_movement_mm)
+      and state.rests_on(standing)
+      and state.straight_to == straight_to
   }
 
   claim height(result.reached) >= height(start)
@@ -88,10 +94,10 @@ pub fn raise_load(
     target: Intensity = if blocked is some(above) {
       (done + above + 1) / 2
     } else {
-      min(next_stride(done), until)
+      min(next_stride(done), if done < straight_to { min(straight_to, until) } else { until })
     }
 
-    found = piles.balance(standing, target, reached)
+    found = piles.balance(standing, target, reached, straight_to)
     if find_obstacle(piles, found, max_movement_mm) is some(reason) {
       if target == done + 1 {
         return Climb { reached, obstacle: Obstacle { intensity: target, reason } }

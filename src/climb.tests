@@ -65,7 +65,7 @@ test "a wall topples when its load times its height outgrows the piles' resistan
   expect obstacle.reason is :no_balance
 
   // This is a long beam-column on an elastic foundation, whose head is free to sway.
-  weight_kn = 100.0 * loads.traffic_factor(obstacle.intensity)
+  weight_kn = 100.0 * loads.factors(obstacle.intensity).traffic
   rigidity = 8e6 * mesh.second_moment(0.2)
   beta_squared = (4000.0 / (4.0 * rigidity)).sqrt()
   rate = (beta_squared - weight_kn / (4.0 * rigidity)).sqrt()

@@ -5,7 +5,7 @@ import ./loads { Intensity }
 import ./strength { Mode }
 
 // `before` is the last balance in which the pile stood. If an earlier failure brought this one on,
-// that's at a lower load than `intensity`.
+// that's under some fraction of the load at `intensity`.
 pub data Failure { pile: Size, mode: Mode, intensity: Intensity, before: Equilibrium? }
 
 // `no_balance_at` is none if the piles that are left carry the highest load that's tried.
@@ -35,10 +35,12 @@ pub spec fn holds_without(piles: Group, gone: [Size], state: Equilibrium) -> Boo
   climb.is_safe(piles, state, F64.infinity()) and piles.stands_without(gone, state)
 }
 
-// Before this failure, a lower load was held by just the piles that hadn't failed earlier.
+// Before this failure, a lower load was held by just the piles that hadn't failed earlier. That's
+// the load a thousandth below, or a fraction of the very load that's listed.
 pub spec fn held_before(piles: Group, failure: Failure, earlier: [Failure]) -> Bool {
   state = failure.before else return true
   state.intensity < failure.intensity
+    and (state.is_at(failure.intensity - 1) or state.straight_to == failure.intensity)
     and holds_without(piles, earlier.map(each => each.pile), state)
 }
 
@@ -63,11 +65,13 @@ pub spec fn Collapse.begins_with(self, obstacle: Obstacle) -> Bool {
 // `intact` is a climb on all of the piles, within the wall's limit on movement. The order begins
 // where that ended, so the two can't disagree.
 //
-// After each failure, the piles that are left are loaded again from zero. Springs have no memory,
-// so that gives the same balance as handing them the lost pile's load. It also puts in order the
-// piles that can't take that load, which all fail at the same intensity.
+// After each failure, the piles that are left are loaded again from zero, straight to the load at
+// which it happened. Springs have no memory, so that gives the same balance as handing them the
+// lost pile's load. It also puts in order the piles that can't take that load, which all fail at
+// the same intensity. Going by the permanent loads alone would break piles that the traffic spares.
 pub fn trace_collapse(piles: Group, intact: Climb) -> Collapse {
   proved require climb.is_climb(piles, piles.all_piles(), intact, piles.wall.max_movement_mm)
+  proved require if intact.reached is some(state) { state.straight_to == 0 }
 
   claim is_orderly(result.failures)
   claim every at, failure in result.failures { held_before(piles, failure, result.failures[..at]) }
@@ -87,6 +91,10 @@ pub fn trace_collapse(piles: Group, intact: Climb) -> Collapse {
     invariant every at, failure in failures { held_before(piles, failure, failures[..at]) }
     invariant if run.reached is some(state) {
       piles.stands_without(failures.map(failure => failure.pile), state)
+    }
+
+    invariant if run.reached is some(state) {
+      state.straight_to == if failures.is_empty() { 0 } else { peak }
     }
 
     invariant if failures.is_empty() {
@@ -110,7 +118,7 @@ pub fn trace_collapse(piles: Group, intact: Climb) -> Collapse {
       :pile_fails(pile, mode) => {
         failures.push(Failure { pile, mode, intensity: peak, before: run.reached })
         standing = piles.piles_without(failures.map(failure => failure.pile))
-        run = climb.raise_load(piles, standing, loads.highest, F64.infinity())
+        run = climb.raise_load(piles, standing, loads.highest, F64.infinity(), straight_to: peak)
       }
       :no_balance => return Collapse { failures, no_balance_at: peak }
       :moves_too_far => panic("a balance is finite, and movement has no limit here")
@@ -127,15 +135,17 @@ pub fn Collapse.state_at(self, piles: Group, intensity: Intensity) -> Equilibriu
   }
 
   claim if result is some(state) {
-    state.intensity == intensity and holds_without(piles, @failed_by(intensity), state)
+    state.is_at(intensity) and holds_without(piles, @failed_by(intensity), state)
   }
 
   claim if @no_balance_at is some(end) and end <= intensity { result is none }
 
   if @no_balance_at is some(end) and end <= intensity { return none }
 
+  // This takes the same path as `trace_collapse` did on these piles.
   standing = piles.piles_without(@failed_by(intensity))
-  run = climb.raise_load(piles, standing, intensity, F64.infinity())
+  straight_to = @failures.last_where(failure => failure.intensity <= intensity)?.intensity else 0
+  run = climb.raise_load(piles, standing, intensity, F64.infinity(), straight_to: straight_to)
   if run.obstacle is none { run.reached } else { none }
 }
 

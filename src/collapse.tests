@@ -45,7 +45,8 @@ test "a wall outlives its first failure, and then fails all at once" {
 
   // That one has half of the load, and is crushed 0.8% short of 314.16 kN. The cap has tilted,
   // which draws its head inward and bends it.
-  expect climb.height(collapse.failures[2].before) == 7232
+  expect collapse.failures[2].before?.load().traffic is some(traffic)
+    and traffic.is_near(6.232, 0.001)
 }
 
 test "a failed pile carries nothing, and the others take its load" {

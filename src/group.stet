@@ -2,7 +2,7 @@
 import math { dot }
 import ./band { Equations }
 import ./beam { Beam, Reduced, Shape, Triple }
-import ./loads { Intensity, Loads, Point, Resultant }
+import ./loads { Factors, Intensity, Loads, Point, Resultant }
 import ./soil { meters }
 import ./wall { Pile, Wall }
 
@@ -90,7 +90,19 @@ pub data Share {
 }
 
 // `cap` is the cap's movement toward the canal, its settlement, and its tilt toward the canal.
-pub data Equilibrium { intensity: Intensity, cap: Triple, shares: List<Share> }
+pub data Equilibrium {
+  intensity: Intensity,
+  straight_to: Intensity,
+  cap: Triple,
+  shares: List<Share>,
+}
+
+pub fn Equilibrium.load(self) -> Factors { loads.factors(@intensity, @straight_to) }
+
+// It carries just the load that this intensity stands for, and isn't on a short cut to another.
+pub spec fn Equilibrium.is_at(self, intensity: Int) -> Bool {
+  @intensity == intensity and @straight_to <= intensity
+}
 
 fn Equilibrium.tilt(self) -> F64 { @cap[2] }
 
@@ -114,7 +126,7 @@ pub spec fn Group.stands_without(self, gone: [Size], state: Equilibrium) -> Bool
 // The forces that are left over, on the cap and along all the piles, are negligible. This is false
 // if any of them isn't a number.
 pub fn Group.is_converged(self, state: Equilibrium) -> Bool {
-  var unbalanced = @loads.at(state.intensity, state.tilt()), imbalance = 0.0
+  var unbalanced = @loads.at(state.load(), state.tilt()), imbalance = 0.0
   for share in state.shares {
     imbalance += share.imbalance
     for axis, force in @members[share.pile].resultant(share.head_force, state.tilt()) {
@@ -122,7 +134,7 @@ pub fn Group.is_converged(self, state: Equilibrium) -> Bool {
     }
   }
 
-  loads.magnitude(unbalanced) + imbalance <= tolerance * @loads.size_at(state.intensity)
+  loads.magnitude(unbalanced) + imbalance <= tolerance * @loads.size_at(state.load())
 }
 
 // The piles push the cap back, whichever way it's nudged, and harder than the loads tip it on.
@@ -164,11 +176,13 @@ pub fn Group.balance(
   standing: [Size],
   intensity: Intensity,
   near: Equilibrium?,
+  straight_to: Intensity = 0,
 ) -> Equilibrium? {
   claim if result is some(state) {
     @is_solution(state)
       and @holds_cap(state)
       and state.intensity == intensity
+      and state.straight_to == straight_to
       and state.rests_on(standing)
   }
 
@@ -187,7 +201,7 @@ pub fn Group.balance(
       reduced.push(near_shape)
     }
 
-    found = Equilibrium { intensity, cap, shares }
+    found = Equilibrium { intensity, straight_to, cap, shares }
     if not @holds_cap(found) { return none }
     if @is_converged(found) { return found }
 
@@ -223,7 +237,7 @@ fn Group.attach(self, pile: Size, edit shape: Shape, cap: Triple) -> (Share, Red
 
 // How fast the unbalanced moment grows with the tilt, if the forces on the cap stay as they are.
 fn Group.tipping(self, state: Equilibrium) -> F64 {
-  var tipping = @loads.lean_at(state.intensity)
+  var tipping = @loads.lean_at(state.load())
   for share in state.shares { tipping -= dot(share.head_force, @members[share.pile].swing) }
   tipping
 }
@@ -242,7 +256,7 @@ fn Group.cap_equations(self, state: Equilibrium, tipping: F64) -> Equations {
 // Returns the correction to the cap's movement.
 fn Group.cap_step(self, state: Equilibrium, reduced: [Reduced]) -> Triple {
   var equations = @cap_equations(state, @tipping(state))
-  equations.loads = copy @loads.at(state.intensity, state.tilt())[..]
+  equations.loads = copy @loads.at(state.load(), state.tilt())[..]
   for at, share in state.shares {
     for axis, force in @members[share.pile].resultant(reduced[at].corrected_force, state.tilt()) {
       equations.loads[axis] -= force

@@ -10,12 +10,17 @@ pub const permanent_only = 1000
 pub const as_given = 2000
 pub const highest = permanent_only + 1_000_000_000  // a million times the traffic
 
-pub fn permanent_factor(intensity: Intensity) -> F64 {
-  F64(min(intensity, permanent_only)) / 1000.0
-}
+// What the permanent loads and the traffic are multiplied by.
+pub data Factors { permanent: F64, traffic: F64 }
 
-pub fn traffic_factor(intensity: Intensity) -> F64 {
-  F64(max(intensity - permanent_only, 0)) / 1000.0
+// Below `straight_to` the path takes a short cut, on which all of that load rises in proportion.
+pub fn factors(intensity: Intensity, straight_to: Intensity = 0) -> Factors {
+  whole = max(intensity, straight_to)
+  part = if intensity < whole { F64(intensity) / F64(whole) } else { 1.0 }
+  Factors {
+    permanent: part * F64(min(whole, permanent_only)) / 1000.0,
+    traffic: part * F64(max(whole - permanent_only, 0)) / 1000.0,
+  }
 }
 
 pub data Point { x: F64, level: F64 }
@@ -48,24 +53,22 @@ fn total_of(wall: Wall, kind: LoadKind, about: Point) -> Total {
   Total { at_rest: [toward_canal, down, moment], lean }
 }
 
-pub fn Loads.at(self, intensity: Intensity, tilt: F64) -> Resultant {
-  var total = [0.0, 0.0, tilt * @lean_at(intensity)]
+pub fn Loads.at(self, load: Factors, tilt: F64) -> Resultant {
+  var total = [0.0, 0.0, tilt * @lean_at(load)]
   for axis in 0..3 {
-    total[axis] += permanent_factor(intensity) * @permanent.at_rest[axis]
-      + traffic_factor(intensity) * @traffic.at_rest[axis]
+    total[axis] += load.permanent * @permanent.at_rest[axis] + load.traffic * @traffic.at_rest[axis]
   }
 
   total
 }
 
-pub fn Loads.lean_at(self, intensity: Intensity) -> F64 {
-  permanent_factor(intensity) * @permanent.lean + traffic_factor(intensity) * @traffic.lean
+pub fn Loads.lean_at(self, load: Factors) -> F64 {
+  load.permanent * @permanent.lean + load.traffic * @traffic.lean
 }
 
 // How large the loads are, even where the traffic cancels the permanent ones.
-pub fn Loads.size_at(self, intensity: Intensity) -> F64 {
-  permanent_factor(intensity) * magnitude(@permanent.at_rest)
-    + traffic_factor(intensity) * magnitude(@traffic.at_rest)
+pub fn Loads.size_at(self, load: Factors) -> F64 {
+  load.permanent * magnitude(@permanent.at_rest) + load.traffic * magnitude(@traffic.at_rest)
 }
 
 // Counts a moment as a force on an arm of one meter.

@@ -25,7 +25,7 @@ pub fn obstacle_without(piles: Group, lost: [Size]) -> Obstacle? {
 }
 
 pub spec fn carries_without(piles: Group, lost: [Size], state: Equilibrium) -> Bool {
-  state.intensity == loads.as_given
+  state.is_at(loads.as_given)
     and climb.is_safe(piles, state, piles.wall.max_movement_mm)
     and piles.stands_without(lost, state)
 }

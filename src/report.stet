@@ -1,7 +1,8 @@
 // The report that a person reads.
 import printf
 import unicode { Align }
-import ./summary { Factors, Forces, Limit, State, Summary }
+import ./loads { Factors }
+import ./summary { Forces, Limit, State, Summary }
 
 pub fn render(found: Summary) -> Text {
   title = "{printable(found.wall)}\n"

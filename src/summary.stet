@@ -5,12 +5,9 @@ import ./beam { across, along, turning }
 import ./climb { Obstacle }
 import ./collapse
 import ./group { Equilibrium, Group, Share }
-import ./loads { Intensity }
+import ./loads { Factors, factors }
 import ./losses
 import ./strength { Mode }
-
-// What the permanent loads and the traffic are multiplied by.
-pub data Factors { permanent: F64, traffic: F64 }
 
 // The middle of the pile heads, where the cap's movement is given.
 pub data Center { x_m: F64, level_m: F64 }
@@ -64,7 +61,7 @@ pub Cause is Json { tag = :member("kind") }
 
 // Each pile has a row under its own name, with its own forces, or with none if it has no share.
 spec fn shows_state(shown: State, piles: Group, state: Equilibrium) -> Bool {
-  identical(shown.load, factors(state.intensity))
+  identical(shown.load, state.load())
     and shown.piles.size == piles.wall.piles.size
     and every at, row in shown.piles {
       row.name == piles.wall.piles[at].name and shows_share(row.forces, at, state.shares)
@@ -119,10 +116,6 @@ pub fn summarize(piles: Group, found: Assessment) -> Summary {
   }
 }
 
-fn factors(intensity: Intensity) -> Factors {
-  Factors { permanent: loads.permanent_factor(intensity), traffic: loads.traffic_factor(intensity) }
-}
-
 fn limit_of(piles: Group, obstacle: Obstacle) -> Limit {
   cause: Cause = match obstacle.reason {
     :no_balance => :no_balance
@@ -175,7 +168,7 @@ fn state_of(piles: Group, state: Equilibrium) -> State {
     largest_mm: climb.movement_mm(piles, state),
   }
 
-  State { load: factors(state.intensity), cap, piles: rows }
+  State { load: state.load(), cap, piles: rows }
 }
 
 fn forces_of(piles: Group, share: Share) -> Forces {

@@ -220,11 +220,12 @@ fn is_sound(model: FrameResult?, max_movement_mm: F64) -> Bool {
 
 const given_load = Factors { permanent: 1.0, traffic: 1.0 }
 
-fn next_load(load: Factors) -> Factors {
-  if load.permanent < 1.0 {
-    Factors { ..load, permanent: load.permanent + 0.001 }
-  } else {
-    Factors { ..load, traffic: load.traffic + 0.001 }
+// The load one step above the last balance before this failure, on the way to the one listed.
+fn next_load(held: Factors, listed: Factors) -> Factors {
+  part = 0.001 / (listed.permanent - held.permanent + listed.traffic - held.traffic)
+  Factors {
+    permanent: held.permanent + part * (listed.permanent - held.permanent),
+    traffic: held.traffic + part * (listed.traffic - held.traffic),
   }
 }
 
@@ -238,7 +239,8 @@ test "each pile fails in the frame model too, in the same mode and within 2% of 
       held = failure.before else panic("the wall holds some load")
       expect is_sound(model_without(described, gone, held.load, 0.98), F64.infinity())
 
-      above = model_without(described, gone, next_load(held.load), 1.02) else panic("it balances")
+      above = model_without(described, gone, next_load(held.load, failure.load), 1.02)
+        else panic("it balances")
       standing = described.piles.filter(pile => not gone.has(pile.name))
       at = standing.find_where(pile => pile.name == failure.pile) else panic("the pile stands")
       expect above.piles[at].usages.get(failure.mode.name) is some(usage) and usage > 1.0
