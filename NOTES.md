@@ -7,6 +7,11 @@
 - **Is a wall allowable if one pile fails and the rest hold?** Here it isn't, which is the safer reading.
 - **Which piles may be lost?** Here "can lose 2" means any 2, and every pile counts as decayed unless it's marked as sound.
 - **Is a cross-section enough?** Here the wall is a plane slice. Nothing moves along the canal, and no load spreads to the next slice.
+- **Can a joint pull?** Here it can, as hard as the timber. So a wall may be allowable only because its back piles hold the floor down, which shows just as a negative axial force. The alternative is a limit on tension for each joint.
+- **Must each truck be allowable alone?** Here all traffic loads rise together, so one truck may counterweight another that isn't allowable alone. The alternative is to try each combination.
+- **Should the whole wall's swaying have a margin?** Here piles are perfectly straight, and a wall is allowable right up to the load at which it sways or topples. Two upright piles that carried 1.38 times their traffic carried 0.82 once 0.5% of the load pushed sideways. The alternative is always to add such a push.
+- **How deep must a tip be in its bearing layer?** Here a millimeter gives it the layer's whole resistance. In the example, under an upright truck, that's 12.8 times the traffic against 3.6 on the boundary. The alternative is to average the soil around the tip.
+- **May a slight overload between two steps of load be missed?** Here it may, as README.md says. Shorter steps would miss less, and be slower.
 
 ## Rules that must always hold
 

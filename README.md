@@ -7,7 +7,7 @@ Works out how the piles under an old quay wall share its load, whether the wall 
     out/quay --json examples/canal.json    # the same results, and the forces before each failure
     out/quay --trials 10 - < examples/canal.json
 
-It exits with 0 if the given load is allowable, 1 if it isn't, 2 for bad input and 3 if its output was lost.
+It exits with 0 if the given load is allowable, 1 if it isn't, 2 for bad input and 3 if its output was lost (141 if that's because a pipe was closed).
 
 **It adds no safety factors, so enter design values.** The example's numbers are invented, and the model hasn't been calibrated against load tests on real walls.
 
@@ -37,7 +37,7 @@ A JSON file describes one slice of a wall: its piles, and the loads on just that
 
 ## The results
 
-The permanent loads go on first, and then the traffic rises, to the nearest thousandth. A load is **allowable** if, at each step up to it, the solution converges to a stable balance, no pile fails, and the cap stays within `max_movement_mm`.
+The permanent loads go on first, and then all of the traffic loads rise together, to the nearest thousandth. A load is **allowable** if, at each step up to it, the solution converges to a stable balance, no pile fails, and the cap stays within `max_movement_mm`.
 
 - **Movement** is given at the middle of the pile heads. A positive tilt is toward the canal.
 - **Forces.** Axial, Shear and Head are what the cap exerts on a pile's head, positive in compression and toward the canal. Peak is the largest bending moment along the pile.
@@ -47,7 +47,7 @@ The permanent loads go on first, and then the traffic rises, to the nearest thou
 
 The example takes a third of a second. With the default trials, 16 piles take about 10 seconds, and 96 take over a minute.
 
-The model is a plane slice with a rigid cap that tilts only a little. The loads ride on the cap, so a weight that stands high tips a tilting wall further: give each load its true `level_m`. Each pile is an elastic beam that compression weakens sideways. It leaves out creep, downdrag, a slip of the whole bank, the strength of the floor and of the joints (which can pull as well as push), and the shock of a pile's breaking.
+The model is a plane slice with a rigid cap that tilts only a little. The loads ride on the cap, so a weight that stands high tips a tilting wall further: give each load its true `level_m`. Each pile is an elastic beam that compression weakens sideways. It leaves out creep, downdrag, crookedness of the piles, a slip of the whole bank, the strength of the floor and of the joints (which can pull as well as push), and the shock of a pile's breaking.
 
 ## What's proved, and what's tested
 
@@ -64,14 +64,17 @@ Proved, for every run that finishes without a panic:
 - No pile appears twice in the order of failure, and the load in that order never goes down.
 - The forces under the given load, and before each failure, come from a solution that's safe apart from the limit on movement. A pile that has failed by then has no force in it, and each other pile stands exactly once.
 - If the wall can lose any N, the given load has a safe solution without each choice of 1 to N decayed piles, in which each other pile stands exactly once. A choice that's named as one it can't lose has N + 1 decayed piles, and the search for its solution met an obstacle.
+- The solution before each failure is under the load a thousandth below the one that's listed, or under a fraction of the listed load itself.
 - The summary that the report and the JSON are written from keeps the verdict, the order of failure and the count of losses. It has each pile's own head forces under its name, and none for a failed pile. The count isn't called exact if the trials ran out.
 - Apart from `--help`, the exit code is 0 only if the given load is allowable.
 
 Only tested:
+- That the wall which is solved is the one in the file: reading it, turning its piles and layers into beams and springs, and adding up and scaling its loads.
 - The mechanics: the formulas for forces, stiffness, usage and movement, the sums in the checks and the test for stability. The proofs show that these are applied, and not that they're right. They're compared with textbook formulas, with statics, and with a separately written frame model. That model agrees:
   - under the given load, also after piles have failed, to 1% in movement, axial force, shear and head moment, and to 2% in peak moment and usage
   - to 2% of the whole load on the highest allowable load, and on the load and the mode of each failure in turn, in all seven modes
+  - that piles which one failure brings down, and the wall at its end, can't carry the load that's listed
   - on how many piles a wall can lose, and on the choice that it can't
-- That the iteration finds a balance where there is one. If it misses one, the load isn't allowable. So no proof says that a good wall is accepted, or that the count of losses is as high as it could be.
-- That the first failure is found. Loads are tried in steps of a quarter of the permanent load or of the traffic, which lengthen beyond the given load, so trouble that came and went within one such step would be missed.
+- That the iteration finds a balance where there is one. If it misses one, the load isn't allowable. It does miss some for extreme input, such as a pile that tapers to 25 mm or less in soil as stiff as rock. So no proof says that a good wall is accepted, or that the count of losses is as high as it could be.
+- That the first failure is found. Loads are tried in steps of a quarter of the permanent load or of the traffic, which lengthen beyond the given load, so trouble that came and went within one such step would be missed. That can happen where the traffic first loads a pile and then relieves it: on a wall that was tuned for it, an allowable load hid an overload of up to 0.4%.
 - The summary's other numbers and names, and writing it out as the report or as JSON.
