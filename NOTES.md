@@ -2,16 +2,7 @@
 
 ## Open questions about the spec
 
-- **Which load rises?** The spec says "rising load". Here the permanent loads go on first, and then only the traffic rises, since the question is about parked trucks.
-- **Which safety factors apply?** The spec names no code of practice, so the program adds none. Loads, strengths and soil values are taken as design values.
-- **Is a wall allowable if one pile fails and the rest hold?** Here it isn't, which is the safer reading.
-- **Which piles may be lost?** Here "can lose 2" means any 2, and every pile counts as decayed unless it's marked as sound.
-- **Is a cross-section enough?** Here the wall is a plane slice. Nothing moves along the canal, and no load spreads to the next slice.
-- **Can a joint pull?** Here it can, as hard as the timber. So a wall may be allowable only because its back piles hold the floor down, which shows just as a negative axial force. The alternative is a limit on tension for each joint.
 - **Must each truck be allowable alone?** Here all traffic loads rise together, so one truck may counterweight another that isn't allowable alone. The alternative is to try each combination.
-- **Should the whole wall's swaying have a margin?** Here piles are perfectly straight, and a wall is allowable right up to the load at which it sways or topples. Two upright piles that carried 1.38 times their traffic carried 0.82 once 0.5% of the load pushed sideways. The alternative is always to add such a push.
-- **How deep must a tip be in its bearing layer?** Here a millimeter gives it the layer's whole resistance. In the example, under an upright truck, that's 12.8 times the traffic against 3.6 on the boundary. The alternative is to average the soil around the tip.
-- **May a slight overload between two steps of load be missed?** Here it may, as README.md says. Shorter steps would miss less, and be slower.
 
 ## Rules that must always hold
 
@@ -23,9 +14,20 @@
 6. The wall is never said to be able to lose more piles than it can, whichever decayed piles they are.
 7. No pile is listed as failing at or below a load that's allowable.
 8. A pile is listed at a load only if it fails under that load or some fraction of it.
+9. No load is allowable if it pulls a joint harder than that joint's `joint_tension_kn`.
 
 ## Other rules
 
+- The permanent loads go on first, and then only the traffic rises.
+- Loads, strengths and soil values are design values, and get no safety factors.
+- One failed pile makes a load not allowable, even if the rest hold.
+- A pile is decayed unless it's marked as sound, and "can lose 2" means any 2 decayed piles.
+- The wall is a plane slice. Nothing moves along the canal, and no load spreads to the next slice.
+- Swaying has no margin: a wall is allowable right up to the load at which it sways or topples.
+- A tip gets its layer's whole resistance, at any depth in that layer.
+- A slight overload that comes and goes between two steps of load may be missed.
+- A joint's usage is the axial pull at the head over its `joint_tension_kn`, whether it's pinned or fixed. Above 100% the pile fails by detaching, and like any failed pile it carries nothing afterward, not even a push.
+- A joint without `joint_tension_kn` holds any pull. It's named below the table of forces if its Axial is printed as negative, so a pull that rounds to 0.0 isn't named.
 - A wall needs at least one pile, and a traffic load that isn't zero. Piles' names must differ.
 - A field that's unknown or out of its range is refused. The ranges catch wrong units, so a diameter is from 10 to 5,000 mm. A pile that's gone is left out of the file.
 - Layers may come in any order, and may have gaps or overlaps where no pile passes through them.
