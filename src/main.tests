@@ -1,5 +1,7 @@
 // These tests run the real main on a simulated machine.
 import server/scenarios { CommandResult, run_command, start_command }
+import ./samples { truck }
+import ./wall { Load }
 
 const canal_bytes: [u8] = embed "../examples/canal.json"
 const canal_report: [u8] = embed "../examples/canal.txt"
@@ -177,5 +179,26 @@ test "a reader that goes away ends the tool with 141" with scenarios {
     process = start_command("canal.json")
     process.close_output()
     expect process.wait_for_exit(1m) == 141
+  })
+}
+
+// The example's wall, with other traffic.
+fn canal_under(traffic: List<Load>, max_movement_mm: F64 = 50.0) -> Wall {
+  example = wall.parse(canal_bytes)
+  permanent = example.loads.filter(load => load.kind is :permanent)
+  Wall { ..example, max_movement_mm, loads: permanent + traffic }
+}
+
+fn run_on(described: Wall, options: Str = "") -> CommandResult {
+  run_command("{options} -", input: json.encode(described))
+}
+
+fn skip() -> Load { Load { ..truck(-0.2, 60.0), name: "skip" } }
+
+test "a wall that holds a truck only while a skip stays isn't allowable" with scenarios {
+  with_tool(() => {
+    run = run_on(canal_under([skip(), truck(-2.4, 120.0, 18.0)], 20.0))
+    expect run.stdout.contains("NOT ALLOWABLE.\nHighest allowable load: permanent + 0.829 x")
+    expect run.exit_code == 1
   })
 }
