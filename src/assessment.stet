@@ -4,6 +4,7 @@ import ./collapse { Collapse }
 import ./group { Equilibrium, Group, Piles }
 import ./loads
 import ./losses { Losses }
+import ./wall { Vehicles }
 
 pub data Assessment {
   is_allowable: Bool,
@@ -14,6 +15,13 @@ pub data Assessment {
 }
 
 pub fn assess(piles: Group, max_trials: Size = losses.default_trials) -> Assessment {
+  // An allowable wall carries the given load, whichever of its vehicles are there.
+  claim if result.is_allowable {
+    every present: Vehicles {
+      if piles.wall.has_any(present) { losses.survives(piles.under(present), []) }
+    }
+  }
+
   // The given load is allowable only if it was itself solved, safely, with every pile standing.
   claim if result.is_allowable {
     result.given is some(state)

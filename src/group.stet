@@ -4,7 +4,7 @@ import ./band { Equations }
 import ./beam { Beam, Reduced, Shape, Triple }
 import ./loads { Factors, Intensity, Loads, Point, Resultant }
 import ./soil { meters }
-import ./wall { Pile, Wall }
+import ./wall { Pile, Vehicles, Wall }
 
 const max_iterations = 25
 const tolerance = 1e-6  // of the load
@@ -64,6 +64,12 @@ pub fn Group.new(take wall: Wall) -> Group {
   center = Point { x: x / F64(wall.piles.size), level: level / F64(wall.piles.size) }
   members = wall.piles.map(pile => Member(pile, wall, center))
   Group { center, members, loads: Loads(wall, center), wall }
+}
+
+// The same piles, with no other traffic than these vehicles.
+pub fn Group.under(self, present: Vehicles) -> Group {
+  wall = @wall.under(present)
+  Group { ..self, loads: Loads(wall, @center), wall }
 }
 
 // Positions in the wall's list of piles.

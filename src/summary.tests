@@ -6,9 +6,9 @@ import ./wall { Load, Pile, Wall }
 
 const canal: [u8] = embed "../examples/canal.json"
 
-fn summary_of(described: Wall) -> Summary {
+fn summary_of(described: Wall, max_trials: Size = losses.default_trials) -> Summary {
   piles = Group(described)
-  summarize(piles, assessment.assess(piles))
+  summarize(piles, assessment.assess(piles, max_trials))
 }
 
 fn between(edit rng: random.Rng, low: F64, high: F64) -> F64 { low + (high - low) * rng.float() }
@@ -326,4 +326,52 @@ test "the frame model can lose any choice of as many piles, and not the choice t
   fatal = counted.fatal else panic("the wall can't lose every decayed pile")
   expect fatal.piles.size == counted.can_lose + 1
   expect not is_sound(model_without(described, fatal.piles, given_load), described.max_movement_mm)
+}
+
+const vehicle_names: List<Text> = ["van", "skip", "crane"]
+
+// Three vehicles that stand anywhere and push either way, so that one often relieves another. The
+// van has two axles, which aren't next to each other in the file.
+fn busy_wall(seed: u32) -> Wall {
+  var rng = random.new(~seed), described = random_wall(seed)
+  described.max_movement_mm = between(edit rng, 10.0, 60.0)
+  described.piles += described.piles.map(pile => Pile { ..pile, name: "{pile.name}b" })
+  described.loads.retain(load => load.kind is :permanent)
+  for name in vehicle_names + ["van"] {
+    described.loads.push(Load {
+      name,
+      kind: :traffic,
+      x_m: between(edit rng, -3.0, 0.5),
+      level_m: 0,
+      down_kn: between(edit rng, 0.0, 20.0),
+      toward_canal_kn: between(edit rng, -6.0, 6.0),
+    })
+  }
+
+  described
+}
+
+fn without_vehicles(described: Wall, gone: [Text]) -> Wall {
+  Wall { ..described, loads: described.loads.filter(load => not gone.has(load.name)) }
+}
+
+fn Summary.highest_load(self) -> F64 {
+  @highest_allowable.map(state => state.load.permanent + state.load.traffic) else 0.0
+}
+
+fn expect_no_worse(fewer: Summary, more: Summary) {
+  expect fewer.highest_load() >= more.highest_load()
+  if more.allowable { expect fewer.allowable }
+  if more.losses is some(counted) {
+    expect fewer.losses is some(others) and others.can_lose >= counted.can_lose
+  }
+}
+
+test "taking a vehicle out of the file never makes a wall worse" (seed: u32, max_trials: u8) {
+  set_time_limit(120s)
+  described = busy_wall(seed)
+  found = summary_of(described, max_trials)
+  for name in vehicle_names {
+    expect_no_worse(summary_of(without_vehicles(described, [name]), max_trials), found)
+  }
 }

@@ -62,6 +62,19 @@ pub data Wall is Json {
   loads: List<Load>,
 }
 
+// Traffic loads that have the same name are one vehicle, and come and go together.
+pub type Vehicles = List<Text>
+
+// Any of the wall's vehicles may be there without the others, so long as there's one.
+pub spec fn Wall.has_any(self, present: Vehicles) -> Bool {
+  any load in @loads { load.kind is :traffic and present.has(load.name) }
+}
+
+// The wall as if its file held no other traffic.
+pub fn Wall.under(self, present: Vehicles) -> Wall {
+  Wall { ..self, loads: @loads.filter(load => load.kind is :permanent or present.has(load.name)) }
+}
+
 pub type Problem =
   | no_piles
   | no_traffic
