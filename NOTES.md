@@ -2,7 +2,7 @@
 
 ## Open questions about the spec
 
-- **Must each truck be allowable alone?** Here all traffic loads rise together, so one truck may counterweight another that isn't allowable alone. The alternative is to try each combination.
+None.
 
 ## Rules that must always hold
 
@@ -15,6 +15,7 @@
 7. No pile is listed as failing at or below a load that's allowable.
 8. A pile is listed at a load only if it fails under that load or some fraction of it.
 9. No load is allowable if it pulls a joint harder than that joint's `joint_tension_kn`.
+10. Taking one of several vehicles out of the file never turns an allowable wall into one that isn't, and never lowers its highest allowable load or the number of piles that it can lose.
 
 ## Other rules
 
@@ -29,6 +30,9 @@
 - A joint's usage is the axial pull at the head over its `joint_tension_kn`, whether it's pinned or fixed. Above 100% the pile fails by detaching, and like any failed pile it carries nothing afterward, not even a push.
 - A joint without `joint_tension_kn` holds any pull. It's named below the table of forces if its Axial is printed as negative, so a pull that rounds to 0.0 isn't named.
 - A wall needs at least one pile, and a traffic load that isn't zero. Piles' names must differ.
+- A vehicle's place in the file is that of its first traffic load. A permanent load is no part of a vehicle, whatever its name.
+- A vehicle whose loads are zero is still a vehicle. But a file that has no other traffic is refused, and gets no verdict.
+- If the wall fails under its permanent loads, every choice of vehicles is as bad, so all of them together govern.
 - A field that's unknown or out of its range is refused. The ranges catch wrong units, so a diameter is from 10 to 5,000 mm. A pile that's gone is left out of the file.
 - Layers may come in any order, and may have gaps or overlaps where no pile passes through them.
 - A pile whose head is below the ground is buried from its head.

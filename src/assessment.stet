@@ -4,10 +4,13 @@ import ./collapse { Collapse }
 import ./group { Equilibrium, Group, Piles }
 import ./loads
 import ./losses { Losses }
+import ./traffic
 import ./wall { Vehicles }
 
+// All but the losses are under the governing vehicles, whose highest allowable load is lowest.
 pub data Assessment {
   is_allowable: Bool,
+  vehicles: Vehicles,
   limit: Climb,         // the highest allowable load, and what goes wrong above it
   given: Equilibrium?,  // under the given load, on the piles that last that long
   collapse: Collapse,
@@ -22,19 +25,28 @@ pub fn assess(piles: Group, max_trials: Size = losses.default_trials) -> Assessm
     }
   }
 
+  // No choice of vehicles has a lower highest allowable load than the one that's named.
+  spec loaded = piles.under(result.vehicles)
+  claim piles.wall.has_any(result.vehicles) and identical(result.limit, rate(loaded).limit)
+  claim every present: Vehicles {
+    if piles.wall.has_any(present) {
+      climb.height(result.limit.reached) <= rate(piles.under(present)).height()
+    }
+  }
+
   // The given load is allowable only if it was itself solved, safely, with every pile standing.
   claim if result.is_allowable {
     result.given is some(state)
       and state.is_at(loads.as_given)
       and state.shares.size == piles.wall.piles.size
       and (every at, share in state.shares { share.pile == at })
-      and climb.is_safe(piles, state, piles.wall.max_movement_mm)
+      and climb.is_safe(loaded, state, piles.wall.max_movement_mm)
   }
 
   // So was the highest allowable load, which reaches the given load just when that's allowable.
   claim if result.limit.reached is some(state) {
     state.is_at(climb.height(result.limit.reached))
-      and climb.is_safe(piles, state, piles.wall.max_movement_mm)
+      and climb.is_safe(loaded, state, piles.wall.max_movement_mm)
       and piles.stands_without([], state)
   }
 
@@ -49,11 +61,11 @@ pub fn assess(piles: Group, max_trials: Size = losses.default_trials) -> Assessm
   // The forces that are reported balance their load, on just the piles that haven't failed.
   claim if result.given is some(state) {
     state.is_at(loads.as_given)
-      and collapse.holds_without(piles, result.collapse.failed_by(loads.as_given), state)
+      and collapse.holds_without(loaded, result.collapse.failed_by(loads.as_given), state)
   }
 
   claim every at, failure in result.collapse.failures {
-    collapse.held_before(piles, failure, result.collapse.failures[..at])
+    collapse.held_before(loaded, failure, result.collapse.failures[..at])
   }
 
   claim if result.collapse.no_balance_at is some(end) and end <= loads.as_given {
@@ -76,28 +88,72 @@ pub fn assess(piles: Group, max_trials: Size = losses.default_trials) -> Assessm
   claim if result.losses is some(counted) {
     counted.count <= losses.decayed_count(piles) and every lost: Piles {
       if losses.is_choice(piles, lost) and 1 <= lost.size <= counted.count {
-        losses.obstacle_without(piles, lost) is none and losses.survives(piles, lost)
+        losses.can_lose(piles, lost)
       }
     }
   }
 
   // A choice that it can't lose has one pile more, and does meet the obstacle that's named.
-  claim if result.losses is some(counted) and counted.end is :fatal(lost, obstacle) {
+  claim if result.losses is some(counted) and counted.end is :fatal(lost, overload) {
     losses.is_choice(piles, lost)
       and lost.size == counted.count + 1
-      and losses.obstacle_without(piles, lost) == obstacle
+      and losses.governs_without(piles, lost, overload)
+  }
+
+  (vehicles, worst) = lowest_rating(piles)
+  governing = piles.under(vehicles)
+  traced = collapse.trace_collapse(governing, worst.limit)
+  is_allowable = worst.given is not none
+  Assessment {
+    is_allowable,
+    vehicles,
+    limit: worst.limit,
+    given: worst.given else traced.state_at(governing, loads.as_given),
+    collapse: traced,
+    losses: if is_allowable { losses.count_losses(piles, max_trials) } else { none },
+  }
+}
+
+// `given` is the balance under the given load, if that's allowable.
+data Rating { given: Equilibrium?, limit: Climb }
+
+fn Rating.height(self) -> loads.Intensity { climb.height(@limit.reached) }
+
+// The governing vehicles, and how much of them the wall carries.
+fn lowest_rating(piles: Group) -> (Vehicles, Rating) {
+  claim piles.wall.has_any(result.0) and identical(result.1, rate(piles.under(result.0)))
+  claim every present: Vehicles {
+    if piles.wall.has_any(present) { result.1.height() <= rate(piles.under(present)).height() }
+  }
+
+  claim if result.1.height() >= loads.as_given {
+    every present: Vehicles {
+      if piles.wall.has_any(present) { losses.survives(piles.under(present), []) }
+    }
+  }
+
+  ratings = traffic.choices(piles.wall).map(chosen => (chosen, rate(piles.under(chosen))))
+  ratings.min_by(((_, rating)) => rating.height()) else panic("a wall has traffic")
+}
+
+// Raises all of the traffic that's on these piles together.
+fn rate(piles: Group) -> Rating {
+  claim if result.height() >= loads.as_given { losses.survives(piles, []) }
+  claim (result.given is not none) == (result.height() >= loads.as_given)
+  claim if result.given is some(state) {
+    losses.carries_without(piles, [], state) and state.rests_on(piles.all_piles())
+  }
+
+  claim climb.is_climb(piles, piles.all_piles(), result.limit, piles.wall.max_movement_mm)
+  claim if result.limit.obstacle is none { result.height() == loads.highest }
+  claim if result.limit.reached is some(state) {
+    state.straight_to == 0 and piles.stands_without([], state)
   }
 
   max_movement_mm = piles.wall.max_movement_mm
   run = climb.raise_load(piles, piles.all_piles(), loads.as_given, max_movement_mm)
-  if run.obstacle is not none {
-    traced = collapse.trace_collapse(piles, run)
-    given = traced.state_at(piles, loads.as_given)
-    return Assessment { is_allowable: false, limit: run, given, collapse: traced, losses: none }
-  }
+  if run.obstacle is not none { return Rating { given: none, limit: run } }
 
   limit = climb.raise_load(piles, piles.all_piles(), loads.highest, max_movement_mm, run.reached)
-  traced = collapse.trace_collapse(piles, limit)
-  counted = losses.count_losses(piles, max_trials)
-  Assessment { is_allowable: true, limit, given: run.reached, collapse: traced, losses: counted }
+  Rating { given: run.reached, limit }
 }

@@ -1,4 +1,6 @@
-import ./samples { elastic, firm_soil, no_resistance, pile_at, truck, uniform_soil, wall_on }
+import ./samples {
+  elastic, firm_soil, no_resistance, pile_at, truck, uniform_soil, vehicle, wall_on,
+}
 import ./soil { Level }
 import ./wall { Load, Pile, Wall }
 
@@ -47,4 +49,22 @@ test "a wall that would topple off its one row of piles isn't allowable" {
   weight = Load { ..truck(0.0, 80.0), kind: :permanent, level_m }
   described.loads = [weight, Load { ..truck(0.02, 80.0), level_m }]
   expect assess(Group(described)).is_allowable == is_allowable
+}
+
+fn governing(traffic: List<Load>) -> Vehicles {
+  assess(Group(Wall { ..two_piles(1.0), loads: traffic })).vehicles
+}
+
+// Each of these presses on one pile and lifts the other, so together they do less harm.
+fn front_and_back() -> List<Load> { [vehicle("front", 2.0, 10.0), vehicle("back", -2.0, 10.0)] }
+
+test "of equally bad choices, the one with most vehicles governs, and then the first in the file" {
+  expect governing(front_and_back()) == ["front"]
+  expect governing(front_and_back().reversed()) == ["back"]
+  expect governing(front_and_back() + [vehicle("empty", 0.0, 0.0)]) == ["front", "empty"]
+}
+
+test "if the permanent load is too much, all of the vehicles govern" {
+  weight = Load { ..truck(0.0, 700.0), kind: :permanent }
+  expect governing([weight] + front_and_back()) == ["front", "back"]
 }

@@ -5,12 +5,17 @@
 import ./climb { Obstacle }
 import ./group { Equilibrium, Group, Piles }
 import ./loads
+import ./traffic
+import ./wall { Vehicles }
 
 // This is enough to try every choice from ten decayed piles.
 pub const default_trials = 1024
 
+// A choice of vehicles that the wall can't carry, and what goes wrong under it.
+pub data Overload { vehicles: Vehicles, obstacle: Obstacle }
+
 // Why the count is no higher.
-pub type End = none_left | fatal(lost: Piles, obstacle: Obstacle) | out_of_trials
+pub type End = none_left | fatal(lost: Piles, overload: Overload) | out_of_trials
 
 pub data Losses { count: Size, end: End }
 
@@ -34,6 +39,40 @@ pub spec fn survives(piles: Group, lost: [Size]) -> Bool {
   any state: Equilibrium { carries_without(piles, lost, state) }
 }
 
+// Without these piles, the wall carries the given load whichever of its vehicles are there.
+pub spec fn can_lose(piles: Group, lost: [Size]) -> Bool {
+  every present: Vehicles {
+    if piles.wall.has_any(present) {
+      obstacle_without(piles.under(present), lost) is none and survives(piles.under(present), lost)
+    }
+  }
+}
+
+// Without these piles, its vehicles do meet its obstacle, and no others meet one at a lower load.
+pub spec fn governs_without(piles: Group, lost: [Size], overload: Overload) -> Bool {
+  piles.wall.has_any(overload.vehicles)
+    and obstacle_without(piles.under(overload.vehicles), lost) == overload.obstacle
+    and every present: Vehicles {
+      if piles.wall.has_any(present) and obstacle_without(piles.under(present), lost) is some(met) {
+        met.intensity >= overload.obstacle.intensity
+      }
+    }
+}
+
+// The vehicles that govern without these piles, unless the wall carries every choice of them.
+fn overload_without(piles: Group, lost: [Size]) -> Overload? {
+  claim match result {
+    none => can_lose(piles, lost)
+    some(overload) => governs_without(piles, lost, overload)
+  }
+
+  overloads = traffic.choices(piles.wall).filter_map(vehicles => {
+    Overload { vehicles, obstacle: try obstacle_without(piles.under(vehicles), lost) }
+  })
+
+  overloads.min_by(overload => overload.obstacle.intensity)
+}
+
 // Some of the decayed piles, in the order of the file.
 pub spec fn is_choice(piles: Group, lost: [Size]) -> Bool {
   (every pile in lost {
@@ -43,18 +82,17 @@ pub spec fn is_choice(piles: Group, lost: [Size]) -> Bool {
 
 pub fn decayed_count(piles: Group) -> Size { piles.wall.piles.count(pile => not pile.sound) }
 
-// The wall has to be allowable with all of its piles. A trial is one choice of piles to lose.
+// The wall has to be allowable with all of its piles. A trial is one choice of piles to lose,
+// under every choice of vehicles.
 pub fn count_losses(piles: Group, max_trials: Size) -> Losses {
   claim every lost: Piles {
-    if is_choice(piles, lost) and 1 <= lost.size <= result.count {
-      obstacle_without(piles, lost) is none and survives(piles, lost)
-    }
+    if is_choice(piles, lost) and 1 <= lost.size <= result.count { can_lose(piles, lost) }
   }
 
-  claim if result.end is :fatal(lost, obstacle) {
+  claim if result.end is :fatal(lost, overload) {
     is_choice(piles, lost)
       and lost.size == result.count + 1
-      and obstacle_without(piles, lost) == obstacle
+      and governs_without(piles, lost, overload)
   }
 
   claim result.count <= decayed_count(piles)
@@ -81,14 +119,12 @@ fn try_choices(piles: Group, chosen: [Size], size: Size, edit trials_left: Size)
 
   claim if result is none {
     every lost: Piles {
-      if is_choice(piles, lost) and extends(lost, chosen, size) {
-        obstacle_without(piles, lost) is none and survives(piles, lost)
-      }
+      if is_choice(piles, lost) and extends(lost, chosen, size) { can_lose(piles, lost) }
     }
   }
 
-  claim if result is some(:fatal(lost, obstacle)) {
-    is_choice(piles, lost) and lost.size == size and obstacle_without(piles, lost) == obstacle
+  claim if result is some(:fatal(lost, overload)) {
+    is_choice(piles, lost) and lost.size == size and governs_without(piles, lost, overload)
   }
 
   claim result is not some(:none_left)
@@ -96,14 +132,14 @@ fn try_choices(piles: Group, chosen: [Size], size: Size, edit trials_left: Size)
   if chosen.size == size {
     if trials_left == 0 { return :out_of_trials }
     trials_left -= 1
-    return :fatal(copy chosen, try obstacle_without(piles, chosen))
+    return :fatal(copy chosen, try overload_without(piles, chosen))
   }
 
   first = if chosen.last() is some(last) { last + 1 } else { 0 }
   for next in first..piles.wall.piles.size {
     invariant every lost: Piles {
       if is_choice(piles, lost) and extends(lost, chosen, size) and lost[chosen.size] < next {
-        obstacle_without(piles, lost) is none and survives(piles, lost)
+        can_lose(piles, lost)
       }
     }
 

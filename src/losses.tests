@@ -1,5 +1,5 @@
-import ./samples { firm_soil, pile_at, truck, wall_on }
-import ./wall { Pile }
+import ./samples { firm_soil, pile_at, truck, vehicle, wall_on }
+import ./wall { Pile, Wall }
 
 // Two rows of four piles, each of which is crushed at 314 kN. Each row carries half of the load.
 fn two_rows(traffic_kn: F64, sound: [Size] = []) -> Group {
@@ -24,7 +24,9 @@ test "the count is for the worst choice of piles" {
 
 test "losing a whole row leaves no balance" {
   found = count_losses(two_rows(100.0), 1000)
-  expect found.count == 3 and found.end is :fatal(_, obstacle) and obstacle.reason is :no_balance
+  expect found.count == 3
+    and found.end is :fatal(_, overload)
+    and overload.obstacle.reason is :no_balance
 }
 
 test "sound piles aren't lost" {
@@ -45,5 +47,28 @@ test "the limit on movement holds after a loss too" {
   var wall = copy two_rows(100.0).wall
   wall.max_movement_mm = 0.4  // Four piles in a row settle 0.22 mm, three 0.30 and two 0.44.
   found = count_losses(Group(wall), 1000)
-  expect found.count == 1 and found.end is :fatal(_, obstacle) and obstacle.reason is :moves_too_far
+  expect found.count == 1
+    and found.end is :fatal(_, overload)
+    and overload.obstacle.reason is :moves_too_far
+}
+
+// The van overhangs the front row and the crane the back row, so each relieves the other's.
+fn van_and_crane(sound: [Size]) -> Group {
+  traffic = [vehicle("van", 1.2, 700.0), vehicle("crane", -1.2, 800.0)]
+  Group(Wall { ..two_rows(1.0, sound).wall, loads: traffic })
+}
+
+test "losses count under every choice of vehicles, and name the one that governs without the piles" {
+  (piles, vehicle_name) =
+    each((van_and_crane([0, 2, 4, 6]), "van"), (van_and_crane([1, 3, 5, 7]), "crane"))
+  found = count_losses(piles, 1000)
+  expect found.count == 1
+    and found.end is :fatal(_, overload)
+    and overload.vehicles == [vehicle_name]
+}
+
+test "a trial is one choice of piles, however many vehicles there are" {
+  piles = van_and_crane([])
+  expect count_losses(piles, 7) == Losses { count: 0, end: :out_of_trials }
+  expect count_losses(piles, 8) == Losses { count: 1, end: :out_of_trials }
 }

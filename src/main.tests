@@ -1,6 +1,6 @@
 // These tests run the real main on a simulated machine.
 import server/scenarios { CommandResult, run_command, start_command }
-import ./samples { truck }
+import ./samples { truck, vehicle }
 import ./wall { Load }
 
 const canal_bytes: [u8] = embed "../examples/canal.json"
@@ -193,7 +193,7 @@ fn run_on(described: Wall, options: Str = "") -> CommandResult {
   run_command("{options} -", input: json.encode(described))
 }
 
-fn skip() -> Load { Load { ..truck(-0.2, 60.0), name: "skip" } }
+fn skip() -> Load { vehicle("skip", -0.2, 60.0) }
 
 test "a wall that holds a truck only while a skip stays isn't allowable" with scenarios {
   with_tool(() => {

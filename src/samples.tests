@@ -40,3 +40,5 @@ pub fn firm_soil() -> Layer {
 pub fn truck(x_m: F64, down_kn: F64, toward_canal_kn: F64 = 0.0) -> Load {
   Load { name: "truck", kind: :traffic, x_m, level_m: 0, down_kn, toward_canal_kn }
 }
+
+pub fn vehicle(name: Str, x_m: F64, down_kn: F64) -> Load { Load { ..truck(x_m, down_kn), name } }

@@ -138,10 +138,10 @@ fn failure_of(piles: Group, failure: collapse.Failure) -> Failure {
 }
 
 fn losses_of(piles: Group, counted: losses.Losses) -> Losses {
-  fatal: FatalLoss? = if counted.end is :fatal(lost, obstacle) {
+  fatal: FatalLoss? = if counted.end is :fatal(lost, overload) {
     FatalLoss {
       piles: lost.map(pile => piles.wall.piles[pile].name),
-      limit: limit_of(piles, obstacle),
+      limit: limit_of(piles, overload.obstacle),
     }
   } else {
     none

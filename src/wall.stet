@@ -65,6 +65,15 @@ pub data Wall is Json {
 // Traffic loads that have the same name are one vehicle, and come and go together.
 pub type Vehicles = List<Text>
 
+// In the order of the file.
+pub fn Wall.vehicles(self) -> Vehicles {
+  claim every name: Text {
+    result.has(name) == any load in @loads { load.kind is :traffic and load.name == name }
+  }
+
+  Set.of(@loads.filter(load => load.kind is :traffic).map(load => load.name)).keys()
+}
+
 // Any of the wall's vehicles may be there without the others, so long as there's one.
 pub spec fn Wall.has_any(self, present: Vehicles) -> Bool {
   any load in @loads { load.kind is :traffic and present.has(load.name) }
