@@ -202,3 +202,18 @@ test "a wall that holds a truck only while a skip stays isn't allowable" with sc
     expect run.exit_code == 1
   })
 }
+
+fn cars(count: Int) -> List<Load> {
+  List.filled_by(count, at => vehicle("car {at + 1}", -0.5 * F64(at + 1), 10.0))
+}
+
+test "seven vehicles are refused, but not six with many loads" with scenarios {
+  with_tool(() => {
+    expect run_on(canal_under(cars(7))) == CommandResult {
+      exit_code: 2,
+      stderr: "quay: there are 7 vehicles, and at most 6 can be assessed\n",
+    }
+
+    expect run_on(canal_under(cars(6) + cars(6)), "--trials 0").exit_code == 0
+  })
+}

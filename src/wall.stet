@@ -2,6 +2,8 @@
 import json { Json }
 import ./soil { Layer, Level }
 
+const max_vehicles = 6
+
 type Name = Text where not it.is_blank(), "can't be blank"
 type Position = F64 where -1000.0 <= it <= 1000.0, "must be from -1,000 to 1,000"
 type Diameter = F64 where 10.0 <= it <= 5000.0, "must be from 10 to 5,000"
@@ -87,6 +89,7 @@ pub fn Wall.under(self, present: Vehicles) -> Wall {
 pub type Problem =
   | no_piles
   | no_traffic
+  | too_many_vehicles(count: Int)
   | repeated_name(pile: Text)
   | gap(pile: Text, level: Level)
   | overlap(pile: Text, level: Level, layers: List<Text>)
@@ -95,6 +98,8 @@ pub fn Problem.message(self) -> Text {
   match self {
     :no_piles => "there are no piles"
     :no_traffic => "there is no traffic load to raise"
+    :too_many_vehicles(count) =>
+      "there are {count} vehicles, and at most {max_vehicles} can be assessed"
     :repeated_name(pile) => "two piles are named {pile}"
     :gap(pile, level) => "pile {pile}: no layer covers the soil just below {level} m"
     :overlap(pile, level, layers) =>
@@ -124,6 +129,9 @@ pub fn parse(source: [u8]) -> Wall {
   if not wall.loads.any(load => load.kind is :traffic and not load.is_zero()) {
     fail Problem.no_traffic
   }
+
+  vehicle_count = wall.vehicles().size
+  if vehicle_count > max_vehicles { fail Problem.too_many_vehicles(vehicle_count) }
 
   check_names(wall.piles)
   check_cover(wall)
