@@ -197,9 +197,149 @@ fn skip() -> Load { vehicle("skip", -0.2, 60.0) }
 
 test "a wall that holds a truck only while a skip stays isn't allowable" with scenarios {
   with_tool(() => {
-    run = run_on(canal_under([skip(), truck(-2.4, 120.0, 18.0)], 20.0))
-    expect run.stdout.contains("NOT ALLOWABLE.\nHighest allowable load: permanent + 0.829 x")
-    expect run.exit_code == 1
+    expected = """
+      An invented canal wall, a slice of 2.2 m
+
+      The given load is NOT ALLOWABLE.
+      Highest allowable load: permanent + 0.829 x traffic.
+      At permanent + 0.830 x traffic, the cap moves more than 20 mm.
+      Governing traffic: truck.
+
+      Under the given load
+      The cap moves 22.8 mm toward the canal and 1.9 mm down, and tilts -1.66 mrad.
+      Its largest movement at a pile head is 23.2 mm.
+      Pile  Axial kN  Shear kN  Head kNm  Peak kNm  Peak at m  Usage  Nearest failure
+      A1        29.3       0.3      0.00      1.03      -2.68    41%  bending
+      A2        39.1       0.7      0.00      1.71      -2.73    41%  bending
+      B1        12.9       1.3      0.00      1.74      -2.40    36%  bending
+      B2        17.0       2.0      0.00      2.68      -2.40    35%  bending
+      C1        38.0       2.9      0.00      3.01      -2.23    50%  bending
+      C2        43.9       3.6      0.00      3.74      -2.30    49%  bending
+      D1        62.8       7.9      0.00      5.49      -2.09    52%  bending
+      D2        62.8       7.9      0.00      5.49      -2.09    52%  bending
+
+      Order of failure as the load rises
+         Pile  Fails by  At
+      1  D1    bending   permanent + 2.105 x traffic
+      2  D2    bending   the same load
+      3  C1    bending   the same load
+      4  C2    bending   the same load
+      5  B1    bending   the same load
+      6  B2    bending   the same load
+      The wall has no balance at permanent + 2.105 x traffic.
+
+      Loss of decayed piles under the given load
+      The wall has no reserve, since the load isn't allowable.
+
+      """
+    expect run_on(canal_under([skip(), truck(-2.4, 120.0, 18.0)], 20.0))
+      == CommandResult { exit_code: 1, stdout: expected }
+  })
+}
+
+test "other vehicles may govern once piles are lost" with scenarios {
+  with_tool(() => {
+    expected = """
+      An invented canal wall, a slice of 2.2 m
+
+      The given load is ALLOWABLE.
+      Highest allowable load: permanent + 4.199 x traffic.
+      At permanent + 4.200 x traffic, the cap moves more than 50 mm.
+      Governing traffic: truck.
+
+      Under the given load
+      The cap moves 14.2 mm toward the canal and 1.6 mm down, and tilts -0.72 mrad.
+      Its largest movement at a pile head is 14.4 mm.
+      Pile  Axial kN  Shear kN  Head kNm  Peak kNm  Peak at m  Usage  Nearest failure
+      A1        27.0       0.2      0.00      0.64      -2.68    31%  crushing
+      A2        35.9       0.4      0.00      1.06      -2.73    30%  crushing
+      B1        15.6       0.8      0.00      1.10      -2.40    26%  bending
+      B2        20.4       1.3      0.00      1.71      -2.40    26%  bending
+      C1        28.9       2.0      0.00      1.91      -2.08    34%  bending
+      C2        33.4       2.4      0.00      2.39      -2.14    33%  bending
+      D1        42.2       5.6      0.00      3.55      -2.09    34%  bending
+      D2        42.2       5.6      0.00      3.55      -2.09    34%  bending
+
+      Order of failure as the load rises
+         Pile  Fails by  At
+      1  D1    bending   permanent + 4.210 x traffic
+      2  D2    bending   the same load
+      3  C1    bending   the same load
+      4  C2    bending   the same load
+      5  B1    bending   the same load
+      6  B2    bending   the same load
+      The wall has no balance at permanent + 4.210 x traffic.
+
+      Loss of decayed piles under the given load
+      The wall can lose any 2 of its 6 decayed piles.
+      It can't lose A1 + A2 + B2 under skip + truck.
+      At permanent + 0.785 x traffic, pile B1 fails by crushing.
+
+      """
+    expect run_on(canal_under([skip(), truck(-2.4, 60.0, 9.0)]))
+      == CommandResult { stdout: expected }
+  })
+}
+
+test "loads with one name come and go together, and the report doesn't name them" with scenarios {
+  with_tool(() => {
+    expected = """
+      An invented canal wall, a slice of 2.2 m
+
+      The given load is ALLOWABLE.
+      Highest allowable load: permanent + 1.029 x traffic.
+      At permanent + 1.030 x traffic, the cap moves more than 20 mm.
+
+      Under the given load
+      The cap moves 19.2 mm toward the canal and 2.6 mm down, and tilts -0.74 mrad.
+      Its largest movement at a pile head is 19.5 mm.
+      Pile  Axial kN  Shear kN  Head kNm  Peak kNm  Peak at m  Usage  Nearest failure
+      A1        41.9       0.2      0.00      0.88      -2.55    45%  crushing
+      A2        55.7       0.4      0.00      1.45      -2.73    44%  crushing
+      B1        27.3       1.0      0.00      1.50      -2.40    39%  bending
+      B2        35.5       1.5      0.00      2.31      -2.40    38%  bending
+      C1        43.0       2.4      0.00      2.57      -2.23    47%  bending
+      C2        49.6       3.0      0.00      3.20      -2.14    46%  bending
+      D1        56.5       7.0      0.00      4.70      -2.09    45%  bending
+      D2        56.5       7.0      0.00      4.70      -2.09    45%  bending
+
+      Order of failure as the load rises
+         Pile  Fails by  At
+      1  C1    bending   permanent + 2.375 x traffic
+      2  C2    bending   the same load
+      3  D1    bending   the same load
+      4  D2    bending   the same load
+      5  B1    bending   the same load
+      6  B2    bending   the same load
+      The wall has no balance at permanent + 2.375 x traffic.
+
+      Loss of decayed piles under the given load
+      The wall can't be relied on to lose even 1 of its 6 decayed piles.
+      It can't lose A1.
+      At permanent + 0.820 x traffic, the cap moves more than 20 mm.
+
+      """
+    expect run_on(canal_under([truck(-0.2, 60.0), truck(-2.4, 120.0, 18.0)], 20.0))
+      == CommandResult { stdout: expected }
+  })
+}
+
+test "--json names the vehicles in the file's order, even if there's only one" with scenarios {
+  with_tool(() => {
+    several = json.parse(run_on(canal_under([truck(-2.4, 60.0, 9.0), skip()]), "--json").stdout)
+    expect several.at("vehicles").json() == `["truck"]`
+    expect several.at("losses").at("fatal").at("vehicles").json() == `["truck","skip"]`
+
+    one = json.parse(run_command("--json canal.json").stdout)
+    expect one.at("vehicles").json() == `["parked truck"]`
+    expect one.at("losses").at("fatal").at("vehicles").json() == `["parked truck"]`
+  })
+}
+
+test "a vehicle's name can't forge a line of the report" with scenarios {
+  with_tool(() => {
+    text = run_on(canal_under([skip(), Load { ..truck(-2.4, 60.0, 9.0), name: "\nforged" }])).stdout
+    expect text.count("forged") == 2 and not text.contains("\nforged")
   })
 }
 

@@ -11,6 +11,8 @@ pub fn render(found: Summary) -> Text {
 
 fn printable(name: Str) -> Text { printf.replace_control_chars(name) }
 
+fn together(names: [Text]) -> Text { printable(names.join(" + ")) }
+
 // Adding zero turns -0 into 0.
 fn fixed(value: F64, places: Int) -> Text { (value.round_to(places) + 0.0).to_fixed(places) }
 
@@ -24,7 +26,13 @@ fn verdict(found: Summary) -> Text {
   highest = found.highest_allowable.map(state => describe_load(state.load)) else "none"
   beyond = found.limit.map(limit => describe_limit(limit, found.max_movement_mm))
     else "No higher load was tried."
-  "The given load is {headline}.\nHighest allowable load: {highest}.\n{beyond}\n"
+  governing = if found.has_several_vehicles {
+    "Governing traffic: {together(found.vehicles)}.\n"
+  } else {
+    ""
+  }
+
+  "The given load is {headline}.\nHighest allowable load: {highest}.\n{beyond}\n{governing}"
 }
 
 fn describe_limit(limit: Limit, max_movement_mm: F64) -> Text {
@@ -112,7 +120,8 @@ fn losses(found: Summary) -> Text {
     }
 
   if counted.fatal is some(fatal) {
-    text.add("It can't lose {printable(fatal.piles.join(" + "))}.\n")
+    under = if found.has_several_vehicles { " under {together(fatal.vehicles)}" } else { "" }
+    text.add("It can't lose {together(fatal.piles)}{under}.\n")
     text.add("{describe_limit(fatal.limit, found.max_movement_mm)}\n")
   }
 

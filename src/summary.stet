@@ -8,6 +8,7 @@ import ./group { Equilibrium, Group, Share }
 import ./loads { Factors, factors }
 import ./losses
 import ./strength { Mode }
+import ./wall { Vehicles }
 
 // The middle of the pile heads, where the cap's movement is given.
 pub data Center { x_m: F64, level_m: F64 }
@@ -34,8 +35,9 @@ pub type Cause = no_balance | pile_fails(PileFailure) | moves_too_far
 pub data Limit { load: Factors, cause: Cause }
 pub data Failure { pile: Text, mode: Mode, load: Factors, before: State? }
 
-// A choice of piles that the wall can't lose, and what goes wrong without them.
-pub data FatalLoss { piles: List<Text>, limit: Limit }
+// A choice of piles that the wall can't lose, the vehicles that govern without them, and what goes
+// wrong.
+pub data FatalLoss { piles: List<Text>, vehicles: Vehicles, limit: Limit }
 
 // If `is_exact` is false the trials ran out, and the wall may be able to lose more.
 pub data Losses { decayed: Int, can_lose: Int, is_exact: Bool, fatal: FatalLoss? }
@@ -43,6 +45,8 @@ pub data Losses { decayed: Int, can_lose: Int, is_exact: Bool, fatal: FatalLoss?
 pub data Summary {
   wall: Text,
   allowable: Bool,
+  vehicles: Vehicles,                  // those that govern
+  has_several_vehicles: Bool = false,  // in the file
   max_movement_mm: F64,
   center: Center,
   given: State?,
@@ -53,7 +57,11 @@ pub data Summary {
   losses: Losses?,
 }
 
-pub Summary is Json { writes_null = true }
+pub Summary is Json {
+  writes_null = true
+  skip has_several_vehicles
+}
+
 pub PileState is Json { writes_null = true }
 pub Failure is Json { writes_null = true }
 pub Losses is Json { writes_null = true }
@@ -91,7 +99,7 @@ spec fn shows_failure(shown: Failure, piles: Group, failure: collapse.Failure) -
 }
 
 pub fn summarize(piles: Group, found: Assessment) -> Summary {
-  claim result.allowable == found.is_allowable
+  claim result.allowable == found.is_allowable and result.vehicles == found.vehicles
   claim shows(result.given, piles, found.given)
   claim shows(result.highest_allowable, piles, found.limit.reached)
   claim result.failures.size == found.collapse.failures.size
@@ -105,6 +113,8 @@ pub fn summarize(piles: Group, found: Assessment) -> Summary {
   Summary {
     wall: piles.wall.name,
     allowable: found.is_allowable,
+    vehicles: found.vehicles,
+    has_several_vehicles: piles.wall.vehicles().size > 1,
     max_movement_mm: piles.wall.max_movement_mm,
     center: Center { x_m: piles.center.x, level_m: piles.center.level },
     given: found.given.map(state => state_of(piles, state)),
@@ -141,6 +151,7 @@ fn losses_of(piles: Group, counted: losses.Losses) -> Losses {
   fatal: FatalLoss? = if counted.end is :fatal(lost, overload) {
     FatalLoss {
       piles: lost.map(pile => piles.wall.piles[pile].name),
+      vehicles: overload.vehicles,
       limit: limit_of(piles, overload.obstacle),
     }
   } else {

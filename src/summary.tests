@@ -310,16 +310,20 @@ test "the frame model finds the same highest allowable load, to 2%" {
   expect not is_sound(model_without(described, [], highest.load, 1.02), described.max_movement_mm)
 }
 
-test "the frame model can lose any choice of as many piles, and not the choice that's named" {
-  set_time_limit(120s)
-  described = each(wall.parse(canal), rotten_wall(2), rotten_wall(4), rotten_wall(11))
-  counted = summary_of(described).losses else panic("the wall is allowable")
+fn choices_of_piles(described: Wall) -> List<List<Text>> {
   var choices: List<List<Text>> = [[]]
   for pile in described.piles {
     if not pile.sound { choices += choices.map(choice => choice + [pile.name]) }
   }
 
-  for gone in choices.filter(choice => choice.size <= counted.can_lose) {
+  choices
+}
+
+test "the frame model can lose any choice of as many piles, and not the choice that's named" {
+  set_time_limit(120s)
+  described = each(wall.parse(canal), rotten_wall(2), rotten_wall(4), rotten_wall(11))
+  counted = summary_of(described).losses else panic("the wall is allowable")
+  for gone in choices_of_piles(described).filter(choice => choice.size <= counted.can_lose) {
     expect is_sound(model_without(described, gone, given_load), described.max_movement_mm)
   }
 
@@ -374,4 +378,56 @@ test "taking a vehicle out of the file never makes a wall worse" (seed: u32, max
   for name in vehicle_names {
     expect_no_worse(summary_of(without_vehicles(described, [name]), max_trials), found)
   }
+}
+
+// The choices from a busy wall's vehicles, in the order in which equally bad ones govern.
+const vehicle_choices: List<Vehicles> = [
+  ["van", "skip", "crane"],
+  ["van", "skip"],
+  ["van", "crane"],
+  ["skip", "crane"],
+  ["van"],
+  ["skip"],
+  ["crane"],
+]
+
+// A file with just these vehicles' loads, under one name.
+fn as_one_vehicle(described: Wall, chosen: Vehicles) -> Wall {
+  var joined = without_vehicles(described, vehicle_names.filter(name => not chosen.has(name)))
+  for edit load in joined.loads { load.name = "all" }
+  joined
+}
+
+test "the results are those of the worst file with one choice of the vehicles" (seed: u32) {
+  set_time_limit(120s)
+  described = busy_wall(seed)
+  found = summary_of(described, 0)
+  files = vehicle_choices.map(chosen => (chosen, summary_of(as_one_vehicle(described, chosen), 0)))
+  (vehicles, worst) = files.min_by(file => file.1.highest_load()) else panic("there are choices")
+  expect found == Summary { ..worst, vehicles, has_several_vehicles: true }
+}
+
+// The limit on movement also holds at the heads of the piles that are gone.
+fn model_carries(described: Wall, gone: [Text]) -> Bool {
+  model = model_without(described, gone, given_load) else return false
+  center = Group(described).center
+  is_sound(model, described.max_movement_mm) and described.piles.all(pile => {
+    out_mm = model.toward_canal_mm + model.tilt_mrad * (soil.meters(pile.head_m) - center.level)
+    down_mm = model.down_mm + model.tilt_mrad * (pile.x_m - center.x)
+    out_mm.hypot(down_mm) <= described.max_movement_mm
+  })
+}
+
+test "the frame model can lose as many piles under any vehicles, and not under those named" {
+  set_time_limit(120s)
+  described = busy_wall(each(0, 2, 4))
+  counted = summary_of(described).losses else panic("the wall is allowable")
+  for gone in choices_of_piles(described).filter(choice => choice.size <= counted.can_lose) {
+    for chosen in vehicle_choices {
+      expect model_carries(as_one_vehicle(described, chosen), gone)
+    }
+  }
+
+  fatal = counted.fatal else panic("the wall can't lose every decayed pile")
+  expect not model_carries(as_one_vehicle(described, fatal.vehicles), fatal.piles)
 }
