@@ -11,7 +11,21 @@ pub data Obstacle { intensity: Intensity, reason: Reason }
 pub data Climb { reached: Equilibrium?, obstacle: Obstacle? }
 
 pub fn usage(piles: Group, share: Share) -> Usage {
-  strength.usage(piles.members[share.pile].beam, share.shape, piles.wall.timber)
+  claim if result.ratio <= 1.0 {
+    strength.usage(piles.members[share.pile].beam, share.shape, piles.wall.timber).ratio <= 1.0
+      and joint_holds(piles, share)
+  }
+
+  used = strength.usage(piles.members[share.pile].beam, share.shape, piles.wall.timber)
+  limit_kn = piles.wall.piles[share.pile].joint_tension_kn else return used
+  strength.worse(used, strength.joint_usage(share.head_force[along], limit_kn))
+}
+
+// The cap pulls on the pile's head no harder than the file says that its joint can take. The
+// millionth of a newton is for the prover, which takes the worst case of the usage's rounding.
+spec fn joint_holds(piles: Group, share: Share) -> Bool {
+  limit_kn = piles.wall.piles.get(share.pile)?.joint_tension_kn else return true
+  share.head_force[along] >= -limit_kn - 1e-9
 }
 
 // How far the cap has moved at the pile head where that's most, counting piles that are gone.
@@ -25,10 +39,11 @@ pub fn movement_mm(piles: Group, state: Equilibrium) -> F64 {
   most * 1000.0
 }
 
-// No pile is beyond its resistance, and the cap hasn't moved too far.
+// No pile or joint is beyond its resistance, and the cap hasn't moved too far.
 spec fn is_within_limits(piles: Group, state: Equilibrium, max_movement_mm: F64) -> Bool {
-  (every share in state.shares { usage(piles, share).ratio <= 1.0 })
-    and movement_mm(piles, state) <= max_movement_mm
+  (every share in state.shares {
+    usage(piles, share).ratio <= 1.0 and joint_holds(piles, share)
+  }) and movement_mm(piles, state) <= max_movement_mm
 }
 
 pub spec fn is_safe(piles: Group, state: Equilibrium, max_movement_mm: F64) -> Bool {

@@ -4,7 +4,7 @@ import ./samples {
   elastic, firm_soil, is_within_percent, no_resistance, pile_at, truck, uniform_soil, wall_on,
 }
 import ./spring { Curve }
-import ./wall { Load, Pile, Wall }
+import ./wall { Joint, Load, Pile, Wall }
 
 fn climb_on(wall: Wall, until: Intensity = loads.highest) -> Climb {
   piles = Group(wall)
@@ -102,4 +102,31 @@ test "a climb that goes on from an earlier one meets the same obstacle" {
   start = raise_load(piles, [0, 1], each(1, 1234, loads.as_given, 3188), 100.0).reached
   expect raise_load(piles, [0, 1], loads.highest, 100.0, start).obstacle
     == Obstacle { intensity: 3189, reason: :pile_fails(1, :crushing) }
+}
+
+// Statics has the back pile pushed down by 20 kN, less 5 kN for each time the traffic.
+test "a pile detaches at the load that pulls its joint too hard, to a thousandth" {
+  (joint_tension_kn, intensity) = each((0.0125, 5003), (10.0025, 7001))
+  weight = Load { ..truck(0.0, 40.0), kind: :permanent }
+  back = Pile { ..pile_at(-1.0), joint_tension_kn }
+  wall = wall_on(firm_soil(), [back, pile_at(1.0)], [weight, truck(2.0, 10.0)])
+  expect climb_on(wall).obstacle == Obstacle { intensity, reason: :pile_fails(0, :detaching) }
+}
+
+test "a joint that's only pushed changes nothing, however weak it is" {
+  var wall = two_piles(200.0, 100.0)
+  for edit pile in wall.piles { pile.joint_tension_kn = 0.01 }
+  expect climb_on(wall) == climb_on(two_piles(200.0, 100.0))
+}
+
+test "a joint, pinned or fixed, holds just its limit and no more" {
+  joint: Joint = each(:pinned, :fixed)
+  var wall =
+    wall_on(firm_soil(), [-1.0, 1.0].map(x => Pile { ..pile_at(x), joint }), [truck(0.0, -8.0)])
+  share = (climb_on(wall, loads.as_given).reached else panic("it holds")).shares[0]
+  pull_kn = -share.head_force[along]
+  wall.piles[0].joint_tension_kn = pull_kn
+  expect usage(Group(wall), share) == Usage { ratio: 1.0, mode: :detaching }
+  wall.piles[0].joint_tension_kn = F64.from_bits(pull_kn.bits() - 1)
+  expect usage(Group(wall), share).is_failure()
 }

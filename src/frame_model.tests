@@ -220,6 +220,7 @@ fn Frame.add_pile(edit self, wall: Wall, pile: Pile, first: Int) -> PileResult {
     }
 
     if index == 0 {
+      if pile.joint_tension_kn is some(limit) { result.note("detaching", tension / limit) }
       result.compression = -tension
       result.shear = shear
       result.head_moment = moments[0]

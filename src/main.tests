@@ -357,3 +357,110 @@ test "seven vehicles are refused, but not six with many loads" with scenarios {
     expect run_on(canal_under(cars(6) + cars(6)), "--trials 0").exit_code == 0
   })
 }
+
+// A crane overhangs the canal, and lifts the back of the floor off D1 and D2.
+fn under_crane(joint_tension_kn: F64?) -> Wall {
+  var described = canal_under([vehicle("crane", 0.6, 100.0)])
+  for at in [6, 7] { described.piles[at].joint_tension_kn = joint_tension_kn }
+  described
+}
+
+test "a wall isn't allowable if its floor would lift off a pile" with scenarios {
+  with_tool(() => {
+    expected = """
+      An invented canal wall, a slice of 2.2 m
+
+      The given load is NOT ALLOWABLE.
+      Highest allowable load: permanent + 0.848 x traffic.
+      At permanent + 0.849 x traffic, pile D1 fails by detaching.
+
+      Under the given load
+      The cap moves -1.6 mm toward the canal and 2.5 mm down, and tilts 3.11 mrad.
+      Its largest movement at a pile head is 6.7 mm.
+      Pile  Axial kN  Shear kN  Head kNm  Peak kNm  Peak at m  Usage  Nearest failure
+      A1        58.1       0.0      0.00      0.12      -2.55    37%  crushing
+      A2        77.0       0.0      0.00      0.20      -2.59    36%  crushing
+      B1        47.6      -0.1      0.00      0.14      -2.26    25%  crushing
+      B2        61.7      -0.1      0.00      0.21      -2.40    24%  crushing
+      C1        19.5      -0.3      0.00      0.23      -2.08    10%  crushing
+      C2        22.5      -0.3      0.00      0.29      -2.14    10%  crushing
+      D1         0.0       0.0      0.00      0.00                    has failed
+      D2         0.0       0.0      0.00      0.00                    has failed
+
+      Order of failure as the load rises
+         Pile  Fails by   At
+      1  D1    detaching  permanent + 0.849 x traffic
+      2  D2    detaching  the same load
+      3  A1    crushing   permanent + 1.940 x traffic
+      4  A2    crushing   the same load
+      5  B1    crushing   the same load
+      6  B2    crushing   the same load
+      The wall has no balance at permanent + 1.940 x traffic.
+
+      Loss of decayed piles under the given load
+      The wall has no reserve, since the load isn't allowable.
+
+      """
+    expect run_on(under_crane(2.0)) == CommandResult { exit_code: 1, stdout: expected }
+    found = json.parse(run_on(under_crane(2.0), "--json").stdout)
+    expect found.at("failures").item(0).at("mode").text() == "detaching"
+  })
+}
+
+test "a joint that holds the given load still limits the highest load and the losses"
+    with scenarios {
+  with_tool(() => {
+    expected = """
+      An invented canal wall, a slice of 2.2 m
+
+      The given load is ALLOWABLE.
+      Highest allowable load: permanent + 1.132 x traffic.
+      At permanent + 1.133 x traffic, pile D1 fails by detaching.
+
+      Under the given load
+      The cap moves 0.1 mm toward the canal and 2.8 mm down, and tilts 2.40 mrad.
+      Its largest movement at a pile head is 5.9 mm.
+      Pile  Axial kN  Shear kN  Head kNm  Peak kNm  Peak at m  Usage  Nearest failure
+      A1        55.3       0.0      0.00      0.04      -2.55    34%  crushing
+      A2        73.3       0.0      0.00      0.06      -2.59    32%  crushing
+      B1        47.3       0.0      0.00      0.01      -2.26    23%  crushing
+      B2        61.3       0.0      0.00      0.01      -2.40    22%  crushing
+      C1        28.6       0.0      0.00      0.01      -2.08    11%  crushing
+      C2        33.0       0.0      0.00      0.01      -2.14    11%  crushing
+      D1        -6.3       0.0      0.00      0.02      -1.95    63%  detaching
+      D2        -6.3       0.0      0.00      0.02      -1.95    63%  detaching
+
+      Order of failure as the load rises
+         Pile  Fails by   At
+      1  D1    detaching  permanent + 1.133 x traffic
+      2  D2    detaching  the same load
+      3  A1    crushing   permanent + 1.940 x traffic
+      4  A2    crushing   the same load
+      5  B1    crushing   the same load
+      6  B2    crushing   the same load
+      The wall has no balance at permanent + 1.940 x traffic.
+
+      Loss of decayed piles under the given load
+      The wall can't be relied on to lose even 1 of its 6 decayed piles.
+      It can't lose A1.
+      At permanent + 0.827 x traffic, pile D1 fails by detaching.
+
+      """
+    expect run_on(under_crane(10.0)) == CommandResult { stdout: expected }
+  })
+}
+
+test "a joint's tension is from 0.01 to 10,000 kN" with scenarios {
+  with_tool(() => {
+    field = `"sound": true, "joint_tension_kn": `
+    for value in ["-5", "0", "0.009", "10000.1"] {
+      expect_refusal(
+        `"sound": true`,
+        field + value,
+        `"piles[6].joint_tension_kn": must be from 0.01 to 10,000`,
+      )
+    }
+
+    for value in ["0.01", "10000"] { _ = report_with(`"sound": true`, field + value, 0) }
+  })
+}

@@ -17,6 +17,7 @@ pub table Mode | words: Str {
   buckling     | "buckling"
   sinking      | "sinking"
   pulling_out  | "pulling out"
+  detaching    | "detaching"
 }
 
 // How much of a pile's resistance is used, by the mode of failure that's nearest.
@@ -37,7 +38,7 @@ pub fn usage(pile: Beam, shape: Shape, timber: Timber) -> Usage {
   buckling_usage_above(worst.ratio, pile, shape) else worst
 }
 
-fn worse(a: Usage, b: Usage) -> Usage {
+pub fn worse(a: Usage, b: Usage) -> Usage {
   claim (result.ratio <= 1.0) == (a.ratio <= 1.0 and b.ratio <= 1.0)
 
   if b.ratio > a.ratio or b.ratio.is_nan() { b } else { a }
@@ -48,6 +49,15 @@ fn tip_usage(sinking: F64, diameter: F64) -> Usage {
     ratio: sinking.abs() / (tip_movement_limit * diameter),
     mode: if sinking < 0.0 { :pulling_out } else { :sinking },
   }
+}
+
+// A joint in compression has a usage below zero, so it's never the nearest failure.
+pub fn joint_usage(compression_kn: F64, tension_limit_kn: F64) -> Usage {
+  require 0.01 <= tension_limit_kn <= 1e4
+
+  claim if result.ratio <= 1.0 { compression_kn >= -tension_limit_kn - 1e-9 }
+
+  Usage { ratio: -compression_kn / tension_limit_kn, mode: :detaching }
 }
 
 // Axial force and bending add up, and the larger part names the mode.

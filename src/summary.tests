@@ -136,7 +136,7 @@ fn expect_balance(described: Wall, state: State) {
 }
 
 test "every reported state balances, and holds no pile that has failed" (seed: u32) {
-  described = each(random_wall(seed), narrow_wall(seed))
+  described = each(random_wall(seed), narrow_wall(seed), lifting_wall(seed))
   found = summary_of(described)
   for state in [found.given, found.highest_allowable] {
     if state is some(reported) { expect_balance(described, reported) }
@@ -229,11 +229,22 @@ fn next_load(held: Factors, listed: Factors) -> Factors {
   }
 }
 
+// A random wall whose traffic overhangs its front row, and lifts the floor off weak joints.
+fn lifting_wall(seed: u32) -> Wall {
+  var rng = random.new(~seed), described = random_wall(seed)
+  described.loads[1].x_m = between(edit rng, 0.5, 1.5)
+  for edit pile in described.piles {
+    pile.joint_tension_kn = if rng.chance(0.3) { 0.01 } else { between(edit rng, 0.01, 5.0) }
+  }
+
+  described
+}
+
 test "each pile fails in the frame model too, in the same mode and within 2% of the load" {
   set_time_limit(120s)
   var modes = List<Mode>()
-  for seed in [0, 1, 2, 4, 6, 18] {
-    described = rotten_wall(u32(seed))
+  rotten = [0, 1, 2, 4, 6, 18].map(seed => rotten_wall(u32(seed)))
+  for described in rotten + [0, 1, 2].map(seed => lifting_wall(u32(seed))) {
     var gone = List<Text>()
     for failure in summary_of(described).failures {
       held = failure.before else panic("the wall holds some load")
@@ -430,4 +441,19 @@ test "the frame model can lose as many piles under any vehicles, and not under t
 
   fatal = counted.fatal else panic("the wall can't lose every decayed pile")
   expect not model_carries(as_one_vehicle(described, fatal.vehicles), fatal.piles)
+}
+
+test "no load up to the highest allowable one pulls a joint too hard in the frame model" (
+  seed: u32,
+) {
+  described = lifting_wall(seed)
+  highest = summary_of(described, 0).highest_allowable else return
+  for tenths in 0..=10 {
+    load = Factors { ..highest.load, traffic: highest.load.traffic * F64(tenths) / 10.0 }
+    model = model_without(described, [], load, 1.0) else panic("the model stands too")
+    for at, pile in described.piles {
+      limit = pile.joint_tension_kn else panic("each joint has a limit")
+      expect -model.piles[at].compression <= 1.01 * limit + 0.01
+    }
+  }
 }

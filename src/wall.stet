@@ -33,7 +33,8 @@ pub data Pile is Json {
   tip_diameter_mm: Diameter? = none,
   slant_degrees: Slant = 0.0,  // positive if the tip is nearer the canal than the head
   joint: Joint = :pinned,
-  lateral_factor: Fraction = 1.0,  // weakens the soil in another pile's shadow or on a slope
+  joint_tension_kn: Positive? = none,  // without it, the joint holds any pull
+  lateral_factor: Fraction = 1.0,      // weakens the soil in another pile's shadow or on a slope
   sound: Bool = false,
 } where tip_m < head_m and tip_m < ground_m, "tip_m must be below head_m and ground_m"
 
