@@ -1,6 +1,6 @@
 // These tests run the real main on a simulated machine.
 import server/scenarios { CommandResult, run_command, start_command }
-import ./samples { truck, vehicle }
+import ./samples { firm_soil, pile_at, truck, vehicle, wall_on }
 import ./wall { Load }
 
 const canal_bytes: [u8] = embed "../examples/canal.json"
@@ -462,5 +462,73 @@ test "a joint's tension is from 0.01 to 10,000 kN" with scenarios {
     }
 
     for value in ["0.01", "10000"] { _ = report_with(`"sound": true`, field + value, 0) }
+  })
+}
+
+const unchecked = "Joints in tension that weren't checked:"
+
+test "joints that are pulled and have no limit are named below the table" with scenarios {
+  with_tool(() => {
+    expected = """
+      An invented canal wall, a slice of 2.2 m
+
+      The given load is ALLOWABLE.
+      Highest allowable load: permanent + 3.148 x traffic.
+      At permanent + 3.149 x traffic, pile A1 fails by crushing.
+
+      Under the given load
+      The cap moves 0.1 mm toward the canal and 2.8 mm down, and tilts 2.40 mrad.
+      Its largest movement at a pile head is 5.9 mm.
+      Pile  Axial kN  Shear kN  Head kNm  Peak kNm  Peak at m  Usage  Nearest failure
+      A1        55.3       0.0      0.00      0.04      -2.55    34%  crushing
+      A2        73.3       0.0      0.00      0.06      -2.59    32%  crushing
+      B1        47.3       0.0      0.00      0.01      -2.26    23%  crushing
+      B2        61.3       0.0      0.00      0.01      -2.40    22%  crushing
+      C1        28.6       0.0      0.00      0.01      -2.08    11%  crushing
+      C2        33.0       0.0      0.00      0.01      -2.14    11%  crushing
+      D1        -6.3       0.0      0.00      0.02      -1.95     3%  tearing
+      D2        -6.3       0.0      0.00      0.02      -1.95     3%  tearing
+      Joints in tension that weren't checked: D1, D2.
+
+      Order of failure as the load rises
+         Pile  Fails by     At
+      1  A1    crushing     permanent + 3.149 x traffic
+      2  A2    crushing     the same load
+      3  B1    crushing     the same load
+      4  D1    pulling out  the same load
+      5  D2    pulling out  the same load
+      6  B2    crushing     the same load
+      The wall has no balance at permanent + 3.149 x traffic.
+
+      Loss of decayed piles under the given load
+      The wall can lose any 2 of its 6 decayed piles.
+      It can't lose A1 + A2 + B1.
+      At permanent + 0.912 x traffic, pile B2 fails by crushing.
+
+      """
+    expect run_on(under_crane(none)) == CommandResult { stdout: expected }
+
+    var mixed = under_crane(none)
+    mixed.piles[6].joint_tension_kn = 10.0
+    mixed.piles[7].name = "D\n2"
+    expect run_on(mixed).stdout.contains("tearing\n{unchecked} D\u{FFFD}2.\n\n")
+  })
+}
+
+test "a pull that the table shows as 0.0 isn't named" with scenarios {
+  with_tool(() => {
+    // By statics, the back pile is pulled with a tenth of the load.
+    (down_kn, shown, is_named) = each((0.4, " 0.0 ", false), (0.6, " -0.1 ", true))
+    piles = [pile_at(-1.0), pile_at(1.0)]
+    text = run_on(wall_on(firm_soil(), piles, [truck(1.2, down_kn)])).stdout
+    expect text.contains(shown) and text.contains(unchecked) == is_named
+  })
+}
+
+test "joints are also named below the forces under the highest allowable load" with scenarios {
+  with_tool(() => {
+    text = run_on(canal_under([vehicle("crane", 0.6, 1000.0)])).stdout
+    expect text.contains("\nUnder the highest allowable load\n")
+    expect text.contains("\n{unchecked} D1, D2.\n\nOrder of failure")
   })
 }

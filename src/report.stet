@@ -72,11 +72,27 @@ fn describe_state(state: State) -> Text {
     + "down, and tilts {fixed(cap.tilt_mrad, 2)} mrad.\n"
     + "Its largest movement at a pile head is {fixed(cap.largest_mm, 1)} mm.\n"
     + unicode.format_table(rows, alignments)
+    + unchecked_joints(state)
 }
+
+// This goes by the table, so a pull that's printed as 0.0 doesn't count.
+fn unchecked_joints(state: State) -> Text {
+  pulled = state.piles.filter(pile => {
+    not pile.has_joint_limit
+      and pile.forces is some(carried)
+      and axial_cell(carried).starts_with("-")
+  })
+
+  if pulled.is_empty() { return "" }
+  names = pulled.map(pile => printable(pile.name))
+  "Joints in tension that weren't checked: {names.join(", ")}.\n"
+}
+
+fn axial_cell(carried: Forces) -> Text { fixed(carried.axial_kn, 1) }
 
 fn force_cells(carried: Forces) -> List<Text> {
   [
-    fixed(carried.axial_kn, 1),
+    axial_cell(carried),
     fixed(carried.shear_kn, 1),
     fixed(carried.head_moment_knm, 2),
     fixed(carried.peak_moment_knm, 2),

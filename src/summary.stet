@@ -27,7 +27,7 @@ pub data Forces {
 }
 
 // A pile that has failed has no forces.
-pub data PileState { name: Text, forces: Forces? }
+pub data PileState { name: Text, forces: Forces?, has_joint_limit: Bool = false }
 
 pub data State { load: Factors, cap: CapMovement, piles: List<PileState> }
 pub data PileFailure { pile: Text, mode: Mode }
@@ -62,7 +62,11 @@ pub Summary is Json {
   skip has_several_vehicles
 }
 
-pub PileState is Json { writes_null = true }
+pub PileState is Json {
+  writes_null = true
+  skip has_joint_limit
+}
+
 pub Failure is Json { writes_null = true }
 pub Losses is Json { writes_null = true }
 pub Cause is Json { tag = :member("kind") }
@@ -169,7 +173,12 @@ fn losses_of(piles: Group, counted: losses.Losses) -> Losses {
 fn state_of(piles: Group, state: Equilibrium) -> State {
   claim shows_state(result, piles, state)
 
-  var rows = piles.wall.piles.map(pile => PileState { name: pile.name, forces: none })
+  var rows = piles.wall.piles.map(pile => PileState {
+    name: pile.name,
+    forces: none,
+    has_joint_limit: pile.joint_tension_kn is not none,
+  })
+
   for share in state.shares { rows[share.pile].forces = forces_of(piles, share) }
 
   cap = CapMovement {
