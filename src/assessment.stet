@@ -1,4 +1,5 @@
 // The verdict on a wall, and everything else that's worked out about it.
+import parallel
 import ./climb { Climb }
 import ./collapse { Collapse }
 import ./group { Equilibrium, Group, Piles }
@@ -132,7 +133,7 @@ fn lowest_rating(piles: Group) -> (Vehicles, Rating) {
     }
   }
 
-  ratings = traffic.choices(piles.wall).map(chosen => (chosen, rate(piles.under(chosen))))
+  ratings = parallel.map(traffic.choices(piles.wall), chosen => (chosen, rate(piles.under(chosen))))
   ratings.min_by(((_, rating)) => rating.height()) else panic("a wall has traffic")
 }
 

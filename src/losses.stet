@@ -2,6 +2,7 @@
 //
 // Losing a pile can also relieve its neighbors, so no choice of piles stands for another, and all
 // of them are tried: every single pile, then every pair, and so on.
+import parallel
 import ./climb { Obstacle }
 import ./group { Equilibrium, Group, Piles }
 import ./loads
@@ -66,11 +67,11 @@ fn overload_without(piles: Group, lost: [Size]) -> Overload? {
     some(overload) => governs_without(piles, lost, overload)
   }
 
-  overloads = traffic.choices(piles.wall).filter_map(vehicles => {
-    Overload { vehicles, obstacle: try obstacle_without(piles.under(vehicles), lost) }
+  overloads = parallel.map(traffic.choices(piles.wall), vehicles => {
+    obstacle_without(piles.under(vehicles), lost).map(obstacle => Overload { vehicles, obstacle })
   })
 
-  overloads.min_by(overload => overload.obstacle.intensity)
+  overloads.filter_map(overload => overload).min_by(overload => overload.obstacle.intensity)
 }
 
 // Some of the decayed piles, in the order of the file.

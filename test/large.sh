@@ -31,3 +31,14 @@ test "$(grep -c '^P[0-9]' out)" = 48
 awk '/^ *[0-9]+  P/ { print $2 }' out | sort > failed
 test "$(wc -l < failed)" -gt 10
 test -z "$(uniq -d failed)"
+
+# With five more vehicles there are 63 choices. The skip holds the wall back, so it doesn't govern.
+others=
+for name in 'car 1' 'car 2' 'car 3' 'car 4' skip; do
+  if [ "$name" = skip ]; then push_kn=-5; else push_kn=5; fi
+  others="$others, {\"name\": \"$name\", \"kind\": \"traffic\", \"x_m\": -2, \"level_m\": 0, \"toward_canal_kn\": $push_kn}"
+done
+sed "\$s/]}\$/$others]}/" large.json > busy.json
+
+"$PROGRAM" --trials 1 busy.json > out
+grep -qFx 'Governing traffic: trucks + car 1 + car 2 + car 3 + car 4.' out
