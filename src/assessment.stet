@@ -94,6 +94,10 @@ pub fn assess(piles: Group, max_trials: Size = losses.default_trials) -> Assessm
     }
   }
 
+  claim if result.losses is some(counted) and counted.end is :none_left {
+    counted.count == losses.decayed_count(piles)
+  }
+
   // A choice that it can't lose has one pile more, and does meet the obstacle that's named.
   claim if result.losses is some(counted) and counted.end is :fatal(lost, overload) {
     losses.is_choice(piles, lost)
@@ -113,6 +117,24 @@ pub fn assess(piles: Group, max_trials: Size = losses.default_trials) -> Assessm
     collapse: traced,
     losses: if is_allowable { losses.count_losses(piles, max_trials) } else { none },
   }
+}
+
+// Taking vehicles away never makes a wall worse. That the count of losses is no lower even if the
+// trials run out is only tested.
+pub proof fn fewer_vehicles_are_no_worse(piles: Group, kept: Vehicles, max_trials: Size) {
+  claim if assess(piles, max_trials) returns all
+      and assess(piles.under(kept), max_trials) returns fewer {
+    is_no_worse(fewer, all)
+  }
+
+  group.choice_of_a_choice(piles, kept)
+}
+
+spec fn is_no_worse(fewer: Assessment, all: Assessment) -> Bool {
+  if climb.height(fewer.limit.reached) < climb.height(all.limit.reached) { return false }
+  if all.is_allowable and not fewer.is_allowable { return false }
+  counted = all.losses else return true
+  fewer.losses is some(others) and (others.count >= counted.count or others.end is :out_of_trials)
 }
 
 // `given` is the balance under the given load, if that's allowable.

@@ -72,6 +72,17 @@ pub fn Group.under(self, present: Vehicles) -> Group {
   Group { ..self, loads: Loads(wall, @center), wall }
 }
 
+// A choice from the vehicles that were kept is also a choice from all of them.
+pub proof fn choice_of_a_choice(piles: Group, kept: Vehicles) {
+  claim every present: Vehicles {
+    both = present.filter(name => kept.has(name))
+    identical(piles.under(kept).under(present), piles.under(both))
+      and if piles.under(kept).wall.has_any(present) { piles.wall.has_any(both) }
+  } by {
+    wall.filters_twice(piles.wall.loads, kept, present)
+  }
+}
+
 // Positions in the wall's list of piles.
 pub type Piles = List<Size>
 

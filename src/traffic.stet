@@ -19,11 +19,7 @@ pub fn choices(described: Wall) -> List<Vehicles> {
     identical(described.under(vehicles.filter(name => present.has(name))), described.under(present))
   } by {
     chosen = vehicles.filter(name => present.has(name))
-    filter_same(
-      described.loads,
-      load => load.kind is :permanent or chosen.has(load.name),
-      load => load.kind is :permanent or present.has(load.name),
-    )
+    filter_same(described.loads, load => load.acts_with(chosen), load => load.acts_with(present))
   }
 
   prove every chosen in all { chosen.is_empty() or described.has_any(chosen) } by {

@@ -84,7 +84,19 @@ pub spec fn Wall.has_any(self, present: Vehicles) -> Bool {
 
 // The wall as if its file held no other traffic.
 pub fn Wall.under(self, present: Vehicles) -> Wall {
-  Wall { ..self, loads: @loads.filter(load => load.kind is :permanent or present.has(load.name)) }
+  Wall { ..self, loads: @loads.filter(load => load.acts_with(present)) }
+}
+
+pub fn Load.acts_with(self, present: Vehicles) -> Bool { @kind is :permanent or present.has(@name) }
+
+pub proof fn filters_twice(loads: [Load], kept: Vehicles, present: Vehicles) {
+  spec both = present.filter(name => kept.has(name))
+  claim identical(
+    loads.filter(load => load.acts_with(kept)).filter(load => load.acts_with(present)),
+    loads.filter(load => load.acts_with(both)),
+  )
+
+  if not loads.is_empty() { filters_twice(loads[..loads.size - 1], kept, present) }
 }
 
 pub type Problem =
