@@ -28,7 +28,7 @@ None.
 - A tip gets its layer's whole resistance, at any depth in that layer.
 - A slight overload that comes and goes between two steps of load may be missed.
 - A joint's usage is the axial pull at the head over its `joint_tension_kn`, whether it's pinned or fixed. Above 100% the pile fails by detaching, and like any failed pile it carries nothing afterward, not even a push.
-- A joint without `joint_tension_kn` holds any pull. It's named below the table of forces if its Axial is printed as negative, so a pull that rounds to 0.0 isn't named.
+- A joint whose `joint_tension_kn` is left out or null holds any pull. It's named below the table of forces if its Axial is printed as negative, so a pull that rounds to 0.0 isn't named.
 - A wall needs at least one pile, and a traffic load that isn't zero. Piles' names must differ.
 - A vehicle's place in the file is that of its first traffic load. A permanent load is no part of a vehicle, whatever its name.
 - A vehicle whose loads are zero is still a vehicle. But a file that has no other traffic is refused, and gets no verdict.

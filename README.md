@@ -29,52 +29,62 @@ A JSON file describes one slice of a wall: its piles, and the loads on just that
 | | `diameter_mm`, [`tip_diameter_mm`] | the sound wood that remains, at the head and, if it tapers, at the tip |
 | | [`slant_degrees`] | from upright, and positive if the tip is nearer the canal than the head |
 | | [`joint`] | `"pinned"`, the default, or `"fixed"` to the cap |
+| | [`joint_tension_kn`] | how hard the cap may pull on the head, pinned or fixed, from 0.01 to 10,000. Enter 0.01 for a floor that only rests on the pile. Without it, the joint holds any pull. |
 | | [`lateral_factor`] | from 0.01 to 1, to weaken the soil on a slope or in another pile's shadow |
 | | [`sound`] | `true` if it isn't decayed, and so can't be lost |
-| load | `name`, `kind` | `"permanent"` or `"traffic"` |
+| load | `name`, `kind` | `"permanent"` or `"traffic"`. Traffic loads with exactly the same name are one vehicle, and a file may have up to six vehicles. |
 | | `x_m`, `level_m` | where it acts |
 | | [`down_kn`], [`toward_canal_kn`], [`moment_knm`] | A positive moment tips the wall toward the canal. |
 
+Two things are up to you:
+- **Enter a wall's being out of plumb as a sideways load.** The piles are taken as perfectly straight, and swaying has no margin. For a wall that leans 1 in 200, give each weight a `toward_canal_kn` of 0.5% of its `down_kn`.
+- **Enter a tip's resistance as a value averaged around the tip, or add a weaker transition layer.** A tip gets its layer's whole resistance at any depth, even a millimeter into it.
+
 ## The results
 
-The permanent loads go on first, and then all of the traffic loads rise together, to the nearest thousandth. A load is **allowable** if, at each step up to it, the solution converges to a stable balance, no pile fails, and the cap stays within `max_movement_mm`.
+The permanent loads go on first, and then the traffic rises, to the nearest thousandth. A load is **allowable** if, at each step up to it, the solution converges to a stable balance, no pile fails, and the cap stays within `max_movement_mm`.
 
+- **Vehicles** come and go, so every choice of one or more is assessed as if the file held no other traffic. The choice with the lowest highest allowable load governs. Of equals, that's the one with most vehicles, and then the one whose vehicles come first in the file. The verdict, exit code, highest allowable load, forces and order of failure are that choice's, so another choice may load some pile harder than the table shows. The report names it if the file has several vehicles, and the JSON always does, as `vehicles`.
 - **Movement** is given at the middle of the pile heads. A positive tilt is toward the canal.
 - **Forces.** Axial, Shear and Head are what the cap exerts on a pile's head, positive in compression and toward the canal. Peak is the largest bending moment along the pile.
-- **A pile fails** when its usage passes 100%. That's when axial force and bending together (crushing, tearing, bending) or shear reach the timber's strength, at 90% of its buckling load, or when its tip has moved a tenth of its diameter (sinking, pulling out). Usage grows faster than the load, so judge the reserve by the highest allowable load.
+- **A pile fails** when its usage passes 100%. That's when axial force and bending together (crushing, tearing, bending) or shear reach the timber's strength, at 90% of its buckling load, when its tip has moved a tenth of its diameter (sinking, pulling out), or when its head is pulled harder than its `joint_tension_kn` (detaching). Usage grows faster than the load, so judge the reserve by the highest allowable load.
+- **Joints in tension that weren't checked** are named below the table of forces, if they have no `joint_tension_kn` and show a negative Axial. That line covers only that table. A higher load, a lost pile or another choice of vehicles may put other joints in tension.
 - **The order of failure** ignores the limit on movement. A pile that fails is taken out, which may bring others down at the same load.
-- **Losses.** "Can lose any 3" means that the given load stayed allowable without each choice of up to three decayed piles. The search stops after `--trials` choices, 1,024 by default, and then says that the true count may be higher.
+- **Losses.** "Can lose any 3" means that the given load stayed allowable without each choice of up to three decayed piles, under every choice of vehicles. Piles that it can't lose are named with the vehicles that govern without them (`losses.fatal.vehicles` in the JSON). The search stops after `--trials` choices of piles, 1,024 by default, and then says that the true count may be higher.
 
-The example takes a third of a second. With the default trials, 16 piles take about 10 seconds, and 96 take over a minute.
+The example takes a third of a second. With the default trials, 16 piles take about 10 seconds, and 96 take over a minute. Each further vehicle doubles the work, which is shared among the cores: the example's wall under six vehicles takes 3 seconds on four.
 
-The model is a plane slice with a rigid cap that tilts only a little. The loads ride on the cap, so a weight that stands high tips a tilting wall further: give each load its true `level_m`. Each pile is an elastic beam that compression weakens sideways. It leaves out creep, downdrag, crookedness of the piles, a slip of the whole bank, the strength of the floor and of the joints (which can pull as well as push), and the shock of a pile's breaking.
+The model is a plane slice with a rigid cap that tilts only a little. The loads ride on the cap, so a weight that stands high tips a tilting wall further: give each load its true `level_m`. Each pile is an elastic beam that compression weakens sideways. It leaves out creep, downdrag, crookedness of the piles, a slip of the whole bank, the strength of the floor, a joint's strength in anything but tension, and the shock of a pile's breaking.
 
 ## What's proved, and what's tested
 
 A solution is *safe* if it passes these checks, which are made at run time on every solution:
 - It has converged: the unbalanced forces on the cap and along the piles add up to at most a millionth of the load.
 - It's stable: the piles push the cap back whichever way it's nudged, harder than the loads tip it on, and no pile would spring out of its shape.
-- No pile's usage is above 100%, and the cap's movement is within the limit.
+- No pile's usage is above 100%, and the cap's movement is within the limit. That's proved to keep the pull on each joint within its `joint_tension_kn`, to a millionth of a newton.
 
 Proved, for every run that finishes without a panic:
 - A wall is assessed only if its piles' names differ, and each pile's buried length lies in exactly one layer at every level. Those two checks refuse no other wall.
 - The checks on a solution all look at the same wall. Each pile's head is exactly where the cap puts it, and its forces, stiffness and usage come from one shape. A pile passes only if its tip and each of its sections do.
-- The given load is allowable only if it has a safe solution with every pile standing. The highest allowable load has one too, and it's at least the given load just when that's allowable.
+- The given load is allowable only if it has a safe solution with every pile standing, under every choice of vehicles. The highest allowable load has one under the governing vehicles, and it's at least the given load just when that's allowable.
+- No choice of vehicles has a lower highest allowable load than the governing one.
+- Taking some of the vehicles away never turns an allowable wall into one that isn't, and never lowers its highest allowable load. Nor does it lower the count of losses, unless the trials run out.
 - No failure or loss of balance is listed at or below an allowable load. If one of those limits the load, the order of failure begins with it, a thousandth higher.
 - No pile appears twice in the order of failure, and the load in that order never goes down.
-- The forces under the given load, and before each failure, come from a solution that's safe apart from the limit on movement. A pile that has failed by then has no force in it, and each other pile stands exactly once.
-- If the wall can lose any N, the given load has a safe solution without each choice of 1 to N decayed piles, in which each other pile stands exactly once. A choice that's named as one it can't lose has N + 1 decayed piles, and the search for its solution met an obstacle.
+- The forces under the given load, and before each failure, come from a solution under the governing vehicles that's safe apart from the limit on movement. A pile that has failed by then has no force in it, and each other pile stands exactly once.
+- If the wall can lose any N, the given load has a safe solution without each choice of 1 to N decayed piles and under each choice of vehicles, in which each other pile stands exactly once. A choice that's named as one it can't lose has N + 1 decayed piles, and the search for its solution met an obstacle under the vehicles that are named, at a load as low as under any others.
 - The solution before each failure is under the load a thousandth below the one that's listed, or under a fraction of the listed load itself.
-- The summary that the report and the JSON are written from keeps the verdict, the order of failure and the count of losses. It has each pile's own head forces under its name, and none for a failed pile. The count isn't called exact if the trials ran out.
+- The summary that the report and the JSON are written from keeps the verdict, the governing vehicles, the order of failure and the count of losses. It has each pile's own head forces under its name, and none for a failed pile. The count isn't called exact if the trials ran out.
 - Apart from `--help`, the exit code is 0 only if the given load is allowable.
 
 Only tested:
-- That the wall which is solved is the one in the file: reading it, turning its piles and layers into beams and springs, and adding up and scaling its loads.
+- That the wall which is solved is the one in the file: reading it, turning its piles and layers into beams and springs, and picking out, adding up and scaling the loads of a choice of vehicles.
+- Which of equally bad choices of vehicles governs, that more than six are refused, and that taking one out of the file doesn't lower the count of losses where the trials run out.
 - The mechanics: the formulas for forces, stiffness, usage and movement, the sums in the checks and the test for stability. The proofs show that these are applied, and not that they're right. They're compared with textbook formulas, with statics, and with a separately written frame model. That model agrees:
   - under the given load, also after piles have failed, to 1% in movement, axial force, shear and head moment, and to 2% in peak moment and usage
-  - to 2% of the whole load on the highest allowable load, and on the load and the mode of each failure in turn, in all seven modes
+  - to 2% of the whole load on the highest allowable load, and on the load and the mode of each failure in turn, in all eight modes
   - that piles which one failure brings down, and the wall at its end, can't carry the load that's listed
-  - on how many piles a wall can lose, and on the choice that it can't
+  - on how many piles a wall can lose, and on the choice that it can't, also with several vehicles
 - That the iteration finds a balance where there is one. If it misses one, the load isn't allowable. It does miss some for extreme input, such as a pile that tapers to 25 mm or less in soil as stiff as rock. So no proof says that a good wall is accepted, or that the count of losses is as high as it could be.
-- That the first failure is found. Loads are tried in steps of a quarter of the permanent load or of the traffic, which lengthen beyond the given load, so trouble that came and went within one such step would be missed. That can happen where the traffic first loads a pile and then relieves it: on a wall that was tuned for it, an allowable load hid an overload of up to 0.4%.
-- The summary's other numbers and names, and writing it out as the report or as JSON.
+- That the first failure is found. Loads are tried in steps of a quarter of the permanent load or of the traffic, which lengthen beyond the given load, so trouble that came and went within one such step would be missed. That can happen where the traffic first loads a pile and then relieves it: on a wall that was tuned for it, an allowable load hid an overload of up to 0.4%. That goes for the pull on a joint too, where a slight force can be many times a limit of 0.01 kN.
+- The summary's other numbers and names, and writing it out as the report or as JSON, with the line on joints that weren't checked.
