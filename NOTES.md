@@ -12,10 +12,12 @@ None.
 4. A failed pile appears once in the failure order, and carries nothing afterward.
 5. A wall is refused unless the soil layers cover each pile's buried length without gaps or overlaps.
 6. The wall is never said to be able to lose more piles than it can, whichever decayed piles they are.
-7. No pile is listed as failing at or below a load that's allowable.
+7. No pile is listed as failing at or below a load that's allowable for the wall.
 8. A pile is listed at a load only if it fails under that load or some fraction of it.
 9. No load is allowable if it pulls a joint harder than that joint's `joint_tension_kn`.
 10. Taking one of several vehicles out of the file never turns an allowable wall into one that isn't, and never lowers its highest allowable load or the number of piles that it can lose.
+11. A wall with a parking strip never gets a better verdict, highest allowable load or count of losses than with the vehicle fixed at any one spot.
+12. Entering the advised stretch as the strip, with the same step and trials, gives an allowable wall that can lose `spare_piles`.
 
 ## Other rules
 
@@ -32,7 +34,12 @@ None.
 - A wall needs at least one pile, and a traffic load that isn't zero. Piles' names must differ.
 - A vehicle's place in the file is that of its first traffic load. A permanent load is no part of a vehicle, whatever its name.
 - A vehicle whose loads are zero is still a vehicle. But a file that has no other traffic is refused, and gets no verdict.
-- If the wall fails under its permanent loads, every choice of vehicles is as bad, so all of them together govern.
+- If the wall fails under its permanent loads, every choice of vehicles is as bad, so all of them together govern, at the spot nearest the canal.
+- A `parking` that's null counts as left out.
+- A vehicle's load nearest the canal marks its spot, even if that load is zero.
+- The piles that a wall with a strip can't lose are the first choice, in the order of the trials, that it can't lose at some spot.
+- A spot whose trials ran out is good only if the count that it had reached is at least `spare_piles`.
+- A stretch may be a single spot, as in "from -0.300 to -0.300 m".
 - A field that's unknown or out of its range is refused. The ranges catch wrong units, so a diameter is from 10 to 5,000 mm. A pile that's gone is left out of the file.
 - Layers may come in any order, and may have gaps or overlaps where no pile passes through them.
 - A pile whose head is below the ground is buried from its head.
@@ -44,4 +51,4 @@ None.
 - The order of failure ends when the wall has no balance, so the last piles may not be in it.
 - The traffic is raised to at most a million times what's given.
 - If there's no balance under the given load, the report shows the forces under the highest allowable one.
-- Losses are counted only for a wall that's allowable with all of its piles.
+- Losses are counted only for a wall that's allowable with all of its piles. A spot that's allowable gets its own count, even if other spots aren't.
