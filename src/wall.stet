@@ -1,6 +1,7 @@
 // A slice of a quay wall as the engineer describes it, and the checks on that description.
 import json { Json }
 import ./soil { Layer, Level }
+import ./strip { Spot }
 
 const max_vehicles = 6
 
@@ -99,6 +100,25 @@ pub proof fn filters_twice(loads: [Load], kept: Vehicles, present: Vehicles) {
   if not loads.is_empty() { filters_twice(loads[..loads.size - 1], kept, present) }
 }
 
+fn Load.is_part_of(self, vehicle: Str) -> Bool { @kind is :traffic and @name == vehicle }
+
+// The wall as if its file had this vehicle at this spot. Fails if a load would be out of range.
+pub fn Wall.parked_at(self, vehicle: Str, spot: Spot) -> Wall {
+  front = @loads.filter(load => load.is_part_of(vehicle)).map(load => load.x_m).max()
+    else fail Problem.unknown_vehicle(vehicle)
+
+  var parked = copy self
+  for edit load in parked.loads {
+    if not load.is_part_of(vehicle) { continue }
+
+    // Rounding to a nanometer gives the very number that the engineer would have entered.
+    x_m = (soil.meters(spot) + (load.x_m - front)).round_to(9)
+    load.x_m = Position.of(x_m) else fail Problem.parked_out_of_range(spot)
+  }
+
+  parked
+}
+
 pub type Problem =
   | no_piles
   | no_traffic
@@ -106,6 +126,8 @@ pub type Problem =
   | repeated_name(pile: Text)
   | gap(pile: Text, level: Level)
   | overlap(pile: Text, level: Level, layers: List<Text>)
+  | unknown_vehicle(name: Text)
+  | parked_out_of_range(spot: Spot)
 
 pub fn Problem.message(self) -> Text {
   match self {
@@ -117,6 +139,8 @@ pub fn Problem.message(self) -> Text {
     :gap(pile, level) => "pile {pile}: no layer covers the soil just below {level} m"
     :overlap(pile, level, layers) =>
       "pile {pile}: layers overlap just below {level} m: {layers.join(", ")}"
+    :unknown_vehicle(name) => "parking: no vehicle is named {name}"
+    :parked_out_of_range(spot) => "parking: at {spot} m, a load's x_m would be below -1,000"
   }
 }
 

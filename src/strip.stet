@@ -1,0 +1,25 @@
+// The strip in which a vehicle may park, and the spots along it that are assessed.
+import json { Json }
+import ./soil { Meters }
+
+// The `x_m` of the vehicle's load nearest the canal. It's exact, so that steps don't drift.
+pub type Spot = Meters where -1000 <= it <= 1000, "must be from -1,000 to 1,000"
+
+type Step = Meters where it > 0, "must be above 0"
+
+pub data Strip is Json {
+  vehicle: Text,
+  from_m: Spot,
+  to_m: Spot,
+  step_m: Step = 0.25,
+  spare_piles: Size = 0,  // how many piles the wall has to be able to lose at a good spot
+} where from_m <= to_m, "from_m can't be above to_m"
+
+pub fn Strip.spot_count(self) -> Size { (@to_m - @from_m).units.ceil_div(@step_m.units) + 1 }
+
+// In order toward the canal. The last step may be short.
+pub fn Strip.spots(self) -> List<Spot> {
+  var spots: List<Spot> = List.filled_by(@spot_count() - 1, steps => @from_m + @step_m * steps)
+  spots.push(@to_m)
+  spots
+}
