@@ -137,6 +137,22 @@ spec fn is_no_worse(fewer: Assessment, all: Assessment) -> Bool {
   fewer.losses is some(others) and (others.count >= counted.count or others.end is :out_of_trials)
 }
 
+// An assessment without the forces and the order of failure, which is slow to trace.
+pub data Outline {
+  vehicles: Vehicles,
+  height: loads.Intensity,  // the highest allowable load, or 0 if there's none
+  losses: Losses?,          // if the wall is allowable
+}
+
+pub fn outline(piles: Group, max_trials: Size) -> Outline {
+  (vehicles, worst) = lowest_rating(piles)
+  Outline {
+    vehicles,
+    height: worst.height(),
+    losses: if worst.given is not none { losses.count_losses(piles, max_trials) } else { none },
+  }
+}
+
 // `given` is the balance under the given load, if that's allowable.
 data Rating { given: Equilibrium?, limit: Climb }
 

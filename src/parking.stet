@@ -1,0 +1,59 @@
+// Assesses a wall with a vehicle fixed at each spot of its parking strip. The worst spot governs.
+import parallel
+import ./assessment { Assessment, Outline }
+import ./group { Group, Piles }
+import ./strip { Spot, Strip }
+import ./traffic
+import ./wall { Vehicles, Wall }
+
+// What the file would give with the vehicle fixed at this spot.
+pub data Row { spot: Spot, found: Outline }
+
+pub data Survey {
+  worst: Assessment,  // at `governing_spot`, except that its losses are at `weakest_spot`
+  governing_spot: Spot,
+  weakest_spot: Spot,
+  rows: List<Row>,  // in order toward the canal
+}
+
+pub fn survey(described: Wall, strip: Strip, max_trials: Size) -> Survey {
+  rows = parallel.map(strip.spots(), spot => {
+    Row { spot, found: assessment.outline(parked(described, strip.vehicle, spot), max_trials) }
+  })
+
+  choices = traffic.choices(described)
+  governing = rows.min_by(
+    row => (row.found.height, tie_break(choices, row.found.vehicles, row.spot))
+  ) else panic("a strip has a spot")
+  weakest = rows.min_by(row => rank_by_losses(row, choices)) else panic("a strip has a spot")
+
+  // The losses have been counted already, so this needs no trials.
+  detailed = assessment.assess(parked(described, strip.vehicle, governing.spot), max_trials: 0)
+  Survey {
+    worst: Assessment { ..detailed, losses: weakest.found.losses },
+    governing_spot: governing.spot,
+    weakest_spot: weakest.spot,
+    rows,
+  }
+}
+
+pub fn parked(described: Wall, vehicle: Str, spot: Spot) -> Group {
+  Group(described.parked_at(vehicle, spot) catch _ {
+    panic("the strip was checked when it was read")
+  })
+}
+
+// Of equals, the order of the choices decides, and then the spot nearest the canal.
+fn tie_break(choices: [Vehicles], chosen: Vehicles, spot: Spot) -> (Int, Int) {
+  (choices.find(chosen) else panic("every spot has the same choices"), -spot.units)
+}
+
+// Every spot tries the same choices of piles in the same order, so one search of all the spots
+// would end where the earliest of theirs did. This ranks a spot by how far its search came, and
+// then by the load at which the wall fails there. A spot that isn't allowable comes first.
+fn rank_by_losses(row: Row, choices: [Vehicles]) -> (Int, Bool, Piles, Int, (Int, Int)) {
+  counted = row.found.losses else return (-1, false, [], 0, (0, 0))
+  :fatal(lost, overload) = counted.end else return (counted.count, true, [], 0, (0, 0))
+  tie = tie_break(choices, overload.vehicles, row.spot)
+  (counted.count, false, lost, overload.obstacle.intensity, tie)
+}
