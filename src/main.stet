@@ -8,6 +8,7 @@ import system
 import ./assessment
 import ./group { Group }
 import ./losses
+import ./parking
 import ./report
 import ./summary
 import ./wall { Wall }
@@ -55,7 +56,12 @@ fn main() -> u8 {
   }
 
   piles = Group(described)
-  found = summary.summarize(piles, assessment.assess(piles, options.trials))
+  found = if piles.wall.parking is some(strip) {
+    summary.summarize_strip(piles, strip, parking.survey(piles.wall, strip, options.trials))
+  } else {
+    summary.summarize(piles, assessment.assess(piles, options.trials))
+  }
+
   output = if options.json { json.pretty(json.encode(found)) + "\n" } else { report.render(found) }
   io.with_stdout(add => add(output)) catch e {
     return report_error(exit_lost_output, "the output is incomplete: {e}")

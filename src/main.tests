@@ -532,3 +532,130 @@ test "joints are also named below the forces under the highest allowable load" w
     expect text.contains("\n{unchecked} D1, D2.\n\nOrder of failure")
   })
 }
+
+fn with_parking(described: Wall, fields: Str) -> Text {
+  "{json.encode(described).trim_suffix("}")}, \"parking\": \{{fields}}}"
+}
+
+fn run_parked(described: Wall, fields: Str, options: Str = "") -> CommandResult {
+  run_command("{options} -", input: with_parking(described, fields))
+}
+
+fn one_truck() -> Wall { canal_under([truck(-1.8, 60.0, 9.0)]) }
+
+fn expect_strip_refused(fields: Str, message: Str, described: Wall = one_truck()) {
+  expect run_parked(described, fields)
+    == CommandResult { exit_code: 2, stderr: "quay: {message}\n" }
+}
+
+test "a strip has to name a vehicle" with scenarios {
+  with_tool(() => {
+    name = each("masonry", "Truck", "truck ")
+    expect_strip_refused(
+      "\"vehicle\": \"{name}\", \"from_m\": -2, \"to_m\": 0",
+      "parking: no vehicle is named {name}",
+    )
+  })
+}
+
+test "a strip's ends are in order, its step is positive, and all three are in millimeters"
+    with scenarios {
+  with_tool(() => {
+    too_fine = "must have at most 3 digits after the point"
+    for (fields, message) in [
+      (`"from_m": 0.001, "to_m": 0`, `"parking": from_m can't be above to_m`),
+      (`"from_m": -2, "to_m": 0, "step_m": 0`, `"parking.step_m": must be above 0`),
+      (`"from_m": 0, "to_m": 0, "step_m": -1`, `"parking.step_m": must be above 0`),
+      (`"from_m": -2.0001, "to_m": 0`, "\"parking.from_m\": {too_fine}"),
+      (`"from_m": -2, "to_m": 0.0001`, "\"parking.to_m\": {too_fine}"),
+      (`"from_m": -2, "to_m": 0, "step_m": 0.2501`, "\"parking.step_m\": {too_fine}"),
+    ] {
+      expect_strip_refused(`"vehicle": "truck", ` + fields, message)
+    }
+  })
+}
+
+test "51 spots are refused, but not 50" with scenarios {
+  with_tool(() => {
+    fields = `"vehicle": "truck", "to_m": 0, "step_m": 0.05, "from_m": `
+    expect_strip_refused(
+      fields + "-2.451",
+      "parking: there are 51 spots, and at most 50 can be assessed",
+    )
+    expect run_parked(one_truck(), fields + "-2.45", "--trials 0").exit_code == 0
+  })
+}
+
+test "a spot that takes a load out of range is refused" with scenarios {
+  with_tool(() => {
+    expect_strip_refused(
+      `"vehicle": "truck", "from_m": 1000, "to_m": 1000.001`,
+      `"parking.to_m": must be from -1,000 to 1,000`,
+    )
+    expect_strip_refused(
+      `"vehicle": "truck", "from_m": -999, "to_m": -998`,
+      "parking: at -999.000 m, a load's x_m would be below -1,000",
+      canal_under([truck(-2.0, 30.0), truck(-0.6, 30.0)]),
+    )
+  })
+}
+
+test "spare_piles is a whole number from 0 to the number of decayed piles" with scenarios {
+  with_tool(() => {
+    fields = `"vehicle": "truck", "from_m": -1, "to_m": -1, "spare_piles": `
+    expect_strip_refused(fields + "-1", `"parking.spare_piles": can't be negative`)
+    expect_strip_refused(fields + "1.5", `"parking.spare_piles": must be a whole number`)
+    expect_strip_refused(
+      fields + "7",
+      "parking: spare_piles must be from 0 to 6, the number of decayed piles",
+    )
+    for count in ["0", "3.0", "6"] {
+      expect run_parked(one_truck(), fields + count, "--trials 0").exit_code == 0
+    }
+  })
+}
+
+test "the report names the spots that govern, even for one vehicle" with scenarios {
+  with_tool(() => {
+    text =
+      run_parked(one_truck(), `"vehicle": "truck", "from_m": -2.6, "to_m": 0, "step_m": 3`).stdout
+    expect text.contains("\nGoverning traffic: truck at -2.600 m.\n")
+    expect text.contains("\nIt can't lose A1 + A2 + B2 under truck at 0.000 m.\n")
+  })
+}
+
+fn bus_and_skip() -> Wall {
+  canal_under([Load { ..truck(-2.4, 100.0, 15.0), name: "bus" }, vehicle("skip", -1.5, 20.0)], 25.0)
+}
+
+test "--json has a spot beside the vehicles only if the one that moves is among them"
+    with scenarios {
+  with_tool(() => {
+    fields = `"vehicle": "skip", "from_m": -0.3, "to_m": -0.3`
+    found = json.parse(run_parked(bus_and_skip(), fields, "--json").stdout)
+    expect found.at("vehicles").json() == `["bus"]` and found.at("spot_m").json() == "null"
+    expect found.at("losses").at("fatal").at("spot_m").float() == -0.3
+
+    fixed = json.parse(run_command("--json canal.json").stdout)
+    expect fixed.at("spot_m").json() == "null" and fixed.at("parking").json() == "null"
+    expect fixed.at("losses").at("fatal").at("spot_m").json() == "null"
+  })
+}
+
+test "--json has a row for each spot, with null for what it lacks" with scenarios {
+  with_tool(() => {
+    fields = `"vehicle": "crane", "from_m": -1, "to_m": 0.6, "step_m": 2`
+    var described = under_crane(2.0)
+    found = json.parse(run_parked(described, fields, "--json --trials 6").stdout)
+    expect found.at("spot_m").float() == 0.6 and found.at("parking").at("vehicle").text() == "crane"
+    expect found.at("parking").at("spots").json()
+      == `[{"spot_m":-1.000,"allowable":true,"highest_load":{"permanent":1,"traffic":7.325},`
+        + `"can_lose":1,"is_exact":false},`
+        + `{"spot_m":0.600,"allowable":false,"highest_load":{"permanent":1,"traffic":0.848},`
+        + `"can_lose":null,"is_exact":null}]`
+
+    described.piles.truncate(2)
+    hinged = json.parse(run_parked(described, fields, "--json").stdout)
+    expect hinged.at("parking").at("spots").item(0).at("highest_load").json() == "null"
+  })
+}

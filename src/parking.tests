@@ -53,3 +53,11 @@ test "each spot gets all of the trials, and one that finds a fatal choice settle
     == losses.Losses { count: 1, end: :out_of_trials }
   expect surveyed([truck(0.0, 1000.0)], -0.4, 0.6, 9).fatal_piles() == [0, 1]
 }
+
+test "if a loss is fatal under the permanent load, all the vehicles govern, nearest the canal" {
+  weight = Load { ..truck(0.0, 2000.0), kind: :permanent }
+  found = surveyed([weight, truck(0.0, 10.0), vehicle("van", 0.0, 10.0)], -1, 0)
+  expect found.worst.losses?.end is some(:fatal(_, overload))
+    and overload.vehicles == ["truck", "van"]
+  expect found.governing_spot == -1 and found.weakest_spot == 0
+}

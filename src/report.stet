@@ -2,6 +2,7 @@
 import printf
 import unicode { Align }
 import ./loads { Factors }
+import ./strip { Spot }
 import ./summary { Forces, Limit, State, Summary }
 
 pub fn render(found: Summary) -> Text {
@@ -12,6 +13,17 @@ pub fn render(found: Summary) -> Text {
 fn printable(name: Str) -> Text { printf.replace_control_chars(name) }
 
 fn together(names: [Text]) -> Text { printable(names.join(" + ")) }
+
+fn names_traffic(found: Summary) -> Bool { found.has_several_vehicles or found.parking is not none }
+
+fn describe_traffic(found: Summary, vehicles: [Text], spot_m: Spot?) -> Text {
+  spot = spot_m else return together(vehicles)
+  together(vehicles.map(name => if name == found.parking?.vehicle {
+    "{name} at {spot} m"
+  } else {
+    name
+  }))
+}
 
 // Adding zero turns -0 into 0.
 fn fixed(value: F64, places: Int) -> Text { (value.round_to(places) + 0.0).to_fixed(places) }
@@ -26,8 +38,8 @@ fn verdict(found: Summary) -> Text {
   highest = found.highest_allowable.map(state => describe_load(state.load)) else "none"
   beyond = found.limit.map(limit => describe_limit(limit, found.max_movement_mm))
     else "No higher load was tried."
-  governing = if found.has_several_vehicles {
-    "Governing traffic: {together(found.vehicles)}.\n"
+  governing = if names_traffic(found) {
+    "Governing traffic: {describe_traffic(found, found.vehicles, found.spot_m)}.\n"
   } else {
     ""
   }
@@ -136,7 +148,12 @@ fn losses(found: Summary) -> Text {
     }
 
   if counted.fatal is some(fatal) {
-    under = if found.has_several_vehicles { " under {together(fatal.vehicles)}" } else { "" }
+    under = if names_traffic(found) {
+      " under {describe_traffic(found, fatal.vehicles, fatal.spot_m)}"
+    } else {
+      ""
+    }
+
     text.add("It can't lose {together(fatal.piles)}{under}.\n")
     text.add("{describe_limit(fatal.limit, found.max_movement_mm)}\n")
   }

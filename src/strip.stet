@@ -7,12 +7,16 @@ pub type Spot = Meters where -1000 <= it <= 1000, "must be from -1,000 to 1,000"
 
 type Step = Meters where it > 0, "must be above 0"
 
+// Unlike an Int, this may be written as 3.0.
+type Whole = Decimal(0)
+type Count = Whole where it >= 0, "can't be negative"
+
 pub data Strip is Json {
   vehicle: Text,
   from_m: Spot,
   to_m: Spot,
   step_m: Step = 0.25,
-  spare_piles: Size = 0,  // how many piles the wall has to be able to lose at a good spot
+  spare_piles: Count = 0,  // how many piles the wall has to be able to lose at a good spot
 } where from_m <= to_m, "from_m can't be above to_m"
 
 pub fn Strip.spot_count(self) -> Size { (@to_m - @from_m).units.ceil_div(@step_m.units) + 1 }

@@ -7,7 +7,9 @@ import ./collapse
 import ./group { Equilibrium, Group, Share }
 import ./loads { Factors, factors }
 import ./losses
+import ./parking { Row, Survey }
 import ./strength { Mode }
+import ./strip { Spot, Strip }
 import ./wall { Vehicles }
 
 // The middle of the pile heads, where the cap's movement is given.
@@ -37,15 +39,27 @@ pub data Failure { pile: Text, mode: Mode, load: Factors, before: State? }
 
 // A choice of piles that the wall can't lose, the vehicles that govern without them, and what goes
 // wrong.
-pub data FatalLoss { piles: List<Text>, vehicles: Vehicles, limit: Limit }
+pub data FatalLoss { piles: List<Text>, vehicles: Vehicles, spot_m: Spot? = none, limit: Limit }
 
 // If `is_exact` is false the trials ran out, and the wall may be able to lose more.
 pub data Losses { decayed: Int, can_lose: Int, is_exact: Bool, fatal: FatalLoss? }
+
+// What the file would give with the vehicle fixed at this spot.
+pub data SpotResult {
+  spot_m: Spot,
+  allowable: Bool,
+  highest_load: Factors?,
+  can_lose: Int?,
+  is_exact: Bool?,
+}
+
+pub data Parking { vehicle: Text, spots: List<SpotResult> }
 
 pub data Summary {
   wall: Text,
   allowable: Bool,
   vehicles: Vehicles,                  // those that govern
+  spot_m: Spot? = none,                // if the vehicle that moves is among them
   has_several_vehicles: Bool = false,  // in the file
   max_movement_mm: F64,
   center: Center,
@@ -55,6 +69,7 @@ pub data Summary {
   failures: List<Failure>,
   no_balance_at: Factors?,
   losses: Losses?,
+  parking: Parking? = none,
 }
 
 pub Summary is Json {
@@ -68,7 +83,9 @@ pub PileState is Json {
 }
 
 pub Failure is Json { writes_null = true }
+pub FatalLoss is Json { writes_null = true }
 pub Losses is Json { writes_null = true }
+pub SpotResult is Json { writes_null = true }
 pub Cause is Json { tag = :member("kind") }
 
 // Each pile has a row under its own name, with its own forces, or with none if it has no share.
@@ -127,6 +144,30 @@ pub fn summarize(piles: Group, found: Assessment) -> Summary {
     failures: found.collapse.failures.map(failure => failure_of(piles, failure)),
     no_balance_at: found.collapse.no_balance_at.map(intensity => factors(intensity)),
     losses: found.losses.map(counted => losses_of(piles, counted)),
+  }
+}
+
+pub fn summarize_strip(piles: Group, strip: Strip, found: Survey) -> Summary {
+  var shown = summarize(piles, found.worst)
+  if shown.vehicles.has(strip.vehicle) { shown.spot_m = found.governing_spot }
+  if edit shown.losses is some(counted)
+      and edit counted.fatal is some(fatal)
+      and fatal.vehicles.has(strip.vehicle) {
+    fatal.spot_m = found.weakest_spot
+  }
+
+  shown.parking = Parking { vehicle: strip.vehicle, spots: found.rows.map(spot_result_of) }
+  shown
+}
+
+fn spot_result_of(row: Row) -> SpotResult {
+  found = row.found
+  SpotResult {
+    spot_m: row.spot,
+    allowable: found.height >= loads.as_given,
+    highest_load: if found.height > 0 { factors(found.height) } else { none },
+    can_lose: found.losses?.count,
+    is_exact: found.losses.map(counted => counted.end is not :out_of_trials),
   }
 }
 

@@ -8,7 +8,8 @@ const canal: [u8] = embed "../examples/canal.json"
 
 fn summary_of(described: Wall, max_trials: Size = losses.default_trials) -> Summary {
   piles = Group(described)
-  summarize(piles, assessment.assess(piles, max_trials))
+  strip = described.parking else return summarize(piles, assessment.assess(piles, max_trials))
+  summarize_strip(piles, strip, parking.survey(described, strip, max_trials))
 }
 
 fn between(edit rng: random.Rng, low: F64, high: F64) -> F64 { low + (high - low) * rng.float() }
@@ -456,4 +457,135 @@ test "no load up to the highest allowable one pulls a joint too hard in the fram
       expect -model.piles[at].compression <= 1.01 * limit + 0.01
     }
   }
+}
+
+// A busy wall without its crane, whose van may park at two to four spots.
+fn wall_with_strip(seed: u32) -> Wall {
+  var rng = random.new(seed ^ 1)
+  from_m = decimeters(-rng.below(35))
+  strip = Strip {
+    vehicle: "van",
+    from_m,
+    to_m: from_m + decimeters(1 + rng.below(30)),
+    step_m: decimeters(10 + rng.below(10)),
+  }
+
+  Wall { ..without_vehicles(busy_wall(seed), ["crane"]), parking: strip }
+}
+
+fn Wall.strip(self) -> Strip { @parking else panic("the wall has a strip") }
+
+// Each spot from the canal back, with the file that has the van moved there by hand.
+fn files_by_spot(described: Wall) -> List<(Spot, Wall)> {
+  strip = described.strip()
+  var spots: List<Spot> = [], next = strip.from_m
+  while next < strip.to_m {
+    spots.push(next)
+    next += strip.step_m
+  }
+
+  axles = described.loads.filter(load => load.name == "van")
+  (spots + [strip.to_m]).reversed().map(spot => {
+    var file = Wall { ..described, parking: none }
+    for edit load in file.loads {
+      if load.name == "van" {
+        load.x_m += soil.meters(spot) - max(axles[0].x_m, axles[1].x_m)
+      }
+    }
+
+    (spot, file)
+  })
+}
+
+test "each spot's row is what the file gives with the van fixed there, and the wall is no better" {
+  set_time_limit(120s)
+  described = wall_with_strip(u32(each(0..12)))
+  found = summary_of(described, 30)
+  rows = files_by_spot(described).reversed().map(((spot_m, file)) => {
+    fixed = summary_of(file, 30)
+    expect_no_worse(fixed, found)
+    SpotResult {
+      spot_m,
+      allowable: fixed.allowable,
+      highest_load: fixed.highest_allowable?.load,
+      can_lose: fixed.losses?.can_lose,
+      is_exact: fixed.losses?.is_exact,
+    }
+  })
+
+  expect found.parking?.spots == rows
+}
+
+data TrafficCase { vehicles: Vehicles, spot_m: Spot?, file: Wall }
+
+// Every choice of vehicles at every spot, in the order in which equally bad ones govern.
+fn traffic_cases(described: Wall) -> List<TrafficCase> {
+  vehicle_choices.filter(chosen => not chosen.has("crane")).flat_map(vehicles => {
+    files_by_spot(described).map(((spot, file)) => TrafficCase {
+      vehicles,
+      spot_m: if vehicles.has("van") { spot } else { none },
+      file: as_one_vehicle(file, vehicles),
+    })
+  })
+}
+
+test "a strip's results are those of the worst file with one choice of vehicles at one spot" {
+  set_time_limit(120s)
+  described = wall_with_strip(u32(each(0..12)))
+  found = summary_of(described, 0)
+  results = traffic_cases(described).map(case => {
+    Summary { ..summary_of(case.file, 0), vehicles: case.vehicles, spot_m: case.spot_m }
+  })
+
+  worst = results.min_by(each_result => each_result.highest_load()) else panic("there are cases")
+  expect found.vehicles == worst.vehicles and found.spot_m == worst.spot_m
+  expect found.allowable == worst.allowable and found.limit == worst.limit
+  expect found.failures.map(failure => (failure.pile, failure.mode, failure.load))
+    == worst.failures.map(failure => (failure.pile, failure.mode, failure.load))
+  if worst.given is some(state) {
+    expect found.given is some(shown) and shown.cap.largest_mm.is_near(state.cap.largest_mm, 1e-4)
+  }
+}
+
+// One search, in which each trial is a choice of piles under every case. No pile here is sound.
+fn model_losses(described: Wall, max_trials: Size) -> Losses {
+  decayed = described.piles.size
+  cases = traffic_cases(described)
+  choices = choices_of_piles(described)[1..].map(names => {
+    Group(described).all_piles().filter(at => names.has(described.piles[at].name))
+  })
+
+  for tried, lost in choices.sorted_by(choice => (choice.size, choice)) {
+    var counted = Losses {
+      decayed,
+      can_lose: lost.size - 1,
+      is_exact: tried < max_trials,
+      fatal: none,
+    }
+
+    if not counted.is_exact { return counted }
+    met = cases.filter_map(case => {
+      losses.obstacle_without(Group(case.file), lost).map(obstacle => (case, obstacle))
+    })
+
+    (worst, obstacle) = met.min_by(pair => pair.1.intensity) else continue
+    counted.fatal = FatalLoss {
+      piles: lost.map(at => described.piles[at].name),
+      vehicles: worst.vehicles,
+      spot_m: worst.spot_m,
+      limit: limit_of(Group(described), obstacle),
+    }
+
+    return counted
+  }
+
+  panic("no wall can lose all of its piles")
+}
+
+test "a strip's losses are those of one search under every choice of vehicles at every spot" {
+  set_time_limit(120s)
+  described = wall_with_strip(u32(each(0..12)))
+  max_trials = each(7, 40)
+  found = summary_of(described, max_trials)
+  if found.allowable { expect found.losses == model_losses(described, max_trials) }
 }

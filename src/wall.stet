@@ -1,9 +1,10 @@
 // A slice of a quay wall as the engineer describes it, and the checks on that description.
 import json { Json }
 import ./soil { Layer, Level }
-import ./strip { Spot }
+import ./strip { Spot, Strip }
 
 const max_vehicles = 6
+const max_spots = 50
 
 type Name = Text where not it.is_blank(), "can't be blank"
 type Position = F64 where -1000.0 <= it <= 1000.0, "must be from -1,000 to 1,000"
@@ -64,6 +65,7 @@ pub data Wall is Json {
   layers: List<Layer>,
   piles: List<Pile>,
   loads: List<Load>,
+  parking: Strip? = none,
 }
 
 // Traffic loads that have the same name are one vehicle, and come and go together.
@@ -102,12 +104,12 @@ pub proof fn filters_twice(loads: [Load], kept: Vehicles, present: Vehicles) {
 
 fn Load.is_part_of(self, vehicle: Str) -> Bool { @kind is :traffic and @name == vehicle }
 
-// The wall as if its file had this vehicle at this spot. Fails if a load would be out of range.
+// The wall as if its file had this vehicle fixed at this spot, and no strip.
 pub fn Wall.parked_at(self, vehicle: Str, spot: Spot) -> Wall {
   front = @loads.filter(load => load.is_part_of(vehicle)).map(load => load.x_m).max()
     else fail Problem.unknown_vehicle(vehicle)
 
-  var parked = copy self
+  var parked = Wall { ..self, parking: none }
   for edit load in parked.loads {
     if not load.is_part_of(vehicle) { continue }
 
@@ -128,6 +130,8 @@ pub type Problem =
   | overlap(pile: Text, level: Level, layers: List<Text>)
   | unknown_vehicle(name: Text)
   | parked_out_of_range(spot: Spot)
+  | too_many_spots(count: Int)
+  | too_many_spare_piles(decayed: Int)
 
 pub fn Problem.message(self) -> Text {
   match self {
@@ -141,6 +145,10 @@ pub fn Problem.message(self) -> Text {
       "pile {pile}: layers overlap just below {level} m: {layers.join(", ")}"
     :unknown_vehicle(name) => "parking: no vehicle is named {name}"
     :parked_out_of_range(spot) => "parking: at {spot} m, a load's x_m would be below -1,000"
+    :too_many_spots(count) =>
+      "parking: there are {count} spots, and at most {max_spots} can be assessed"
+    :too_many_spare_piles(decayed) =>
+      "parking: spare_piles must be from 0 to {decayed}, the number of decayed piles"
   }
 }
 
@@ -172,7 +180,17 @@ pub fn parse(source: [u8]) -> Wall {
 
   check_names(wall.piles)
   check_cover(wall)
+  if wall.parking is some(strip) { check_strip(wall, strip) }
   wall
+}
+
+fn check_strip(wall: Wall, strip: Strip) {
+  if strip.spot_count() > max_spots { fail Problem.too_many_spots(strip.spot_count()) }
+
+  decayed = wall.piles.count(pile => not pile.sound)
+  if strip.spare_piles.units > decayed { fail Problem.too_many_spare_piles(decayed) }
+
+  for spot in strip.spots() { _ = wall.parked_at(strip.vehicle, spot) }
 }
 
 fn check_names(piles: [Pile]) {
