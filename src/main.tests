@@ -653,9 +653,35 @@ test "--json has a row for each spot, with null for what it lacks" with scenario
         + `"can_lose":1,"is_exact":false},`
         + `{"spot_m":0.600,"allowable":false,"highest_load":{"permanent":1,"traffic":0.848},`
         + `"can_lose":null,"is_exact":null}]`
+    expect found.at("parking").at("may_park").json() == `{"from_m":-1.000,"to_m":-1.000}`
 
     described.piles.truncate(2)
     hinged = json.parse(run_parked(described, fields, "--json").stdout)
     expect hinged.at("parking").at("spots").item(0).at("highest_load").json() == "null"
+    expect hinged.at("parking").at("may_park").json() == "null"
+  })
+}
+
+test "a spot with no allowable load shows none" with scenarios {
+  with_tool(() => {
+    var hinged = one_truck()
+    hinged.piles.truncate(2)
+    expected = """
+      Parking of truck
+       Spot m  Allowable  Highest allowable load  Can lose
+      -10.000  no         none                    -
+      It may park nowhere in this strip.
+
+      """
+    run = run_parked(hinged, `"vehicle": "truck", "from_m": -10, "to_m": -10`)
+    expect run.exit_code == 1 and run.stdout.ends_with(expected)
+  })
+}
+
+test "the name of the vehicle that parks can't forge a line of the report" with scenarios {
+  with_tool(() => {
+    described = canal_under([vehicle("\nforged", -1.0, 60.0)])
+    text = run_parked(described, `"vehicle": "\nforged", "from_m": 0, "to_m": 0`).stdout
+    expect text.count("forged") == 3 and not text.contains("\nforged")
   })
 }

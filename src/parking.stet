@@ -9,11 +9,14 @@ import ./wall { Vehicles, Wall }
 // What the file would give with the vehicle fixed at this spot.
 pub data Row { spot: Spot, found: Outline }
 
+pub data Stretch { from_m: Spot, to_m: Spot }
+
 pub data Survey {
   worst: Assessment,  // at `governing_spot`, except that its losses are at `weakest_spot`
   governing_spot: Spot,
   weakest_spot: Spot,
   rows: List<Row>,  // in order toward the canal
+  may_park: Stretch?,
 }
 
 pub fn survey(described: Wall, strip: Strip, max_trials: Size) -> Survey {
@@ -33,6 +36,7 @@ pub fn survey(described: Wall, strip: Strip, max_trials: Size) -> Survey {
     worst: Assessment { ..detailed, losses: weakest.found.losses },
     governing_spot: governing.spot,
     weakest_spot: weakest.spot,
+    may_park: best_stretch(rows, strip.spare_piles.units),
     rows,
   }
 }
@@ -41,6 +45,18 @@ pub fn parked(described: Wall, vehicle: Str, spot: Spot) -> Group {
   Group(described.parked_at(vehicle, spot) catch _ {
     panic("the strip was checked when it was read")
   })
+}
+
+// Only an allowable spot has a count of losses.
+fn Row.is_good(self, spare_piles: Int) -> Bool {
+  @found.losses is some(counted) and counted.count >= spare_piles
+}
+
+// The most good spots in a row, and of equals the furthest from the canal.
+fn best_stretch(rows: [Row], spare_piles: Int) -> Stretch? {
+  runs = rows.split_where(row => not row.is_good(spare_piles))
+  longest = try runs.max_by(run => run.size)
+  Stretch { from_m: (try longest.first()).spot, to_m: (try longest.last()).spot }
 }
 
 // Of equals, the order of the choices decides, and then the spot nearest the canal.

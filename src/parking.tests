@@ -1,6 +1,7 @@
 import ./samples { firm_soil, pile_at, truck, vehicle, wall_on }
 import ./wall { Load, Pile }
 import ./losses
+import ./soil
 
 // Two rows of four piles, each of which is crushed at 314 kN. The back row is first in the file.
 fn two_rows(loads: [Load]) -> Wall {
@@ -60,4 +61,24 @@ test "if a loss is fatal under the permanent load, all the vehicles govern, near
   expect found.worst.losses?.end is some(:fatal(_, overload))
     and overload.vehicles == ["truck", "van"]
   expect found.governing_spot == -1 and found.weakest_spot == 0
+}
+
+// Each spot is a meter beyond the last, and a count of -1 isn't allowable.
+fn rows_with(counts: [Int]) -> List<Row> {
+  List.filled_by(counts.size, at => {
+    counted = Size.of(counts[at]).map(count => losses.Losses { count, end: :out_of_trials })
+    Row {
+      spot: soil.Meters.units(1000 * at),
+      found: Outline { vehicles: [], height: 0, losses: counted },
+    }
+  })
+}
+
+test "the advice is the most good spots in a row, and of equals the furthest from the canal" {
+  rows = rows_with([2, 2, -1, 1, 0, 3, -1, 2, 2, 1])
+  expect best_stretch(rows, 0) == Stretch { from_m: 3, to_m: 5 }
+  expect best_stretch(rows, 1) == Stretch { from_m: 7, to_m: 9 }
+  expect best_stretch(rows, 2) == Stretch { from_m: 0, to_m: 1 }
+  expect best_stretch(rows, 3) == Stretch { from_m: 5, to_m: 5 }
+  expect best_stretch(rows, 4) is none
 }

@@ -3,11 +3,19 @@ import printf
 import unicode { Align }
 import ./loads { Factors }
 import ./strip { Spot }
-import ./summary { Forces, Limit, State, Summary }
+import ./summary { Forces, Limit, Parking, SpotResult, State, Summary }
 
 pub fn render(found: Summary) -> Text {
   title = "{printable(found.wall)}\n"
-  [title, verdict(found), forces(found), failure_order(found), losses(found)].join("\n")
+  var sections: List<Text> = [
+    title,
+    verdict(found),
+    forces(found),
+    failure_order(found),
+    losses(found),
+  ]
+  if found.parking is some(strip) { sections.push(parking(strip)) }
+  sections.join("\n")
 }
 
 fn printable(name: Str) -> Text { printf.replace_control_chars(name) }
@@ -163,4 +171,29 @@ fn losses(found: Summary) -> Text {
   }
 
   text
+}
+
+fn parking(strip: Parking) -> Text {
+  header: List<Text> = ["Spot m", "Allowable", "Highest allowable load", "Can lose"]
+  place = strip.may_park.map(stretch => "from {stretch.from_m} to {stretch.to_m} m")
+    else "nowhere in this strip"
+  reserve = if strip.spare_piles > 0 {
+    " with {strip.spare_piles.with_noun("pile", "piles")} to spare"
+  } else {
+    ""
+  }
+
+  "Parking of {printable(strip.vehicle)}\n"
+    + unicode.format_table([header] + strip.spots.map(spot_cells), [:right])
+    + "It may park {place}{reserve}.\n"
+}
+
+fn spot_cells(row: SpotResult) -> List<Text> {
+  more = if row.is_exact == false { " or more" } else { "" }
+  [
+    "{row.spot_m}",
+    if row.allowable { "yes" } else { "no" },
+    row.highest_load.map(describe_load) else "none",
+    row.can_lose.map(count => "{count}{more}") else "-",
+  ]
 }

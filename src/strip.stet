@@ -8,7 +8,7 @@ pub type Spot = Meters where -1000 <= it <= 1000, "must be from -1,000 to 1,000"
 type Step = Meters where it > 0, "must be above 0"
 
 // Unlike an Int, this may be written as 3.0.
-type Whole = Decimal(0)
+pub type Whole = Decimal(0)
 type Count = Whole where it >= 0, "can't be negative"
 
 pub data Strip is Json {

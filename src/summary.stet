@@ -7,7 +7,7 @@ import ./collapse
 import ./group { Equilibrium, Group, Share }
 import ./loads { Factors, factors }
 import ./losses
-import ./parking { Row, Survey }
+import ./parking { Row, Stretch, Survey }
 import ./strength { Mode }
 import ./strip { Spot, Strip }
 import ./wall { Vehicles }
@@ -53,7 +53,12 @@ pub data SpotResult {
   is_exact: Bool?,
 }
 
-pub data Parking { vehicle: Text, spots: List<SpotResult> }
+pub data Parking {
+  vehicle: Text,
+  spots: List<SpotResult>,
+  may_park: Stretch?,
+  spare_piles: Int = 0,
+}
 
 pub data Summary {
   wall: Text,
@@ -80,6 +85,11 @@ pub Summary is Json {
 pub PileState is Json {
   writes_null = true
   skip has_joint_limit
+}
+
+pub Parking is Json {
+  writes_null = true
+  skip spare_piles
 }
 
 pub Failure is Json { writes_null = true }
@@ -156,7 +166,13 @@ pub fn summarize_strip(piles: Group, strip: Strip, found: Survey) -> Summary {
     fatal.spot_m = found.weakest_spot
   }
 
-  shown.parking = Parking { vehicle: strip.vehicle, spots: found.rows.map(spot_result_of) }
+  shown.parking = Parking {
+    vehicle: strip.vehicle,
+    spots: found.rows.map(spot_result_of),
+    may_park: found.may_park,
+    spare_piles: strip.spare_piles.units,
+  }
+
   shown
 }
 

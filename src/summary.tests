@@ -589,3 +589,16 @@ test "a strip's losses are those of one search under every choice of vehicles at
   found = summary_of(described, max_trials)
   if found.allowable { expect found.losses == model_losses(described, max_trials) }
 }
+
+test "the advised stretch, entered as the strip, is allowable and has the piles to spare" {
+  set_time_limit(120s)
+  var described = wall_with_strip(u32(each(0..6)))
+  strip = Strip { ..described.strip(), spare_piles: each(1, 2) }
+  described.parking = strip
+  stretch = summary_of(described, 25).parking?.may_park else return
+  described.parking = Strip { ..strip, from_m: stretch.from_m, to_m: stretch.to_m }
+  advised = summary_of(wall.parse(json.encode(described)), 25)
+  expect advised.allowable
+    and advised.losses is some(counted)
+    and counted.can_lose >= strip.spare_piles.units
+}
