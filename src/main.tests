@@ -685,3 +685,320 @@ test "the name of the vehicle that parks can't forge a line of the report" with 
     expect text.count("forged") == 3 and not text.contains("\nforged")
   })
 }
+
+test "a truck's worst spot governs, and it may park where the wall has piles to spare"
+    with scenarios {
+  with_tool(() => {
+    expected = """
+      An invented canal wall, a slice of 2.2 m
+
+      The given load is ALLOWABLE.
+      Highest allowable load: permanent + 3.957 x traffic.
+      At permanent + 3.958 x traffic, pile D1 fails by bending.
+      Governing traffic: truck at -2.600 m.
+
+      Under the given load
+      The cap moves 14.6 mm toward the canal and 1.6 mm down, and tilts -0.86 mrad.
+      Its largest movement at a pile head is 14.8 mm.
+      Pile  Axial kN  Shear kN  Head kNm  Peak kNm  Peak at m  Usage  Nearest failure
+      A1        25.6       0.2      0.00      0.66      -2.68    30%  bending
+      A2        34.0       0.5      0.00      1.09      -2.73    30%  bending
+      B1        14.5       0.8      0.00      1.13      -2.40    26%  bending
+      B2        18.9       1.3      0.00      1.75      -2.40    26%  bending
+      C1        29.4       2.0      0.00      1.97      -2.08    34%  bending
+      C2        34.0       2.5      0.00      2.45      -2.14    34%  bending
+      D1        44.6       5.7      0.00      3.65      -2.09    35%  bending
+      D2        44.6       5.7      0.00      3.65      -2.09    35%  bending
+
+      Order of failure as the load rises
+         Pile  Fails by  At
+      1  D1    bending   permanent + 3.958 x traffic
+      2  D2    bending   the same load
+      3  C1    bending   the same load
+      4  C2    bending   the same load
+      5  B1    bending   the same load
+      6  B2    bending   the same load
+      The wall has no balance at permanent + 3.958 x traffic.
+
+      Loss of decayed piles under the given load
+      The wall can lose any 2 of its 6 decayed piles.
+      It can't lose A1 + A2 + B2 under truck at 0.000 m.
+      At permanent + 0.756 x traffic, pile B1 fails by crushing.
+
+      Parking of truck
+      Spot m  Allowable  Highest allowable load       Can lose
+      -2.600  yes        permanent + 3.957 x traffic  3
+      -1.850  yes        permanent + 4.843 x traffic  3
+      -1.100  yes        permanent + 5.417 x traffic  3
+      -0.350  yes        permanent + 5.302 x traffic  2
+       0.000  yes        permanent + 5.236 x traffic  2
+      It may park from -2.600 to -1.100 m with 3 piles to spare.
+
+      """
+    described = one_truck()
+    fields = `"vehicle": "truck", "from_m": -2.6, "to_m": 0, "step_m": 0.75, "spare_piles": 3`
+    expect run_parked(described, fields) == CommandResult { stdout: expected }
+  })
+}
+
+test "a truck on two axles may park only in the middle of its strip" with scenarios {
+  with_tool(() => {
+    expected = """
+      An invented canal wall, a slice of 2.2 m
+
+      The given load is NOT ALLOWABLE.
+      Highest allowable load: permanent + 0.893 x traffic.
+      At permanent + 0.894 x traffic, the cap moves more than 50 mm.
+      Governing traffic: truck at -1.200 m.
+
+      No balance was found under the given load.
+
+      Under the highest allowable load
+      The cap moves 49.4 mm toward the canal and 3.3 mm down, and tilts -2.99 mrad.
+      Its largest movement at a pile head is 49.9 mm.
+      Pile  Axial kN  Shear kN  Head kNm  Peak kNm  Peak at m  Usage  Nearest failure
+      A1        54.4       0.0      0.00      2.27      -2.55    85%  bending
+      A2        72.7       0.6      0.00      3.73      -2.73    84%  bending
+      B1        16.1       2.5      0.00      3.57      -2.40    69%  bending
+      B2        21.7       3.8      0.00      5.44      -2.56    67%  bending
+      C1        57.1       4.9      0.00      6.10      -2.23    94%  bending
+      C2        66.5       6.1      0.00      7.57      -2.30    92%  bending
+      D1        94.0      12.6      0.00     10.75      -2.23    96%  bending
+      D2        94.0      12.6      0.00     10.75      -2.23    96%  bending
+
+      Order of failure as the load rises
+         Pile  Fails by  At
+      1  D1    bending   permanent + 0.932 x traffic
+      2  D2    bending   the same load
+      3  C1    bending   the same load
+      4  C2    bending   the same load
+      5  B1    bending   the same load
+      6  B2    bending   the same load
+      The wall has no balance at permanent + 0.932 x traffic.
+
+      Loss of decayed piles under the given load
+      The wall has no reserve, since the load isn't allowable.
+
+      Parking of truck
+      Spot m  Allowable  Highest allowable load       Can lose
+      -1.200  no         permanent + 0.893 x traffic  -
+      -0.950  no         permanent + 0.957 x traffic  -
+      -0.700  yes        permanent + 1.020 x traffic  0
+      -0.450  yes        permanent + 1.014 x traffic  0
+      -0.200  yes        permanent + 1.008 x traffic  0
+       0.050  yes        permanent + 1.001 x traffic  0
+       0.300  no         permanent + 0.993 x traffic  -
+      It may park from -0.700 to 0.050 m.
+
+      """
+    described = canal_under([truck(-2.0, 162.5, 24.0), truck(-0.6, 162.5, 24.0)])
+    fields = `"vehicle": "truck", "from_m": -1.2, "to_m": 0.3`
+    expect run_parked(described, fields) == CommandResult { exit_code: 1, stdout: expected }
+  })
+}
+
+test "other vehicles and another spot may govern once piles are lost" with scenarios {
+  with_tool(() => {
+    expected = """
+      An invented canal wall, a slice of 2.2 m
+
+      The given load is ALLOWABLE.
+      Highest allowable load: permanent + 1.574 x traffic.
+      At permanent + 1.575 x traffic, the cap moves more than 20 mm.
+      Governing traffic: truck at -2.600 m.
+
+      Under the given load
+      The cap moves 14.6 mm toward the canal and 1.6 mm down, and tilts -0.86 mrad.
+      Its largest movement at a pile head is 14.8 mm.
+      Pile  Axial kN  Shear kN  Head kNm  Peak kNm  Peak at m  Usage  Nearest failure
+      A1        25.6       0.2      0.00      0.66      -2.68    30%  bending
+      A2        34.0       0.5      0.00      1.09      -2.73    30%  bending
+      B1        14.5       0.8      0.00      1.13      -2.40    26%  bending
+      B2        18.9       1.3      0.00      1.75      -2.40    26%  bending
+      C1        29.4       2.0      0.00      1.97      -2.08    34%  bending
+      C2        34.0       2.5      0.00      2.45      -2.14    34%  bending
+      D1        44.6       5.7      0.00      3.65      -2.09    35%  bending
+      D2        44.6       5.7      0.00      3.65      -2.09    35%  bending
+
+      Order of failure as the load rises
+         Pile  Fails by  At
+      1  D1    bending   permanent + 3.958 x traffic
+      2  D2    bending   the same load
+      3  C1    bending   the same load
+      4  C2    bending   the same load
+      5  B1    bending   the same load
+      6  B2    bending   the same load
+      The wall has no balance at permanent + 3.958 x traffic.
+
+      Loss of decayed piles under the given load
+      The wall can lose any 1 of its 6 decayed piles.
+      It can't lose A1 + A2 under truck at -0.200 m + skip.
+      At permanent + 0.333 x traffic, the cap moves more than 20 mm.
+
+      Parking of truck
+      Spot m  Allowable  Highest allowable load       Can lose
+      -2.600  yes        permanent + 1.574 x traffic  1
+      -1.400  yes        permanent + 2.234 x traffic  1
+      -0.200  yes        permanent + 3.323 x traffic  1
+      It may park from -2.600 to -0.200 m.
+
+      """
+    described = canal_under([truck(-2.4, 60.0, 9.0), skip()], 20.0)
+    fields = `"vehicle": "truck", "from_m": -2.6, "to_m": -0.2, "step_m": 1.2`
+    expect run_parked(described, fields) == CommandResult { stdout: expected }
+  })
+}
+
+test "a spot's count says so if its trials ran out" with scenarios {
+  with_tool(() => {
+    expected = """
+      An invented canal wall, a slice of 2.2 m
+
+      The given load is NOT ALLOWABLE.
+      Highest allowable load: permanent + 0.778 x traffic.
+      At permanent + 0.779 x traffic, pile D1 fails by detaching.
+      Governing traffic: crane at 0.600 m.
+
+      Under the given load
+      The cap moves -1.6 mm toward the canal and 2.5 mm down, and tilts 3.11 mrad.
+      Its largest movement at a pile head is 6.7 mm.
+      Pile  Axial kN  Shear kN  Head kNm  Peak kNm  Peak at m  Usage  Nearest failure
+      A1        58.1       0.0      0.00      0.12      -2.55    37%  crushing
+      A2        77.0       0.0      0.00      0.20      -2.59    36%  crushing
+      B1        47.6      -0.1      0.00      0.14      -2.26    25%  crushing
+      B2        61.7      -0.1      0.00      0.21      -2.40    24%  crushing
+      C1        19.5      -0.3      0.00      0.23      -2.08    10%  crushing
+      C2        22.5      -0.3      0.00      0.29      -2.14    10%  crushing
+      D1         0.0       0.0      0.00      0.00                    has failed
+      D2         0.0       0.0      0.00      0.00                    has failed
+
+      Order of failure as the load rises
+         Pile  Fails by   At
+      1  D1    detaching  permanent + 0.779 x traffic
+      2  D2    detaching  permanent + 0.787 x traffic
+      3  C1    detaching  permanent + 1.526 x traffic
+      4  C2    detaching  the same load
+      5  A1    bending    the same load
+      6  A2    bending    the same load
+      The wall has no balance at permanent + 1.526 x traffic.
+
+      Loss of decayed piles under the given load
+      The wall has no reserve, since the load isn't allowable.
+
+      Parking of crane
+      Spot m  Allowable  Highest allowable load       Can lose
+      -1.000  yes        permanent + 7.325 x traffic  1 or more
+      -0.600  yes        permanent + 5.542 x traffic  1 or more
+      -0.200  yes        permanent + 1.892 x traffic  0
+       0.200  yes        permanent + 1.104 x traffic  0
+       0.600  no         permanent + 0.778 x traffic  -
+      It may park from -1.000 to -0.600 m with 1 pile to spare.
+
+      """
+    var described = canal_under([vehicle("crane", -1.0, 100.0)])
+    for edit pile in described.piles { pile.joint_tension_kn = 0.01 }
+    fields = `"vehicle": "crane", "from_m": -1, "to_m": 0.6, "step_m": 0.4, "spare_piles": 1`
+    expect run_parked(described, fields, "--trials 6")
+      == CommandResult { exit_code: 1, stdout: expected }
+  })
+}
+
+test "a vehicle may park nowhere on a wall that can't carry its permanent load" with scenarios {
+  with_tool(() => {
+    expected = """
+      An invented canal wall, a slice of 2.2 m
+
+      The given load is NOT ALLOWABLE.
+      Highest allowable load: 0.729 x permanent, no traffic.
+      At 0.730 x permanent, no traffic, the cap moves more than 5 mm.
+      Governing traffic: skip + truck at -1.000 m.
+
+      Under the given load
+      The cap moves 9.9 mm toward the canal and 2.1 mm down, and tilts 0.69 mrad.
+      Its largest movement at a pile head is 10.3 mm.
+      Pile  Axial kN  Shear kN  Head kNm  Peak kNm  Peak at m  Usage  Nearest failure
+      A1        42.8       0.1      0.00      0.44      -2.55    36%  crushing
+      A2        56.8       0.2      0.00      0.73      -2.59    35%  crushing
+      B1        30.6       0.5      0.00      0.79      -2.40    28%  crushing
+      B2        39.7       0.8      0.00      1.22      -2.40    28%  crushing
+      C1        28.8       1.4      0.00      1.36      -2.08    27%  bending
+      C2        33.2       1.8      0.00      1.70      -2.14    26%  bending
+      D1        22.0       4.2      0.00      2.52      -2.09    22%  bending
+      D2        22.0       4.2      0.00      2.52      -2.09    22%  bending
+
+      Order of failure as the load rises
+         Pile  Fails by     At
+      1  A1    crushing     permanent + 5.035 x traffic
+      2  A2    crushing     the same load
+      3  B1    crushing     the same load
+      4  B2    crushing     the same load
+      5  D1    pulling out  the same load
+      6  D2    pulling out  the same load
+      The wall has no balance at permanent + 5.035 x traffic.
+
+      Loss of decayed piles under the given load
+      The wall has no reserve, since the load isn't allowable.
+
+      Parking of truck
+      Spot m  Allowable  Highest allowable load         Can lose
+      -2.000  no         0.729 x permanent, no traffic  -
+      -1.500  no         0.729 x permanent, no traffic  -
+      -1.000  no         0.729 x permanent, no traffic  -
+      It may park nowhere in this strip.
+
+      """
+    described = canal_under([vehicle("skip", -0.2, 30.0), truck(-1.8, 60.0, 9.0)], 5.0)
+    fields = `"vehicle": "truck", "from_m": -2, "to_m": -1, "step_m": 0.5`
+    expect run_parked(described, fields) == CommandResult { exit_code: 1, stdout: expected }
+  })
+}
+
+test "the traffic that governs may leave out the vehicle that parks" with scenarios {
+  with_tool(() => {
+    expected = """
+      An invented canal wall, a slice of 2.2 m
+
+      The given load is ALLOWABLE.
+      Highest allowable load: permanent + 1.310 x traffic.
+      At permanent + 1.311 x traffic, the cap moves more than 25 mm.
+      Governing traffic: bus.
+
+      Under the given load
+      The cap moves 19.8 mm toward the canal and 1.8 mm down, and tilts -1.33 mrad.
+      Its largest movement at a pile head is 20.1 mm.
+      Pile  Axial kN  Shear kN  Head kNm  Peak kNm  Peak at m  Usage  Nearest failure
+      A1        28.5       0.3      0.00      0.89      -2.68    38%  bending
+      A2        37.9       0.6      0.00      1.48      -2.73    37%  bending
+      B1        13.9       1.1      0.00      1.52      -2.40    33%  bending
+      B2        18.2       1.7      0.00      2.34      -2.40    32%  bending
+      C1        34.9       2.6      0.00      2.62      -2.23    44%  bending
+      C2        40.4       3.2      0.00      3.26      -2.14    43%  bending
+      D1        56.0       7.1      0.00      4.82      -2.09    46%  bending
+      D2        56.0       7.1      0.00      4.82      -2.09    46%  bending
+
+      Order of failure as the load rises
+         Pile  Fails by  At
+      1  D1    bending   permanent + 2.526 x traffic
+      2  D2    bending   the same load
+      3  C1    bending   the same load
+      4  C2    bending   the same load
+      5  B1    bending   the same load
+      6  B2    bending   the same load
+      The wall has no balance at permanent + 2.526 x traffic.
+
+      Loss of decayed piles under the given load
+      The wall can lose any 1 of its 6 decayed piles.
+      It can't lose A1 + A2 under bus + skip at -0.300 m.
+      At permanent + 0.567 x traffic, the cap moves more than 25 mm.
+
+      Parking of skip
+      Spot m  Allowable  Highest allowable load       Can lose
+      -0.300  yes        permanent + 1.310 x traffic  1
+      It may park nowhere in this strip with 3 piles to spare.
+
+      """
+    described = bus_and_skip()
+    fields = `"vehicle": "skip", "from_m": -0.3, "to_m": -0.3, "spare_piles": 3`
+    expect run_parked(described, fields) == CommandResult { stdout: expected }
+  })
+}
