@@ -145,11 +145,23 @@ pub data Outline {
 }
 
 pub fn outline(piles: Group, max_trials: Size) -> Outline {
+  claim (result.losses is not none) == (result.height >= loads.as_given)
+
   (vehicles, worst) = lowest_rating(piles)
   Outline {
     vehicles,
     height: worst.height(),
     losses: if worst.given is not none { losses.count_losses(piles, max_trials) } else { none },
+  }
+}
+
+// An outline has the assessment's own figures, and only the losses depend on the trials.
+pub proof fn outline_agrees(piles: Group, max_trials: Size, other_trials: Size) {
+  claim if outline(piles, max_trials) returns brief and assess(piles, other_trials) returns full {
+    brief.vehicles == full.vehicles
+      and brief.height == climb.height(full.limit.reached)
+      and (brief.losses is not none) == full.is_allowable
+      and if max_trials == other_trials { brief.losses == full.losses }
   }
 }
 

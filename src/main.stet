@@ -41,9 +41,20 @@ fn main() -> u8 {
     wall.is_covered(assessed.wall) and wall.have_distinct_names(assessed.wall.piles)
   }
 
+  claim before parking.survey(surveyed, _, _) {
+    wall.is_covered(surveyed) and wall.have_distinct_names(surveyed.piles)
+  }
+
+  // A wall's strip is never ignored.
+  claim before assessment.assess(assessed, _) { assessed.wall.parking is none }
+
   // Apart from --help, it exits with 0 only if the load is allowable.
   claim if result == 0 and cli.report never called {
-    any assessment.assess(_, _) returned verdict { verdict.is_allowable }
+    if parking.survey never called {
+      any assessment.assess(_, _) returned verdict { verdict.is_allowable }
+    } else {
+      any parking.survey(_, _, _) returned spots { spots.worst.is_allowable }
+    }
   }
 
   options = cli.read<Options>("quay") catch e { return cli.report(e) }

@@ -1,6 +1,7 @@
 // Assesses a wall with a vehicle fixed at each spot of its parking strip. The worst spot governs.
 import parallel
 import ./assessment { Assessment, Outline }
+import ./climb
 import ./group { Group, Piles }
 import ./strip { Spot, Strip }
 import ./traffic
@@ -20,6 +21,34 @@ pub data Survey {
 }
 
 pub fn survey(described: Wall, strip: Strip, max_trials: Size) -> Survey {
+  claim result.rows.map(row => row.spot) == strip.spots()
+  claim every spot: Spot {
+    strip.has_spot(spot) == any row in result.rows { row.spot == spot }
+  }
+
+  claim every row in result.rows {
+    row.found == assessment.outline(parked(described, strip.vehicle, row.spot), max_trials)
+  }
+
+  // All but the losses are one spot's, and no spot has a lower highest allowable load.
+  claim strip.has_spot(result.governing_spot) and identical(result.worst, Assessment {
+    ..assessment.assess(parked(described, strip.vehicle, result.governing_spot), 0),
+    losses: result.worst.losses,
+  })
+
+  claim every row in result.rows { climb.height(result.worst.limit.reached) <= row.found.height }
+  claim result.worst.is_allowable == every row in result.rows { row.found.losses is not none }
+
+  // The losses are one spot's too, and no spot can lose fewer piles.
+  claim any row in result.rows {
+    row.spot == result.weakest_spot and row.found.losses == result.worst.losses
+  }
+
+  claim (result.worst.losses is not none) == result.worst.is_allowable
+  claim if result.worst.losses is some(counted) {
+    every row in result.rows { row.is_good(counted.count) }
+  }
+
   rows = parallel.map(strip.spots(), spot => {
     Row { spot, found: assessment.outline(parked(described, strip.vehicle, spot), max_trials) }
   })
@@ -32,6 +61,7 @@ pub fn survey(described: Wall, strip: Strip, max_trials: Size) -> Survey {
 
   // The losses have been counted already, so this needs no trials.
   detailed = assessment.assess(parked(described, strip.vehicle, governing.spot), max_trials: 0)
+  proof assessment.outline_agrees(parked(described, strip.vehicle, governing.spot), max_trials, 0)
   Survey {
     worst: Assessment { ..detailed, losses: weakest.found.losses },
     governing_spot: governing.spot,
@@ -39,6 +69,22 @@ pub fn survey(described: Wall, strip: Strip, max_trials: Size) -> Survey {
     may_park: best_stretch(rows, strip.spare_piles.units),
     rows,
   }
+}
+
+// A strip never makes a wall better than it is with the vehicle fixed at any one spot.
+pub proof fn no_better_than_any_spot(described: Wall, strip: Strip, spot: Spot, max_trials: Size) {
+  require strip.has_spot(spot)
+
+  claim if survey(described, strip, max_trials) returns all
+      and assessment.assess(parked(described, strip.vehicle, spot), max_trials) returns fixed {
+    climb.height(all.worst.limit.reached) <= climb.height(fixed.limit.reached)
+      and (fixed.is_allowable or not all.worst.is_allowable)
+      and if all.worst.losses is some(counted) {
+        fixed.losses is some(there) and counted.count <= there.count
+      }
+  }
+
+  assessment.outline_agrees(parked(described, strip.vehicle, spot), max_trials, max_trials)
 }
 
 pub fn parked(described: Wall, vehicle: Str, spot: Spot) -> Group {

@@ -19,11 +19,25 @@ pub data Strip is Json {
   spare_piles: Count = 0,  // how many piles the wall has to be able to lose at a good spot
 } where from_m <= to_m, "from_m can't be above to_m"
 
+pub spec fn Strip.has_spot(self, x_m: Spot) -> Bool {
+  x_m == @to_m or (@from_m <= x_m < @to_m and (x_m - @from_m).units % @step_m.units == 0)
+}
+
 pub fn Strip.spot_count(self) -> Size { (@to_m - @from_m).units.ceil_div(@step_m.units) + 1 }
 
 // In order toward the canal. The last step may be short.
 pub fn Strip.spots(self) -> List<Spot> {
+  claim every x_m: Spot { result.has(x_m) == @has_spot(x_m) }
+  claim result.size == @spot_count()
+  claim every later in 0..result.size {
+    every earlier in 0..later { result[earlier] < result[later] }
+  }
+
   var spots: List<Spot> = List.filled_by(@spot_count() - 1, steps => @from_m + @step_m * steps)
+  prove every x_m: Spot {
+    if @has_spot(x_m) and x_m != @to_m { spots.get((x_m - @from_m).units / @step_m.units) == x_m }
+  }
+
   spots.push(@to_m)
   spots
 }

@@ -158,6 +158,27 @@ pub fn summarize(piles: Group, found: Assessment) -> Summary {
 }
 
 pub fn summarize_strip(piles: Group, strip: Strip, found: Survey) -> Summary {
+  spec worst = summarize(piles, found.worst)
+  claim identical(result, Summary {
+    ..worst,
+    spot_m: result.spot_m,
+    losses: result.losses,
+    parking: result.parking,
+  })
+
+  claim result.losses?.can_lose == worst.losses?.can_lose
+    and result.losses?.is_exact == worst.losses?.is_exact
+  claim result.spot_m
+    == if result.vehicles.has(strip.vehicle) { found.governing_spot } else { none }
+  claim result.parking is some(advice)
+    and advice.may_park == found.may_park
+    and advice.spots.size == found.rows.size
+    and every at, row in found.rows {
+      advice.spots[at].spot_m == row.spot
+        and advice.spots[at].allowable == (row.found.height >= loads.as_given)
+        and advice.spots[at].can_lose == row.found.losses?.count
+    }
+
   var shown = summarize(piles, found.worst)
   if shown.vehicles.has(strip.vehicle) { shown.spot_m = found.governing_spot }
   if edit shown.losses is some(counted)

@@ -106,6 +106,18 @@ fn Load.is_part_of(self, vehicle: Str) -> Bool { @kind is :traffic and @name == 
 
 // The wall as if its file had this vehicle fixed at this spot, and no strip.
 pub fn Wall.parked_at(self, vehicle: Str, spot: Spot) -> Wall {
+  claim if succeeds {
+    identical(result, Wall { ..self, loads: result.loads, parking: none })
+      and result.loads.size == @loads.size
+      and every at, load in @loads {
+        is_moved = load.kind is :traffic and load.name == vehicle
+        identical(
+          result.loads[at],
+          if is_moved { Load { ..load, x_m: result.loads[at].x_m } } else { load },
+        )
+      }
+  }
+
   front = @loads.filter(load => load.is_part_of(vehicle)).map(load => load.x_m).max()
     else fail Problem.unknown_vehicle(vehicle)
 
