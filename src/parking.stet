@@ -3,7 +3,7 @@ import parallel
 import ./assessment { Assessment, Outline }
 import ./climb
 import ./group { Group, Piles }
-import ./strip { Spot, Strip }
+import ./strip { Spot, Strip, has_spots_of_stretch }
 import ./traffic
 import ./wall { Vehicles, Wall }
 
@@ -49,6 +49,8 @@ pub fn survey(described: Wall, strip: Strip, max_trials: Size) -> Survey {
     every row in result.rows { row.is_good(counted.count) }
   }
 
+  claim is_sound_advice(result.may_park, result.rows, strip.spare_piles.units)
+
   rows = parallel.map(strip.spots(), spot => {
     Row { spot, found: assessment.outline(parked(described, strip.vehicle, spot), max_trials) }
   })
@@ -87,6 +89,33 @@ pub proof fn no_better_than_any_spot(described: Wall, strip: Strip, spot: Spot, 
   assessment.outline_agrees(parked(described, strip.vehicle, spot), max_trials, max_trials)
 }
 
+// Entering the advised stretch as the strip gives an allowable wall that has the piles to spare.
+pub proof fn advice_holds(described: Wall, strip: Strip, advised: Strip, max_trials: Size) {
+  require advised.vehicle == strip.vehicle and advised.step_m == strip.step_m
+
+  spec entered = Wall { ..described, parking: advised }
+  claim if survey(described, strip, max_trials) returns all
+      and all.may_park == Stretch { from_m: advised.from_m, to_m: advised.to_m }
+      and survey(entered, advised, max_trials) returns within {
+    within.worst.is_allowable
+      and within.worst.losses is some(counted)
+      and counted.count >= strip.spare_piles.units
+  }
+
+  has_spots_of_stretch(strip, advised)
+  if survey(described, strip, max_trials) returns all
+      and all.may_park == Stretch { from_m: advised.from_m, to_m: advised.to_m }
+      and survey(entered, advised, max_trials) returns within {
+    spot = within.weakest_spot
+    prove advised.has_spot(spot)
+    prove strip.has_spot(advised.from_m) and strip.has_spot(advised.to_m)
+    prove strip.has_spot(spot) and advised.from_m <= spot <= advised.to_m
+    prove any row in all.rows { row.spot == spot and row.is_good(strip.spare_piles.units) }
+    prove identical(parked(described, strip.vehicle, spot), parked(entered, strip.vehicle, spot))
+    prove any row in all.rows { row.spot == spot and row.found.losses == within.worst.losses }
+  }
+}
+
 pub fn parked(described: Wall, vehicle: Str, spot: Spot) -> Group {
   Group(described.parked_at(vehicle, spot) catch _ {
     panic("the strip was checked when it was read")
@@ -98,11 +127,59 @@ fn Row.is_good(self, spare_piles: Int) -> Bool {
   @found.losses is some(counted) and counted.count >= spare_piles
 }
 
-// The most good spots in a row, and of equals the furthest from the canal.
+// A stretch runs from one spot to another and has only good ones. There's one if any spot is good.
+spec fn is_sound_advice(advice: Stretch?, rows: [Row], spare_piles: Int) -> Bool {
+  stretch = advice else return every row in rows { not row.is_good(spare_piles) }
+  stretch.from_m <= stretch.to_m
+    and (any row in rows { row.spot == stretch.from_m })
+    and (any row in rows { row.spot == stretch.to_m })
+    and every row in rows {
+      if stretch.from_m <= row.spot <= stretch.to_m { row.is_good(spare_piles) }
+    }
+}
+
 fn best_stretch(rows: [Row], spare_piles: Int) -> Stretch? {
-  runs = rows.split_where(row => not row.is_good(spare_piles))
-  longest = try runs.max_by(run => run.size)
-  Stretch { from_m: (try longest.first()).spot, to_m: (try longest.last()).spot }
+  proved require every later in 0..rows.size {
+    every earlier in 0..later { rows[earlier].spot < rows[later].spot }
+  }
+
+  claim is_sound_advice(result, rows, spare_piles)
+
+  (start, end) = longest_run(rows.map(row => row.is_good(spare_piles)))
+  if start == end { return none }
+  Stretch { from_m: rows[start].spot, to_m: rows[end - 1].spot }
+}
+
+spec fn is_run(good: [Bool], start: Int, end: Int) -> Bool {
+  0 <= start <= end <= good.size and every at in start..end { good[at] }
+}
+
+// No run that ends by `until` is longer than this one, and none that's as long begins earlier.
+spec fn is_best_run(good: [Bool], best: (Size, Size), until: Int) -> Bool {
+  is_run(good, best.0, best.1) and every end in 0..=until {
+    every start in 0..end {
+      if is_run(good, start, end) { (start - end, start) >= (best.0 - best.1, best.0) }
+    }
+  }
+}
+
+// Where the most good spots in a row start and end. Of equals, that's the furthest from the canal.
+fn longest_run(good: [Bool]) -> (Size, Size) {
+  claim is_best_run(good, result, good.size)
+
+  var best: (Size, Size) = (0, 0), start: Size = 0
+  for at, is_good in good {
+    invariant is_run(good, start, at) and (start == 0 or not good[start - 1])
+    invariant best.1 <= at and is_best_run(good, best, at)
+
+    if not is_good {
+      start = at + 1
+    } else if at + 1 - start > best.1 - best.0 {
+      best = (start, at + 1)
+    }
+  }
+
+  best
 }
 
 // Of equals, the order of the choices decides, and then the spot nearest the canal.

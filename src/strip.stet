@@ -41,3 +41,16 @@ pub fn Strip.spots(self) -> List<Spot> {
   spots.push(@to_m)
   spots
 }
+
+// A strip from one of these spots to another, with the same step, has no new spots.
+pub proof fn has_spots_of_stretch(whole: Strip, stretch: Strip) {
+  claim if stretch.step_m == whole.step_m
+      and whole.has_spot(stretch.from_m)
+      and whole.has_spot(stretch.to_m) {
+    every x_m: Spot {
+      if stretch.has_spot(x_m) {
+        whole.has_spot(x_m) and stretch.from_m <= x_m <= stretch.to_m
+      }
+    }
+  }
+}
