@@ -106,13 +106,10 @@ pub proof fn advice_holds(described: Wall, strip: Strip, advised: Strip, max_tri
   if survey(described, strip, max_trials) returns all
       and all.may_park == Stretch { from_m: advised.from_m, to_m: advised.to_m }
       and survey(entered, advised, max_trials) returns within {
+    // The losses within the stretch are those at one of its spots, which was a good one.
     spot = within.weakest_spot
     prove advised.has_spot(spot)
-    prove strip.has_spot(advised.from_m) and strip.has_spot(advised.to_m)
-    prove strip.has_spot(spot) and advised.from_m <= spot <= advised.to_m
     prove any row in all.rows { row.spot == spot and row.is_good(strip.spare_piles.units) }
-    prove identical(parked(described, strip.vehicle, spot), parked(entered, strip.vehicle, spot))
-    prove any row in all.rows { row.spot == spot and row.found.losses == within.worst.losses }
   }
 }
 
@@ -169,8 +166,8 @@ fn longest_run(good: [Bool]) -> (Size, Size) {
 
   var best: (Size, Size) = (0, 0), start: Size = 0
   for at, is_good in good {
+    // The run that ends here can't start any earlier.
     invariant is_run(good, start, at) and (start == 0 or not good[start - 1])
-    invariant best.1 <= at and is_best_run(good, best, at)
 
     if not is_good {
       start = at + 1

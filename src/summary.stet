@@ -158,6 +158,8 @@ pub fn summarize(piles: Group, found: Assessment) -> Summary {
 }
 
 pub fn summarize_strip(piles: Group, strip: Strip, found: Survey) -> Summary {
+  claim result.allowable == found.worst.is_allowable
+
   spec worst = summarize(piles, found.worst)
   claim identical(result, Summary {
     ..worst,
