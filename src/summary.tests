@@ -602,3 +602,14 @@ test "the advised stretch, entered as the strip, is allowable and has the piles 
     and advised.losses is some(counted)
     and counted.can_lose >= strip.spare_piles.units
 }
+
+test "taking a vehicle out of a file with a strip never makes the wall worse" {
+  set_time_limit(120s)
+  described = wall_with_strip(u32(each(0..6)))
+  found = summary_of(described, 25)
+  expect_no_worse(summary_of(without_vehicles(described, ["skip"]), 25), found)
+  expect_no_worse(
+    summary_of(Wall { ..without_vehicles(described, ["van"]), parking: none }, 25),
+    found,
+  )
+}

@@ -26,6 +26,7 @@ awk 'BEGIN {
 grep -qF 'The given load is ALLOWABLE.' out
 grep -qF 'The wall can lose any 1 of its 48 decayed piles.' out
 test "$(grep -c '^P[0-9]' out)" = 48
+highest=$(sed -n 's/^Highest allowable load: \(.*\)\.$/\1/p' out)
 
 # Several piles fail, and none of them twice.
 awk '/^ *[0-9]+  P/ { print $2 }' out | sort > failed
@@ -42,3 +43,12 @@ sed "\$s/]}\$/$others]}/" large.json > busy.json
 
 "$PROGRAM" --trials 1 busy.json > out
 grep -qFx 'Governing traffic: trucks + car 1 + car 2 + car 3 + car 4.' out
+
+# A strip may have 50 spots. At -2 m, where the file has the trucks, its row is the file's result.
+strip='"parking": {"vehicle": "trucks", "from_m": -2.45, "to_m": 0, "step_m": 0.05}'
+sed "\$s/]}\$/], $strip}/" large.json > parked.json
+
+"$PROGRAM" --trials 1 parked.json > out
+test "$(grep -c ' yes .* 0 or more$' out)" = 50
+grep -qFx -- "-2.000  yes        $highest  0 or more" out
+grep -qFx 'It may park from -2.450 to 0.000 m.' out
