@@ -1,6 +1,6 @@
 # quay
 
-Works out how the piles under an old quay wall share its load, whether the wall can carry its traffic, in which order the piles would fail, and how many decayed piles it can lose.
+Works out how the piles under an old quay wall share its load, whether the wall can carry its traffic, in which order the piles would fail, how many decayed piles it can lose, and where a vehicle may park.
 
     stet release -o out/quay               # builds it
     out/quay examples/canal.json           # prints examples/canal.txt
@@ -19,6 +19,7 @@ A JSON file describes one slice of a wall: its piles, and the loads on just that
 |-|-|-|
 | wall | `name`, `timber`, `layers`, `piles`, `loads` | |
 | | `max_movement_mm` | how far the cap may move at any pile head, under all the loads together |
+| | [`parking`] | a strip in which one vehicle may stand anywhere |
 | timber | `modulus_mpa` | stiffness |
 | | `bending_mpa`, `compression_mpa`, `tension_mpa`, `shear_mpa` | strengths |
 | layer | `name`, `top_m`, `bottom_m` | Layers must cover each pile's buried length, without gaps or overlaps. |
@@ -35,24 +36,38 @@ A JSON file describes one slice of a wall: its piles, and the loads on just that
 | load | `name`, `kind` | `"permanent"` or `"traffic"`. Traffic loads with exactly the same name are one vehicle, and a file may have up to six vehicles. |
 | | `x_m`, `level_m` | where it acts |
 | | [`down_kn`], [`toward_canal_kn`], [`moment_knm`] | A positive moment tips the wall toward the canal. |
+| parking | `vehicle` | the name of the vehicle that moves |
+| | `from_m`, `to_m`, [`step_m`] | Its spots are `from_m`, each whole step beyond it that's below `to_m`, and `to_m`: at most 50, with at most three decimals. The step is 0.25 by default. |
+| | [`spare_piles`] | how many piles the wall has to be able to lose at a good spot, from 0, the default, to the number of decayed piles |
 
 Two things are up to you:
 - **Enter a wall's being out of plumb as a sideways load.** The piles are taken as perfectly straight, and swaying has no margin. For a wall that leans 1 in 200, give each weight a `toward_canal_kn` of 0.5% of its `down_kn`.
 - **Enter a tip's resistance as a value averaged around the tip, or add a weaker transition layer.** A tip gets its layer's whole resistance at any depth, even a millimeter into it.
+
+### A parking strip
+
+    "parking": { "vehicle": "parked truck", "from_m": -2.6, "to_m": 0, "step_m": 0.75, "spare_piles": 3 }
+
+A spot is the `x_m` of the vehicle's load nearest the canal. Its other loads keep their spacing behind that one, and nothing else moves. Its position in the file isn't assessed unless it's a spot.
+
+- **Nothing between the spots is checked,** even within the stretch where it may park. Use a smaller step where the results change quickly.
+- **The vehicle must stay over the floor.** Its whole load always goes on the cap, wherever it stands, so keep all of its loads on the floor at both ends of the strip.
 
 ## The results
 
 The permanent loads go on first, and then the traffic rises, to the nearest thousandth. A load is **allowable** if, at each step up to it, the solution converges to a stable balance, no pile fails, and the cap stays within `max_movement_mm`.
 
 - **Vehicles** come and go, so every choice of one or more is assessed as if the file held no other traffic. The choice with the lowest highest allowable load governs. Of equals, that's the one with most vehicles, and then the one whose vehicles come first in the file. The verdict, exit code, highest allowable load, forces and order of failure are that choice's, so another choice may load some pile harder than the table shows. The report names it if the file has several vehicles, and the JSON always does, as `vehicles`.
+- **Spots.** With a strip, every choice of vehicles is assessed at every spot, and the lowest highest allowable load governs. Of equals, the order of choices decides, and then the spot nearest the canal. The report names the traffic even for one vehicle, as in "truck at -2.600 m". In the JSON, `spot_m` stands beside each `vehicles`, and is null unless the moving vehicle is among them.
 - **Movement** is given at the middle of the pile heads. A positive tilt is toward the canal.
 - **Forces.** Axial, Shear and Head are what the cap exerts on a pile's head, positive in compression and toward the canal. Peak is the largest bending moment along the pile.
 - **A pile fails** when its usage passes 100%. That's when axial force and bending together (crushing, tearing, bending) or shear reach the timber's strength, at 90% of its buckling load, when its tip has moved a tenth of its diameter (sinking, pulling out), or when its head is pulled harder than its `joint_tension_kn` (detaching). Usage grows faster than the load, so judge the reserve by the highest allowable load.
-- **Joints in tension that weren't checked** are named below the table of forces, if they have no `joint_tension_kn` and show a negative Axial. That line covers only that table. A higher load, a lost pile or another choice of vehicles may put other joints in tension.
+- **Joints in tension that weren't checked** are named below the table of forces, if they have no `joint_tension_kn` and show a negative Axial. That line covers only that table. A higher load, a lost pile, another choice of vehicles or another spot may put other joints in tension.
 - **The order of failure** ignores the limit on movement. A pile that fails is taken out, which may bring others down at the same load.
-- **Losses.** "Can lose any 3" means that the given load stayed allowable without each choice of up to three decayed piles, under every choice of vehicles. Piles that it can't lose are named with the vehicles that govern without them (`losses.fatal.vehicles` in the JSON). The search stops after `--trials` choices of piles, 1,024 by default, and then says that the true count may be higher.
+- **Losses.** "Can lose any 3" means that the given load stayed allowable without each choice of up to three decayed piles, under every choice of vehicles at every spot. Piles that it can't lose are named with the vehicles and the spot that govern without them (`losses.fatal` in the JSON). The search stops after `--trials` choices of piles, 1,024 by default, and then says that the true count may be higher.
+- **Where it may park.** With a strip, the report ends with a row for each spot, which has what the file would give with the vehicle fixed there and the same `--trials`. A spot is good if it's allowable and its count of losses is at least `spare_piles`. The last line gives the stretch with most good spots in a row, and of equals the furthest from the canal. `spare_piles` affects only that advice. The verdict and the exit code are for the whole strip, so a wall that isn't allowable may still have a stretch. The JSON has all this as `parking`, with `vehicle`, `spots` and `may_park`.
 
-The example takes a third of a second. With the default trials, 16 piles take about 10 seconds, and 96 take over a minute. Each further vehicle doubles the work, which is shared among the cores: the example's wall under six vehicles takes 3 seconds on four.
+The example takes a third of a second. With the default trials, 16 piles take about 10 seconds, and 96 take over a minute. Each further vehicle doubles the work, which is shared among the cores: the example's wall under six vehicles takes 3 seconds on four. Each spot is as much work again, so with 50 spots the example takes 2.5 seconds on four cores, and two minutes under six vehicles.
 
 The model is a plane slice with a rigid cap that tilts only a little. The loads ride on the cap, so a weight that stands high tips a tilting wall further: give each load its true `level_m`. Each pile is an elastic beam that compression weakens sideways. It leaves out creep, downdrag, crookedness of the piles, a slip of the whole bank, the strength of the floor, a joint's strength in anything but tension, and the shock of a pile's breaking.
 
@@ -63,7 +78,7 @@ A solution is *safe* if it passes these checks, which are made at run time on ev
 - It's stable: the piles push the cap back whichever way it's nudged, harder than the loads tip it on, and no pile would spring out of its shape.
 - No pile's usage is above 100%, and the cap's movement is within the limit. That's proved to keep the pull on each joint within its `joint_tension_kn`, to a millionth of a newton.
 
-Proved, for every run that finishes without a panic:
+Proved, for every run that finishes without a panic. For a wall with a strip, these are about the vehicle fixed at a spot, and the next list says how the spots are put together.
 - A wall is assessed only if its piles' names differ, and each pile's buried length lies in exactly one layer at every level. Those two checks refuse no other wall.
 - The checks on a solution all look at the same wall. Each pile's head is exactly where the cap puts it, and its forces, stiffness and usage come from one shape. A pile passes only if its tip and each of its sections do.
 - The given load is allowable only if it has a safe solution with every pile standing, under every choice of vehicles. The highest allowable load has one under the governing vehicles, and it's at least the given load just when that's allowable.
@@ -77,9 +92,18 @@ Proved, for every run that finishes without a panic:
 - The summary that the report and the JSON are written from keeps the verdict, the governing vehicles, the order of failure and the count of losses. It has each pile's own head forces under its name, and none for a failed pile. The count isn't called exact if the trials ran out.
 - Apart from `--help`, the exit code is 0 only if the given load is allowable.
 
+Proved for a strip, in the same way:
+- Every spot is assessed, and no other position is. Moving the vehicle changes nothing but the `x_m` of its own loads.
+- Each spot's verdict, highest allowable load and count of losses are those of the wall with the vehicle fixed there.
+- The wall is allowable just when every spot is. Its highest allowable load, forces and order of failure are those at the governing spot, and its losses are those at one spot too.
+- It never gets a better verdict, highest allowable load or count of losses than with the vehicle fixed at any one spot, even if the trials run out.
+- A stretch is advised just when some spot is good, and all of its spots are good. Assessing it as the strip, with the same step and trials, gives an allowable wall that can lose `spare_piles`.
+- The summary keeps the governing spot, each spot's verdict and count, and the advice.
+
 Only tested:
 - That the wall which is solved is the one in the file: reading it, turning its piles and layers into beams and springs, and picking out, adding up and scaling the loads of a choice of vehicles.
 - Which of equally bad choices of vehicles governs, that more than six are refused, and that taking one out of the file doesn't lower the count of losses where the trials run out.
+- For a strip: where the vehicle's loads land at a spot, which strips are refused, which of equally bad spots governs, and that taking a vehicle out of the file makes the whole strip no worse. So is the choice of piles that it can't lose being the first in the trials, and named with the spot at which it fails soonest. The search for the longest run of good spots is proved, but that the advice is that very run is only tested.
 - The mechanics: the formulas for forces, stiffness, usage and movement, the sums in the checks and the test for stability. The proofs show that these are applied, and not that they're right. They're compared with textbook formulas, with statics, and with a separately written frame model. That model agrees:
   - under the given load, also after piles have failed, to 1% in movement, axial force, shear and head moment, and to 2% in peak moment and usage
   - to 2% of the whole load on the highest allowable load, and on the load and the mode of each failure in turn, in all eight modes
