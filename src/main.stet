@@ -47,6 +47,7 @@ fn main() -> u8 {
 
   // A wall's strip is never ignored.
   claim before assessment.assess(assessed, _) { assessed.wall.parking is none }
+  claim before parking.survey(surveyed, strip, _) { surveyed.parking == strip }
 
   // Apart from --help, it exits with 0 only if the load is allowable.
   claim if result == 0 and cli.report never called {

@@ -113,7 +113,7 @@ pub proof fn advice_holds(described: Wall, strip: Strip, advised: Strip, max_tri
   }
 }
 
-pub fn parked(described: Wall, vehicle: Str, spot: Spot) -> Group {
+fn parked(described: Wall, vehicle: Str, spot: Spot) -> Group {
   Group(described.parked_at(vehicle, spot) catch _ {
     panic("the strip was checked when it was read")
   })
