@@ -10,14 +10,16 @@ None.
 2. Nor is a load whose balance is unstable, that breaks a pile, or that moves the cap further than the engineer permits.
 3. The piles' reported forces balance the loads on the cap, as it stands tilted.
 4. A failed pile appears once in the failure order, and carries nothing afterward.
-5. A wall is refused unless the soil layers cover each pile's buried length without gaps or overlaps.
+5. A wall is refused unless the soil layers cover each pile's buried length, with the bed where the run puts it, without gaps or overlaps.
 6. The wall is never said to be able to lose more piles than it can, whichever decayed piles they are.
 7. No pile is listed as failing at or below a load that's allowable for the wall.
 8. A pile is listed at a load only if it fails under that load or some fraction of it.
 9. No load is allowable if it pulls a joint harder than that joint's `joint_tension_kn`.
 10. Taking one of several vehicles out of the file never turns an allowable wall into one that isn't, and never lowers its highest allowable load or the number of piles that it can lose.
 11. A wall with a parking strip never gets a better verdict, highest allowable load or count of losses than with the vehicle fixed at any one spot.
-12. Entering the advised stretch as the strip, with the same step and trials, gives an allowable wall that can lose `spare_piles`.
+12. Entering the advised stretch as the strip, with the same step, trials and bed, gives an allowable wall that can lose `spare_piles`.
+13. Every result of a run is for the moved bed, including the losses and each parking spot.
+14. Without `--bed`, or with 0, the report and the speed are those of the file as it's written.
 
 ## Other rules
 
@@ -43,6 +45,9 @@ None.
 - A field that's unknown or out of its range is refused. The ranges catch wrong units, so a diameter is from 10 to 5,000 mm. A pile that's gone is left out of the file.
 - Layers may come in any order, and may have gaps or overlaps where no pile passes through them.
 - A pile whose head is below the ground is buried from its head.
+- Raising the bed adds no soil to the layers. If that buries a pile where there's no layer, or where two overlap, the run is refused.
+- A gap or an overlap that lies wholly above a lowered bed isn't refused. But each `ground_m` has to be in its range and above its pile's tip in the file too, whatever `--bed` is.
+- A bed that would take a `ground_m` both below its range and below a tip is refused for the tip.
 - A tip that's exactly on a boundary bears on the layer with the lower tip limit. Soil never pulls on a tip.
 - A cap on one hinge has no balance, even if its load hangs below the hinge.
 - The soil acts on a pile's remaining diameter, and not on its decayed shell.
