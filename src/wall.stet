@@ -1,6 +1,6 @@
 // A slice of a quay wall as the engineer describes it, and the checks on that description.
 import json { Json }
-import ./soil { Layer, Level }
+import ./soil { Layer, Level, Meters }
 import ./strip { Spot, Strip }
 
 const max_vehicles = 6
@@ -133,6 +133,21 @@ pub fn Wall.parked_at(self, vehicle: Str, spot: Spot) -> Wall {
   parked
 }
 
+// How far the canal bed is above where the file has it.
+pub type BedShift = Meters where -20 <= it <= 20, "must be from -20 to 20"
+
+// The wall as if its file had this much added to every `ground_m`.
+fn Wall.with_bed_moved(self, bed: BedShift) -> Wall {
+  Wall { ..self, piles: @piles.map(pile => pile.with_bed_moved(bed)) }
+}
+
+fn Pile.with_bed_moved(self, bed: BedShift) -> Pile {
+  moved = @ground_m + bed
+  if moved <= @tip_m { fail Problem.bed_at_tip(@name) }
+  ground_m = Level.of(moved) else fail Problem.bed_out_of_range(@name)
+  Pile { ..self, ground_m }
+}
+
 pub type Problem =
   | no_piles
   | no_traffic
@@ -144,6 +159,9 @@ pub type Problem =
   | parked_out_of_range(spot: Spot)
   | too_many_spots(count: Int)
   | too_many_spare_piles(decayed: Int)
+  | bed_at_tip(pile: Text)
+  | bed_out_of_range(pile: Text)
+  | with_moved_bed(Problem)  // a gap or an overlap, which the file alone may not have
 
 pub fn Problem.message(self) -> Text {
   match self {
@@ -161,6 +179,9 @@ pub fn Problem.message(self) -> Text {
       "parking: there are {count} spots, and at most {max_spots} can be assessed"
     :too_many_spare_piles(decayed) =>
       "parking: spare_piles must be from 0 to {decayed}, the number of decayed piles"
+    :bed_at_tip(pile) => "pile {pile}: the moved bed would be at or below its tip"
+    :bed_out_of_range(pile) => "pile {pile}: the moved bed would take its ground_m above 1,000"
+    :with_moved_bed(problem) => "with the bed moved, {problem.message()}"
   }
 }
 
@@ -178,10 +199,11 @@ pub spec fn have_distinct_names(piles: [Pile]) -> Bool {
   }
 }
 
-pub fn parse(source: [u8]) -> Wall {
+// The bed is moved before the layers are checked, since raising it buries more of each pile.
+pub fn parse(source: [u8], bed: BedShift = 0) -> Wall {
   claim if succeeds { is_covered(result) and have_distinct_names(result.piles) }
 
-  wall = json.decode_strict<Wall>(source, accepts_non_finite: false)
+  wall = json.decode_strict<Wall>(source, accepts_non_finite: false).with_bed_moved(bed)
   if wall.piles.is_empty() { fail Problem.no_piles }
   if not wall.loads.any(load => load.kind is :traffic and not load.is_zero()) {
     fail Problem.no_traffic
@@ -191,7 +213,10 @@ pub fn parse(source: [u8]) -> Wall {
   if vehicle_count > max_vehicles { fail Problem.too_many_vehicles(vehicle_count) }
 
   check_names(wall.piles)
-  check_cover(wall)
+  check_cover(wall) catch problem {
+    fail if bed == 0 { problem } else { Problem.with_moved_bed(problem) }
+  }
+
   if wall.parking is some(strip) { check_strip(wall, strip) }
   wall
 }
