@@ -47,6 +47,7 @@ None.
 - A pile whose head is below the ground is buried from its head.
 - Raising the bed adds no soil to the layers. If that buries a pile where there's no layer, or where two overlap, the run is refused.
 - A gap or an overlap that lies wholly above a lowered bed isn't refused. But each `ground_m` has to be in its range and above its pile's tip in the file too, whatever `--bed` is.
+- `--bed` goes by the number's value, so 0.5000 and 5e-1 are 0.5, and -0 is 0.
 - A bed that would take a `ground_m` both below its range and below a tip is refused for the tip.
 - A tip that's exactly on a boundary bears on the layer with the lower tip limit. Soil never pulls on a tip.
 - A cap on one hinge has no balance, even if its load hangs below the hinge.

@@ -1,4 +1,4 @@
-// quay [--json] [--trials N] FILE
+// quay [--json] [--trials N] [--bed M] FILE
 //
 // Reads the description of a quay wall, and reports how its piles share the load and how they fail.
 import cli
@@ -11,7 +11,7 @@ import ./losses
 import ./parking
 import ./report
 import ./summary
-import ./wall { Wall }
+import ./wall { BedShift, Wall }
 
 const exit_allowable: u8 = 0
 const exit_not_allowable: u8 = 1
@@ -20,15 +20,16 @@ const exit_lost_output: u8 = 3
 
 // Works out whether the piles under a quay wall can carry its traffic.
 data Options {
-  file: cli.FileOrDash,                  // the wall, in JSON, or - for standard input
-  json: Bool,                            // print the results as JSON
+  file: cli.FileOrDash,  // the wall, in JSON, or - for standard input
+  json: Bool,  // print the results as JSON
   trials: Size = losses.default_trials,  // try at most N choices of piles to lose
+  bed: BedShift = 0,  // move the canal bed up by M meters, or down if M is negative (-20 to 20)
 }
 
-Options is cli.Cli { file as "FILE" }
+Options is cli.Cli { file as "FILE", bed as "--bed M" }
 
-fn read_wall(file: cli.FileOrDash) -> Wall {
-  wall.parse(io.reader_or_stdin(file.path()).read_all())
+fn read_wall(file: cli.FileOrDash, bed: BedShift) -> Wall {
+  wall.parse(io.reader_or_stdin(file.path()).read_all(), bed)
 }
 
 // Prints the message on standard error, with any control characters escaped, and returns the code.
@@ -59,7 +60,7 @@ fn main() -> u8 {
   }
 
   options = cli.read<Options>("quay") catch e { return cli.report(e) }
-  described = read_wall(options.file) catch e {
+  described = read_wall(options.file, options.bed) catch e {
     return match e {
       io.Error(reason) => report_error(exit_bad_input, "{reason}")
       json.Error(reason) => report_error(exit_bad_input, "{reason}")
@@ -68,12 +69,13 @@ fn main() -> u8 {
   }
 
   piles = Group(described)
-  found = if piles.wall.parking is some(strip) {
+  var found = if piles.wall.parking is some(strip) {
     summary.summarize_strip(piles, strip, parking.survey(piles.wall, strip, options.trials))
   } else {
     summary.summarize(piles, assessment.assess(piles, options.trials))
   }
 
+  found.bed_m = options.bed
   output = if options.json { json.pretty(json.encode(found)) + "\n" } else { report.render(found) }
   io.with_stdout(add => add(output)) catch e {
     return report_error(exit_lost_output, "the output is incomplete: {e}")

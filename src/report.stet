@@ -4,9 +4,10 @@ import unicode { Align }
 import ./loads { Factors }
 import ./strip { Spot }
 import ./summary { Forces, Limit, Parking, SpotResult, State, Summary }
+import ./wall { BedShift }
 
 pub fn render(found: Summary) -> Text {
-  title = "{printable(found.wall)}\n"
+  title = "{printable(found.wall)}\n{moved_bed(found.bed_m)}"
   var sections: List<Text> = [
     title,
     verdict(found),
@@ -39,6 +40,12 @@ fn fixed(value: F64, places: Int) -> Text { (value.round_to(places) + 0.0).to_fi
 fn describe_load(load: Factors) -> Text {
   if load.permanent < 1.0 { return "{fixed(load.permanent, 3)} x permanent, no traffic" }
   "permanent + {fixed(load.traffic, 3)} x traffic"
+}
+
+fn moved_bed(bed: BedShift) -> Text {
+  if bed == 0 { return "" }
+  direction = if bed < 0 { "lower" } else { "higher" }
+  "The canal bed is {bed.abs()} m {direction} than in the file.\n"
 }
 
 fn verdict(found: Summary) -> Text {

@@ -10,7 +10,7 @@ import ./losses
 import ./parking { Row, Stretch, Survey }
 import ./strength { Mode }
 import ./strip { Spot, Strip }
-import ./wall { Vehicles }
+import ./wall { BedShift, Vehicles }
 
 // The middle of the pile heads, where the cap's movement is given.
 pub data Center { x_m: F64, level_m: F64 }
@@ -62,6 +62,7 @@ pub data Parking {
 
 pub data Summary {
   wall: Text,
+  bed_m: BedShift = 0,  // how far the bed was moved
   allowable: Bool,
   vehicles: Vehicles,                  // those that govern
   spot_m: Spot? = none,                // if the vehicle that moves is among them
