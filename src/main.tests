@@ -1,6 +1,7 @@
 // These tests run the real main on a simulated machine.
 import server/scenarios { CommandResult, run_command, start_command }
 import ./samples { firm_soil, pile_at, truck, vehicle, wall_on }
+import ./strip { Strip }
 import ./wall { Load }
 
 const canal_bytes: [u8] = embed "../examples/canal.json"
@@ -1072,5 +1073,210 @@ test "a bed a millimeter above the tips is assessed, and isn't allowable" with s
     run = run_on(described, "--bed -10.999")
     for edit pile in described.piles { pile.ground_m = -12.999 }
     expect run.exit_code == 1 and run.stdout.lines()[2..] == run_on(described).stdout.lines()[1..]
+  })
+}
+
+test "a lower bed lowers the highest allowable load and the count of losses" with scenarios {
+  with_tool(() => {
+    expected = """
+      An invented canal wall, a slice of 2.2 m
+      The canal bed is 0.500 m lower than in the file.
+
+      The given load is ALLOWABLE.
+      Highest allowable load: permanent + 2.669 x traffic.
+      At permanent + 2.670 x traffic, the cap moves more than 50 mm.
+
+      Under the given load
+      The cap moves 24.8 mm toward the canal and 1.4 mm down, and tilts -0.80 mrad.
+      Its largest movement at a pile head is 24.9 mm.
+      Pile  Axial kN  Shear kN  Head kNm  Peak kNm  Peak at m  Usage  Nearest failure
+      A1        37.0       0.0      0.00      0.85      -3.06    42%  crushing
+      A2        49.2       0.2      0.00      1.45      -3.02    41%  crushing
+      B1        11.5       0.7      0.00      1.43      -2.81    30%  bending
+      B2        15.1       1.2      0.00      2.28      -2.87    30%  bending
+      C1        25.1       1.6      0.00      2.56      -2.54    40%  bending
+      C2        29.1       2.1      0.00      3.24      -2.62    39%  bending
+      D1        39.5       4.5      0.00      5.08      -2.36    44%  bending
+      D2        39.5       4.5      0.00      5.08      -2.36    44%  bending
+
+      Order of failure as the load rises
+         Pile  Fails by  At
+      1  D1    bending   permanent + 3.404 x traffic
+      2  D2    bending   the same load
+      3  C1    bending   the same load
+      4  C2    bending   the same load
+      5  B1    bending   the same load
+      6  B2    bending   the same load
+      The wall has no balance at permanent + 3.404 x traffic.
+
+      Loss of decayed piles under the given load
+      The wall can lose any 1 of its 6 decayed piles.
+      It can't lose A1 + A2.
+      At permanent + 0.759 x traffic, the cap moves more than 50 mm.
+
+      """
+    expect run_command("--bed -0.5 canal.json") == CommandResult { stdout: expected }
+  })
+}
+
+test "a higher bed may bury piles from their heads" with scenarios {
+  with_tool(() => {
+    expected = """
+      An invented canal wall, a slice of 2.2 m
+      The canal bed is 0.300 m higher than in the file.
+
+      The given load is ALLOWABLE.
+      Highest allowable load: permanent + 6.229 x traffic.
+      At permanent + 6.230 x traffic, pile C1 fails by bending.
+
+      Under the given load
+      The cap moves 9.0 mm toward the canal and 1.8 mm down, and tilts -0.13 mrad.
+      Its largest movement at a pile head is 9.2 mm.
+      Pile  Axial kN  Shear kN  Head kNm  Peak kNm  Peak at m  Usage  Nearest failure
+      A1        29.1       0.2      0.00      0.49      -2.42    28%  crushing
+      A2        38.7       0.4      0.00      0.79      -2.45    28%  crushing
+      B1        21.6       0.8      0.00      0.85      -2.12    25%  bending
+      B2        28.0       1.2      0.00      1.28      -2.25    24%  bending
+      C1        28.4       2.1      0.00      1.40      -1.92    27%  bending
+      C2        32.8       2.6      0.00      1.72      -1.97    27%  bending
+      D1        33.6       5.1      0.00      2.37      -2.09    24%  bending
+      D2        33.6       5.1      0.00      2.37      -2.09    24%  bending
+
+      Order of failure as the load rises
+         Pile  Fails by  At
+      1  C1    bending   permanent + 6.230 x traffic
+      2  C2    bending   the same load
+      3  D1    bending   the same load
+      4  D2    bending   the same load
+      5  B1    bending   the same load
+      6  B2    bending   the same load
+      The wall has no balance at permanent + 6.230 x traffic.
+
+      Loss of decayed piles under the given load
+      The wall can lose any 3 of its 6 decayed piles.
+      It can't lose A1 + A2 + B1 + B2.
+      At permanent + 0.655 x traffic, the cap moves more than 50 mm.
+
+      """
+    expect run_command("--bed 0.3 canal.json") == CommandResult { stdout: expected }
+  })
+}
+
+test "a bed that's low enough leaves the wall not allowable" with scenarios {
+  with_tool(() => {
+    expected = """
+      An invented canal wall, a slice of 2.2 m
+      The canal bed is 1.500 m lower than in the file.
+
+      The given load is NOT ALLOWABLE.
+      Highest allowable load: permanent + 0.692 x traffic.
+      At permanent + 0.693 x traffic, the cap moves more than 50 mm.
+
+      Under the given load
+      The cap moves 59.6 mm toward the canal and 0.8 mm down, and tilts -2.25 mrad.
+      Its largest movement at a pile head is 59.7 mm.
+      Pile  Axial kN  Shear kN  Head kNm  Peak kNm  Peak at m  Usage  Nearest failure
+      A1        53.7      -0.6      0.00      1.27      -3.45    61%  crushing
+      A2        71.7      -0.6      0.00      2.19      -3.89    62%  bending
+      B1       -10.3       1.0      0.00      2.03      -3.65    41%  bending
+      B2       -12.7       1.5      0.00      3.33      -3.81    43%  bending
+      C1        18.5       1.2      0.00      3.68      -3.31    51%  bending
+      C2        21.7       1.7      0.00      4.78      -3.43    51%  bending
+      D1        51.7       2.7      0.00      7.42      -3.05    67%  bending
+      D2        51.7       2.7      0.00      7.42      -3.05    67%  bending
+      Joints in tension that weren't checked: B1, B2.
+
+      Order of failure as the load rises
+         Pile  Fails by  At
+      1  D1    bending   permanent + 1.888 x traffic
+      2  D2    bending   the same load
+      3  C2    bending   the same load
+      4  C1    bending   the same load
+      5  B2    bending   the same load
+      6  B1    bending   the same load
+      The wall has no balance at permanent + 1.888 x traffic.
+
+      Loss of decayed piles under the given load
+      The wall has no reserve, since the load isn't allowable.
+
+      """
+    expect run_command("--bed -1.5 canal.json") == CommandResult { exit_code: 1, stdout: expected }
+  })
+}
+
+test "each spot of a strip is assessed with the bed moved" with scenarios {
+  with_tool(() => {
+    expected = """
+      An invented canal wall, a slice of 2.2 m
+      The canal bed is 0.250 m lower than in the file.
+
+      The given load is ALLOWABLE.
+      Highest allowable load: permanent + 2.970 x traffic.
+      At permanent + 2.971 x traffic, the cap moves more than 50 mm.
+      Governing traffic: parked truck at -2.600 m.
+
+      Under the given load
+      The cap moves 20.5 mm toward the canal and 1.4 mm down, and tilts -1.11 mrad.
+      Its largest movement at a pile head is 20.7 mm.
+      Pile  Axial kN  Shear kN  Head kNm  Peak kNm  Peak at m  Usage  Nearest failure
+      A1        28.6       0.2      0.00      0.80      -2.81    36%  bending
+      A2        38.1       0.4      0.00      1.36      -2.88    35%  bending
+      B1        10.6       0.9      0.00      1.37      -2.53    28%  bending
+      B2        13.9       1.4      0.00      2.14      -2.56    28%  bending
+      C1        28.3       1.9      0.00      2.42      -2.38    39%  bending
+      C2        32.7       2.4      0.00      3.04      -2.30    39%  bending
+      D1        46.8       5.3      0.00      4.68      -2.23    43%  bending
+      D2        46.8       5.3      0.00      4.68      -2.23    43%  bending
+
+      Order of failure as the load rises
+         Pile  Fails by  At
+      1  D1    bending   permanent + 3.205 x traffic
+      2  D2    bending   the same load
+      3  C1    bending   the same load
+      4  C2    bending   the same load
+      5  B1    bending   the same load
+      6  B2    bending   the same load
+      The wall has no balance at permanent + 3.205 x traffic.
+
+      Loss of decayed piles under the given load
+      The wall can lose any 2 of its 6 decayed piles.
+      It can't lose A1 + A2 + B1 under parked truck at 0.000 m.
+      At permanent + 0.830 x traffic, pile B2 fails by crushing.
+
+      Parking of parked truck
+      Spot m  Allowable  Highest allowable load       Can lose
+      -2.600  yes        permanent + 2.970 x traffic  3
+      -1.850  yes        permanent + 3.583 x traffic  2
+      -1.100  yes        permanent + 4.432 x traffic  2
+      -0.350  yes        permanent + 4.608 x traffic  2
+       0.000  yes        permanent + 4.603 x traffic  2
+      It may park from -2.600 to -2.600 m with 3 piles to spare.
+
+      """
+    fields =
+      `"vehicle": "parked truck", "from_m": -2.6, "to_m": 0, "step_m": 0.75, "spare_piles": 3`
+    expect run_parked(wall.parse(canal_bytes), fields, "--bed -0.25")
+      == CommandResult { stdout: expected }
+  })
+}
+
+test "apart from bed_m, the JSON is that of the file with every ground_m edited by hand"
+    with scenarios {
+  set_time_limit(120s)
+  with_tool(() => {
+    bed: BedShift = each(-1.5, -0.333, 0.7)
+    var described = bus_and_skip()
+    if each(false, true) {
+      described.parking = Strip { vehicle: "bus", from_m: -2.6, to_m: 0, step_m: 1.5 }
+    }
+
+    moved = run_on(described, "--json --trials 8 --bed {bed}")
+    for edit pile in described.piles { pile.ground_m += bed }
+    edited = run_on(described, "--json --trials 8")
+    expect edited.stdout.contains(`"bed_m": 0.000`)
+    expect moved == CommandResult {
+      ..edited,
+      stdout: edited.stdout.replace(`"bed_m": 0.000`, "\"bed_m\": {bed}"),
+    }
   })
 }
