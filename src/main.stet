@@ -46,6 +46,19 @@ fn main() -> u8 {
     wall.is_covered(surveyed) and wall.have_distinct_names(surveyed.piles)
   }
 
+  // Whatever is assessed has the bed where --bed puts it.
+  claim before wall.parse(_, bed) {
+    any cli.read<Options>(_) returned given { given.bed == bed }
+  }
+
+  claim before assessment.assess(assessed, _) {
+    any wall.parse(_, _) returned moved { identical(assessed.wall.piles, moved.piles) }
+  }
+
+  claim before parking.survey(surveyed, _, _) {
+    any wall.parse(_, _) returned moved { identical(surveyed, moved) }
+  }
+
   // A wall's strip is never ignored.
   claim before assessment.assess(assessed, _) { assessed.wall.parking is none }
   claim before parking.survey(surveyed, strip, _) { surveyed.parking == strip }

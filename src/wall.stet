@@ -136,8 +136,20 @@ pub fn Wall.parked_at(self, vehicle: Str, spot: Spot) -> Wall {
 // How far the canal bed is above where the file has it.
 pub type BedShift = Meters where -20 <= it <= 20, "must be from -20 to 20"
 
-// The wall as if its file had this much added to every `ground_m`.
+// Every `ground_m` is this much higher than in the file, and nothing else differs.
+spec fn has_bed_moved(moved: Wall, file: Wall, bed: BedShift) -> Bool {
+  identical(moved, Wall { ..file, piles: moved.piles })
+    and moved.piles.size == file.piles.size
+    and every at, pile in moved.piles {
+      pile.ground_m == file.piles[at].ground_m + bed
+        and identical(pile, Pile { ..file.piles[at], ground_m: pile.ground_m })
+    }
+}
+
 fn Wall.with_bed_moved(self, bed: BedShift) -> Wall {
+  claim if succeeds { has_bed_moved(result, self, bed) }
+  claim succeeds == every pile in @piles { pile.tip_m < pile.ground_m + bed <= 1000 }
+
   Wall { ..self, piles: @piles.map(pile => pile.with_bed_moved(bed)) }
 }
 
@@ -202,6 +214,9 @@ pub spec fn have_distinct_names(piles: [Pile]) -> Bool {
 // The bed is moved before the layers are checked, since raising it buries more of each pile.
 pub fn parse(source: [u8], bed: BedShift = 0) -> Wall {
   claim if succeeds { is_covered(result) and have_distinct_names(result.piles) }
+  claim if succeeds {
+    any json.decode_strict<Wall>(_) returned file { has_bed_moved(result, file, bed) }
+  }
 
   wall = json.decode_strict<Wall>(source, accepts_non_finite: false).with_bed_moved(bed)
   if wall.piles.is_empty() { fail Problem.no_piles }
