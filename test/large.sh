@@ -52,3 +52,13 @@ sed "\$s/]}\$/], $strip}/" large.json > parked.json
 test "$(grep -c ' yes .* 0 or more$' out)" = 50
 grep -qFx -- "-2.000  yes        $highest  0 or more" out
 grep -qFx 'It may park from -2.450 to 0.000 m.' out
+
+# With the bed moved, that row is the result of the file with each ground_m edited by hand.
+sed 's/"ground_m": -[0-9]\.[0-9]/&25/' large.json > edited.json
+"$PROGRAM" --trials 1 edited.json > out
+lowered=$(sed -n 's/^Highest allowable load: \(.*\)\.$/\1/p' out)
+test "$lowered" != "$highest"
+
+"$PROGRAM" --trials 1 --bed -0.025 parked.json > out
+test "$(sed -n 2p out)" = 'The canal bed is 0.025 m lower than in the file.'
+grep -qFx -- "-2.000  yes        $lowered  0 or more" out
