@@ -6,6 +6,7 @@ Works out how the piles under an old quay wall share its load, whether the wall 
     out/quay examples/canal.json           # prints examples/canal.txt
     out/quay --json examples/canal.json    # the same results, and the forces before each failure
     out/quay --trials 10 - < examples/canal.json
+    out/quay --bed -0.5 examples/canal.json    # with the canal bed half a meter lower
 
 It exits with 0 if the given load is allowable, 1 if it isn't, 2 for bad input and 3 if its output was lost (141 if that's because a pipe was closed).
 
@@ -53,6 +54,14 @@ A spot is the `x_m` of the vehicle's load nearest the canal. Its other loads kee
 - **Nothing between the spots is checked,** even within the stretch where it may park. Use a smaller step where the results change quickly.
 - **The vehicle must stay over the floor.** Its whole load always goes on the cap, wherever it stands, so keep all of its loads on the floor at both ends of the strip.
 
+### Moving the canal bed
+
+`--bed M` adds M meters to every pile's `ground_m` for one run, so a negative M lowers the bed and a positive one raises it. M is from -20 to 20, has at most three decimals, and is 0 by default. The piles, the layers and the loads stay as they are, and a pile whose head is then below the ground is buried from its head. Every result is for the moved bed, including the losses and each parking spot. Unless M is 0, the report says so below the wall's name, and the JSON always has M as `bed_m`.
+
+- **It doesn't change the earth pressure,** which is still yours to enter as a load. If a lower bed means more pressure on the wall, edit that load too.
+- **A raised bed is made of the file's layers,** and not of fresh silt. They have to cover the length that it buries, without gaps or overlaps, or the run is refused.
+- It's also refused if a `ground_m` would leave its range of -1,000 to 1,000, or if the ground would come down to a pile's tip or below it. The message names the first such pile in the file.
+
 ## The results
 
 The permanent loads go on first, and then the traffic rises, to the nearest thousandth. A load is **allowable** if, at each step up to it, the solution converges to a stable balance, no pile fails, and the cap stays within `max_movement_mm`.
@@ -97,13 +106,18 @@ Proved for a strip, in the same way:
 - Each spot's verdict, highest allowable load and count of losses are those of the wall with the vehicle fixed there.
 - The wall is allowable just when every spot is. Its highest allowable load, forces and order of failure are those at the governing spot, and its losses are those at one spot too.
 - It never gets a better verdict, highest allowable load or count of losses than with the vehicle fixed at any one spot, even if the trials run out.
-- A stretch is advised just when some spot is good, and all of its spots are good. Assessing it as the strip, with the same step and trials, gives an allowable wall that can lose `spare_piles`.
+- A stretch is advised just when some spot is good, and all of its spots are good. Assessing it as the strip, with the same step, trials and bed, gives an allowable wall that can lose `spare_piles`.
 - The summary keeps the governing spot, each spot's verdict and count, and the advice.
+
+Proved for `--bed`, in the same way:
+- The wall that's assessed, by itself or at each spot of a strip, has the piles that were read from the file, with M added to every `ground_m`. Moving the bed changes nothing else, and with 0 it changes nothing. So all of the above is about the moved bed, including the cover of the layers.
+- A wall isn't assessed if some pile's ground would be at or below its tip, or above 1,000 m. That check refuses no other wall.
 
 Only tested:
 - That the wall which is solved is the one in the file: reading it, turning its piles and layers into beams and springs, and picking out, adding up and scaling the loads of a choice of vehicles.
 - Which of equally bad choices of vehicles governs, that more than six are refused, and that taking one out of the file doesn't lower the count of losses where the trials run out.
 - For a strip: where the vehicle's loads land at a spot, which strips are refused, which of equally bad spots governs, and that taking a vehicle out of the file makes the whole strip no worse. So is the choice of piles that it can't lose being the first in the trials, and named with the spot at which it fails soonest. The search for the longest run of good spots is proved, but that the advice is that very run is only tested.
+- For `--bed`: reading M and refusing a bad one, which pile a refusal names, the report's line and `bed_m`. Whole results are compared with those of a file that was edited by hand.
 - The mechanics: the formulas for forces, stiffness, usage and movement, the sums in the checks and the test for stability. The proofs show that these are applied, and not that they're right. They're compared with textbook formulas, with statics, and with a separately written frame model. That model agrees:
   - under the given load, also after piles have failed, to 1% in movement, axial force, shear and head moment, and to 2% in peak moment and usage
   - to 2% of the whole load on the highest allowable load, and on the load and the mode of each failure in turn, in all eight modes
