@@ -82,47 +82,54 @@ The model is a plane slice with a rigid cap that tilts only a little. The loads 
 
 ## What's proved, and what's tested
 
-A solution is *safe* if it passes these checks, which are made at run time on every solution:
+The proofs show that the checks below are made, and that the results are put together correctly. They don't show that the mechanics are right, or that the wall which is solved is the one in the file. Those are only tested, as the last list says. The proofs hold for every run that finishes without a panic.
+
+**A load that's called allowable is proved to pass the checks itself, but lighter loads aren't.** Those, including the permanent loads alone, are tried in steps: a quarter of the permanent load, then a quarter of the traffic, and longer steps beyond the given load. An overload that comes and goes within one step is missed, and so the verdict, the highest allowable load, the order of failure and the count of losses can be too favorable. That can happen where rising traffic first loads a pile and then relieves it. [REVIEWS.md](REVIEWS.md) has an allowable wall that collapses under a lighter truck, with a pile at up to 108%, and another with a joint at 123%.
+
+A solution is *safe* if it passes these checks, which are made on every solution:
 - It has converged: the unbalanced forces on the cap and along the piles add up to at most a millionth of the load.
 - It's stable: the piles push the cap back whichever way it's nudged, harder than the loads tip it on, and no pile would spring out of its shape.
-- No pile's usage is above 100%, and the cap's movement is within the limit. That's proved to keep the pull on each joint within its `joint_tension_kn`, to a millionth of a newton.
+- No pile's usage is above 100%, and the cap's movement is within the limit.
 
-Proved, for every run that finishes without a panic. For a wall with a strip, these are about the vehicle fixed at a spot, and the next list says how the spots are put together.
+Proved for one wall. With a strip, that's the wall with the vehicle fixed at one spot.
 - A wall is assessed only if its piles' names differ, and each pile's buried length lies in exactly one layer at every level. Those two checks refuse no other wall.
-- The checks on a solution all look at the same wall. Each pile's head is exactly where the cap puts it, and its forces, stiffness and usage come from one shape. A pile passes only if its tip and each of its sections do.
-- The given load is allowable only if it has a safe solution with every pile standing, under every choice of vehicles. The highest allowable load has one under the governing vehicles, and it's at least the given load just when that's allowable.
-- No choice of vehicles has a lower highest allowable load than the governing one.
+- In a safe solution, each pile's head is exactly where the cap puts it, and its forces and usage come from the same deflected shape. Its tip and each point that's checked along it are within their limits. Its joint is pulled no harder than its `joint_tension_kn`, to a millionth of a newton.
+- The given load is allowable only if it has a safe solution with every pile standing, under every choice of vehicles.
+- The highest allowable load has a safe solution under the governing vehicles, and no choice of vehicles has a lower highest allowable load. It reaches the given load just when that's allowable.
 - Taking some of the vehicles away never turns an allowable wall into one that isn't, and never lowers its highest allowable load. Nor does it lower the count of losses, unless the trials run out.
 - No failure or loss of balance is listed at or below an allowable load. If one of those limits the load, the order of failure begins with it, a thousandth higher.
 - No pile appears twice in the order of failure, and the load in that order never goes down.
-- The forces under the given load, and before each failure, come from a solution under the governing vehicles that's safe apart from the limit on movement. A pile that has failed by then has no force in it, and each other pile stands exactly once.
-- If the wall can lose any N, the given load has a safe solution without each choice of 1 to N decayed piles and under each choice of vehicles, in which each other pile stands exactly once. A choice that's named as one it can't lose has N + 1 decayed piles, and the search for its solution met an obstacle under the vehicles that are named, at a load as low as under any others.
-- The solution before each failure is under the load a thousandth below the one that's listed, or under a fraction of the listed load itself.
-- The summary that the report and the JSON are written from keeps the verdict, the governing vehicles, the order of failure and the count of losses. It has each pile's own head forces under its name, and none for a failed pile. The count isn't called exact if the trials ran out.
+- The forces that are shown come from a solution under the governing vehicles that's safe, except that the cap may have moved too far. A pile that has failed carries nothing in it, and each other pile stands exactly once. The forces before a failure are under the load a thousandth below the one that's listed, or under a fraction of the listed load.
+- If the wall can lose any N, the given load has a safe solution without each choice of 1 to N decayed piles, under each choice of vehicles.
+- A choice of piles that it can't lose has N + 1 decayed piles. Without them, raising the load stopped short of the given load under the vehicles that are named, and no sooner under any others.
 - Apart from `--help`, the exit code is 0 only if the given load is allowable.
 
-Proved for a strip, in the same way:
-- Every spot is assessed, and no other position is. Moving the vehicle changes nothing but the `x_m` of its own loads.
+Proved for a strip:
+- The spots that are assessed are exactly those of the strip. Moving the vehicle to one changes nothing but the `x_m` of its own loads. That they land in the right place is only tested.
 - Each spot's verdict, highest allowable load and count of losses are those of the wall with the vehicle fixed there.
 - The wall is allowable just when every spot is. Its highest allowable load, forces and order of failure are those at the governing spot, and its losses are those at one spot too.
 - It never gets a better verdict, highest allowable load or count of losses than with the vehicle fixed at any one spot, even if the trials run out.
 - A stretch is advised just when some spot is good, and all of its spots are good. Assessing it as the strip, with the same step, trials and bed, gives an allowable wall that can lose `spare_piles`.
-- The summary keeps the governing spot, each spot's verdict and count, and the advice.
 
-Proved for `--bed`, in the same way:
-- The wall that's assessed, by itself or at each spot of a strip, has the piles that were read from the file, with M added to every `ground_m`. Moving the bed changes nothing else, and with 0 it changes nothing. So all of the above is about the moved bed, including the cover of the layers.
+Proved for `--bed`:
+- The piles that are assessed, at each spot too, are the file's with M added to every `ground_m`, and the layers cover them at that level. Moving the bed changes nothing else, and with 0 it changes nothing. That the soil's springs then start at the moved bed is only tested.
 - A wall isn't assessed if some pile's ground would be at or below its tip, or above 1,000 m. That check refuses no other wall.
+
+Proved for the results that are handed to the report and the JSON:
+- They keep the verdict, the governing vehicles, the order of failure and the count of losses. The wall's count isn't called exact if the trials ran out.
+- Each pile's own head forces stand under its name, and a failed pile has none.
+- With a strip, they keep the governing spot, each spot's verdict and count, and the advice.
 
 Only tested:
 - That the wall which is solved is the one in the file: reading it, turning its piles and layers into beams and springs, and picking out, adding up and scaling the loads of a choice of vehicles.
-- Which of equally bad choices of vehicles governs, that more than six are refused, and that taking one out of the file doesn't lower the count of losses where the trials run out.
-- For a strip: where the vehicle's loads land at a spot, which strips are refused, which of equally bad spots governs, and that taking a vehicle out of the file makes the whole strip no worse. So is the choice of piles that it can't lose being the first in the trials, and named with the spot at which it fails soonest. The search for the longest run of good spots is proved, but that the advice is that very run is only tested.
-- For `--bed`: reading M and refusing a bad one, which pile a refusal names, the report's line and `bed_m`. Whole results are compared with those of a file that was edited by hand.
-- The mechanics: the formulas for forces, stiffness, usage and movement, the sums in the checks and the test for stability. The proofs show that these are applied, and not that they're right. They're compared with textbook formulas, with statics, and with a separately written frame model. That model agrees:
+- The mechanics: the formulas for forces, stiffness, usage and movement, the sums in the checks, the test for stability, and that buckling counts toward a pile's usage. They're compared with textbook formulas, with statics, and with a separately written frame model. On the walls in the tests, that model agrees:
   - under the given load, also after piles have failed, to 1% in movement, axial force, shear and head moment, and to 2% in peak moment and usage
   - to 2% of the whole load on the highest allowable load, and on the load and the mode of each failure in turn, in all eight modes
   - that piles which one failure brings down, and the wall at its end, can't carry the load that's listed
   - on how many piles a wall can lose, and on the choice that it can't, also with several vehicles
+- That a pile in the order of failure does fail at the load and in the mode that are listed.
 - That the iteration finds a balance where there is one. If it misses one, the load isn't allowable. It does miss some for extreme input, such as a pile that tapers to 25 mm or less in soil as stiff as rock. So no proof says that a good wall is accepted, or that the count of losses is as high as it could be.
-- That the first failure is found. Loads are tried in steps of a quarter of the permanent load or of the traffic, which lengthen beyond the given load, so trouble that came and went within one such step would be missed. That can happen where the traffic first loads a pile and then relieves it: on a wall that was tuned for it, an allowable load hid an overload of up to 0.4%. That goes for the pull on a joint too, where a slight force can be many times a limit of 0.01 kN.
-- The summary's other numbers and names, and writing it out as the report or as JSON, with the line on joints that weren't checked.
+- For vehicles: which of equally bad choices governs, that more than six are refused, and that taking one out of the file doesn't lower the count of losses where the trials run out.
+- For a strip: which strips are refused, which of equally bad spots governs, that the advised stretch is the longest, and that taking a vehicle out of the file makes the whole strip no worse. Also which piles it's said not to be able to lose, and at which spot.
+- For `--bed`: reading M and refusing a bad one, which pile a refusal names, the report's line and `bed_m`. Whole results are compared with those of a file that was edited by hand.
+- The other numbers and names in the results, and writing them all out as the report or as JSON, with the line on joints that weren't checked.
