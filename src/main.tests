@@ -2,7 +2,7 @@
 import server/scenarios { CommandResult, run_command, start_command }
 import ./samples { firm_soil, pile_at, truck, vehicle, wall_on }
 import ./strip { Strip }
-import ./wall { Load }
+import ./wall { Load, Pile }
 
 const canal_bytes: [u8] = embed "../examples/canal.json"
 const canal_report: [u8] = embed "../examples/canal.txt"
@@ -1278,5 +1278,110 @@ test "apart from bed_m, the JSON is that of the file with every ground_m edited 
       ..edited,
       stdout: edited.stdout.replace(`"bed_m": 0.000`, "\"bed_m\": {bed}"),
     }
+  })
+}
+
+// Three sound piles stand on the example's sand, with no shaft friction. The earth pressure lifts
+// B and C off their tips, and the truck sets them down again.
+fn end_bearing(truck_kn: F64) -> Wall {
+  var described = Wall { ..wall.parse(canal_bytes), name: "end-bearing piles" }
+  described.layers.remove(0)
+  described.layers[0].top_m = -1
+  for edit layer in described.layers { layer.shaft.limit_kpa = 0.0 }
+
+  a = Pile {
+    name: "A",
+    x_m: 0.0,
+    head_m: -1,
+    ground_m: -2,
+    tip_m: -13,
+    diameter_mm: 200.0,
+    sound: true,
+  }
+
+  described.piles = [
+    a,
+    Pile { ..a, name: "B", x_m: -1.0 },
+    Pile { ..a, name: "C", x_m: -2.0, joint: :fixed },
+  ]
+  described.loads = [Load { ..truck(-0.5, 30.0, 10.0), kind: :permanent }, truck(-1.5, truck_kn)]
+  described
+}
+
+test "a wall on end-bearing piles keeps its balance as a lifted pile comes down" with scenarios {
+  with_tool(() => {
+    expected = """
+      end-bearing piles
+
+      The given load is ALLOWABLE.
+      Highest allowable load: permanent + 1.981 x traffic.
+      At permanent + 1.982 x traffic, pile C fails by bending.
+
+      Under the given load
+      The cap moves 10.8 mm toward the canal and 3.5 mm down, and tilts -0.76 mrad.
+      Its largest movement at a pile head is 11.7 mm.
+      Pile  Axial kN  Shear kN  Head kNm  Peak kNm  Peak at m  Usage  Nearest failure
+      A         34.4       1.8      0.00      2.30      -2.35    28%  bending
+      B         43.4       1.7      0.00      2.31      -2.35    31%  bending
+      C         52.2       6.6     -7.23      7.23      -1.00    73%  bending
+
+      Order of failure as the load rises
+         Pile  Fails by  At
+      1  C     bending   permanent + 1.982 x traffic
+      The wall has no balance at permanent + 1.982 x traffic.
+
+      Loss of decayed piles under the given load
+      No pile is decayed.
+
+      """
+    expect run_on(end_bearing(100.0)) == CommandResult { stdout: expected }
+  })
+}
+
+test "a wall can lose a pile that leaves it on end-bearing piles" with scenarios {
+  with_tool(() => {
+    expected = """
+      end-bearing piles
+
+      The given load is ALLOWABLE.
+      Highest allowable load: permanent + 2.179 x traffic.
+      At permanent + 2.180 x traffic, pile C fails by bending.
+
+      Under the given load
+      The cap moves 8.6 mm toward the canal and 2.6 mm down, and tilts -1.33 mrad.
+      Its largest movement at a pile head is 9.5 mm.
+      Pile  Axial kN  Shear kN  Head kNm  Peak kNm  Peak at m  Usage  Nearest failure
+      A         18.3       1.5      0.00      1.82      -2.35    20%  bending
+      B         34.7       1.4      0.00      1.83      -2.35    25%  bending
+      C         50.4       5.7     -6.41      6.41      -1.00    66%  bending
+      D         26.6       1.4      0.00      1.83      -2.35    22%  bending
+
+      Order of failure as the load rises
+         Pile  Fails by  At
+      1  C     bending   permanent + 2.180 x traffic
+      The wall has no balance at permanent + 2.180 x traffic.
+
+      Loss of decayed piles under the given load
+      The wall can lose any 1 of its 1 decayed pile.
+
+      """
+    var described = end_bearing(100.0)
+    described.piles.push(Pile { ..described.piles[0], name: "D", x_m: -0.5, sound: false })
+    expect run_on(described) == CommandResult { stdout: expected }
+  })
+}
+
+test "the wall on end-bearing piles carries every truck up to 198 kN" with scenarios {
+  with_tool(() => {
+    truck_kn = each(30, 50, 60, 110, 120, 160, 190, 198, 199)
+    expect run_on(end_bearing(F64(truck_kn))).exit_code == Int(truck_kn > 198)
+  })
+}
+
+test "a truck may park anywhere between end-bearing piles" with scenarios {
+  with_tool(() => {
+    fields = `"vehicle": "truck", "from_m": -1.8, "to_m": -0.6, "step_m": 0.1`
+    run = run_parked(end_bearing(100.0), fields)
+    expect run.exit_code == 0 and run.stdout.ends_with("It may park from -1.800 to -0.600 m.\n")
   })
 }
