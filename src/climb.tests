@@ -1,7 +1,9 @@
+import random
 import ./mesh
 import ./soil
 import ./samples {
-  elastic, firm_soil, is_within_percent, no_resistance, pile_at, truck, uniform_soil, wall_on,
+  between, elastic, firm_soil, is_within_percent, no_resistance, pile_at, truck, uniform_soil,
+  wall_on,
 }
 import ./spring { Curve }
 import ./wall { Joint, Load, Pile, Wall }
@@ -129,4 +131,49 @@ test "a joint, pinned or fixed, holds just its limit and no more" {
   expect usage(Group(wall), share) == Usage { ratio: 1.0, mode: :detaching }
   wall.piles[0].joint_tension_kn = F64.from_bits(pull_kn.bits() - 1)
   expect usage(Group(wall), share).is_failure()
+}
+
+fn curve(stiffness_kn_m3: F64, limit_kpa: F64) -> Curve { Curve { stiffness_kn_m3, limit_kpa } }
+
+// Piles of every kind, about a meter apart.
+fn random_piles(edit rng: random.Rng, count: Size) -> List<Pile> {
+  List.filled_by(count, row => Pile {
+    ..pile_at(between(edit rng, -0.2, 0.2) - F64(row)),
+    ground_m: soil.Meters.units(-rng.below(1500)),
+    diameter_mm: between(edit rng, 160.0, 280.0),
+    slant_degrees: if rng.chance(0.25) { between(edit rng, -10.0, 20.0) } else { 0.0 },
+    joint: if rng.chance(0.4) { :fixed } else { :pinned },
+  })
+}
+
+// A light wall under much earth pressure, on piles with little or no shaft friction. Its back piles
+// tend to lift off their tips, until the truck sets them down.
+fn end_bearing_wall(seed: u32, truck_kn: F64) -> Wall {
+  var rng = random.new(seed)
+  friction_kpa = if rng.chance(0.6) { 0.0 } else { 10.0.pow(between(edit rng, -3.0, 1.0)) }
+  layer = uniform_soil(curve(5000.0, 270.0), curve(30000.0, friction_kpa), curve(1.5e6, 8000.0))
+  piles = random_piles(edit rng, 2 + rng.below(3))
+  weight = Load {
+    ..truck(between(edit rng, -0.8, -0.2), between(edit rng, 15.0, 60.0)),
+    kind: :permanent,
+    level_m: 1,
+    toward_canal_kn: between(edit rng, 4.0, 14.0),
+  }
+
+  x_m = between(edit rng, 1.0 - F64(piles.size), -0.5)
+  Wall { ..wall_on(layer, piles, [weight, truck(x_m, truck_kn)]), max_movement_mm: 50.0 }
+}
+
+test "no wall is refused a balance that another weight of its truck shows it has" (seed: u32) {
+  var carried_kn = -1.0, refused_kn = F64.infinity()
+  for truck_kn in [30.0, 100.0, 190.0, 700.0] {
+    climb = climb_on(end_bearing_wall(seed, truck_kn))
+    if height(climb.reached) < loads.permanent_only { return }
+    carried_kn = max(carried_kn, truck_kn * loads.factors(height(climb.reached)).traffic)
+    if climb.obstacle is some(obstacle) and obstacle.reason is :no_balance {
+      refused_kn = min(refused_kn, truck_kn * loads.factors(obstacle.intensity).traffic)
+    }
+  }
+
+  expect carried_kn < refused_kn
 }

@@ -1,6 +1,7 @@
 // The numbers that are reported, for whole walls, against statics and against a second model.
 import random
 import ./frame_model { FrameResult }
+import ./samples { between }
 import ./soil { Level }
 import ./wall { Load, Pile, Wall }
 
@@ -11,8 +12,6 @@ fn summary_of(described: Wall, max_trials: Size = losses.default_trials) -> Summ
   strip = described.parking else return summarize(piles, assessment.assess(piles, max_trials))
   summarize_strip(piles, strip, parking.survey(described, strip, max_trials))
 }
-
-fn between(edit rng: random.Rng, low: F64, high: F64) -> F64 { low + (high - low) * rng.float() }
 
 fn decimeters(count: Int) -> Level { soil.Meters.units(count * 100) }
 
