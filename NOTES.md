@@ -20,6 +20,7 @@ None.
 12. Entering the advised stretch as the strip, with the same step, trials and bed, gives an allowable wall that can lose `spare_piles`.
 13. Every result of a run is for the moved bed, including the losses and each parking spot.
 14. Without `--bed`, or with 0, the report and the speed are those of the file as it's written.
+15. A wall with ordinary piles and soil, with or without shaft friction, isn't refused a balance that another weight of the same truck shows it has.
 
 ## Other rules
 

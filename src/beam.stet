@@ -181,14 +181,16 @@ pub type Reduced {
   pub readonly corrected_force: Triple,  // the same, once the imbalance has been corrected
   pub readonly stiffness: [Triple; node_size],
   pub readonly is_stable: Bool,  // whether it would return to this shape, with its head held still
+  unbalanced: List<F64>,
   equations: Equations,
   first_held: Int,
 }
 
 pub fn Beam.reduce(self, shape: Shape) -> Reduced {
   var equations = @equations(shape, (element, moved) => @element_response(element, moved))
+  unbalanced = copy equations.loads[..@free_count()]
   var imbalance = 0.0
-  for load in equations.loads[..@free_count()] { imbalance += load.abs() }
+  for load in unbalanced { imbalance += load.abs() }
 
   head = shape.size - node_size
   first_held = @free_count() - head
@@ -203,7 +205,16 @@ pub fn Beam.reduce(self, shape: Shape) -> Reduced {
   }
 
   is_stable = equations.has_positive_pivots(@free_count())
-  Reduced { imbalance, force, corrected_force, stiffness, is_stable, equations, first_held }
+  Reduced {
+    imbalance,
+    force,
+    corrected_force,
+    stiffness,
+    is_stable,
+    unbalanced,
+    equations,
+    first_held,
+  }
 }
 
 fn head_force(equations: Equations, first_held: Int) -> Triple {
@@ -213,9 +224,16 @@ fn head_force(equations: Equations, first_held: Int) -> Triple {
   force
 }
 
-// Takes one Newton step, in which the cap moves the head by `head_step`.
-pub fn Reduced.correct(self, edit shape: Shape, head_step: Triple) {
-  for index, step in @equations.substitute(head_step[@first_held..]) { shape[index] += step }
+// Newton's correction to the shape, if the cap moves the head by `head_step`.
+pub fn Reduced.correction(self, head_step: Triple) -> Shape {
+  @equations.substitute(head_step[@first_held..])
+}
+
+// The work that the unbalanced forces along the pile do in this movement.
+pub fn Reduced.work(self, step: Shape) -> F64 { dot(@unbalanced, step[..@unbalanced.size]) }
+
+pub fn moved_by(shape: Shape, step: Shape, fraction: F64 = 1.0) -> Shape {
+  List.filled_by(shape.size, at => shape[at] + fraction * step[at])
 }
 
 // The forces in the pile at a node. The shear is at right angles to the pile's original axis.

@@ -15,8 +15,8 @@ fn beam_in(layer: Layer, pile: Pile = pile_at(0.0)) -> Beam { Beam(pile, wall_on
 fn Beam.pushed(self, head: Triple) -> Shape {
   var shape = @at_rest()
   for _ in 0..20 {
-    @reduce(shape).correct(edit shape, [head[0] / 20.0, head[1] / 20.0, head[2] / 20.0])
-    for _ in 0..8 { @reduce(shape).correct(edit shape, [0.0; 3]) }
+    shape = moved_by(shape, @reduce(shape).correction(head), 1.0 / 20.0)
+    for _ in 0..8 { shape = moved_by(shape, @reduce(shape).correction([0.0; 3])) }
   }
 
   expect @reduce(shape).imbalance < 1e-6

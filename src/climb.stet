@@ -65,9 +65,9 @@ pub spec fn is_climb(piles: Group, standing: [Size], run: Climb, max_movement_mm
 }
 
 // Goes up in strides, and bisects a stride that meets an obstacle. Newton's method may miss a
-// balance that's far away, so an obstacle counts only once it's been met from a thousandth below.
-// It begins from rest, or goes on from `start`, which an earlier climb reached. Below
-// `straight_to` it takes the short cut of `loads.factors`.
+// balance that's far away, so an obstacle counts only once a thorough search has met it from a
+// thousandth below. It begins from rest, or goes on from `start`, which an earlier climb reached.
+// Below `straight_to` it takes the short cut of `loads.factors`.
 pub fn raise_load(
   piles: Group,
   standing: [Size],
@@ -112,7 +112,7 @@ pub fn raise_load(
       min(next_stride(done), if done < straight_to { min(straight_to, until) } else { until })
     }
 
-    found = piles.balance(standing, target, reached, straight_to)
+    found = piles.balance(standing, target, reached, straight_to, is_thorough: target == done + 1)
     if find_obstacle(piles, found, max_movement_mm) is some(reason) {
       if target == done + 1 {
         return Climb { reached, obstacle: Obstacle { intensity: target, reason } }

@@ -7,6 +7,8 @@ import ./soil { meters }
 import ./wall { Pile, Vehicles, Wall }
 
 const max_iterations = 25
+const max_short_iterations = 100  // if steps are cut short
+const max_halvings = 30
 const tolerance = 1e-6  // of the load
 
 // A pile in its place. Row i of `axes` is how its head's unknown i follows the cap's movement from
@@ -112,6 +114,7 @@ pub data Equilibrium {
   straight_to: Intensity,
   cap: Triple,
   shares: List<Share>,
+  reduced: List<Reduced>,  // for each share, what Newton's method needs to go on from here
 }
 
 pub fn Equilibrium.load(self) -> Factors { loads.factors(@intensity, @straight_to) }
@@ -143,15 +146,21 @@ pub spec fn Group.stands_without(self, gone: [Size], state: Equilibrium) -> Bool
 // The forces that are left over, on the cap and along all the piles, are negligible. This is false
 // if any of them isn't a number.
 pub fn Group.is_converged(self, state: Equilibrium) -> Bool {
-  var unbalanced = @loads.at(state.load(), state.tilt()), imbalance = 0.0
+  var left_over = loads.magnitude(@unbalanced(state))
+  for share in state.shares { left_over += share.imbalance }
+  left_over <= tolerance * @loads.size_at(state.load())
+}
+
+// The part of the load on the cap that the piles don't account for.
+fn Group.unbalanced(self, state: Equilibrium) -> Resultant {
+  var unbalanced = @loads.at(state.load(), state.tilt())
   for share in state.shares {
-    imbalance += share.imbalance
     for axis, force in @members[share.pile].resultant(share.head_force, state.tilt()) {
       unbalanced[axis] -= force
     }
   }
 
-  loads.magnitude(unbalanced) + imbalance <= tolerance * @loads.size_at(state.load())
+  unbalanced
 }
 
 // The piles push the cap back, whichever way it's nudged, and harder than the loads tip it on.
@@ -186,14 +195,28 @@ pub spec fn Group.is_solution(self, state: Equilibrium) -> Bool {
   (every share in state.shares { @follows_cap(share, state.cap) }) and @is_converged(state)
 }
 
+// The standing piles before any load is on.
+pub fn Group.at_rest(self, standing: [Size]) -> Equilibrium {
+  claim result.rests_on(standing)
+
+  (shares, reduced) =
+    @attach_all(standing, standing.map(pile => @members[pile].beam.at_rest()), [0.0; 3])
+  Equilibrium { intensity: 0, straight_to: 0, cap: [0.0; 3], shares, reduced }
+}
+
 // Looks for a balance on the standing piles, by Newton's method. It starts from `near`, which rests
 // on the same piles, or else from rest. A pile in it may be unstable, so that it's seen to buckle.
+//
+// Whole steps are quickest, but they can jump to and fro across a balance forever, as where a tip
+// lifts off the soil in one and is driven into it in the next. So if they find nothing, a thorough
+// search starts again, and cuts short any step that overshoots.
 pub fn Group.balance(
   self,
   standing: [Size],
   intensity: Intensity,
   near: Equilibrium?,
   straight_to: Intensity = 0,
+  is_thorough: Bool = false,
 ) -> Equilibrium? {
   claim if result is some(state) {
     @is_solution(state)
@@ -203,33 +226,100 @@ pub fn Group.balance(
       and state.rests_on(standing)
   }
 
-  var cap = near?.cap else [0.0; 3]
-  var shapes = if near is some(start) {
-    start.shares.map(share => share.shape)
-  } else {
-    standing.map(pile => @members[pile].beam.at_rest())
-  }
+  start = Equilibrium { ..(near else @at_rest(standing)), intensity, straight_to }
+  if not @holds_cap(start) { return none }
 
-  for _ in 0..max_iterations {
-    var shares = List<Share>(), reduced = List<Reduced>()
-    for at, pile in standing {
-      (share, near_shape) = @attach(pile, edit shapes[at], cap)
-      shares.push(share)
-      reduced.push(near_shape)
-    }
+  found = @iterate(standing, start, cuts_steps: false)
+  if found is none and is_thorough { @iterate(standing, start, cuts_steps: true) } else { found }
+}
 
-    found = Equilibrium { intensity, straight_to, cap, shares }
-    if not @holds_cap(found) { return none }
-    if @is_converged(found) { return found }
-
-    step = @cap_step(found, reduced)
-    for axis in 0..3 { cap[axis] += step[axis] }
-    for at, pile in standing {
-      reduced[at].correct(edit shapes[at], @members[pile].head_step(found.tilt(), step))
-    }
+fn Group.iterate(
+  self,
+  standing: [Size],
+  take state: Equilibrium,
+  cuts_steps: Bool,
+) -> Equilibrium? {
+  for _ in 1..if cuts_steps { max_short_iterations } else { max_iterations } {
+    step = @newton_step(state)
+    fraction = if cuts_steps { @fraction_to_take(standing, state, step) } else { 1.0 }
+    state = @moved(standing, state, step, fraction)
+    if not @holds_cap(state) { return none }
+    if @is_converged(state) { return state }
   }
 
   none
+}
+
+// A change in the cap's movement, and in the shape of each pile that stands.
+data Step { cap: Triple, shapes: List<Shape> }
+
+fn Group.newton_step(self, state: Equilibrium) -> Step {
+  cap = @cap_step(state)
+  shapes = List.filled_by(state.shares.size, at => {
+    state.reduced[at].correction(@members[state.shares[at].pile].head_step(state.tilt(), cap))
+  })
+
+  Step { cap, shapes }
+}
+
+// Ends a step near where the forces that are left over would begin to push the wall back. Every
+// such step lowers the wall's potential energy, so they can't go round in a circle.
+fn Group.fraction_to_take(self, standing: [Size], from: Equilibrium, step: Step) -> F64 {
+  slack = @work(from, step).abs() / 2.0
+  if @work(@moved(standing, from, step, 1.0), step) >= -slack { return 1.0 }
+
+  var fraction = 0.5, change = 0.25
+  for _ in 0..max_halvings {
+    work = @work(@moved(standing, from, step, fraction), step)
+    if work.abs() <= slack { break }
+    fraction += if work > 0.0 { change } else { -change }
+    change /= 2.0
+  }
+
+  fraction
+}
+
+// The work that the forces which are left over, on the cap and along the piles, do in a step.
+fn Group.work(self, state: Equilibrium, step: Step) -> F64 {
+  var work = dot(@unbalanced(state), step.cap)
+  for at, reduced in state.reduced { work += reduced.work(step.shapes[at]) }
+  work
+}
+
+fn Group.moved(
+  self,
+  standing: [Size],
+  from: Equilibrium,
+  step: Step,
+  fraction: F64,
+) -> Equilibrium {
+  var cap = from.cap
+  for axis in 0..3 { cap[axis] += fraction * step.cap[axis] }
+  shapes = List.filled_by(standing.size, at => {
+    beam.moved_by(from.shares[at].shape, step.shapes[at], fraction)
+  })
+
+  (shares, reduced) = @attach_all(standing, shapes, cap)
+  Equilibrium { ..from, cap, shares, reduced }
+}
+
+fn Group.attach_all(
+  self,
+  standing: [Size],
+  take shapes: List<Shape>,
+  cap: Triple,
+) -> (List<Share>, List<Reduced>) {
+  claim result.0.size == standing.size
+  claim every at, share in result.0 { share.pile == standing[at] and @follows_cap(share, cap) }
+
+  var shares = List<Share>(), reduced = List<Reduced>()
+  for at, pile in standing {
+    (share, near_shape) = @attach(pile, edit shapes[at], cap)
+    shares.push(share)
+    reduced.push(near_shape)
+  }
+
+  (shares, reduced)
 }
 
 // Puts a pile's head on the cap, and works out what it carries there. A step of Newton's method
@@ -271,11 +361,14 @@ fn Group.cap_equations(self, state: Equilibrium, tipping: F64) -> Equations {
 }
 
 // Returns the correction to the cap's movement.
-fn Group.cap_step(self, state: Equilibrium, reduced: [Reduced]) -> Triple {
+fn Group.cap_step(self, state: Equilibrium) -> Triple {
   var equations = @cap_equations(state, @tipping(state))
   equations.loads = copy @loads.at(state.load(), state.tilt())[..]
   for at, share in state.shares {
-    for axis, force in @members[share.pile].resultant(reduced[at].corrected_force, state.tilt()) {
+    for axis, force in @members[share.pile].resultant(
+      state.reduced[at].corrected_force,
+      state.tilt(),
+    ) {
       equations.loads[axis] -= force
     }
   }

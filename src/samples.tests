@@ -44,4 +44,6 @@ pub fn truck(x_m: F64, down_kn: F64, toward_canal_kn: F64 = 0.0) -> Load {
 
 pub fn vehicle(name: Str, x_m: F64, down_kn: F64) -> Load { Load { ..truck(x_m, down_kn), name } }
 
-pub fn between(edit rng: random.Rng, low: F64, high: F64) -> F64 { low + (high - low) * rng.float() }
+pub fn between(edit rng: random.Rng, low: F64, high: F64) -> F64 {
+  low + (high - low) * rng.float()
+}
