@@ -1,6 +1,8 @@
 // These tests run the real main on a simulated machine.
 import server/scenarios { CommandResult, run_command, start_command }
 import ./samples { firm_soil, pile_at, truck, vehicle, wall_on }
+import ./soil { Layer }
+import ./spring { Curve }
 import ./strip { Strip }
 import ./wall { Load, Pile }
 
@@ -1383,5 +1385,156 @@ test "a truck may park anywhere between end-bearing piles" with scenarios {
     fields = `"vehicle": "truck", "from_m": -1.8, "to_m": -0.6, "step_m": 0.1`
     run = run_parked(end_bearing(100.0), fields)
     expect run.exit_code == 0 and run.stdout.ends_with("It may park from -1.800 to -0.600 m.\n")
+  })
+}
+
+fn in_clay(name: Str, piles: List<Pile>, loads: List<Load>) -> Wall {
+  clay = Layer {
+    name: "clay",
+    top_m: 0,
+    bottom_m: -15,
+    lateral: Curve { stiffness_kn_m3: 2000.0, limit_kpa: 200.0 },
+    shaft: Curve { stiffness_kn_m3: 20000.0, limit_kpa: 15.0 },
+    tip: Curve { stiffness_kn_m3: 15000.0, limit_kpa: 300.0 },
+  }
+
+  Wall { ..wall.parse(canal_bytes), name, layers: [clay], piles, loads }
+}
+
+// The truck bends B more and more, until A begins to sink and the cap's tilt relieves it.
+fn three_piles(truck_kn: F64) -> Wall {
+  a = Pile { name: "A", x_m: 0.0, head_m: -1, ground_m: -1.5, tip_m: -10, diameter_mm: 220.0 }
+  b = Pile { ..a, name: "B", x_m: -1.0, diameter_mm: 180.0, joint: :fixed }
+  weight = Load { ..truck(-1.0, 30.0, 5.0), kind: :permanent }
+  var described = in_clay(
+    "three piles",
+    [a, b, Pile { ..a, name: "C", x_m: -2.0 }],
+    [weight, truck(-0.5, truck_kn, truck_kn / 10.0)],
+  )
+  described.timber.bending_mpa = 14.0
+  described.timber.compression_mpa = 10.0
+  described
+}
+
+test "a wall isn't allowable for a truck if a lighter one brings it down" with scenarios {
+  with_tool(() => {
+    expected = """
+      three piles
+
+      The given load is NOT ALLOWABLE.
+      Highest allowable load: permanent + 0.756 x traffic.
+      At permanent + 0.757 x traffic, pile B fails by bending.
+
+      No balance was found under the given load.
+
+      Under the highest allowable load
+      The cap moves 24.6 mm toward the canal and 2.6 mm down, and tilts 2.40 mrad.
+      Its largest movement at a pile head is 25.1 mm.
+      Pile  Axial kN  Shear kN  Head kNm  Peak kNm  Peak at m  Usage  Nearest failure
+      A         75.6       3.8      0.00      4.46      -2.50    48%  bending
+      B         49.1       6.5     -6.47      6.47      -1.00   100%  bending
+      C          4.4       4.5      0.00      4.22      -2.50    30%  bending
+
+      Order of failure as the load rises
+         Pile  Fails by  At
+      1  B     bending   permanent + 0.757 x traffic
+      2  A     sinking   the same load
+      The wall has no balance at permanent + 0.757 x traffic.
+
+      Loss of decayed piles under the given load
+      The wall has no reserve, since the load isn't allowable.
+
+      """
+    expect run_on(three_piles(131.0)) == CommandResult { exit_code: 1, stdout: expected }
+  })
+}
+
+test "a wall can't lose a pile if a lighter truck then brings it down" with scenarios {
+  with_tool(() => {
+    expected = """
+      three piles
+
+      The given load is ALLOWABLE.
+      Highest allowable load: permanent + 1.077 x traffic.
+      At permanent + 1.078 x traffic, pile B fails by bending.
+
+      Under the given load
+      The cap moves 22.8 mm toward the canal and 1.7 mm down, and tilts 1.36 mrad.
+      Its largest movement at a pile head is 23.0 mm.
+      Pile  Axial kN  Shear kN  Head kNm  Peak kNm  Peak at m  Usage  Nearest failure
+      A         64.4       3.7      0.00      4.11      -2.50    43%  bending
+      B         36.4       6.5     -6.41      6.41      -1.00    94%  bending
+      C          2.9       4.2      0.00      3.91      -2.50    27%  bending
+      D         57.3       3.7      0.00      4.09      -2.50    41%  bending
+
+      Order of failure as the load rises
+         Pile  Fails by  At
+      1  B     bending   permanent + 1.078 x traffic
+      2  A     sinking   permanent + 1.334 x traffic
+      3  D     sinking   the same load
+      The wall has no balance at permanent + 1.334 x traffic.
+
+      Loss of decayed piles under the given load
+      The wall can't be relied on to lose even 1 of its 1 decayed pile.
+      It can't lose D.
+      At permanent + 0.757 x traffic, pile B fails by bending.
+
+      """
+    var described = three_piles(131.0)
+    d = Pile { ..described.piles[0], name: "D", x_m: -0.5 }
+    described.piles = described.piles.map(pile => Pile { ..pile, sound: true }) + [d]
+    expect run_on(described) == CommandResult { stdout: expected }
+  })
+}
+
+test "a wall isn't allowable for a truck if a lighter one pulls a joint apart" with scenarios {
+  with_tool(() => {
+    expected = """
+      four piles
+
+      The given load is NOT ALLOWABLE.
+      Highest allowable load: permanent + 0.781 x traffic.
+      At permanent + 0.782 x traffic, pile B fails by detaching.
+
+      Under the given load
+      The cap moves -44.7 mm toward the canal and 15.3 mm down, and tilts -10.08 mrad.
+      Its largest movement at a pile head is 54.0 mm.
+      Pile  Axial kN  Shear kN  Head kNm  Peak kNm  Peak at m  Usage  Nearest failure
+      A         -8.9      -3.1      0.00      3.68      -2.67    44%  bending
+      B          0.0       0.0      0.00      0.00                    has failed
+      C         67.7      -3.7      0.00      7.29      -2.80    58%  bending
+      D        112.9     -16.4     21.09     21.09      -1.00    79%  sinking
+      Joints in tension that weren't checked: A.
+
+      Order of failure as the load rises
+         Pile  Fails by   At
+      1  B     detaching  permanent + 0.782 x traffic
+      2  D     sinking    permanent + 1.050 x traffic
+      3  C     bending    the same load
+      The wall has no balance at permanent + 1.050 x traffic.
+
+      Loss of decayed piles under the given load
+      The wall has no reserve, since the load isn't allowable.
+
+      """
+    a = Pile { name: "A", x_m: 0.0, head_m: -1, ground_m: -2, tip_m: -10, diameter_mm: 180.0 }
+    piles: List<Pile> = [
+      a,
+      Pile { ..a, name: "B", x_m: -1.0, slant_degrees: 15.0, joint_tension_kn: 17.0 },
+      Pile { ..a, name: "C", x_m: -2.0, diameter_mm: 220.0, slant_degrees: 20.0 },
+      Pile { ..a, name: "D", x_m: -3.0, diameter_mm: 280.0, slant_degrees: 8.0, joint: :fixed },
+    ]
+    weight = Load { ..truck(-1.5, 30.0, 2.0), kind: :permanent }
+    described = in_clay("four piles", piles, [weight, truck(-3.0, 140.0, 14.0)])
+    expect run_on(described) == CommandResult { exit_code: 1, stdout: expected }
+  })
+}
+
+test "a lighter truck counts even if it's less than a thousandth of the given one" with scenarios {
+  with_tool(() => {
+    expect run_on(three_piles(131000.0)).stdout.contains(
+      "Highest allowable load: permanent + 0.000 x traffic.\n"
+        + "At permanent + 0.001 x traffic, pile B fails by bending.\n"
+    )
   })
 }
