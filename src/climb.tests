@@ -6,7 +6,7 @@ import ./samples {
   wall_on,
 }
 import ./spring { Curve }
-import ./wall { Joint, Load, Pile, Wall }
+import ./wall { Joint, Load, Pile, Timber, Wall }
 
 fn climb_on(wall: Wall, until: Intensity = loads.highest) -> Climb {
   piles = Group(wall)
@@ -176,4 +176,81 @@ test "no wall is refused a balance that another weight of its truck shows it has
   }
 
   expect carried_kn < refused_kn
+}
+
+// Friction piles in clay, whose timber and joints are too strong to fail. As one pile after another
+// begins to sink, the cap's tilt may relieve what the truck had been loading.
+fn yielding_wall(seed: u32) -> Wall {
+  var rng = random.new(seed)
+  shaft = curve(if rng.chance(0.5) { 2e4 } else { 1e5 }, between(edit rng, 8.0, 25.0))
+  layer = uniform_soil(curve(2000.0, between(edit rng, 40.0, 200.0)), shaft, curve(15000.0, 300.0))
+  piles = random_piles(edit rng, 3 + rng.below(2))
+  back_m = 1.0 - F64(piles.size)
+  weight = Load { ..truck(back_m / 2.0, 30.0, between(edit rng, 0.0, 6.0)), kind: :permanent }
+  truck_kn = between(edit rng, 100.0, 800.0)
+  traffic = truck(between(edit rng, back_m, 0.0), truck_kn, between(edit rng, 0.0, 0.12) * truck_kn)
+  with_limit(wall_on(layer, piles, [weight, traffic]), :timber, 100.0)
+}
+
+// Something that the file puts a limit on. Timber's is a multiple of the samples' strengths.
+type Gauge = timber | movement | joint(Size)
+
+fn with_limit(take wall: Wall, gauge: Gauge, limit: F64) -> Wall {
+  match gauge {
+    :timber => wall.timber = Timber {
+      ..samples.timber,
+      bending_mpa: limit * samples.timber.bending_mpa,
+      compression_mpa: limit * samples.timber.compression_mpa,
+      tension_mpa: limit * samples.timber.tension_mpa,
+      shear_mpa: limit * samples.timber.shear_mpa,
+    }
+    :movement => wall.max_movement_mm = limit
+    :joint(pile) => wall.piles[pile].joint_tension_kn = limit
+  }
+
+  wall
+}
+
+// The limit that each of these states would just reach.
+fn readings(wall: Wall, gauge: Gauge, states: [Equilibrium]) -> List<F64> {
+  // With timber this weak, no other mode of failure comes near.
+  piles = Group(with_limit(wall, :timber, 0.01))
+  states.map(state => match gauge {
+    :timber =>
+      0.01 * (state.shares.map(share => usage(piles, share).ratio).max() else panic("it has piles"))
+    :movement => movement_mm(piles, state)
+    :joint(pile) => -state.shares[pile].head_force[along]
+  })
+}
+
+// Solves forty loads on the way up, and then sets each limit so that a peak among them is over it.
+fn expect_no_missed_overload(wall: Wall) {
+  piles = Group(wall)
+  highest = height(climb_on(wall).reached)
+  var states = List<Equilibrium>()
+  for part in 1..=40 {
+    intensity = loads.permanent_only + (highest - loads.permanent_only) * part / 40
+    found = piles.balance(piles.all_piles(), intensity, states.last(), is_thorough: true)
+    expect found is not none
+    if found is some(state) { states.push(state) }
+  }
+
+  gauges: List<Gauge> = [:timber, :movement]
+  for gauge in gauges + piles.all_piles().map(pile => Gauge.joint(pile)) {
+    values = readings(wall, gauge, states)
+    for at in 1..values.size - 1 {
+      if values[at] < max(values[at - 1], max(values[at + 1], 0.02)) { continue }
+      limited = with_limit(wall, gauge, values[at] / 1.0101)
+      expect height(climb_on(limited).reached) < states[at].intensity
+    }
+  }
+}
+
+test "no load on the way up to an allowable one is more than 1% over a limit" (seed: u32) {
+  expect_no_missed_overload(yielding_wall(seed))
+}
+
+// Only about one wall in four has such a peak, and a quick run draws just a few.
+test "nor is it on the first fifty of those walls" {
+  expect_no_missed_overload(yielding_wall(u32(each(0..50))))
 }
