@@ -21,6 +21,7 @@ None.
 13. Every result of a run is for the moved bed, including the losses and each parking spot.
 14. Without `--bed`, or with 0, the report and the speed are those of the file as it's written.
 15. A wall with ordinary piles and soil, with or without shaft friction, isn't refused a balance that another weight of the same truck shows it has.
+16. No load on the way up to an allowable one takes a pile, a joint or the movement more than 1% over its limit.
 
 ## Other rules
 
@@ -31,7 +32,7 @@ None.
 - The wall is a plane slice. Nothing moves along the canal, and no load spreads to the next slice.
 - Swaying has no margin: a wall is allowable right up to the load at which it sways or topples.
 - A tip gets its layer's whole resistance, at any depth in that layer.
-- A slight overload that comes and goes between two steps of load may be missed.
+- An overload of at most 1% that comes and goes may be missed. One that's found between two thousandths of load is listed at the higher.
 - A joint's usage is the axial pull at the head over its `joint_tension_kn`, whether it's pinned or fixed. Above 100% the pile fails by detaching, and like any failed pile it carries nothing afterward, not even a push.
 - A joint whose `joint_tension_kn` is left out or null holds any pull. It's named below the table of forces if its Axial is printed as negative, so a pull that rounds to 0.0 isn't named.
 - A wall needs at least one pile, and a traffic load that isn't zero. Piles' names must differ.

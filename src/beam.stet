@@ -236,6 +236,32 @@ pub fn moved_by(shape: Shape, step: Shape, fraction: F64 = 1.0) -> Shape {
   List.filled_by(shape.size, at => shape[at] + fraction * step[at])
 }
 
+// The shaft's friction at its limit. No pull on the head can be harder than that.
+pub fn Beam.pull_limit(self) -> F64 {
+  var total = 0.0
+  for element in @mesh.elements {
+    for spring in element.springs {
+      axial_weight = spring.weights[along] + spring.weights[node_size + along]
+      total += axial_weight * spring.area * spring.curve.limit_kpa
+    }
+  }
+
+  total
+}
+
+// Goes on by `step` as if the pile were linear. The step's own bowing would stretch it, and so
+// hide some of its compression, so each node is lowered to make up for that.
+pub fn Beam.extrapolate(self, shape: Shape, step: Shape) -> Shape {
+  var moved = moved_by(shape, step), stretched = 0.0
+  for index in 0..@mesh.elements.size {
+    part = element_part(step, index)
+    for row in 0..element_size { stretched += dot(@bowing[row], part) * part[row] / 2.0 }
+    moved[(index + 1) * node_size + along] += stretched
+  }
+
+  moved
+}
+
 // The forces in the pile at a node. The shear is at right angles to the pile's original axis.
 pub data Section { node: Node, compression: F64, shear: F64, moment: F64 }
 

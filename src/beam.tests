@@ -70,6 +70,7 @@ test "the shaft and the tip carry their limits, and the tip can't pull" {
   bearing = 500.0 * pi * 0.01
   expect is_within_percent(beam.head_after([0.0, 1.0, 0.0]).compression, friction + bearing, 0.1)
   expect is_within_percent(beam.head_after([0.0, -1.0, 0.0]).compression, -friction, 0.1)
+  expect is_within_percent(beam.pull_limit(), friction, 0.001)
 }
 
 test "a short pile plows through the soil at the load that statics gives" {

@@ -1,8 +1,17 @@
 // Raises the load from zero, and finds the first thing that goes wrong.
-import ./beam { across, along }
-import ./group { Equilibrium, Group, Share }
+import ./beam { Triple, across, along }
+import ./group { Equilibrium, Forecast, Group, Share }
 import ./loads { Intensity }
 import ./strength { Mode, Usage }
+
+// An overload that's forecast to stay below this isn't looked for. Up to 1% may be missed, and the
+// rest of that is a margin for the forecast.
+const slight_overload = 1.002
+
+// A stride that the forecasts don't follow is halved this many times, whatever they say of it. A
+// lifting tip makes a corner, which no amount of halving would straighten.
+const halvings_to_straighten = 3
+const max_halvings = 20
 
 pub type Reason = no_balance | pile_fails(pile: Size, mode: Mode) | moves_too_far
 pub data Obstacle { intensity: Intensity, reason: Reason }
@@ -10,13 +19,15 @@ pub data Obstacle { intensity: Intensity, reason: Reason }
 // `reached` is the highest load that was solved with nothing wrong.
 pub data Climb { reached: Equilibrium?, obstacle: Obstacle? }
 
-pub fn usage(piles: Group, share: Share) -> Usage {
+pub fn usage(piles: Group, share: Share, buckling_floor: F64 = 0.0) -> Usage {
+  spec member = piles.members[share.pile]
   claim if result.ratio <= 1.0 {
-    strength.usage(piles.members[share.pile].beam, share.shape, piles.wall.timber).ratio <= 1.0
+    strength.usage(member.beam, share.shape, piles.wall.timber, buckling_floor).ratio <= 1.0
       and joint_holds(piles, share)
   }
 
-  used = strength.usage(piles.members[share.pile].beam, share.shape, piles.wall.timber)
+  used =
+    strength.usage(piles.members[share.pile].beam, share.shape, piles.wall.timber, buckling_floor)
   limit_kn = piles.wall.piles[share.pile].joint_tension_kn else return used
   strength.worse(used, strength.joint_usage(share.head_force[along], limit_kn))
 }
@@ -29,10 +40,10 @@ spec fn joint_holds(piles: Group, share: Share) -> Bool {
 }
 
 // How far the cap has moved at the pile head where that's most, counting piles that are gone.
-pub fn movement_mm(piles: Group, state: Equilibrium) -> F64 {
+pub fn movement_mm(piles: Group, cap: Triple) -> F64 {
   var most = 0.0
   for member in piles.members {
-    moved = member.head_movement(state.cap)
+    moved = member.head_movement(cap)
     most = max(most, moved[along].hypot(moved[across]))
   }
 
@@ -43,11 +54,12 @@ pub fn movement_mm(piles: Group, state: Equilibrium) -> F64 {
 spec fn is_within_limits(piles: Group, state: Equilibrium, max_movement_mm: F64) -> Bool {
   (every share in state.shares {
     usage(piles, share).ratio <= 1.0 and joint_holds(piles, share)
-  }) and movement_mm(piles, state) <= max_movement_mm
+  }) and movement_mm(piles, state.cap) <= max_movement_mm
 }
 
 pub spec fn is_safe(piles: Group, state: Equilibrium, max_movement_mm: F64) -> Bool {
-  piles.is_solution(state)
+  state.short_by == 0.0
+    and piles.is_solution(state)
     and piles.is_stable(state)
     and is_within_limits(piles, state, max_movement_mm)
 }
@@ -112,8 +124,14 @@ pub fn raise_load(
       min(next_stride(done), if done < straight_to { min(straight_to, until) } else { until })
     }
 
-    found = piles.balance(standing, target, reached, straight_to, is_thorough: target == done + 1)
-    if find_obstacle(piles, found, max_movement_mm) is some(reason) {
+    from = reached else piles.at_rest(standing)
+    found = piles.balance(standing, target, from, straight_to, is_thorough: target == done + 1)
+    var met = find_obstacle(piles, found, max_movement_mm)
+    if met is none and found is some(end) {
+      met = obstacle_between(piles, standing, from, end, max_movement_mm)
+    }
+
+    if met is some(reason) {
       if target == done + 1 {
         return Climb { reached, obstacle: Obstacle { intensity: target, reason } }
       }
@@ -139,6 +157,68 @@ fn next_stride(done: Intensity) -> Int {
   }
 }
 
+// A rising load may strain a pile and then relieve it, so safe ends don't make a stride safe. This
+// solves the load in the middle, and so on in each half, until what's left is clear.
+fn obstacle_between(
+  piles: Group,
+  standing: [Size],
+  low: Equilibrium,
+  high: Equilibrium,
+  max_movement_mm: F64,
+  halvings: Int = 0,
+) -> Reason? {
+  claim if result is some(:pile_fails(pile, _)) { standing.has(pile) }
+
+  if halvings == max_halvings { return none }
+  if looks_clear(piles, low, high, max_movement_mm, halvings)
+      and looks_clear(piles, high, low, max_movement_mm, halvings) {
+    return none
+  }
+
+  middle = piles.balance_between(standing, low, high) else return :no_balance
+  find_obstacle(piles, middle, max_movement_mm)
+    else obstacle_between(piles, standing, low, middle, max_movement_mm, halvings + 1)
+    else obstacle_between(piles, standing, middle, high, max_movement_mm, halvings + 1)
+}
+
+// Forecasts one end of a stride from the other. A force or a movement that rises and falls again
+// stays below the tangent at one end or the other, unless it turns several times. So a stride is
+// clear if both forecasts are within the limits, and near enough to the truth to rule that out.
+fn looks_clear(
+  piles: Group,
+  from: Equilibrium,
+  to: Equilibrium,
+  max_movement_mm: F64,
+  halvings: Int,
+) -> Bool {
+  forecast = piles.forecast(from, to.load())
+  (halvings >= halvings_to_straighten or follows(forecast, from, to))
+    and movement_mm(piles, forecast.cap) <= slight_overload * max_movement_mm
+    and forecast.shares.all(share => usage(piles, share, slight_overload).ratio <= slight_overload)
+}
+
+fn follows(forecast: Forecast, from: Equilibrium, to: Equilibrium) -> Bool {
+  is_fair_guess(forecast.cap, from.cap, to.cap)
+    and is_fair_guess(
+      head_forces(forecast.shares),
+      head_forces(from.shares),
+      head_forces(to.shares),
+    )
+}
+
+fn head_forces(shares: [Share]) -> List<F64> { shares.flat_map(share => share.head_force) }
+
+// The guess is off by at most half of the change, or by too little to matter.
+fn is_fair_guess(guess: [F64], before: [F64], after: [F64]) -> Bool {
+  var error = 0.0, allowed = 0.0
+  for at, value in after {
+    error += (guess[at] - value).abs()
+    allowed += (before[at] - value).abs() / 2.0 + value.abs() / 1000.0
+  }
+
+  error <= allowed
+}
+
 // If several piles fail at once, this names the one that's furthest gone, or the first of equals.
 fn find_obstacle(piles: Group, found: Equilibrium?, max_movement_mm: F64) -> Reason? {
   claim if result is none {
@@ -162,5 +242,5 @@ fn find_obstacle(piles: Group, found: Equilibrium?, max_movement_mm: F64) -> Rea
 
   if worst is some((pile, used)) { return :pile_fails(pile, used.mode) }
   if not state.shares.all(share => share.is_stable) { return :no_balance }
-  if movement_mm(piles, state) <= max_movement_mm { none } else { :moves_too_far }
+  if movement_mm(piles, state.cap) <= max_movement_mm { none } else { :moves_too_far }
 }

@@ -1,7 +1,8 @@
 // The rigid cap on its piles, and the iteration that balances it.
+import arrays
 import math { dot }
 import ./band { Equations }
-import ./beam { Beam, Reduced, Shape, Triple }
+import ./beam { Beam, Reduced, Shape, Triple, along }
 import ./loads { Factors, Intensity, Loads, Point, Resultant }
 import ./soil { meters }
 import ./wall { Pile, Vehicles, Wall }
@@ -112,12 +113,13 @@ pub data Share {
 pub data Equilibrium {
   intensity: Intensity,
   straight_to: Intensity,
+  short_by: F64 = 0.0,  // in thousandths, for a load that's only checked on the way to `intensity`
   cap: Triple,
   shares: List<Share>,
   reduced: List<Reduced>,  // for each share, what Newton's method needs to go on from here
 }
 
-pub fn Equilibrium.load(self) -> Factors { loads.factors(@intensity, @straight_to) }
+pub fn Equilibrium.load(self) -> Factors { loads.factors(@intensity, @straight_to, @short_by) }
 
 // It carries just the load that this intensity stands for, and isn't on a short cut to another.
 pub spec fn Equilibrium.is_at(self, intensity: Int) -> Bool {
@@ -223,10 +225,29 @@ pub fn Group.balance(
       and @holds_cap(state)
       and state.intensity == intensity
       and state.straight_to == straight_to
+      and state.short_by == 0.0
       and state.rests_on(standing)
   }
 
-  start = Equilibrium { ..(near else @at_rest(standing)), intensity, straight_to }
+  start = Equilibrium { ..(near else @at_rest(standing)), intensity, straight_to, short_by: 0.0 }
+  @search(standing, start, is_thorough)
+}
+
+// Looks for the balance halfway between the loads of two others.
+pub fn Group.balance_between(
+  self,
+  standing: [Size],
+  low: Equilibrium,
+  high: Equilibrium,
+) -> Equilibrium? {
+  claim if result is some(state) { state.rests_on(standing) }
+
+  short_by = (F64(high.intensity - low.intensity) + low.short_by + high.short_by) / 2.0
+  start = Equilibrium { ..low, intensity: high.intensity, straight_to: high.straight_to, short_by }
+  @search(standing, start, is_thorough: true)
+}
+
+fn Group.search(self, standing: [Size], start: Equilibrium, is_thorough: Bool) -> Equilibrium? {
   if not @holds_cap(start) { return none }
 
   found = @iterate(standing, start, cuts_steps: false)
@@ -240,7 +261,7 @@ fn Group.iterate(
   cuts_steps: Bool,
 ) -> Equilibrium? {
   for _ in 1..if cuts_steps { max_short_iterations } else { max_iterations } {
-    step = @newton_step(state)
+    step = @newton_step(state, state.load())
     fraction = if cuts_steps { @fraction_to_take(standing, state, step) } else { 1.0 }
     state = @moved(standing, state, step, fraction)
     if not @holds_cap(state) { return none }
@@ -253,13 +274,37 @@ fn Group.iterate(
 // A change in the cap's movement, and in the shape of each pile that stands.
 data Step { cap: Triple, shapes: List<Shape> }
 
-fn Group.newton_step(self, state: Equilibrium) -> Step {
-  cap = @cap_step(state)
+// The step that would balance this load, if the wall's stiffness stayed as it is.
+fn Group.newton_step(self, state: Equilibrium, load: Factors) -> Step {
+  cap = @cap_step(state, load)
   shapes = List.filled_by(state.shares.size, at => {
     state.reduced[at].correction(@members[state.shares[at].pile].head_step(state.tilt(), cap))
   })
 
   Step { cap, shapes }
+}
+
+// What a balance would become under another load, if everything went on changing at the same rate.
+// It's no balance itself, and each share has just a new shape and a new force on its head.
+pub data Forecast { cap: Triple, shares: List<Share> }
+
+pub fn Group.forecast(self, from: Equilibrium, load: Factors) -> Forecast {
+  step = @newton_step(from, load)
+  shares = List.filled_by(from.shares.size, at => {
+    share = from.shares[at]
+    member = @members[share.pile]
+    head_step = arrays.map(member.axes_at(from.tilt()), axis => dot(axis, step.cap))
+    var head_force = from.reduced[at].corrected_force
+    for row in 0..3 { head_force[row] += dot(share.stiffness[row], head_step) }
+
+    // A pile without friction that lifts off its tip isn't about to be pulled.
+    head_force[along] = max(head_force[along], -member.beam.pull_limit())
+    Share { ..share, shape: member.beam.extrapolate(share.shape, step.shapes[at]), head_force }
+  })
+
+  var cap = from.cap
+  for axis in 0..3 { cap[axis] += step.cap[axis] }
+  Forecast { cap, shares }
 }
 
 // Ends a step near where the forces that are left over would begin to push the wall back. Every
@@ -361,9 +406,9 @@ fn Group.cap_equations(self, state: Equilibrium, tipping: F64) -> Equations {
 }
 
 // Returns the correction to the cap's movement.
-fn Group.cap_step(self, state: Equilibrium) -> Triple {
+fn Group.cap_step(self, state: Equilibrium, load: Factors) -> Triple {
   var equations = @cap_equations(state, @tipping(state))
-  equations.loads = copy @loads.at(state.load(), state.tilt())[..]
+  equations.loads = copy @loads.at(load, state.tilt())[..]
   for at, share in state.shares {
     for axis, force in @members[share.pile].resultant(
       state.reduced[at].corrected_force,

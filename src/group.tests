@@ -1,4 +1,4 @@
-import ./beam { across, along, turning }
+import ./beam { across, turning }
 import ./samples {
   elastic, firm_soil, is_within_percent, no_resistance, pile_at, truck, uniform_soil, wall_on,
 }
@@ -133,4 +133,29 @@ test "piles don't hold the cap if they give way in any one direction" {
   axis = each(0..3)
   state.shares[0].stiffness[axis][axis] *= each(-1.0, 0.0, F64.nan())
   expect not Group(wall).holds_cap(state)
+}
+
+test "a forecast has the rates at which a balance changes with the load" {
+  shaft = Curve { stiffness_kn_m3: 5000.0, limit_kpa: 20.0 }
+  layer = uniform_soil(Curve { ..shaft, limit_kpa: 100.0 }, shaft, no_resistance)
+  slanted = Pile { ..pile_at(1.0), ground_m: -2, slant_degrees: 10.0, joint: :fixed }
+  load = Load { ..truck(0.2, 150.0, 20.0), level_m: 2 }
+  piles = Group(wall_on(layer, [pile_at(-1.0), pile_at(0.0), slanted], [load]))
+  before = piles.balance([0, 1, 2], 1900, none) else panic("it should balance")
+  after = piles.balance([0, 1, 2], 1901, before) else panic("it should balance")
+
+  // This goes a hundred times as far as that thousandth.
+  forecast = piles.forecast(before, loads.factors(2000))
+  for axis in 0..3 {
+    change = 100.0 * (after.cap[axis] - before.cap[axis])
+    expect is_within_percent(forecast.cap[axis] - before.cap[axis], change, 1.0)
+  }
+
+  for at, share in forecast.shares {
+    compression = before.shares[at].head_force[along]
+    change = 100.0 * (after.shares[at].head_force[along] - compression)
+    expect is_within_percent(share.head_force[along] - compression, change, 1.0)
+    in_timber = piles.members[at].beam.reduce(share.shape).force[along]
+    expect is_within_percent(in_timber - compression, change, 1.0)
+  }
 }

@@ -14,12 +14,14 @@ pub const highest = permanent_only + 1_000_000_000  // a million times the traff
 pub data Factors { permanent: F64, traffic: F64 }
 
 // Below `straight_to` the path takes a short cut, on which all of that load rises in proportion.
-pub fn factors(intensity: Intensity, straight_to: Intensity = 0) -> Factors {
-  whole = max(intensity, straight_to)
-  part = if intensity < whole { F64(intensity) / F64(whole) } else { 1.0 }
+// The load is `short_by` thousandths before this point, which needn't be a whole number.
+pub fn factors(intensity: Intensity, straight_to: Intensity = 0, short_by: F64 = 0.0) -> Factors {
+  reached = F64(intensity) - short_by
+  whole = max(reached, F64(straight_to))
+  part = if reached < whole { reached / whole } else { 1.0 }
   Factors {
-    permanent: part * F64(min(whole, permanent_only)) / 1000.0,
-    traffic: part * F64(max(whole - permanent_only, 0)) / 1000.0,
+    permanent: part * min(whole, F64(permanent_only)) / 1000.0,
+    traffic: part * max(whole - F64(permanent_only), 0.0) / 1000.0,
   }
 }
 

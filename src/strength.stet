@@ -25,7 +25,8 @@ pub data Usage { ratio: F64, mode: Mode }
 
 pub fn Usage.is_failure(self) -> Bool { not (@ratio <= 1.0) }
 
-pub fn usage(pile: Beam, shape: Shape, timber: Timber) -> Usage {
+// Buckling is slow to work out, so a caller can have it left out unless it's above `floor`.
+pub fn usage(pile: Beam, shape: Shape, timber: Timber, floor: F64 = 0.0) -> Usage {
   // A pile passes only if its tip and every one of its sections do.
   claim if result.ratio <= 1.0 {
     tip_usage(shape[along], pile.sections(shape)[0].node.diameter).ratio <= 1.0
@@ -35,7 +36,7 @@ pub fn usage(pile: Beam, shape: Shape, timber: Timber) -> Usage {
   sections = pile.sections(shape)
   var worst = tip_usage(shape[along], sections[0].node.diameter)
   for section in sections { worst = worse(worst, timber_usage(section, timber)) }
-  buckling_usage_above(worst.ratio, pile, shape) else worst
+  buckling_usage_above(max(worst.ratio, floor), pile, shape) else worst
 }
 
 pub fn worse(a: Usage, b: Usage) -> Usage {

@@ -266,7 +266,7 @@ fn state_of(piles: Group, state: Equilibrium) -> State {
     toward_canal_mm: state.cap[0] * 1000.0,
     down_mm: state.cap[1] * 1000.0,
     tilt_mrad: state.cap[2] * 1000.0,
-    largest_mm: climb.movement_mm(piles, state),
+    largest_mm: climb.movement_mm(piles, state.cap),
   }
 
   State { load: state.load(), cap, piles: rows }
