@@ -70,13 +70,14 @@ pub fn Beam.place_head(self, edit shape: Shape, head: Triple) {
 // How many unknowns the cap doesn't hold. They come first, and include a pinned head's rotation.
 fn Beam.free_count(self) -> Int { @mesh.elements.size * node_size + Int(@joint is :pinned) }
 
-// The forces that hold an element in a shape, and how they change with that shape.
+// The forces that hold an element in a shape, and how they change with that shape. The stiffness
+// is symmetric, so only its upper half is filled in.
 data Response { forces: Vector, stiffness: Matrix }
 
 fn Response.add(edit self, weights: Vector, force: F64, stiffness: F64) {
   for row in 0..element_size {
     @forces[row] += force * weights[row]
-    for column in 0..element_size {
+    for column in row..element_size {
       @stiffness[row][column] += stiffness * weights[row] * weights[column]
     }
   }
@@ -113,7 +114,7 @@ fn Beam.bending_and_soil(self, element: Element, moved: [F64], tension: F64) -> 
 
   for row in 0..element_size {
     response.forces[row] = element.bending_rigidity * dot(@bending[row], moved)
-    for column in 0..element_size {
+    for column in row..element_size {
       response.stiffness[row][column] =
         element.bending_rigidity * @bending[row][column] + tension * @bowing[row][column]
     }
