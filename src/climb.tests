@@ -164,10 +164,20 @@ fn end_bearing_wall(seed: u32, truck_kn: F64) -> Wall {
   Wall { ..wall_on(layer, piles, [weight, truck(x_m, truck_kn)]), max_movement_mm: 50.0 }
 }
 
-test "no wall is refused a balance that another weight of its truck shows it has" (seed: u32) {
+// The same on pinned piles, with the weight over the front row. The cap rocks on that row, with
+// next to nothing to resist it, until the truck sets it down.
+fn rocking_wall(seed: u32, truck_kn: F64) -> Wall {
+  var rng = random.new(~seed), wall = end_bearing_wall(seed, truck_kn)
+  for edit pile in wall.piles { pile.joint = :pinned }
+  wall.loads[0].x_m = wall.piles[0].x_m + between(edit rng, -0.05, 0.05)
+  wall.loads[0].level_m = 0
+  wall
+}
+
+fn expect_no_false_refusal(wall_under: fn(F64) -> Wall) {
   var carried_kn = -1.0, refused_kn = F64.infinity()
   for truck_kn in [30.0, 100.0, 190.0, 700.0] {
-    climb = climb_on(end_bearing_wall(seed, truck_kn))
+    climb = climb_on(wall_under(truck_kn))
     if height(climb.reached) < loads.permanent_only { return }
     carried_kn = max(carried_kn, truck_kn * loads.factors(height(climb.reached)).traffic)
     if climb.obstacle is some(obstacle) and obstacle.reason is :no_balance {
@@ -176,6 +186,19 @@ test "no wall is refused a balance that another weight of its truck shows it has
   }
 
   expect carried_kn < refused_kn
+}
+
+test "no wall is refused a balance that another weight of its truck shows it has" (seed: u32) {
+  expect_no_false_refusal(truck_kn => end_bearing_wall(seed, truck_kn))
+}
+
+test "nor is a wall that rocks on one row" (seed: u32) {
+  expect_no_false_refusal(truck_kn => rocking_wall(seed, truck_kn))
+}
+
+test "a cap that rocks a long way within one thousandth keeps its balance" {
+  seed: u32 = each(37, 267, 402, 789)
+  expect_no_false_refusal(truck_kn => rocking_wall(seed, truck_kn))
 }
 
 // Friction piles in clay, whose timber and joints are too strong to fail. As one pile after another
