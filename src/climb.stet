@@ -109,6 +109,7 @@ pub fn raise_load(
 
   claim if result.obstacle?.reason is some(:pile_fails(pile, _)) { standing.has(pile) }
 
+  rest = piles.at_rest(standing)
   var reached = start
   var blocked: Intensity? = none
   while height(reached) < until {
@@ -124,8 +125,12 @@ pub fn raise_load(
       min(next_stride(done), if done < straight_to { min(straight_to, until) } else { until })
     }
 
-    from = reached else piles.at_rest(standing)
-    found = piles.balance(standing, target, from, straight_to, is_thorough: target == done + 1)
+    from = if reached is some(state) { state } else { rest }
+    var found = piles.balance(standing, target, from, straight_to)
+    if found is none and target == done + 1 {
+      found = search_thoroughly(piles, standing, target, from, straight_to)
+    }
+
     var met = find_obstacle(piles, found, max_movement_mm)
     if met is none and found is some(end) {
       met = obstacle_between(piles, standing, from, end, max_movement_mm)
@@ -155,6 +160,23 @@ fn next_stride(done: Intensity) -> Int {
   } else {
     done + (done - loads.permanent_only) / 4
   }
+}
+
+// Tries the slower methods. A wall that gives way can be followed a long way in parts, until some
+// pile fails, but it has lost its balance by then. So that method only counts if no pile does.
+fn search_thoroughly(
+  piles: Group,
+  standing: [Size],
+  target: Intensity,
+  from: Equilibrium,
+  straight_to: Intensity,
+) -> Equilibrium? {
+  if piles.balance(standing, target, from, straight_to, :short_steps) is some(found) {
+    return found
+  }
+
+  found = piles.balance(standing, target, from, straight_to, :in_parts)
+  if find_obstacle(piles, found, F64.infinity()) is none { found } else { none }
 }
 
 // A rising load may strain a pile and then relieve it, so safe ends don't make a stride safe. This

@@ -253,7 +253,7 @@ fn expect_no_missed_overload(wall: Wall) {
   var states = List<Equilibrium>()
   for part in 1..=40 {
     intensity = loads.permanent_only + (highest - loads.permanent_only) * part / 40
-    found = piles.balance(piles.all_piles(), intensity, states.last(), is_thorough: true)
+    found = piles.balance(piles.all_piles(), intensity, states.last(), method: :short_steps)
     expect found is not none
     if found is some(state) { states.push(state) }
   }

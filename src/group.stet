@@ -9,8 +9,9 @@ import ./wall { Pile, Vehicles, Wall }
 
 const max_iterations = 25
 const max_short_iterations = 100  // if steps are cut short
-const max_halvings = 30
-const tolerance = 1e-6  // of the load
+const max_halvings = 30           // of a step
+const max_splits = 6              // of a rise in load
+const tolerance = 1e-6            // of the load
 
 // A pile in its place. Row i of `axes` is how its head's unknown i follows the cap's movement from
 // rest. The head swings on an arc, so the last column grows by `swing` for each radian of tilt.
@@ -206,19 +207,25 @@ pub fn Group.at_rest(self, standing: [Size]) -> Equilibrium {
   Equilibrium { intensity: 0, straight_to: 0, cap: [0.0; 3], shares, reduced }
 }
 
+// Ways to look for a balance, from the quickest to the surest.
+pub type Method =
+  // These can jump to and fro across a balance forever, as where a tip lifts off the soil in one
+  // step and is driven into it in the next.
+  | whole_steps
+  // Any step that overshoots is cut short.
+  | short_steps
+  // The rise in load is split as well, for a cap that rocks a long way under very little.
+  | in_parts
+
 // Looks for a balance on the standing piles, by Newton's method. It starts from `near`, which rests
 // on the same piles, or else from rest. A pile in it may be unstable, so that it's seen to buckle.
-//
-// Whole steps are quickest, but they can jump to and fro across a balance forever, as where a tip
-// lifts off the soil in one and is driven into it in the next. So if they find nothing, a thorough
-// search starts again, and cuts short any step that overshoots.
 pub fn Group.balance(
   self,
   standing: [Size],
   intensity: Intensity,
   near: Equilibrium?,
   straight_to: Intensity = 0,
-  is_thorough: Bool = false,
+  method: Method = :whole_steps,
 ) -> Equilibrium? {
   claim if result is some(state) {
     @is_solution(state)
@@ -230,10 +237,14 @@ pub fn Group.balance(
   }
 
   start = Equilibrium { ..(near else @at_rest(standing)), intensity, straight_to, short_by: 0.0 }
-  @search(standing, start, is_thorough)
+  match method {
+    :whole_steps => @iterate(standing, start, cuts_steps: false)
+    :short_steps => @iterate(standing, start, cuts_steps: true)
+    :in_parts => @iterate_in_parts(standing, start, F64(intensity - (near?.intensity else 0)))
+  }
 }
 
-// Looks for the balance halfway between the loads of two others.
+// Looks for the balance halfway between the loads of two others, by each method in turn.
 pub fn Group.balance_between(
   self,
   standing: [Size],
@@ -242,16 +253,37 @@ pub fn Group.balance_between(
 ) -> Equilibrium? {
   claim if result is some(state) { state.rests_on(standing) }
 
-  short_by = (F64(high.intensity - low.intensity) + low.short_by + high.short_by) / 2.0
-  start = Equilibrium { ..low, intensity: high.intensity, straight_to: high.straight_to, short_by }
-  @search(standing, start, is_thorough: true)
+  rise = (F64(high.intensity - low.intensity) + low.short_by - high.short_by) / 2.0
+  start = Equilibrium {
+    ..low,
+    intensity: high.intensity,
+    straight_to: high.straight_to,
+    short_by: high.short_by + rise,
+  }
+
+  @iterate(standing, start, cuts_steps: false)
+    else @iterate(standing, start, cuts_steps: true)
+    else @iterate_in_parts(standing, start, rise)
 }
 
-fn Group.search(self, standing: [Size], start: Equilibrium, is_thorough: Bool) -> Equilibrium? {
-  if not @holds_cap(start) { return none }
+// The piles in `state` still stand as they did under a load `rise` thousandths lower. This puts on
+// half of that at a time, and splits again any half that's too much.
+fn Group.iterate_in_parts(
+  self,
+  standing: [Size],
+  take state: Equilibrium,
+  rise: F64,
+  splits: Size = max_splits,
+) -> Equilibrium? {
+  if splits == 0 { return none }
 
-  found = @iterate(standing, start, cuts_steps: false)
-  if found is none and is_thorough { @iterate(standing, start, cuts_steps: true) } else { found }
+  for short_by in [state.short_by + rise / 2.0, state.short_by] {
+    state.short_by = short_by
+    state = try (@iterate(standing, copy state, cuts_steps: true)
+      else @iterate_in_parts(standing, state, rise / 2.0, splits - 1))
+  }
+
+  state
 }
 
 fn Group.iterate(
@@ -260,6 +292,8 @@ fn Group.iterate(
   take state: Equilibrium,
   cuts_steps: Bool,
 ) -> Equilibrium? {
+  if not @holds_cap(state) { return none }
+
   for _ in 1..if cuts_steps { max_short_iterations } else { max_iterations } {
     step = @newton_step(state, state.load())
     fraction = if cuts_steps { @fraction_to_take(standing, state, step) } else { 1.0 }
