@@ -1538,3 +1538,83 @@ test "a lighter truck counts even if it's less than a thousandth of the given on
     )
   })
 }
+
+// The example without its two front rows, so that its masonry stands 1.5 m beyond the piles.
+fn two_rows_gone(max_movement_mm: F64) -> Wall {
+  described = canal_under([truck(-2.6, 60.0)], max_movement_mm)
+  Wall { ..described, name: "two rows gone", piles: described.piles[4..] }
+}
+
+test "a wall isn't allowable if it moves too far under a weight beyond its piles" with scenarios {
+  with_tool(() => {
+    expected = """
+      two rows gone
+
+      The given load is NOT ALLOWABLE.
+      Highest allowable load: 0.689 x permanent, no traffic.
+      At 0.690 x permanent, no traffic, the cap moves more than 25 mm.
+
+      Under the given load
+      The cap moves 18.2 mm toward the canal and 4.9 mm down, and tilts 13.96 mrad.
+      Its largest movement under a weight is 36.8 mm.
+      Pile  Axial kN  Shear kN  Head kNm  Peak kNm  Peak at m  Usage  Nearest failure
+      C1       135.9       1.3      0.00      2.67      -2.08    83%  crushing
+      C2       156.6       1.8      0.00      3.31      -2.14    81%  crushing
+      D1       -23.8       7.5      0.00      4.30      -2.09    37%  bending
+      D2       -23.8       7.5      0.00      4.30      -2.09    37%  bending
+      Joints in tension that weren't checked: D1, D2.
+
+      Order of failure as the load rises
+         Pile  Fails by  At
+      1  D1    sinking   permanent + 8.120 x traffic
+      2  D2    sinking   the same load
+      The wall has no balance at permanent + 8.120 x traffic.
+
+      Loss of decayed piles under the given load
+      The wall has no reserve, since the load isn't allowable.
+
+      """
+    expect run_on(two_rows_gone(25.0)) == CommandResult { exit_code: 1, stdout: expected }
+  })
+}
+
+test "the movement under a weight is in the JSON, and counts in the losses and at each spot"
+    with scenarios {
+  with_tool(() => {
+    cap = json.parse(run_on(two_rows_gone(50.0), "--json").stdout).at("given").at("cap")
+    expect cap.at("largest_mm").float().is_near(36.8, 0.05)
+
+    fields = `"vehicle": "truck", "from_m": -2.6, "to_m": -2.6`
+    expect run_parked(two_rows_gone(25.0), fields).stdout
+      .contains("\n-2.600  no         0.689 x permanent")
+
+    // With B2 the wall holds. Without it, B2's head moves 32 mm, and the masonry 41 mm.
+    var described = two_rows_gone(35.0)
+    for edit pile in described.piles { pile.sound = true }
+    described.piles.push(one_truck().piles[3])
+    run = run_on(described)
+    expect run.exit_code == 0
+    expect run.stdout.contains("It can't lose B2.\n")
+      and run.stdout.ends_with("moves more than 35 mm.\n")
+  })
+}
+
+test "only a permanent weight beyond the outermost heads counts, on either side" with scenarios {
+  with_tool(() => {
+    side = each(-1.0, 1.0)
+    weight = Load { ..truck(3.0 * side, 1.0), kind: :permanent }
+    (load, place) = each(
+      (weight, "under a weight"),
+      (Load { ..weight, x_m: 1.001 * side }, "under a weight"),
+      (Load { ..weight, x_m: side }, "at a pile head"),
+      (Load { ..weight, x_m: -1.5 * side }, "at a pile head"),
+      (Load { ..weight, kind: :traffic }, "at a pile head"),
+      (Load { ..weight, down_kn: 0.0, toward_canal_kn: 1.0 }, "at a pile head"),
+      (Load { ..weight, down_kn: -1.0 }, "at a pile head"),
+    )
+
+    piles = [pile_at(-1.0), pile_at(1.0)]
+    text = run_on(wall_on(firm_soil(), piles, [load, truck(0.8 * side, 100.0)])).stdout
+    expect text.contains("\nIts largest movement {place} is ")
+  })
+}
