@@ -271,6 +271,21 @@ fn sideways(joint: Joint, slant: F64) -> Terms {
   scaled(joint.x, slant.cos()) + scaled(joint.z, slant.sin())
 }
 
+// The heads, and at their mean level each permanent weight that has them all on one side.
+fn watched_points(wall: Wall) -> List<(F64, F64)> {
+  heads: List<(F64, F64)> = wall.piles.map(pile => (pile.x_m, F64(pile.head_m.units) / 1000.0))
+  var points = copy heads, level = 0.0
+  for head in heads { level += head.1 / F64(heads.size) }
+  for load in wall.loads {
+    is_between = heads.any(head => head.0 <= load.x_m) and heads.any(head => head.0 >= load.x_m)
+    if load.kind is :permanent and load.down_kn > 0.0 and not is_between {
+      points.push((load.x_m, level))
+    }
+  }
+
+  points
+}
+
 pub data FrameResult {
   toward_canal_mm: F64,
   down_mm: F64,
@@ -300,8 +315,8 @@ pub fn solve(wall: Wall, x: F64, z: F64) -> FrameResult? {
     }
 
     center = frame.on_cap(x, z)
-    heads = wall.piles.map(pile => frame.on_cap(pile.x_m, F64(pile.head_m.units) / 1000.0))
-    moved = heads.map(head => frame.value(head.x).hypot(frame.value(head.z)))
+    points = watched_points(wall).map(point => frame.on_cap(point.0, point.1))
+    moved = points.map(point => frame.value(point.x).hypot(frame.value(point.z)))
     var result = FrameResult {
       toward_canal_mm: frame.value(center.x) * 1000.0,
       down_mm: frame.value(center.z) * -1000.0,

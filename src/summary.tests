@@ -321,6 +321,25 @@ test "the frame model finds the same highest allowable load, to 2%" {
   expect not is_sound(model_without(described, [], highest.load, 1.02), described.max_movement_mm)
 }
 
+// A random wall with a light weight that may stand beyond its piles, on either side.
+fn wide_wall(seed: u32) -> Wall {
+  var rng = random.new(~seed), described = random_wall(seed)
+  described.max_movement_mm = between(edit rng, 3.0, 15.0)
+  x_m = between(edit rng, -6.0, 3.0)
+  described.loads.push(Load { name: "ledge", kind: :permanent, x_m, level_m: 1, down_kn: 3.0 })
+  described
+}
+
+test "no weight beyond the piles moves too far in the frame model, under an allowable load" (
+  seed: u32,
+) {
+  described = wide_wall(seed)
+  highest = summary_of(described, 0).highest_allowable else return
+  model = model_without(described, [], highest.load) else panic("the model stands too")
+  expect model.largest_mm <= 1.01 * described.max_movement_mm
+  expect_close(highest.cap.largest_mm, model.largest_mm, 1.0, 0.01)
+}
+
 fn choices_of_piles(described: Wall) -> List<List<Text>> {
   var choices: List<List<Text>> = [[]]
   for pile in described.piles {
