@@ -33,6 +33,7 @@ None.
 - Swaying has no margin: a wall is allowable right up to the load at which it sways or topples.
 - A tip gets its layer's whole resistance, at any depth in that layer.
 - An overload of at most 1% that comes and goes may be missed. One that's found between two thousandths of load is listed at the higher.
+- The limit on movement holds at every pile head in the file, failed and lost ones too, and under each permanent load with a `down_kn` above 0 that stands beyond them all. The report says "under a weight" only if that point moves at least a nanometer more than every head.
 - A joint's usage is the axial pull at the head over its `joint_tension_kn`, whether it's pinned or fixed. Above 100% the pile fails by detaching, and like any failed pile it carries nothing afterward, not even a push.
 - A joint whose `joint_tension_kn` is left out or null holds any pull. It's named below the table of forces if its Axial is printed as negative, so a pull that rounds to 0.0 isn't named.
 - A wall needs at least one pile, and a traffic load that isn't zero. Piles' names must differ.

@@ -1,7 +1,8 @@
 // Raises the load from zero, and finds the first thing that goes wrong.
-import ./beam { Triple, across, along }
+import ./beam { along }
 import ./group { Equilibrium, Forecast, Group, Share }
 import ./loads { Intensity }
+import ./movement
 import ./strength { Mode, Usage }
 
 // An overload that's forecast to stay below this isn't looked for. Up to 1% may be missed, and the
@@ -39,22 +40,11 @@ spec fn joint_holds(piles: Group, share: Share) -> Bool {
   share.head_force[along] >= -limit_kn - 1e-9
 }
 
-// How far the cap has moved at the pile head where that's most, counting piles that are gone.
-pub fn movement_mm(piles: Group, cap: Triple) -> F64 {
-  var most = 0.0
-  for member in piles.members {
-    moved = member.head_movement(cap)
-    most = max(most, moved[along].hypot(moved[across]))
-  }
-
-  most * 1000.0
-}
-
 // No pile or joint is beyond its resistance, and the cap hasn't moved too far.
 spec fn is_within_limits(piles: Group, state: Equilibrium, max_movement_mm: F64) -> Bool {
   (every share in state.shares {
     usage(piles, share).ratio <= 1.0 and joint_holds(piles, share)
-  }) and movement_mm(piles, state.cap) <= max_movement_mm
+  }) and movement.is_within(piles, state.cap, max_movement_mm)
 }
 
 pub spec fn is_safe(piles: Group, state: Equilibrium, max_movement_mm: F64) -> Bool {
@@ -215,7 +205,7 @@ fn looks_clear(
 ) -> Bool {
   forecast = piles.forecast(from, to.load())
   (halvings >= halvings_to_straighten or follows(forecast, from, to))
-    and movement_mm(piles, forecast.cap) <= slight_overload * max_movement_mm
+    and movement.largest_mm(piles, forecast.cap) <= slight_overload * max_movement_mm
     and forecast.shares.all(share => usage(piles, share, slight_overload).ratio <= slight_overload)
 }
 
@@ -264,5 +254,5 @@ fn find_obstacle(piles: Group, found: Equilibrium?, max_movement_mm: F64) -> Rea
 
   if worst is some((pile, used)) { return :pile_fails(pile, used.mode) }
   if not state.shares.all(share => share.is_stable) { return :no_balance }
-  if movement_mm(piles, state.cap) <= max_movement_mm { none } else { :moves_too_far }
+  if movement.largest_mm(piles, state.cap) <= max_movement_mm { none } else { :moves_too_far }
 }

@@ -47,7 +47,7 @@ test "the limit on movement stops the climb where it's reached" {
   climb = climb_on(wall)
   state = climb.reached else panic("a light load is fine")
   expect climb.obstacle?.reason == :moves_too_far
-  expect 1.998 < movement_mm(Group(wall), state.cap) <= 2.0
+  expect 1.998 < movement.largest_mm(Group(wall), state.cap) <= 2.0
 }
 
 test "a wall that sways over has no balance, though each pile alone would stand" {
@@ -241,7 +241,7 @@ fn readings(wall: Wall, gauge: Gauge, states: [Equilibrium]) -> List<F64> {
   states.map(state => match gauge {
     :timber =>
       0.01 * (state.shares.map(share => usage(piles, share).ratio).max() else panic("it has piles"))
-    :movement => movement_mm(piles, state.cap)
+    :movement => movement.largest_mm(piles, state.cap)
     :joint(pile) => -state.shares[pile].head_force[along]
   })
 }

@@ -1618,3 +1618,12 @@ test "only a permanent weight beyond the outermost heads counts, on either side"
     expect text.contains("\nIts largest movement {place} is ")
   })
 }
+
+test "a cap that sinks without tilting moves most at a pile head" with scenarios {
+  with_tool(() => {
+    weights = [-3.3, 3.3].map(x_m => Load { ..truck(x_m, 7.0), kind: :permanent })
+    piles = [pile_at(-0.7), pile_at(0.7)]
+    text = run_on(wall_on(firm_soil(), piles, weights[..] + [truck(0.0, 100.0)])).stdout
+    expect text.contains("\nIts largest movement at a pile head is ")
+  })
+}

@@ -95,9 +95,10 @@ fn describe_state(state: State) -> Text {
   }
 
   alignments: List<Align> = [:left, :right, :right, :right, :right, :right, :right]
+  place = if cap.is_under_weight { "under a weight" } else { "at a pile head" }
   "The cap moves {fixed(cap.toward_canal_mm, 1)} mm toward the canal and {fixed(cap.down_mm, 1)} mm "
     + "down, and tilts {fixed(cap.tilt_mrad, 2)} mrad.\n"
-    + "Its largest movement at a pile head is {fixed(cap.largest_mm, 1)} mm.\n"
+    + "Its largest movement {place} is {fixed(cap.largest_mm, 1)} mm.\n"
     + unicode.format_table(rows, alignments)
     + unchecked_joints(state)
 }

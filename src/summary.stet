@@ -7,6 +7,7 @@ import ./collapse
 import ./group { Equilibrium, Group, Share }
 import ./loads { Factors, factors }
 import ./losses
+import ./movement
 import ./parking { Row, Stretch, Survey }
 import ./strength { Mode }
 import ./strip { Spot, Strip }
@@ -15,7 +16,13 @@ import ./wall { BedShift, Vehicles }
 // The middle of the pile heads, where the cap's movement is given.
 pub data Center { x_m: F64, level_m: F64 }
 
-pub data CapMovement { toward_canal_mm: F64, down_mm: F64, tilt_mrad: F64, largest_mm: F64 }
+pub data CapMovement {
+  toward_canal_mm: F64,
+  down_mm: F64,
+  tilt_mrad: F64,
+  largest_mm: F64,
+  is_under_weight: Bool = false,
+}
 
 // The first three are what the cap exerts on the head.
 pub data Forces {
@@ -93,6 +100,7 @@ pub Parking is Json {
   skip spare_piles
 }
 
+pub CapMovement is Json { skip is_under_weight }
 pub Failure is Json { writes_null = true }
 pub FatalLoss is Json { writes_null = true }
 pub Losses is Json { writes_null = true }
@@ -266,7 +274,8 @@ fn state_of(piles: Group, state: Equilibrium) -> State {
     toward_canal_mm: state.cap[0] * 1000.0,
     down_mm: state.cap[1] * 1000.0,
     tilt_mrad: state.cap[2] * 1000.0,
-    largest_mm: climb.movement_mm(piles, state.cap),
+    largest_mm: movement.largest_mm(piles, state.cap),
+    is_under_weight: movement.is_largest_under_weight(piles, state.cap),
   }
 
   State { load: state.load(), cap, piles: rows }
