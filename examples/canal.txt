@@ -3,6 +3,7 @@ An invented canal wall, a slice of 2.2 m
 The given load is ALLOWABLE.
 Highest allowable load: permanent + 4.909 x traffic.
 At permanent + 4.910 x traffic, the cap moves more than 50 mm.
+These results rest on unchecked joints in tension: D1, D2.
 
 Under the given load
 The cap moves 13.0 mm toward the canal and 1.7 mm down, and tilts -0.30 mrad.

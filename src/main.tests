@@ -249,6 +249,7 @@ test "other vehicles may govern once piles are lost" with scenarios {
       Highest allowable load: permanent + 4.199 x traffic.
       At permanent + 4.200 x traffic, the cap moves more than 50 mm.
       Governing traffic: truck.
+      These results rest on unchecked joints in tension: D1, D2.
 
       Under the given load
       The cap moves 14.2 mm toward the canal and 1.6 mm down, and tilts -0.72 mrad.
@@ -478,6 +479,7 @@ test "joints that are pulled and have no limit are named below the table" with s
       The given load is ALLOWABLE.
       Highest allowable load: permanent + 3.148 x traffic.
       At permanent + 3.149 x traffic, pile A1 fails by crushing.
+      These results rest on unchecked joints in tension: D1, D2.
 
       Under the given load
       The cap moves 0.1 mm toward the canal and 2.8 mm down, and tilts 2.40 mrad.
@@ -699,6 +701,7 @@ test "a truck's worst spot governs, and it may park where the wall has piles to 
       Highest allowable load: permanent + 3.957 x traffic.
       At permanent + 3.958 x traffic, pile D1 fails by bending.
       Governing traffic: truck at -2.600 m.
+      These results rest on unchecked joints in tension: D1, D2.
 
       Under the given load
       The cap moves 14.6 mm toward the canal and 1.6 mm down, and tilts -0.86 mrad.
@@ -809,6 +812,7 @@ test "other vehicles and another spot may govern once piles are lost" with scena
       Highest allowable load: permanent + 1.574 x traffic.
       At permanent + 1.575 x traffic, the cap moves more than 20 mm.
       Governing traffic: truck at -2.600 m.
+      These results rest on unchecked joints in tension: D1, D2.
 
       Under the given load
       The cap moves 14.6 mm toward the canal and 1.6 mm down, and tilts -0.86 mrad.
@@ -1130,6 +1134,7 @@ test "a higher bed may bury piles from their heads" with scenarios {
       The given load is ALLOWABLE.
       Highest allowable load: permanent + 6.229 x traffic.
       At permanent + 6.230 x traffic, pile C1 fails by bending.
+      These results rest on unchecked joints in tension: D1, D2.
 
       Under the given load
       The cap moves 9.0 mm toward the canal and 1.8 mm down, and tilts -0.13 mrad.
@@ -1216,6 +1221,7 @@ test "each spot of a strip is assessed with the bed moved" with scenarios {
       Highest allowable load: permanent + 2.970 x traffic.
       At permanent + 2.971 x traffic, the cap moves more than 50 mm.
       Governing traffic: parked truck at -2.600 m.
+      These results rest on unchecked joints in tension: D1, D2.
 
       Under the given load
       The cap moves 20.5 mm toward the canal and 1.4 mm down, and tilts -1.11 mrad.
@@ -1625,5 +1631,144 @@ test "a cap that sinks without tilting moves most at a pile head" with scenarios
     piles = [pile_at(-0.7), pile_at(0.7)]
     text = run_on(wall_on(firm_soil(), piles, weights[..] + [truck(0.0, 100.0)])).stdout
     expect text.contains("\nIts largest movement at a pile head is ")
+  })
+}
+
+test "the verdict names the unchecked joints that it rests on" with scenarios {
+  with_tool(() => {
+    expected = """
+      two rows gone
+
+      The given load is ALLOWABLE.
+      Highest allowable load: permanent + 8.119 x traffic.
+      At permanent + 8.120 x traffic, pile D1 fails by sinking.
+      These results rest on unchecked joints in tension: D1, D2.
+
+      Under the given load
+      The cap moves 18.2 mm toward the canal and 4.9 mm down, and tilts 13.96 mrad.
+      Its largest movement under a weight is 36.8 mm.
+      Pile  Axial kN  Shear kN  Head kNm  Peak kNm  Peak at m  Usage  Nearest failure
+      C1       135.9       1.3      0.00      2.67      -2.08    83%  crushing
+      C2       156.6       1.8      0.00      3.31      -2.14    81%  crushing
+      D1       -23.8       7.5      0.00      4.30      -2.09    37%  bending
+      D2       -23.8       7.5      0.00      4.30      -2.09    37%  bending
+      Joints in tension that weren't checked: D1, D2.
+
+      Order of failure as the load rises
+         Pile  Fails by  At
+      1  D1    sinking   permanent + 8.120 x traffic
+      2  D2    sinking   the same load
+      The wall has no balance at permanent + 8.120 x traffic.
+
+      Loss of decayed piles under the given load
+      No pile is decayed.
+
+      """
+    var described = two_rows_gone(50.0)
+    for edit pile in described.piles { pile.sound = true }
+    expect run_on(described) == CommandResult { stdout: expected }
+  })
+}
+
+test "it names unchecked joints that are pulled at a spot which doesn't govern" with scenarios {
+  with_tool(() => {
+    expected = """
+      An invented canal wall, a slice of 2.2 m
+
+      The given load is ALLOWABLE.
+      Highest allowable load: permanent + 1.187 x traffic.
+      At permanent + 1.188 x traffic, pile D1 fails by bending.
+      Governing traffic: parked truck at -2.600 m.
+      These results rest on unchecked joints in tension: D1, D2.
+
+      Under the given load
+      The cap moves 39.4 mm toward the canal and 2.4 mm down, and tilts -3.75 mrad.
+      Its largest movement at a pile head is 40.1 mm.
+      Pile  Axial kN  Shear kN  Head kNm  Peak kNm  Peak at m  Usage  Nearest failure
+      A1        28.7       0.6      0.00      1.76      -2.68    58%  bending
+      A2        38.4       1.1      0.00      2.91      -2.73    58%  bending
+      B1         3.3       2.3      0.00      2.86      -2.40    50%  bending
+      B2         4.9       3.5      0.00      4.37      -2.56    49%  bending
+      C1        53.2       4.2      0.00      5.00      -2.23    79%  bending
+      C2        61.8       5.2      0.00      6.20      -2.30    77%  bending
+      D1        97.8      10.9      0.00      8.96      -2.23    84%  bending
+      D2        97.8      10.9      0.00      8.96      -2.23    84%  bending
+
+      Order of failure as the load rises
+         Pile  Fails by  At
+      1  D1    bending   permanent + 1.188 x traffic
+      2  D2    bending   the same load
+      3  C1    bending   the same load
+      4  C2    bending   the same load
+      5  B1    bending   the same load
+      6  B2    bending   the same load
+      The wall has no balance at permanent + 1.188 x traffic.
+
+      Loss of decayed piles under the given load
+      The wall can't be relied on to lose even 1 of its 6 decayed piles.
+      It can't lose A2 under parked truck at 0.000 m.
+      At permanent + 0.867 x traffic, pile A1 fails by crushing.
+
+      Parking of parked truck
+      Spot m  Allowable  Highest allowable load       Can lose
+      -2.600  yes        permanent + 1.187 x traffic  1
+      -1.300  yes        permanent + 1.632 x traffic  1
+       0.000  yes        permanent + 1.571 x traffic  0
+      It may park from -2.600 to 0.000 m.
+
+      """
+    var described = canal_under([Load { ..truck(-1.8, 200.0, 30.0), name: "parked truck" }])
+    described.parking = Strip { vehicle: "parked truck", from_m: -2.6, to_m: 0, step_m: 1.3 }
+    expect run_on(described) == CommandResult { stdout: expected }
+  })
+}
+
+const rests_on = "These results rest on unchecked joints in tension:"
+
+test "unchecked joints count only in the losses that were all tried" with scenarios {
+  with_tool(() => {
+    // It takes 6 + 15 trials to lose any 2, and 20 more to lose any 3.
+    expect not run_command("--trials 40 canal.json").stdout.contains(rests_on)
+    expect run_command("--trials 41 canal.json").stdout.contains("\n{rests_on} D1, D2.\n\n")
+  })
+}
+
+test "unchecked joints count under the permanent loads alone, unless the pull prints as 0.0"
+    with scenarios {
+  with_tool(() => {
+    // By statics, the back pile is pulled with a tenth of the weight, until the truck comes.
+    (down_kn, is_named) = each((0.4, false), (0.6, true))
+    weight = Load { ..truck(1.2, down_kn), kind: :permanent }
+    text =
+      run_on(wall_on(firm_soil(), [pile_at(-1.0), pile_at(1.0)], [weight, truck(0.0, 9.0)])).stdout
+    expect text.contains("\n{rests_on} at -1.\n\n") == is_named and not text.contains(unchecked)
+  })
+}
+
+test "unchecked joints count at an allowable spot, even if the wall isn't allowable"
+    with scenarios {
+  with_tool(() => {
+    fields = `"vehicle": "crane", "to_m": 4, "step_m": 9, "from_m": `
+    (from_m, is_named) = each((0.6, true), (-1.0, false))
+    run = run_parked(under_crane(none), fields + "{from_m}", "--trials 0")
+    expect run.exit_code == 1 and run.stdout.contains(rests_on) == is_named
+  })
+}
+
+test "a joint with a limit isn't among the unchecked joints, and a name can't forge a line"
+    with scenarios {
+  with_tool(() => {
+    var mixed = under_crane(none)
+    mixed.piles[6].joint_tension_kn = 10.0
+    mixed.piles[7].name = "D\n2"
+    expect run_on(mixed, "--trials 0").stdout.contains("\n{rests_on} D\u{FFFD}2.\n\n")
+  })
+}
+
+test "--json always lists the unchecked joints" with scenarios {
+  with_tool(() => {
+    (option, names) = each(("", `["D1","D2"]`), ("--trials 0", "[]"), ("--bed -1.5", "[]"))
+    found = json.parse(run_command("--json {option} canal.json").stdout)
+    expect found.at("unchecked_joints").json() == names
   })
 }
