@@ -1,6 +1,7 @@
 // The numbers that are reported, for whole walls, against statics and against a second model.
 import random
 import ./frame_model { FrameResult }
+import ./report
 import ./samples { between }
 import ./soil { Level }
 import ./wall { Load, Pile, Wall }
@@ -630,4 +631,46 @@ test "taking a vehicle out of a file with a strip never makes the wall worse" {
     summary_of(Wall { ..without_vehicles(described, ["van"]), parking: none }, 25),
     found,
   )
+}
+
+// The piles whose Axial would print as negative in this file, in any case with up to `count` lost.
+fn pulled_in(file: Wall, count: Int) -> List<Text> {
+  piles = Group(file)
+  var names = List<Text>()
+  for gone in choices_of_piles(file).filter(choice => choice.size <= count) {
+    standing = piles.all_piles().filter(at => not gone.has(file.piles[at].name))
+    for until in [loads.permanent_only, loads.as_given] {
+      state = climb.raise_load(piles, standing, until, F64.infinity()).reached
+        else panic("the case was accepted")
+      for share in state.shares {
+        if share.head_force[along] <= -0.05 { names.push(file.piles[share.pile].name) }
+      }
+    }
+  }
+
+  names
+}
+
+test "just the unchecked joints that are pulled in an accepted case are named" (seed: u32) {
+  set_time_limit(120s)
+  var described = wall_with_strip(seed)
+  described.piles[Int(seed) % described.piles.size].joint_tension_kn = 1e4
+  if seed % 3 == 0 { described.loads[0].x_m += 1.0 }
+  found = summary_of(described, 12)
+  advice = found.parking else panic("the wall has a strip")
+  var pulled = List<Text>()
+  for (spot_m, file) in files_by_spot(described) {
+    count = advice.spots.first_where(row => row.spot_m == spot_m)?.can_lose else continue
+    for chosen in vehicle_choices.filter(choice => not choice.has("crane")) {
+      pulled += pulled_in(as_one_vehicle(file, chosen), count)
+    }
+  }
+
+  names = described.piles
+    .filter(pile => pile.joint_tension_kn is none and pulled.has(pile.name))
+    .map(pile => pile.name)
+  lines = report.render(found)
+    .lines()
+    .filter_map(line => line.strip_prefix("These results rest on unchecked joints in tension: "))
+  expect lines.join("") == if names.is_empty() { "" } else { "{names.join(", ")}." }
 }
