@@ -22,6 +22,7 @@ None.
 14. Without `--bed`, or with 0, the report and the speed are those of the file as it's written.
 15. A wall with ordinary piles and soil, with or without shaft friction, isn't refused a balance that another weight of the same truck shows it has.
 16. No load on the way up to an allowable one takes a pile, a joint or the movement more than 1% over its limit.
+17. Every unchecked joint that's pulled in an accepted case is named.
 
 ## Other rules
 
@@ -35,7 +36,8 @@ None.
 - An overload of at most 1% that comes and goes may be missed. One that's found between two thousandths of load is listed at the higher.
 - The limit on movement holds at every pile head in the file, failed and lost ones too, and under each permanent load with a `down_kn` above 0 that stands beyond them all. The report says "under a weight" only if that point moves at least a nanometer more than every head.
 - A joint's usage is the axial pull at the head over its `joint_tension_kn`, whether it's pinned or fixed. Above 100% the pile fails by detaching, and like any failed pile it carries nothing afterward, not even a push.
-- A joint whose `joint_tension_kn` is left out or null holds any pull. It's named below the table of forces if its Axial is printed as negative, so a pull that rounds to 0.0 isn't named.
+- A joint whose `joint_tension_kn` is left out or null holds any pull. It's named below the table of forces if its Axial is printed as negative, so a pull that rounds to 0.0 isn't named. The verdict's line goes by the same rounding.
+- A choice of lost piles is an accepted case only if the wall, or that spot, is said to be able to lose that many. So raising `--trials` can name more joints.
 - A wall needs at least one pile, and a traffic load that isn't zero. Piles' names must differ.
 - A vehicle's place in the file is that of its first traffic load. A permanent load is no part of a vehicle, whatever its name.
 - A vehicle whose loads are zero is still a vehicle. But a file that has no other traffic is refused, and gets no verdict.

@@ -3,6 +3,7 @@ import parallel
 import ./climb { Climb }
 import ./collapse { Collapse }
 import ./group { Equilibrium, Group, Piles }
+import ./joints { Joints }
 import ./loads
 import ./losses { Losses }
 import ./traffic
@@ -105,7 +106,7 @@ pub fn assess(piles: Group, max_trials: Size = losses.default_trials) -> Assessm
       and losses.governs_without(piles, lost, overload)
   }
 
-  (vehicles, worst) = lowest_rating(piles)
+  (vehicles, worst, pulled) = lowest_rating(piles)
   governing = piles.under(vehicles)
   traced = collapse.trace_collapse(governing, worst.limit)
   is_allowable = worst.given is not none
@@ -115,7 +116,7 @@ pub fn assess(piles: Group, max_trials: Size = losses.default_trials) -> Assessm
     limit: worst.limit,
     given: worst.given else traced.state_at(governing, loads.as_given),
     collapse: traced,
-    losses: if is_allowable { losses.count_losses(piles, max_trials) } else { none },
+    losses: if is_allowable { losses.count_losses(piles, max_trials, pulled) } else { none },
   }
 }
 
@@ -147,11 +148,15 @@ pub data Outline {
 pub fn outline(piles: Group, max_trials: Size) -> Outline {
   claim (result.losses is not none) == (result.height >= loads.as_given)
 
-  (vehicles, worst) = lowest_rating(piles)
+  (vehicles, worst, pulled) = lowest_rating(piles)
   Outline {
     vehicles,
     height: worst.height(),
-    losses: if worst.given is not none { losses.count_losses(piles, max_trials) } else { none },
+    losses: if worst.given is not none {
+      losses.count_losses(piles, max_trials, pulled)
+    } else {
+      none
+    },
   }
 }
 
@@ -166,12 +171,13 @@ pub proof fn outline_agrees(piles: Group, max_trials: Size, other_trials: Size) 
 }
 
 // `given` is the balance under the given load, if that's allowable.
-data Rating { given: Equilibrium?, limit: Climb }
+data Rating { given: Equilibrium?, limit: Climb, pulled: Joints }
 
 fn Rating.height(self) -> loads.Intensity { climb.height(@limit.reached) }
 
-// The governing vehicles, and how much of them the wall carries.
-fn lowest_rating(piles: Group) -> (Vehicles, Rating) {
+// The governing vehicles, how much of them the wall carries, and the unchecked joints that any
+// choice of vehicles pulls.
+fn lowest_rating(piles: Group) -> (Vehicles, Rating, Joints) {
   claim piles.wall.has_any(result.0) and identical(result.1, rate(piles.under(result.0)))
   claim every present: Vehicles {
     if piles.wall.has_any(present) { result.1.height() <= rate(piles.under(present)).height() }
@@ -184,7 +190,12 @@ fn lowest_rating(piles: Group) -> (Vehicles, Rating) {
   }
 
   ratings = parallel.map(traffic.choices(piles.wall), chosen => (chosen, rate(piles.under(chosen))))
-  ratings.min_by(((_, rating)) => rating.height()) else panic("a wall has traffic")
+  var pulled = Set<Size>()
+  for (_, rating) in ratings { pulled.add_all(rating.pulled) }
+
+  (vehicles, worst) =
+    ratings.min_by(((_, rating)) => rating.height()) else panic("a wall has traffic")
+  (vehicles, worst, pulled)
 }
 
 // Raises all of the traffic that's on these piles together.
@@ -202,9 +213,9 @@ fn rate(piles: Group) -> Rating {
   }
 
   max_movement_mm = piles.wall.max_movement_mm
-  run = climb.raise_load(piles, piles.all_piles(), loads.as_given, max_movement_mm)
-  if run.obstacle is not none { return Rating { given: none, limit: run } }
+  losses.Attempt { run, pulled } = losses.attempt_without(piles, [])
+  if run.obstacle is not none { return Rating { given: none, limit: run, pulled } }
 
   limit = climb.raise_load(piles, piles.all_piles(), loads.highest, max_movement_mm, run.reached)
-  Rating { given: run.reached, limit }
+  Rating { given: run.reached, limit, pulled }
 }

@@ -3,8 +3,9 @@
 // Losing a pile can also relieve its neighbors, so no choice of piles stands for another, and all
 // of them are tried: every single pile, then every pair, and so on.
 import parallel
-import ./climb { Obstacle }
+import ./climb { Climb, Obstacle }
 import ./group { Equilibrium, Group, Piles }
+import ./joints { Joints }
 import ./loads
 import ./traffic
 import ./wall { Vehicles }
@@ -18,16 +19,30 @@ pub data Overload { vehicles: Vehicles, obstacle: Obstacle }
 // Why the count is no higher.
 pub type End = none_left | fatal(lost: Piles, overload: Overload) | out_of_trials
 
-pub data Losses { count: Size, end: End }
+// `pulled` has the unchecked joints that the wall needs, with all its piles or up to `count` lost.
+pub data Losses { count: Size, end: End, pulled: Joints = Set() }
 
-// What keeps the wall from carrying the given load without these piles, if anything.
-pub fn obstacle_without(piles: Group, lost: [Size]) -> Obstacle? {
-  claim if result is none { survives(piles, lost) }
+// A climb to the given load. If it gets there, `pulled` has the unchecked joints that are pulled
+// under that load, or under the permanent loads alone.
+pub data Attempt { run: Climb, pulled: Joints }
+
+pub fn attempt_without(piles: Group, lost: [Size]) -> Attempt {
+  claim if result.run.obstacle is none { survives(piles, lost) }
 
   standing = piles.piles_without(lost)
-  run = climb.raise_load(piles, standing, loads.as_given, piles.wall.max_movement_mm)
+  max_movement_mm = piles.wall.max_movement_mm
+  first = climb.raise_load(piles, standing, loads.permanent_only, max_movement_mm)
+  if first.obstacle is not none { return Attempt { run: first, pulled: Set() } }
 
-  run.obstacle
+  run = climb.raise_load(piles, standing, loads.as_given, max_movement_mm, first.reached)
+  pulled =
+    joints.unchecked_pulls(piles, first.reached).union(joints.unchecked_pulls(piles, run.reached))
+  Attempt { run, pulled }
+}
+
+// What keeps the wall from carrying the given load without these piles, if anything.
+pub spec fn obstacle_without(piles: Group, lost: [Size]) -> Obstacle? {
+  attempt_without(piles, lost).run.obstacle
 }
 
 pub spec fn carries_without(piles: Group, lost: [Size], state: Equilibrium) -> Bool {
@@ -61,17 +76,23 @@ pub spec fn governs_without(piles: Group, lost: [Size], overload: Overload) -> B
 }
 
 // The vehicles that govern without these piles, unless the wall carries every choice of them.
-fn overload_without(piles: Group, lost: [Size]) -> Overload? {
+// It adds the unchecked joints that any choice pulls.
+fn overload_without(piles: Group, lost: [Size], edit pulled: Joints) -> Overload? {
   claim match result {
     none => can_lose(piles, lost)
     some(overload) => governs_without(piles, lost, overload)
   }
 
-  overloads = parallel.map(traffic.choices(piles.wall), vehicles => {
-    obstacle_without(piles.under(vehicles), lost).map(obstacle => Overload { vehicles, obstacle })
+  attempts = parallel.map(traffic.choices(piles.wall), vehicles => {
+    (vehicles, attempt_without(piles.under(vehicles), lost))
   })
 
-  overloads.filter_map(overload => overload).min_by(overload => overload.obstacle.intensity)
+  for (_, attempt) in attempts { pulled.add_all(attempt.pulled) }
+  overloads = attempts.filter_map(((vehicles, attempt)) => {
+    attempt.run.obstacle.map(obstacle => Overload { vehicles, obstacle })
+  })
+
+  overloads.min_by(overload => overload.obstacle.intensity)
 }
 
 // Some of the decayed piles, in the order of the file.
@@ -83,9 +104,9 @@ pub spec fn is_choice(piles: Group, lost: [Size]) -> Bool {
 
 pub fn decayed_count(piles: Group) -> Size { piles.wall.piles.count(pile => not pile.sound) }
 
-// The wall has to be allowable with all of its piles. A trial is one choice of piles to lose,
-// under every choice of vehicles.
-pub fn count_losses(piles: Group, max_trials: Size) -> Losses {
+// The wall has to be allowable with all of its piles, and `pulled` has the unchecked joints that it
+// needs then. A trial is one choice of piles to lose, under every choice of vehicles.
+pub fn count_losses(piles: Group, max_trials: Size, take pulled: Joints = Set()) -> Losses {
   claim every lost: Piles {
     if is_choice(piles, lost) and 1 <= lost.size <= result.count { can_lose(piles, lost) }
   }
@@ -101,12 +122,16 @@ pub fn count_losses(piles: Group, max_trials: Size) -> Losses {
 
   var trials_left = max_trials
   for count in 0..decayed_count(piles) {
-    if try_choices(piles, [], count + 1, edit trials_left) is some(end) {
-      return Losses { count, end }
+    // These only count if the wall can lose every choice of this size.
+    var more = Set<Size>()
+    if try_choices(piles, [], count + 1, edit trials_left, edit more) is some(end) {
+      return Losses { count, end, pulled }
     }
+
+    pulled.add_all(more)
   }
 
-  Losses { count: decayed_count(piles), end: :none_left }
+  Losses { count: decayed_count(piles), end: :none_left, pulled }
 }
 
 spec fn extends(lost: [Size], chosen: [Size], size: Int) -> Bool {
@@ -115,7 +140,13 @@ spec fn extends(lost: [Size], chosen: [Size], size: Int) -> Bool {
 
 // Tries each choice of `size` piles that begins with `chosen`. Returns none if the wall can lose
 // them all.
-fn try_choices(piles: Group, chosen: [Size], size: Size, edit trials_left: Size) -> End? {
+fn try_choices(
+  piles: Group,
+  chosen: [Size],
+  size: Size,
+  edit trials_left: Size,
+  edit pulled: Joints,
+) -> End? {
   proved require is_choice(piles, chosen) and chosen.size <= size
 
   claim if result is none {
@@ -133,7 +164,7 @@ fn try_choices(piles: Group, chosen: [Size], size: Size, edit trials_left: Size)
   if chosen.size == size {
     if trials_left == 0 { return :out_of_trials }
     trials_left -= 1
-    return :fatal(copy chosen, try overload_without(piles, chosen))
+    return :fatal(copy chosen, try overload_without(piles, chosen, edit pulled))
   }
 
   first = if chosen.last() is some(last) { last + 1 } else { 0 }
@@ -145,7 +176,9 @@ fn try_choices(piles: Group, chosen: [Size], size: Size, edit trials_left: Size)
     }
 
     if piles.wall.piles[next].sound { continue }
-    if try_choices(piles, chosen + [next], size, edit trials_left) is some(end) { return end }
+    if try_choices(piles, chosen + [next], size, edit trials_left, edit pulled) is some(end) {
+      return end
+    }
   }
 
   none

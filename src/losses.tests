@@ -70,5 +70,8 @@ test "losses count under every choice of vehicles, and name the one that governs
 test "a trial is one choice of piles, however many vehicles there are" {
   piles = van_and_crane([])
   expect count_losses(piles, 7) == Losses { count: 0, end: :out_of_trials }
-  expect count_losses(piles, 8) == Losses { count: 1, end: :out_of_trials }
+
+  // Each vehicle pulls on the other's row.
+  expect count_losses(piles, 8)
+    == Losses { count: 1, end: :out_of_trials, pulled: Set.of(piles.all_piles()) }
 }

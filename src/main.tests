@@ -1748,7 +1748,7 @@ test "unchecked joints count under the permanent loads alone, unless the pull pr
 test "unchecked joints count at an allowable spot, even if the wall isn't allowable"
     with scenarios {
   with_tool(() => {
-    fields = `"vehicle": "crane", "to_m": 4, "step_m": 9, "from_m": `
+    fields = `"vehicle": "crane", "to_m": 8, "step_m": 9, "from_m": `
     (from_m, is_named) = each((0.6, true), (-1.0, false))
     run = run_parked(under_crane(none), fields + "{from_m}", "--trials 0")
     expect run.exit_code == 1 and run.stdout.contains(rests_on) == is_named

@@ -60,6 +60,7 @@ fn verdict(found: Summary) -> Text {
   }
 
   "The given load is {headline}.\nHighest allowable load: {highest}.\n{beyond}\n{governing}"
+    + joints_line("These results rest on unchecked joints in tension", found.unchecked_joints)
 }
 
 fn describe_limit(limit: Limit, max_movement_mm: F64) -> Text {
@@ -111,9 +112,11 @@ fn unchecked_joints(state: State) -> Text {
       and axial_cell(carried).starts_with("-")
   })
 
-  if pulled.is_empty() { return "" }
-  names = pulled.map(pile => printable(pile.name))
-  "Joints in tension that weren't checked: {names.join(", ")}.\n"
+  joints_line("Joints in tension that weren't checked", pulled.map(pile => pile.name))
+}
+
+fn joints_line(words: Str, names: [Text]) -> Text {
+  if names.is_empty() { "" } else { "{words}: {printable(names.join(", "))}.\n" }
 }
 
 fn axial_cell(carried: Forces) -> Text { fixed(carried.axial_kn, 1) }

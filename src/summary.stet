@@ -5,6 +5,7 @@ import ./beam { across, along, turning }
 import ./climb { Obstacle }
 import ./collapse
 import ./group { Equilibrium, Group, Share }
+import ./joints { Joints }
 import ./loads { Factors, factors }
 import ./losses
 import ./movement
@@ -74,6 +75,7 @@ pub data Summary {
   vehicles: Vehicles,                  // those that govern
   spot_m: Spot? = none,                // if the vehicle that moves is among them
   has_several_vehicles: Bool = false,  // in the file
+  unchecked_joints: List<Text>,        // that are pulled in some accepted case
   max_movement_mm: F64,
   center: Center,
   given: State?,
@@ -155,6 +157,7 @@ pub fn summarize(piles: Group, found: Assessment) -> Summary {
     allowable: found.is_allowable,
     vehicles: found.vehicles,
     has_several_vehicles: piles.wall.vehicles().size > 1,
+    unchecked_joints: names_of(piles, found.losses?.pulled else Set()),
     max_movement_mm: piles.wall.max_movement_mm,
     center: Center { x_m: piles.center.x, level_m: piles.center.level },
     given: found.given.map(state => state_of(piles, state)),
@@ -173,6 +176,7 @@ pub fn summarize_strip(piles: Group, strip: Strip, found: Survey) -> Summary {
   claim identical(result, Summary {
     ..worst,
     spot_m: result.spot_m,
+    unchecked_joints: result.unchecked_joints,
     losses: result.losses,
     parking: result.parking,
   })
@@ -198,6 +202,12 @@ pub fn summarize_strip(piles: Group, strip: Strip, found: Survey) -> Summary {
     fatal.spot_m = found.weakest_spot
   }
 
+  var pulled = Set<Size>()
+  for row in found.rows {
+    if row.found.losses is some(counted) { pulled.add_all(counted.pulled) }
+  }
+
+  shown.unchecked_joints = names_of(piles, pulled)
   shown.parking = Parking {
     vehicle: strip.vehicle,
     spots: found.rows.map(spot_result_of),
@@ -206,6 +216,11 @@ pub fn summarize_strip(piles: Group, strip: Strip, found: Survey) -> Summary {
   }
 
   shown
+}
+
+// In the order of the file.
+fn names_of(piles: Group, pulled: Joints) -> List<Text> {
+  piles.all_piles().filter(pile => pulled.has(pile)).map(pile => piles.wall.piles[pile].name)
 }
 
 fn spot_result_of(row: Row) -> SpotResult {

@@ -584,7 +584,7 @@ fn model_losses(described: Wall, max_trials: Size) -> Losses {
 
     if not counted.is_exact { return counted }
     met = cases.filter_map(case => {
-      losses.obstacle_without(Group(case.file), lost).map(obstacle => (case, obstacle))
+      losses.attempt_without(Group(case.file), lost).run.obstacle.map(obstacle => (case, obstacle))
     })
 
     (worst, obstacle) = met.min_by(pair => pair.1.intensity) else continue
