@@ -178,7 +178,8 @@ fn Rating.height(self) -> loads.Intensity { climb.height(@limit.reached) }
 // The governing vehicles, how much of them the wall carries, and the unchecked joints that any
 // choice of vehicles pulls.
 fn lowest_rating(piles: Group) -> (Vehicles, Rating, Joints) {
-  claim piles.wall.has_any(result.0) and identical(result.1, rate(piles.under(result.0)))
+  claim piles.wall.has_any(result.0)
+  claim rate(piles.under(result.0)) returns _ and identical(result.1, rate(piles.under(result.0)))
   claim every present: Vehicles {
     if piles.wall.has_any(present) { result.1.height() <= rate(piles.under(present)).height() }
   }

@@ -275,6 +275,15 @@ fn Group.iterate_in_parts(
   rise: F64,
   splits: Size = max_splits,
 ) -> Equilibrium? {
+  claim if result is some(found) {
+    @is_solution(found)
+      and @holds_cap(found)
+      and found.intensity == old state.intensity
+      and found.straight_to == old state.straight_to
+      and identical(found.short_by, old state.short_by)
+      and found.rests_on(standing)
+  }
+
   if splits == 0 { return none }
 
   for short_by in [state.short_by + rise / 2.0, state.short_by] {
