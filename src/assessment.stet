@@ -99,6 +99,9 @@ pub fn assess(piles: Group, max_trials: Size = losses.default_trials) -> Assessm
     counted.count == losses.decayed_count(piles)
   }
 
+  // No unchecked joint is left out that's pulled with all piles, or without any such choice.
+  claim if result.losses is some(counted) { losses.names_every_pull(piles, counted) }
+
   // A choice that it can't lose has one pile more, and does meet the obstacle that's named.
   claim if result.losses is some(counted) and counted.end is :fatal(lost, overload) {
     losses.is_choice(piles, lost)
@@ -147,6 +150,7 @@ pub data Outline {
 
 pub fn outline(piles: Group, max_trials: Size) -> Outline {
   claim (result.losses is not none) == (result.height >= loads.as_given)
+  claim if result.losses is some(counted) { losses.names_every_pull(piles, counted) }
 
   (vehicles, worst, pulled) = lowest_rating(piles)
   Outline {
@@ -190,9 +194,12 @@ fn lowest_rating(piles: Group) -> (Vehicles, Rating, Joints) {
     }
   }
 
+  claim if result.1.height() >= loads.as_given { losses.needs_only(piles, [], result.2) }
+
   ratings = parallel.map(traffic.choices(piles.wall), chosen => (chosen, rate(piles.under(chosen))))
-  var pulled = Set<Size>()
-  for (_, rating) in ratings { pulled.add_all(rating.pulled) }
+  pulled = joints.union_of(ratings.map(((_, rating)) => rating.pulled))
+  prove every pair in ratings { pulled.has_all(pair.1.pulled) }
+  proof losses.more_may_be_named(piles, [], pulled)
 
   (vehicles, worst) =
     ratings.min_by(((_, rating)) => rating.height()) else panic("a wall has traffic")
@@ -202,6 +209,11 @@ fn lowest_rating(piles: Group) -> (Vehicles, Rating, Joints) {
 // Raises all of the traffic that's on these piles together.
 fn rate(piles: Group) -> Rating {
   claim if result.height() >= loads.as_given { losses.survives(piles, []) }
+  claim if result.height() >= loads.as_given {
+    losses.pulls_only(piles, [], loads.permanent_only, result.pulled)
+      and losses.pulls_only(piles, [], loads.as_given, result.pulled)
+  }
+
   claim (result.given is not none) == (result.height() >= loads.as_given)
   claim if result.given is some(state) {
     losses.carries_without(piles, [], state) and state.rests_on(piles.all_piles())

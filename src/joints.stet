@@ -28,3 +28,11 @@ pub fn unchecked_pulls(piles: Group, found: Equilibrium?) -> Joints {
 
   Set.of(pulled.map(share => share.pile))
 }
+
+pub fn union_of(sets: [Joints]) -> Joints {
+  claim every set in sets { result.has_all(set) }
+
+  var all = Set<Size>()
+  for set in sets { all.add_all(set) }
+  all
+}

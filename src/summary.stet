@@ -140,6 +140,12 @@ spec fn shows_failure(shown: Failure, piles: Group, failure: collapse.Failure) -
     and shows(shown.before, piles, failure.before)
 }
 
+spec fn shows_joints(shown: Summary, piles: Group, pulled: Joints) -> Bool {
+  every at, pile in piles.wall.piles {
+    if pulled.has(at) { shown.unchecked_joints.has(pile.name) }
+  }
+}
+
 pub fn summarize(piles: Group, found: Assessment) -> Summary {
   claim result.allowable == found.is_allowable and result.vehicles == found.vehicles
   claim shows(result.given, piles, found.given)
@@ -149,6 +155,7 @@ pub fn summarize(piles: Group, found: Assessment) -> Summary {
       shows_failure(result.failures[at], piles, failure)
     }
 
+  claim if found.losses is some(counted) { shows_joints(result, piles, counted.pulled) }
   claim result.losses?.can_lose == found.losses?.count
   claim if found.losses?.end is some(:out_of_trials) { result.losses?.is_exact == false }
 
@@ -183,6 +190,10 @@ pub fn summarize_strip(piles: Group, strip: Strip, found: Survey) -> Summary {
 
   claim result.losses?.can_lose == worst.losses?.can_lose
     and result.losses?.is_exact == worst.losses?.is_exact
+  claim every row in found.rows {
+    if row.found.losses is some(counted) { shows_joints(result, piles, counted.pulled) }
+  }
+
   claim result.spot_m
     == if result.vehicles.has(strip.vehicle) { found.governing_spot } else { none }
   claim result.parking is some(advice)
@@ -202,11 +213,7 @@ pub fn summarize_strip(piles: Group, strip: Strip, found: Survey) -> Summary {
     fatal.spot_m = found.weakest_spot
   }
 
-  var pulled = Set<Size>()
-  for row in found.rows {
-    if row.found.losses is some(counted) { pulled.add_all(counted.pulled) }
-  }
-
+  pulled = joints.union_of(found.rows.map(row => row.found.losses?.pulled else Set()))
   shown.unchecked_joints = names_of(piles, pulled)
   shown.parking = Parking {
     vehicle: strip.vehicle,
