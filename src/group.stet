@@ -305,7 +305,7 @@ fn Group.iterate(
 
   for _ in 1..if cuts_steps { max_short_iterations } else { max_iterations } {
     step = @newton_step(state, state.load())
-    fraction = if cuts_steps { @fraction_to_take(standing, state, step) } else { 1.0 }
+    fraction = if cuts_steps { try @fraction_to_take(standing, state, step) } else { 1.0 }
     state = @moved(standing, state, step, fraction)
     if not @holds_cap(state) { return none }
     if @is_converged(state) { return state }
@@ -351,20 +351,22 @@ pub fn Group.forecast(self, from: Equilibrium, load: Factors) -> Forecast {
 }
 
 // Ends a step near where the forces that are left over would begin to push the wall back. Every
-// such step lowers the wall's potential energy, so they can't go round in a circle.
-fn Group.fraction_to_take(self, standing: [Size], from: Equilibrium, step: Step) -> F64 {
-  slack = @work(from, step).abs() / 2.0
+// such step lowers the wall's potential energy, so they can't go round in a circle. There's
+// no such place if the step goes uphill from the start, as it may where a pile has buckled.
+fn Group.fraction_to_take(self, standing: [Size], from: Equilibrium, step: Step) -> F64? {
+  slack = @work(from, step) / 2.0
+  if not (slack > 0.0) { return none }
   if @work(@moved(standing, from, step, 1.0), step) >= -slack { return 1.0 }
 
   var fraction = 0.5, change = 0.25
   for _ in 0..max_halvings {
     work = @work(@moved(standing, from, step, fraction), step)
-    if work.abs() <= slack { break }
+    if work.abs() <= slack { return fraction }
     fraction += if work > 0.0 { change } else { -change }
     change /= 2.0
   }
 
-  fraction
+  none
 }
 
 // The work that the forces which are left over, on the cap and along the piles, do in a step.
