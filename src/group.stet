@@ -236,7 +236,20 @@ pub fn Group.balance(
       and state.rests_on(standing)
   }
 
-  start = Equilibrium { ..(near else @at_rest(standing)), intensity, straight_to, short_by: 0.0 }
+  var start = Equilibrium {
+    ..(near else @at_rest(standing)),
+    intensity,
+    straight_to,
+    short_by: 0.0,
+  }
+
+  // Nothing has to move under a rise in load that's within the tolerance.
+  if @is_converged(start) {
+    (shares, reduced) = @attach_all(standing, start.shares.map(share => share.shape), start.cap)
+    start = Equilibrium { ..start, shares, reduced }
+    if @is_converged(start) and @holds_cap(start) { return start }
+  }
+
   match method {
     :whole_steps => @iterate(standing, start, cuts_steps: false)
     :short_steps => @iterate(standing, start, cuts_steps: true)
