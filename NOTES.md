@@ -2,7 +2,7 @@
 
 ## Open questions about the spec
 
-None.
+- May a wall rock through a sliver of load at which it has no stable balance? That happens when a cap on pinned piles without friction tips over one row, and was seen only under traffic that lifts it. Rules 1 and 15 clash there. For now a run that meets the sliver refuses the load, though another weight of truck may step over it.
 
 ## Rules that must always hold
 

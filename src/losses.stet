@@ -90,6 +90,7 @@ pub spec fn needs_only(piles: Group, lost: [Size], named: Joints) -> Bool {
   }
 }
 
+// Naming more joints never leaves out one that's pulled.
 pub proof fn more_may_be_named(piles: Group, lost: [Size], named: Joints) {
   claim every present: Vehicles {
     every intensity: Int {
