@@ -1,5 +1,4 @@
 // The rigid cap on its piles, and the iteration that balances it.
-import arrays
 import math { dot }
 import ./band { Equations }
 import ./beam { Beam, Reduced, Shape, Triple, along }
@@ -349,7 +348,7 @@ pub fn Group.forecast(self, from: Equilibrium, load: Factors) -> Forecast {
   shares = List.filled_by(from.shares.size, at => {
     share = from.shares[at]
     member = @members[share.pile]
-    head_step = arrays.map(member.axes_at(from.tilt()), axis => dot(axis, step.cap))
+    head_step = member.axes_at(from.tilt()).map(axis => dot(axis, step.cap))
     var head_force = from.reduced[at].corrected_force
     for row in 0..3 { head_force[row] += dot(share.stiffness[row], head_step) }
 
