@@ -435,7 +435,12 @@ test "the results are those of the worst file with one choice of the vehicles" (
   found = summary_of(described, 0)
   files = vehicle_choices.map(chosen => (chosen, summary_of(as_one_vehicle(described, chosen), 0)))
   (vehicles, worst) = files.min_by(file => file.1.highest_load()) else panic("there are choices")
-  expect found == Summary { ..worst, vehicles, has_several_vehicles: true }
+
+  // An allowable wall rests on the unchecked joints of every choice, and not just the worst.
+  pulled = files.flat_map(file => file.1.unchecked_joints)
+  unchecked_joints: List<Text> =
+    described.piles.filter(pile => worst.allowable and pulled.has(pile.name)).map(pile => pile.name)
+  expect found == Summary { ..worst, vehicles, has_several_vehicles: true, unchecked_joints }
 }
 
 // The limit on movement also holds at the heads of the piles that are gone.
@@ -651,8 +656,9 @@ fn pulled_in(file: Wall, count: Int) -> List<Text> {
   names
 }
 
-test "just the unchecked joints that are pulled in an accepted case are named" (seed: u32) {
+test "just the unchecked joints that are pulled in an accepted case are named" {
   set_time_limit(120s)
+  seed = u32(each(0..20))
   var described = wall_with_strip(seed)
   described.piles[Int(seed) % described.piles.size].joint_tension_kn = 1e4
   if seed % 3 == 0 { described.loads[0].x_m += 1.0 }
