@@ -1,5 +1,8 @@
 #!/bin/sh
 # Runs a wall of 48 piles in 300 thin layers, as a cone penetration test might give them.
+#
+# It takes over a minute, so the gate leaves it out. Run it in an empty folder, with PROGRAM set to
+# the built program.
 set -eu
 
 awk 'BEGIN {
