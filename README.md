@@ -41,7 +41,8 @@ A JSON file describes one slice of a wall: its piles, and the loads on just that
 | | `from_m`, `to_m`, [`step_m`] | Its spots are `from_m`, each whole step beyond it that's below `to_m`, and `to_m`: at most 50, with at most three decimals. The step is 0.25 by default. |
 | | [`spare_piles`] | how many piles the wall has to be able to lose at a good spot, from 0, the default, to the number of decayed piles |
 
-Two things are up to you:
+Three things are up to you:
+- **Leave a pile that's gone out of the file.**
 - **Enter a wall's being out of plumb as a sideways load.** The piles are taken as perfectly straight, and swaying has no margin. The table doesn't show that it's near either: a wall with 6 mm of movement and no usage above 33% can be 2% short of having no balance. For a wall that leans 1 in 200, give each weight a `toward_canal_kn` of 0.5% of its `down_kn`.
 - **Enter a tip's resistance as a value averaged around the tip, or add a weaker transition layer.** A tip gets its layer's whole resistance at any depth, even a millimeter into it. With its tips at -12, the example carries 3.774 times its truck, and at -12.001 it carries 4.823 times.
 
