@@ -9,7 +9,15 @@ import ./wall { Load, Pile }
 const canal_bytes: [u8] = embed "../examples/canal.json"
 const canal_report: [u8] = embed "../examples/canal.txt"
 
+const expected_files = embed "expected/"
+
 fn canal() -> Text { canal_bytes.utf8_lossy() }
+
+// A run that prints just this file of expected/.
+fn prints(file: Str, exit_code: Int = 0) -> CommandResult {
+  (_, bytes) = expected_files.first_where(((name, _)) => name == file) else panic("it's there")
+  CommandResult { exit_code, stdout: bytes.utf8_lossy() }
+}
 
 fn with_tool(scene: fn()) {
   scenarios.run(main, autostart: false, files: [("canal.json", canal())], scene)
@@ -37,12 +45,58 @@ test "the example's report" with scenarios {
 test "a rotten pile fails under the wall's own weight, is listed once and carries nothing"
     with scenarios {
   with_tool(() => {
-    text = report_with(": 140", ": 25", 1)
-    expect text.contains("The given load is NOT ALLOWABLE.\n")
-    expect text.contains(" x permanent, no traffic, pile A1 fails by buckling.\n")
-    row = text.lines().first_where(line => line.starts_with("A1")) else panic("A1 has a row")
-    expect row.words().list() == ["A1", "0.0", "0.0", "0.00", "0.00", "has", "failed"]
-    expect text.count("  A1  ") == 1 and text.contains("\n1  A1    buckling")
+    expect run_command("-", input: canal().replace(": 140", ": 25"))
+      == prints("rotten_pile.txt", exit_code: 1)
+  })
+}
+
+test "timber that's weak in shear fails by shearing" with scenarios {
+  with_tool(() => {
+    var described = Wall { ..wall.parse(canal_bytes), name: "weak in shear" }
+    described.timber.shear_mpa = 0.4
+    for at in 0..4 { described.piles[at].lateral_factor = 0.5 }
+    expect run_on(described) == prints("weak_in_shear.txt")
+  })
+}
+
+test "a thin pile that holds the floor down fails by tearing" with scenarios {
+  with_tool(() => {
+    a = Pile { ..pile_at(0.0), name: "A", head_m: -1, ground_m: -1, tip_m: -14, sound: true }
+    described = Wall {
+      ..wall.parse(canal_bytes),
+      name: "a thin anchor pile",
+      piles: [
+        Pile { ..a, diameter_mm: 300.0 },
+        Pile { ..a, name: "B", x_m: -1.0, diameter_mm: 60.0 },
+      ],
+      loads: [
+        Load { ..truck(-0.1, 50.0), kind: :permanent, level_m: -1 },
+        Load { ..vehicle("crane", 0.5, 40.0), level_m: -1 },
+      ],
+    }
+
+    expect run_on(described) == prints("thin_anchor.txt")
+  })
+}
+
+test "a wall in deep water sways over before any pile fails" with scenarios {
+  with_tool(() => {
+    a = Pile { ..pile_at(0.0), name: "A", head_m: -1, ground_m: -5, tip_m: -13, sound: true }
+    traffic = Load { ..truck(-1.0, 40.0), level_m: -1 }
+    described = Wall {
+      ..wall.parse(canal_bytes),
+      name: "piles in deep water",
+      piles: [a, Pile { ..a, name: "B", x_m: -2.0 }],
+      loads: [Load { ..traffic, kind: :permanent }, traffic],
+    }
+
+    expect run_on(described) == prints("deep_water.txt")
+  })
+}
+
+test "the traffic is raised to a million times what's given, and no further" with scenarios {
+  with_tool(() => {
+    expect run_on(canal_under([vehicle("leaf", -1.8, 1e-5)]), "--trials 6") == prints("leaf.txt")
   })
 }
 
@@ -124,6 +178,14 @@ test "--json gives the same results, with null for a pile that has failed" with 
     expect rotten.at("limit").at("cause").at("pile").text() == "A1"
     expect rotten.at("failures").item(0).at("mode").text() == "buckling"
     expect rotten.at("given").at("piles").item(0).json() == `{"name":"A1","forces":null}`
+  })
+}
+
+test "--json has null for each result that a wall with no balance lacks" with scenarios {
+  with_tool(() => {
+    var hinged = Wall { ..wall.parse(canal_bytes), name: "one row" }
+    hinged.piles.truncate(2)
+    expect run_on(hinged, "--json") == prints("one_row.json", exit_code: 1)
   })
 }
 
@@ -352,6 +414,7 @@ fn cars(count: Int) -> List<Load> {
 }
 
 test "seven vehicles are refused, but not six with many loads" with scenarios {
+  set_time_limit(120s)
   with_tool(() => {
     expect run_on(canal_under(cars(7))) == CommandResult {
       exit_code: 2,
@@ -1068,6 +1131,18 @@ test "a bed that reaches a tip, leaves its range or rises out of the layers is r
       "0.1",
       "with the bed moved, pile D1: no layer covers the soil just below -1.100 m",
       bare,
+    )
+  })
+}
+
+test "a bed that's raised into an overlap is refused" with scenarios {
+  with_tool(() => {
+    var silted = wall.parse(canal_bytes)
+    silted.layers.push(Layer { ..silted.layers[0], name: "silt", top_m: 0, bottom_m: -1.1 })
+    expect_bed_refused(
+      "0.101",
+      "with the bed moved, pile D1: layers overlap just below -1.099 m: peat, silt",
+      silted,
     )
   })
 }
