@@ -222,7 +222,7 @@ fn rate(piles: Group) -> Rating {
   claim climb.is_climb(piles, piles.all_piles(), result.limit, piles.wall.max_movement_mm)
   claim if result.limit.obstacle is none { result.height() == loads.highest }
   claim if result.limit.reached is some(state) {
-    state.straight_to == 0 and piles.stands_without([], state)
+    state.stage.straight_to == 0 and piles.stands_without([], state)
   }
 
   max_movement_mm = piles.wall.max_movement_mm

@@ -48,7 +48,7 @@ spec fn is_within_limits(piles: Group, state: Equilibrium, max_movement_mm: F64)
 }
 
 pub spec fn is_safe(piles: Group, state: Equilibrium, max_movement_mm: F64) -> Bool {
-  state.short_by == 0.0
+  state.stage.short_by == 0.0
     and piles.is_solution(state)
     and piles.is_stable(state)
     and is_within_limits(piles, state, max_movement_mm)
@@ -69,7 +69,7 @@ pub spec fn is_climb(piles: Group, standing: [Size], run: Climb, max_movement_mm
 // Goes up in strides, and bisects a stride that meets an obstacle. Newton's method may miss a
 // balance that's far away, so an obstacle counts only once a thorough search has met it from a
 // thousandth below. It begins from rest, or goes on from `start`, which an earlier climb reached.
-// Below `straight_to` it takes the short cut of `loads.factors`.
+// Below `straight_to` it takes the short cut of `loads.Stage`.
 pub fn raise_load(
   piles: Group,
   standing: [Size],
@@ -82,13 +82,13 @@ pub fn raise_load(
   proved require if start is some(state) {
     is_safe(piles, state, max_movement_mm)
       and state.rests_on(standing)
-      and state.straight_to == straight_to
+      and state.stage.straight_to == straight_to
   }
 
   claim if result.reached is some(state) {
     is_safe(piles, state, max_movement_mm)
       and state.rests_on(standing)
-      and state.straight_to == straight_to
+      and state.stage.straight_to == straight_to
   }
 
   claim height(result.reached) >= height(start)
@@ -141,7 +141,7 @@ pub fn raise_load(
   Climb { reached, obstacle: none }
 }
 
-pub fn height(reached: Equilibrium?) -> Intensity { reached?.intensity else 0 }
+pub fn height(reached: Equilibrium?) -> Intensity { reached?.stage.intensity else 0 }
 
 // Strides end on every quarter of the permanent load and of the given traffic, and then lengthen.
 fn next_stride(done: Intensity) -> Int {

@@ -264,7 +264,7 @@ fn expect_no_missed_overload(wall: Wall) {
     for at in 1..values.size - 1 {
       if values[at] < max(values[at - 1], max(values[at + 1], 0.02)) { continue }
       limited = with_limit(wall, gauge, values[at] / 1.0101)
-      expect height(climb_on(limited).reached) < states[at].intensity
+      expect height(climb_on(limited).reached) < states[at].stage.intensity
     }
   }
 }

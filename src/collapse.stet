@@ -39,8 +39,8 @@ pub spec fn holds_without(piles: Group, gone: [Size], state: Equilibrium) -> Boo
 // the load a thousandth below, or a fraction of the very load that's listed.
 pub spec fn held_before(piles: Group, failure: Failure, earlier: [Failure]) -> Bool {
   state = failure.before else return true
-  state.intensity < failure.intensity
-    and (state.is_at(failure.intensity - 1) or state.straight_to == failure.intensity)
+  state.stage.intensity < failure.intensity
+    and (state.is_at(failure.intensity - 1) or state.stage.straight_to == failure.intensity)
     and holds_without(piles, earlier.map(each => each.pile), state)
 }
 
@@ -71,7 +71,7 @@ pub spec fn Collapse.begins_with(self, obstacle: Obstacle) -> Bool {
 // the same intensity. Going by the permanent loads alone would break piles that the traffic spares.
 pub fn trace_collapse(piles: Group, intact: Climb) -> Collapse {
   proved require climb.is_climb(piles, piles.all_piles(), intact, piles.wall.max_movement_mm)
-  proved require if intact.reached is some(state) { state.straight_to == 0 }
+  proved require if intact.reached is some(state) { state.stage.straight_to == 0 }
 
   claim is_orderly(result.failures)
   claim every at, failure in result.failures { held_before(piles, failure, result.failures[..at]) }
@@ -94,7 +94,7 @@ pub fn trace_collapse(piles: Group, intact: Climb) -> Collapse {
     }
 
     invariant if run.reached is some(state) {
-      state.straight_to == if failures.is_empty() { 0 } else { peak }
+      state.stage.straight_to == if failures.is_empty() { 0 } else { peak }
     }
 
     invariant if failures.is_empty() {

@@ -2,7 +2,7 @@
 import math { dot }
 import ./band { Equations }
 import ./beam { Beam, Reduced, Shape, Triple, along }
-import ./loads { Factors, Intensity, Loads, Point, Resultant }
+import ./loads { Factors, Intensity, Loads, Point, Resultant, Stage }
 import ./soil { meters }
 import ./wall { Pile, Vehicles, Wall }
 
@@ -111,19 +111,17 @@ pub data Share {
 
 // `cap` is the cap's movement toward the canal, its settlement, and its tilt toward the canal.
 pub data Equilibrium {
-  intensity: Intensity,
-  straight_to: Intensity,
-  short_by: F64 = 0.0,  // in thousandths, for a load that's only checked on the way to `intensity`
+  stage: Stage,
   cap: Triple,
   shares: List<Share>,
   reduced: List<Reduced>,  // for each share, what Newton's method needs to go on from here
 }
 
-pub fn Equilibrium.load(self) -> Factors { loads.factors(@intensity, @straight_to, @short_by) }
+pub fn Equilibrium.load(self) -> Factors { @stage.factors() }
 
 // It carries just the load that this intensity stands for, and isn't on a short cut to another.
 pub spec fn Equilibrium.is_at(self, intensity: Int) -> Bool {
-  @intensity == intensity and @straight_to <= intensity
+  @stage.intensity == intensity and @stage.straight_to <= intensity
 }
 
 fn Equilibrium.tilt(self) -> F64 { @cap[2] }
@@ -203,7 +201,7 @@ pub fn Group.at_rest(self, standing: [Size]) -> Equilibrium {
 
   (shares, reduced) =
     @attach_all(standing, standing.map(pile => @members[pile].beam.at_rest()), [0.0; 3])
-  Equilibrium { intensity: 0, straight_to: 0, cap: [0.0; 3], shares, reduced }
+  Equilibrium { stage: Stage { intensity: 0 }, cap: [0.0; 3], shares, reduced }
 }
 
 // Ways to look for a balance, from the quickest to the surest.
@@ -229,18 +227,13 @@ pub fn Group.balance(
   claim if result is some(state) {
     @is_solution(state)
       and @holds_cap(state)
-      and state.intensity == intensity
-      and state.straight_to == straight_to
-      and state.short_by == 0.0
+      and identical(state.stage, Stage { intensity, straight_to })
       and state.rests_on(standing)
   }
 
-  var start = Equilibrium {
-    ..(near else @at_rest(standing)),
-    intensity,
-    straight_to,
-    short_by: 0.0,
-  }
+  var start = near else @at_rest(standing)
+  lower = start.stage
+  start.stage = Stage { intensity, straight_to }
 
   // Nothing has to move under a rise in load that's within the tolerance.
   if @is_converged(start) {
@@ -252,7 +245,7 @@ pub fn Group.balance(
   match method {
     :whole_steps => @iterate(standing, start, cuts_steps: false)
     :short_steps => @iterate(standing, start, cuts_steps: true)
-    :in_parts => @iterate_in_parts(standing, start, F64(intensity - (near?.intensity else 0)))
+    :in_parts => @iterate_in_parts(standing, start, lower)
   }
 }
 
@@ -265,43 +258,35 @@ pub fn Group.balance_between(
 ) -> Equilibrium? {
   claim if result is some(state) { state.rests_on(standing) }
 
-  rise = (F64(high.intensity - low.intensity) + low.short_by - high.short_by) / 2.0
-  start = Equilibrium {
-    ..low,
-    intensity: high.intensity,
-    straight_to: high.straight_to,
-    short_by: high.short_by + rise,
-  }
-
+  start = Equilibrium { ..low, stage: high.stage.halfway_from(low.stage) }
   @iterate(standing, start, cuts_steps: false)
     else @iterate(standing, start, cuts_steps: true)
-    else @iterate_in_parts(standing, start, rise)
+    else @iterate_in_parts(standing, start, low.stage)
 }
 
-// The piles in `state` still stand as they did under a load `rise` thousandths lower. This puts on
-// half of that at a time, and splits again any half that's too much.
+// The piles in `state` still stand as they did under the `lower` load. This puts on half of the
+// rise at a time, and splits again any half that's too much.
 fn Group.iterate_in_parts(
   self,
   standing: [Size],
   take state: Equilibrium,
-  rise: F64,
+  lower: Stage,
   splits: Size = max_splits,
 ) -> Equilibrium? {
   claim if result is some(found) {
     @is_solution(found)
       and @holds_cap(found)
-      and found.intensity == old state.intensity
-      and found.straight_to == old state.straight_to
-      and identical(found.short_by, old state.short_by)
+      and identical(found.stage, old state.stage)
       and found.rests_on(standing)
   }
 
   if splits == 0 { return none }
 
-  for short_by in [state.short_by + rise / 2.0, state.short_by] {
-    state.short_by = short_by
+  middle = state.stage.halfway_from(lower)
+  for (from, to) in [(lower, middle), (middle, state.stage)] {
+    state.stage = to
     state = try (@iterate(standing, copy state, cuts_steps: true)
-      else @iterate_in_parts(standing, state, rise / 2.0, splits - 1))
+      else @iterate_in_parts(standing, state, from, splits - 1))
   }
 
   state

@@ -164,5 +164,6 @@ test "a balance stays as it is under a rise in load that's within the tolerance"
   weight = Load { ..truck(0.5, 60.0), kind: :permanent }
   piles = Group(wall_on(firm_soil(), row_of_three(), [weight, truck(0.0, 1e-4)]))
   before = piles.balance([0, 1, 2], loads.permanent_only, none) else panic("it should balance")
-  expect piles.balance([0, 1, 2], 1001, before) == Equilibrium { ..before, intensity: 1001 }
+  expect piles.balance([0, 1, 2], 1001, before)
+    == Equilibrium { ..before, stage: Stage { intensity: 1001 } }
 }

@@ -13,16 +13,30 @@ pub const highest = permanent_only + 1_000_000_000  // a million times the traff
 // What the permanent loads and the traffic are multiplied by.
 pub data Factors { permanent: F64, traffic: F64 }
 
-// Below `straight_to` the path takes a short cut, on which all of that load rises in proportion.
-// The load is `short_by` thousandths before this point, which needn't be a whole number.
-pub fn factors(intensity: Intensity, straight_to: Intensity = 0, short_by: F64 = 0.0) -> Factors {
-  reached = F64(intensity) - short_by
-  whole = max(reached, F64(straight_to))
+// One load on the way up. Below `straight_to` the path takes a short cut, on which all of that load
+// rises in proportion. A load that's only checked on the way to `intensity` is `short_by`
+// thousandths before it, which needn't be a whole number.
+pub data Stage { intensity: Intensity, straight_to: Intensity = 0, short_by: F64 = 0.0 }
+
+pub fn Stage.factors(self) -> Factors {
+  reached = F64(@intensity) - @short_by
+  whole = max(reached, F64(@straight_to))
   part = if reached < whole { reached / whole } else { 1.0 }
   Factors {
     permanent: part * min(whole, F64(permanent_only)) / 1000.0,
     traffic: part * max(whole - F64(permanent_only), 0.0) / 1000.0,
   }
+}
+
+pub fn factors(intensity: Intensity) -> Factors { Stage { intensity }.factors() }
+
+// In thousandths.
+pub fn Stage.rise_from(self, lower: Stage) -> F64 {
+  F64(@intensity - lower.intensity) + lower.short_by - @short_by
+}
+
+pub fn Stage.halfway_from(self, lower: Stage) -> Stage {
+  Stage { ..self, short_by: @short_by + @rise_from(lower) / 2.0 }
 }
 
 pub data Point { x: F64, level: F64 }
