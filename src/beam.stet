@@ -177,11 +177,11 @@ pub fn Beam.would_buckle(self, shape: Shape, amplification: F64) -> Bool {
 
 // A pile as the cap sees it, near one shape.
 pub type Reduced {
-  pub readonly imbalance: F64,           // the total of the unbalanced forces along the pile
-  pub readonly force: Triple,            // what the cap exerts on the head
-  pub readonly corrected_force: Triple,  // the same, once the imbalance has been corrected
-  pub readonly stiffness: [Triple; node_size],
-  pub readonly is_stable: Bool,  // whether it would return to this shape, with its head held still
+  pub imbalance: F64,           // the total of the unbalanced forces along the pile
+  pub force: Triple,            // what the cap exerts on the head
+  pub corrected_force: Triple,  // the same, once the imbalance has been corrected
+  pub stiffness: [Triple; node_size],
+  pub is_stable: Bool,  // whether it would return to this shape, with its head held still
   unbalanced: List<F64>,
   equations: Equations,
   first_held: Int,

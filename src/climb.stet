@@ -1,5 +1,5 @@
 // Raises the load from zero, and finds the first thing that goes wrong.
-import ./beam { along }
+import ./beam { Shape, Triple, along }
 import ./group { Equilibrium, Forecast, Group, Share }
 import ./loads { Intensity }
 import ./movement
@@ -20,30 +20,38 @@ pub data Obstacle { intensity: Intensity, reason: Reason }
 // `reached` is the highest load that was solved with nothing wrong.
 pub data Climb { reached: Equilibrium?, obstacle: Obstacle? }
 
-pub fn usage(piles: Group, share: Share, buckling_floor: F64 = 0.0) -> Usage {
-  spec member = piles.members[share.pile]
+pub fn usage(piles: Group, share: Share) -> Usage {
+  usage_in(piles, share.pile, share.shape, share.head_force())
+}
+
+fn usage_in(
+  piles: Group,
+  pile: Size,
+  shape: Shape,
+  head_force: Triple,
+  buckling_floor: F64 = 0.0,
+) -> Usage {
   claim if result.ratio <= 1.0 {
-    strength.usage(member.beam, share.shape, piles.wall.timber, buckling_floor).ratio <= 1.0
-      and joint_holds(piles, share)
+    strength.usage(piles.members[pile].beam, shape, piles.wall.timber, buckling_floor).ratio <= 1.0
+      and joint_holds(piles, pile, head_force)
   }
 
-  used =
-    strength.usage(piles.members[share.pile].beam, share.shape, piles.wall.timber, buckling_floor)
-  limit_kn = piles.wall.piles[share.pile].joint_tension_kn else return used
-  strength.worse(used, strength.joint_usage(share.head_force[along], limit_kn))
+  used = strength.usage(piles.members[pile].beam, shape, piles.wall.timber, buckling_floor)
+  limit_kn = piles.wall.piles[pile].joint_tension_kn else return used
+  strength.worse(used, strength.joint_usage(head_force[along], limit_kn))
 }
 
 // The cap pulls on the pile's head no harder than the file says that its joint can take. The
 // millionth of a newton is for the prover, which takes the worst case of the usage's rounding.
-spec fn joint_holds(piles: Group, share: Share) -> Bool {
-  limit_kn = piles.wall.piles.get(share.pile)?.joint_tension_kn else return true
-  share.head_force[along] >= -limit_kn - 1e-9
+spec fn joint_holds(piles: Group, pile: Size, head_force: Triple) -> Bool {
+  limit_kn = piles.wall.piles.get(pile)?.joint_tension_kn else return true
+  head_force[along] >= -limit_kn - 1e-9
 }
 
 // No pile or joint is beyond its resistance, and the cap hasn't moved too far.
 spec fn is_within_limits(piles: Group, state: Equilibrium, max_movement_mm: F64) -> Bool {
   (every share in state.shares {
-    usage(piles, share).ratio <= 1.0 and joint_holds(piles, share)
+    usage(piles, share).ratio <= 1.0 and joint_holds(piles, share.pile, share.head_force())
   }) and movement.is_within(piles, state.cap, max_movement_mm)
 }
 
@@ -206,19 +214,22 @@ fn looks_clear(
   forecast = piles.forecast(from, to.load())
   (halvings >= halvings_to_straighten or follows(forecast, from, to))
     and movement.largest_mm(piles, forecast.cap) <= slight_overload * max_movement_mm
-    and forecast.shares.all(share => usage(piles, share, slight_overload).ratio <= slight_overload)
+    and forecast.piles.all(guess => {
+      used = usage_in(piles, guess.pile, guess.shape, guess.head_force, slight_overload)
+      used.ratio <= slight_overload
+    })
 }
 
 fn follows(forecast: Forecast, from: Equilibrium, to: Equilibrium) -> Bool {
   is_fair_guess(forecast.cap, from.cap, to.cap)
     and is_fair_guess(
-      head_forces(forecast.shares),
+      forecast.piles.flat_map(guess => guess.head_force),
       head_forces(from.shares),
       head_forces(to.shares),
     )
 }
 
-fn head_forces(shares: [Share]) -> List<F64> { shares.flat_map(share => share.head_force) }
+fn head_forces(shares: [Share]) -> List<F64> { shares.flat_map(share => share.head_force()) }
 
 // The guess is off by at most half of the change, or by too little to matter.
 fn is_fair_guess(guess: [F64], before: [F64], after: [F64]) -> Bool {
@@ -236,7 +247,7 @@ fn find_obstacle(piles: Group, found: Equilibrium?, max_movement_mm: F64) -> Rea
   claim if result is none {
     found is some(state)
       and is_within_limits(piles, state, max_movement_mm)
-      and every share in state.shares { share.is_stable }
+      and every share in state.shares { share.reduced.is_stable }
   }
 
   claim if result is some(:pile_fails(pile, _)) {
@@ -253,6 +264,6 @@ fn find_obstacle(piles: Group, found: Equilibrium?, max_movement_mm: F64) -> Rea
   }
 
   if worst is some((pile, used)) { return :pile_fails(pile, used.mode) }
-  if not state.shares.all(share => share.is_stable) { return :no_balance }
+  if not state.shares.all(share => share.reduced.is_stable) { return :no_balance }
   if movement.largest_mm(piles, state.cap) <= max_movement_mm { none } else { :moves_too_far }
 }

@@ -95,7 +95,7 @@ test "a balance with an unstable pile is no balance, whatever its usage" {
   piles = Group(two_piles(0.0, 100.0))
   var state = piles.balance([0, 1], loads.as_given, none) else panic("it should balance")
   expect find_obstacle(piles, state, 100.0) is none
-  state.shares[each(0, 1)].is_stable = false
+  state.shares[each(0, 1)].reduced.is_stable = false
   expect find_obstacle(piles, state, 100.0) == :no_balance
 }
 
@@ -126,7 +126,7 @@ test "a joint, pinned or fixed, holds just its limit and no more" {
   var wall =
     wall_on(firm_soil(), [-1.0, 1.0].map(x => Pile { ..pile_at(x), joint }), [truck(0.0, -8.0)])
   share = (climb_on(wall, loads.as_given).reached else panic("it holds")).shares[0]
-  pull_kn = -share.head_force[along]
+  pull_kn = -share.head_force()[along]
   wall.piles[0].joint_tension_kn = pull_kn
   expect usage(Group(wall), share) == Usage { ratio: 1.0, mode: :detaching }
   wall.piles[0].joint_tension_kn = F64.from_bits(pull_kn.bits() - 1)
@@ -242,7 +242,7 @@ fn readings(wall: Wall, gauge: Gauge, states: [Equilibrium]) -> List<F64> {
     :timber =>
       0.01 * (state.shares.map(share => usage(piles, share).ratio).max() else panic("it has piles"))
     :movement => movement.largest_mm(piles, state.cap)
-    :joint(pile) => -state.shares[pile].head_force[along]
+    :joint(pile) => -state.shares[pile].head_force()[along]
   })
 }
 

@@ -54,7 +54,7 @@ test "a failed pile carries nothing, and the others take its load" {
   collapse = collapse_of(piles)
   state = collapse.state_at(piles, loads.as_given) else panic("four piles carry it")
   expect state.shares.map(share => share.pile) == [0, 1, 2, 3]
-  expect state.shares.all(share => share.head_force[along].is_near(200.0, 0.01))
+  expect state.shares.all(share => share.head_force()[along].is_near(200.0, 0.01))
 }
 
 test "a pile stands until the very load at which it fails" {
@@ -107,5 +107,5 @@ test "a pile that holds the load at which its neighbor fails doesn't fail with i
   expect (collapse.failures[1].intensity - 2045).abs() <= 5
 
   state = collapse.state_at(piles, loads.as_given) else panic("three piles carry it")
-  expect state.shares[2].head_force[along].is_near(26.0, 0.1)
+  expect state.shares[2].head_force()[along].is_near(26.0, 0.1)
 }

@@ -99,23 +99,13 @@ pub fn Group.piles_without(self, gone: [Size]) -> Piles {
   @all_piles().filter(pile => not gone.has(pile))
 }
 
-// What one pile carries. All that comes after `shape` is worked out from it, by `Beam.reduce`.
-pub data Share {
-  pile: Size,
-  shape: Shape,
-  head_force: Triple,
-  imbalance: F64,
-  stiffness: [Triple; 3],
-  is_stable: Bool,
-}
+// What one pile carries. `reduced` is worked out from `shape`, by `Beam.reduce`.
+pub data Share { pile: Size, shape: Shape, reduced: Reduced }
+
+pub fn Share.head_force(self) -> Triple { @reduced.force }
 
 // `cap` is the cap's movement toward the canal, its settlement, and its tilt toward the canal.
-pub data Equilibrium {
-  stage: Stage,
-  cap: Triple,
-  shares: List<Share>,
-  reduced: List<Reduced>,  // for each share, what Newton's method needs to go on from here
-}
+pub data Equilibrium { stage: Stage, cap: Triple, shares: List<Share> }
 
 pub fn Equilibrium.load(self) -> Factors { @stage.factors() }
 
@@ -147,7 +137,7 @@ pub spec fn Group.stands_without(self, gone: [Size], state: Equilibrium) -> Bool
 // if any of them isn't a number.
 pub fn Group.is_converged(self, state: Equilibrium) -> Bool {
   var left_over = loads.magnitude(@unbalanced(state))
-  for share in state.shares { left_over += share.imbalance }
+  for share in state.shares { left_over += share.reduced.imbalance }
   left_over <= tolerance * @loads.size_at(state.load())
 }
 
@@ -155,7 +145,7 @@ pub fn Group.is_converged(self, state: Equilibrium) -> Bool {
 fn Group.unbalanced(self, state: Equilibrium) -> Resultant {
   var unbalanced = @loads.at(state.load(), state.tilt())
   for share in state.shares {
-    for axis, force in @members[share.pile].resultant(share.head_force, state.tilt()) {
+    for axis, force in @members[share.pile].resultant(share.head_force(), state.tilt()) {
       unbalanced[axis] -= force
     }
   }
@@ -176,18 +166,14 @@ pub fn Group.holds_cap(self, state: Equilibrium) -> Bool {
 
 // The whole wall's stiffness is positive definite just when both of these hold.
 pub spec fn Group.is_stable(self, state: Equilibrium) -> Bool {
-  @holds_cap(state) and every share in state.shares { share.is_stable }
+  @holds_cap(state) and every share in state.shares { share.reduced.is_stable }
 }
 
 // The pile's head is where the cap puts it, and the rest of the share is what its shape gives.
 pub spec fn Group.follows_cap(self, share: Share, cap: Triple) -> Bool {
   member = @members.get(share.pile) else return false
-  reduced = member.beam.reduce(share.shape)
   member.beam.has_head_at(share.shape, member.head_movement(cap))
-    and identical(share.head_force, reduced.force)
-    and identical(share.imbalance, reduced.imbalance)
-    and identical(share.stiffness, reduced.stiffness)
-    and share.is_stable == reduced.is_stable
+    and identical(share.reduced, member.beam.reduce(share.shape))
 }
 
 // The cap's movement, the piles' shapes and their forces belong together, and balance the load.
@@ -199,9 +185,8 @@ pub spec fn Group.is_solution(self, state: Equilibrium) -> Bool {
 pub fn Group.at_rest(self, standing: [Size]) -> Equilibrium {
   claim result.rests_on(standing)
 
-  (shares, reduced) =
-    @attach_all(standing, standing.map(pile => @members[pile].beam.at_rest()), [0.0; 3])
-  Equilibrium { stage: Stage { intensity: 0 }, cap: [0.0; 3], shares, reduced }
+  shares = @attach_all(standing, standing.map(pile => @members[pile].beam.at_rest()), [0.0; 3])
+  Equilibrium { stage: Stage { intensity: 0 }, cap: [0.0; 3], shares }
 }
 
 // Ways to look for a balance, from the quickest to the surest.
@@ -237,8 +222,8 @@ pub fn Group.balance(
 
   // Nothing has to move under a rise in load that's within the tolerance.
   if @is_converged(start) {
-    (shares, reduced) = @attach_all(standing, start.shares.map(share => share.shape), start.cap)
-    start = Equilibrium { ..start, shares, reduced }
+    shares = @attach_all(standing, start.shares.map(share => share.shape), start.cap)
+    start = Equilibrium { ..start, shares }
     if @is_converged(start) and @holds_cap(start) { return start }
   }
 
@@ -317,34 +302,37 @@ data Step { cap: Triple, shapes: List<Shape> }
 // The step that would balance this load, if the wall's stiffness stayed as it is.
 fn Group.newton_step(self, state: Equilibrium, load: Factors) -> Step {
   cap = @cap_step(state, load)
-  shapes = List.filled_by(state.shares.size, at => {
-    state.reduced[at].correction(@members[state.shares[at].pile].head_step(state.tilt(), cap))
+  shapes = state.shares.map(share => {
+    share.reduced.correction(@members[share.pile].head_step(state.tilt(), cap))
   })
 
   Step { cap, shapes }
 }
 
 // What a balance would become under another load, if everything went on changing at the same rate.
-// It's no balance itself, and each share has just a new shape and a new force on its head.
-pub data Forecast { cap: Triple, shares: List<Share> }
+pub data Forecast { cap: Triple, piles: List<PileForecast> }
+pub data PileForecast { pile: Size, shape: Shape, head_force: Triple }
 
 pub fn Group.forecast(self, from: Equilibrium, load: Factors) -> Forecast {
   step = @newton_step(from, load)
-  shares = List.filled_by(from.shares.size, at => {
+  piles = List.filled_by(from.shares.size, at => {
     share = from.shares[at]
     member = @members[share.pile]
     head_step = member.axes_at(from.tilt()).map(axis => dot(axis, step.cap))
-    var head_force = from.reduced[at].corrected_force
-    for row in 0..3 { head_force[row] += dot(share.stiffness[row], head_step) }
+    var head_force = share.reduced.corrected_force
+    for row in 0..3 {
+      head_force[row] += dot(share.reduced.stiffness[row], head_step)
+    }
 
     // A pile without friction that lifts off its tip isn't about to be pulled.
     head_force[along] = max(head_force[along], -member.beam.pull_limit())
-    Share { ..share, shape: member.beam.extrapolate(share.shape, step.shapes[at]), head_force }
+    shape = member.beam.extrapolate(share.shape, step.shapes[at])
+    PileForecast { pile: share.pile, shape, head_force }
   })
 
   var cap = from.cap
   for axis in 0..3 { cap[axis] += step.cap[axis] }
-  Forecast { cap, shares }
+  Forecast { cap, piles }
 }
 
 // Ends a step near where the forces that are left over would begin to push the wall back. Every
@@ -369,7 +357,7 @@ fn Group.fraction_to_take(self, standing: [Size], from: Equilibrium, step: Step)
 // The work that the forces which are left over, on the cap and along the piles, do in a step.
 fn Group.work(self, state: Equilibrium, step: Step) -> F64 {
   var work = dot(@unbalanced(state), step.cap)
-  for at, reduced in state.reduced { work += reduced.work(step.shapes[at]) }
+  for at, share in state.shares { work += share.reduced.work(step.shapes[at]) }
   work
 }
 
@@ -386,53 +374,38 @@ fn Group.moved(
     beam.moved_by(from.shares[at].shape, step.shapes[at], fraction)
   })
 
-  (shares, reduced) = @attach_all(standing, shapes, cap)
-  Equilibrium { ..from, cap, shares, reduced }
+  shares = @attach_all(standing, shapes, cap)
+  Equilibrium { ..from, cap, shares }
 }
 
-fn Group.attach_all(
-  self,
-  standing: [Size],
-  take shapes: List<Shape>,
-  cap: Triple,
-) -> (List<Share>, List<Reduced>) {
-  claim result.0.size == standing.size
-  claim every at, share in result.0 { share.pile == standing[at] and @follows_cap(share, cap) }
+fn Group.attach_all(self, standing: [Size], take shapes: List<Shape>, cap: Triple) -> List<Share> {
+  require shapes.size == standing.size
 
-  var shares = List<Share>(), reduced = List<Reduced>()
-  for at, pile in standing {
-    (share, near_shape) = @attach(pile, edit shapes[at], cap)
-    shares.push(share)
-    reduced.push(near_shape)
-  }
+  claim result.size == standing.size
+  claim every at, share in result { share.pile == standing[at] and @follows_cap(share, cap) }
 
-  (shares, reduced)
+  var shares = List<Share>()
+  for at, shape in take shapes { shares.push(@attach(standing[at], shape, cap)) }
+  shares
 }
 
 // Puts a pile's head on the cap, and works out what it carries there. A step of Newton's method
 // moves the two together, but only to within rounding.
-fn Group.attach(self, pile: Size, edit shape: Shape, cap: Triple) -> (Share, Reduced) {
-  claim result.0.pile == pile and @follows_cap(result.0, cap)
+fn Group.attach(self, pile: Size, take shape: Shape, cap: Triple) -> Share {
+  claim result.pile == pile and @follows_cap(result, cap)
 
   member = @members[pile]
   member.beam.place_head(edit shape, member.head_movement(cap))
-  reduced = member.beam.reduce(shape)
-  share = Share {
-    pile,
-    shape,
-    head_force: reduced.force,
-    imbalance: reduced.imbalance,
-    stiffness: reduced.stiffness,
-    is_stable: reduced.is_stable,
-  }
-
-  (share, reduced)
+  Share { pile, reduced: member.beam.reduce(shape), shape }
 }
 
 // How fast the unbalanced moment grows with the tilt, if the forces on the cap stay as they are.
 fn Group.tipping(self, state: Equilibrium) -> F64 {
   var tipping = @loads.lean_at(state.load())
-  for share in state.shares { tipping -= dot(share.head_force, @members[share.pile].swing) }
+  for share in state.shares {
+    tipping -= dot(share.head_force(), @members[share.pile].swing)
+  }
+
   tipping
 }
 
@@ -440,7 +413,10 @@ fn Group.tipping(self, state: Equilibrium) -> F64 {
 fn Group.cap_equations(self, state: Equilibrium, tipping: F64) -> Equations {
   var equations = Equations.new(3)
   for share in state.shares {
-    equations.add_block(0, @members[share.pile].cap_stiffness(share.stiffness, state.tilt()))
+    equations.add_block(
+      0,
+      @members[share.pile].cap_stiffness(share.reduced.stiffness, state.tilt()),
+    )
   }
 
   equations.add_block(2, [[-tipping]])
@@ -451,11 +427,8 @@ fn Group.cap_equations(self, state: Equilibrium, tipping: F64) -> Equations {
 fn Group.cap_step(self, state: Equilibrium, load: Factors) -> Triple {
   var equations = @cap_equations(state, @tipping(state))
   equations.loads = copy @loads.at(load, state.tilt())[..]
-  for at, share in state.shares {
-    for axis, force in @members[share.pile].resultant(
-      state.reduced[at].corrected_force,
-      state.tilt(),
-    ) {
+  for share in state.shares {
+    for axis, force in @members[share.pile].resultant(share.reduced.corrected_force, state.tilt()) {
       equations.loads[axis] -= force
     }
   }

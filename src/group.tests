@@ -12,7 +12,7 @@ fn solve(wall: Wall, intensity: Intensity = loads.as_given) -> Equilibrium? {
 
 fn head_forces(wall: Wall, axis: Int, intensity: Intensity = loads.as_given) -> List<F64> {
   state = solve(wall, intensity) else panic("it should balance")
-  state.shares.map(share => share.head_force[axis])
+  state.shares.map(share => share.head_force()[axis])
 }
 
 fn expect_near(values: [F64], expected: [F64], within: F64 = 0.01) {
@@ -86,9 +86,9 @@ test "the check rejects forces that are a little off, or that aren't numbers" {
   error = each(0.001, F64.nan(), F64.infinity())
   axis = each(0..4)
   if axis < 3 {
-    state.shares[1].head_force[axis] += error
+    state.shares[1].reduced.force[axis] += error
   } else {
-    state.shares[1].imbalance += error
+    state.shares[1].reduced.imbalance += error
   }
 
   expect not Group(wall).is_converged(state)
@@ -121,9 +121,9 @@ test "a straight pile is stable up to Euler's load, and not above it" {
   wall = wall_on(rock(), [pile_at(-1.0), thin, pile_at(1.0)], [truck(0.0, down_kn)])
   state = solve(wall) else panic("it should balance")
   euler_load = 1.575
-  force = state.shares[1].head_force[along]
+  force = state.shares[1].head_force()[along]
   expect is_within_percent(force, euler_load, 2.0) and (force < euler_load) == is_stable
-  expect state.shares.map(share => share.is_stable) == [true, is_stable, true]
+  expect state.shares.map(share => share.reduced.is_stable) == [true, is_stable, true]
 }
 
 test "piles don't hold the cap if they give way in any one direction" {
@@ -131,7 +131,7 @@ test "piles don't hold the cap if they give way in any one direction" {
   var state = solve(wall) else panic("it should balance")
   expect Group(wall).holds_cap(state)
   axis = each(0..3)
-  state.shares[0].stiffness[axis][axis] *= each(-1.0, 0.0, F64.nan())
+  state.shares[0].reduced.stiffness[axis][axis] *= each(-1.0, 0.0, F64.nan())
   expect not Group(wall).holds_cap(state)
 }
 
@@ -151,11 +151,11 @@ test "a forecast has the rates at which a balance changes with the load" {
     expect is_within_percent(forecast.cap[axis] - before.cap[axis], change, 1.0)
   }
 
-  for at, share in forecast.shares {
-    compression = before.shares[at].head_force[along]
-    change = 100.0 * (after.shares[at].head_force[along] - compression)
-    expect is_within_percent(share.head_force[along] - compression, change, 1.0)
-    in_timber = piles.members[at].beam.reduce(share.shape).force[along]
+  for at, pile in forecast.piles {
+    compression = before.shares[at].head_force()[along]
+    change = 100.0 * (after.shares[at].head_force()[along] - compression)
+    expect is_within_percent(pile.head_force[along] - compression, change, 1.0)
+    in_timber = piles.members[at].beam.reduce(pile.shape).force[along]
     expect is_within_percent(in_timber - compression, change, 1.0)
   }
 }

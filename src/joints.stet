@@ -7,7 +7,7 @@ pub type Joints = Set<Size>
 
 pub spec fn is_unchecked_pull(piles: Group, share: Share) -> Bool {
   piles.wall.piles.get(share.pile)?.joint_tension_kn is none
-    and prints_as_pull(share.head_force[along])
+    and prints_as_pull(share.head_force()[along])
 }
 
 // The report gives an axial force to a tenth of a kilonewton.
@@ -23,7 +23,7 @@ pub fn unchecked_pulls(piles: Group, found: Equilibrium?) -> Joints {
   state = found else return Set()
   pulled = state.shares.filter(share => {
     piles.wall.piles[share.pile].joint_tension_kn is none
-      and prints_as_pull(share.head_force[along])
+      and prints_as_pull(share.head_force()[along])
   })
 
   Set.of(pulled.map(share => share.pile))

@@ -23,7 +23,7 @@ fn middle_usage(layer: Layer, middle: Pile, down_kn: F64) -> (Usage, F64) {
   group = Group(wall_on(layer, [pile_at(-1.0), middle, pile_at(1.0)], [truck(0.0, down_kn)]))
   state = group.balance([0, 1, 2], loads.as_given, none) else panic("it should balance")
   share = state.shares[1]
-  (usage(group.members[1].beam, share.shape, timber), share.head_force[along])
+  (usage(group.members[1].beam, share.shape, timber), share.head_force()[along])
 }
 
 test "each of the timber's strengths limits its own kind of force" {
@@ -76,7 +76,7 @@ test "a pile that has bowed out under its buckling load has failed, though it's 
   for intensity in 1010..=2000 by 10 { state = group.balance([0, 1, 2], intensity, state) }
 
   share = (state else panic("it should balance")).shares[1]
-  expect is_within_percent(share.head_force[along], 1.575, 1.0)  // Euler's load
+  expect is_within_percent(share.head_force()[along], 1.575, 1.0)  // Euler's load
   expect usage(group.members[1].beam, share.shape, timber).is_about(1.0 / 0.9, :buckling)
 }
 

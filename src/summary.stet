@@ -122,9 +122,9 @@ spec fn shows_share(shown: Forces?, pile: Int, shares: [Share]) -> Bool {
   forces = shown else return every share in shares { share.pile != pile }
   any share in shares {
     share.pile == pile
-      and identical(forces.axial_kn, share.head_force[along])
-      and identical(forces.shear_kn, share.head_force[across])
-      and identical(forces.head_moment_knm, share.head_force[turning])
+      and identical(forces.axial_kn, share.head_force()[along])
+      and identical(forces.shear_kn, share.head_force()[across])
+      and identical(forces.head_moment_knm, share.head_force()[turning])
   }
 }
 
@@ -308,9 +308,9 @@ fn forces_of(piles: Group, share: Share) -> Forces {
   peak = sections.max_by(section => section.moment.abs()) else panic("a pile has sections")
   used = climb.usage(piles, share)
   Forces {
-    axial_kn: share.head_force[along],
-    shear_kn: share.head_force[across],
-    head_moment_knm: share.head_force[turning],
+    axial_kn: share.head_force()[along],
+    shear_kn: share.head_force()[across],
+    head_moment_knm: share.head_force()[turning],
     peak_moment_knm: peak.moment.abs(),
     peak_level_m: peak.node.level,
     usage: used.ratio,

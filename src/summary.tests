@@ -648,7 +648,7 @@ fn pulled_in(file: Wall, count: Int) -> List<Text> {
       state = climb.raise_load(piles, standing, until, F64.infinity()).reached
         else panic("the case was accepted")
       for share in state.shares {
-        if share.head_force[along] <= -0.05 { names.push(file.piles[share.pile].name) }
+        if share.head_force()[along] <= -0.05 { names.push(file.piles[share.pile].name) }
       }
     }
   }
