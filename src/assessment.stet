@@ -2,7 +2,8 @@
 import parallel
 import ./climb { Climb }
 import ./collapse { Collapse }
-import ./group { Equilibrium, Group, Piles }
+import ./equilibrium { Equilibrium }
+import ./group { Group, Piles }
 import ./joints { Joints }
 import ./loads
 import ./losses { Losses }
@@ -49,7 +50,7 @@ pub fn assess(piles: Group, max_trials: Size = losses.default_trials) -> Assessm
   claim if result.limit.reached is some(state) {
     state.is_at(climb.height(result.limit.reached))
       and climb.is_safe(loaded, state, piles.wall.max_movement_mm)
-      and piles.stands_without([], state)
+      and state.stands_without(piles, [])
   }
 
   claim result.is_allowable == (climb.height(result.limit.reached) >= loads.as_given)
@@ -222,7 +223,7 @@ fn rate(piles: Group) -> Rating {
   claim climb.is_climb(piles, piles.all_piles(), result.limit, piles.wall.max_movement_mm)
   claim if result.limit.obstacle is none { result.height() == loads.highest }
   claim if result.limit.reached is some(state) {
-    state.stage.straight_to == 0 and piles.stands_without([], state)
+    state.stage.straight_to == 0 and state.stands_without(piles, [])
   }
 
   max_movement_mm = piles.wall.max_movement_mm

@@ -1,7 +1,10 @@
 // Raises the load from zero, and finds the first thing that goes wrong.
+import ./balance
 import ./beam { Shape, Triple, along }
-import ./group { Equilibrium, Forecast, Group, Share }
-import ./loads { Intensity }
+import ./equilibrium { Equilibrium, Share }
+import ./forecast { Forecast }
+import ./group { Group }
+import ./loads { Intensity, Stage }
 import ./movement
 import ./strength { Mode, Usage }
 
@@ -57,8 +60,8 @@ spec fn is_within_limits(piles: Group, state: Equilibrium, max_movement_mm: F64)
 
 pub spec fn is_safe(piles: Group, state: Equilibrium, max_movement_mm: F64) -> Bool {
   state.stage.short_by == 0.0
-    and piles.is_solution(state)
-    and piles.is_stable(state)
+    and state.is_solution(piles)
+    and state.is_stable(piles)
     and is_within_limits(piles, state, max_movement_mm)
 }
 
@@ -107,7 +110,7 @@ pub fn raise_load(
 
   claim if result.obstacle?.reason is some(:pile_fails(pile, _)) { standing.has(pile) }
 
-  rest = piles.at_rest(standing)
+  rest = equilibrium.at_rest(piles, standing)
   var reached = start
   var blocked: Intensity? = none
   while height(reached) < until {
@@ -124,9 +127,10 @@ pub fn raise_load(
     }
 
     from = if reached is some(state) { state } else { rest }
-    var found = piles.balance(standing, target, from, straight_to)
+    stage = Stage { intensity: target, straight_to }
+    var found = balance.find(piles, standing, from, stage)
     if found is none and target == done + 1 {
-      found = search_thoroughly(piles, standing, target, from, straight_to)
+      found = search_thoroughly(piles, standing, from, stage)
     }
 
     var met = find_obstacle(piles, found, max_movement_mm)
@@ -165,15 +169,12 @@ fn next_stride(done: Intensity) -> Int {
 fn search_thoroughly(
   piles: Group,
   standing: [Size],
-  target: Intensity,
   from: Equilibrium,
-  straight_to: Intensity,
+  stage: Stage,
 ) -> Equilibrium? {
-  if piles.balance(standing, target, from, straight_to, :short_steps) is some(found) {
-    return found
-  }
+  if balance.find(piles, standing, from, stage, :short_steps) is some(found) { return found }
 
-  found = piles.balance(standing, target, from, straight_to, :in_parts)
+  found = balance.find(piles, standing, from, stage, :in_parts)
   if find_obstacle(piles, found, F64.infinity()) is none { found } else { none }
 }
 
@@ -195,7 +196,7 @@ fn obstacle_between(
     return none
   }
 
-  middle = piles.balance_between(standing, low, high) else return :no_balance
+  middle = balance.between(piles, standing, low, high) else return :no_balance
   find_obstacle(piles, middle, max_movement_mm)
     else obstacle_between(piles, standing, low, middle, max_movement_mm, halvings + 1)
     else obstacle_between(piles, standing, middle, high, max_movement_mm, halvings + 1)
@@ -211,35 +212,13 @@ fn looks_clear(
   max_movement_mm: F64,
   halvings: Int,
 ) -> Bool {
-  forecast = piles.forecast(from, to.load())
-  (halvings >= halvings_to_straighten or follows(forecast, from, to))
-    and movement.largest_mm(piles, forecast.cap) <= slight_overload * max_movement_mm
-    and forecast.piles.all(guess => {
+  expected = Forecast(piles, from, to.load())
+  (halvings >= halvings_to_straighten or expected.follows(from, to))
+    and movement.largest_mm(piles, expected.cap) <= slight_overload * max_movement_mm
+    and expected.piles.all(guess => {
       used = usage_in(piles, guess.pile, guess.shape, guess.head_force, slight_overload)
       used.ratio <= slight_overload
     })
-}
-
-fn follows(forecast: Forecast, from: Equilibrium, to: Equilibrium) -> Bool {
-  is_fair_guess(forecast.cap, from.cap, to.cap)
-    and is_fair_guess(
-      forecast.piles.flat_map(guess => guess.head_force),
-      head_forces(from.shares),
-      head_forces(to.shares),
-    )
-}
-
-fn head_forces(shares: [Share]) -> List<F64> { shares.flat_map(share => share.head_force()) }
-
-// The guess is off by at most half of the change, or by too little to matter.
-fn is_fair_guess(guess: [F64], before: [F64], after: [F64]) -> Bool {
-  var error = 0.0, allowed = 0.0
-  for at, value in after {
-    error += (guess[at] - value).abs()
-    allowed += (before[at] - value).abs() / 2.0 + value.abs() / 1000.0
-  }
-
-  error <= allowed
 }
 
 // If several piles fail at once, this names the one that's furthest gone, or the first of equals.

@@ -87,13 +87,13 @@ test "a stride that Newton's method can't take is split, and the climb goes on" 
   layer = uniform_soil(elastic(20000.0), shaft, no_resistance)
   piles = Group(Wall { ..two_piles(165.0, -300.0), layers: [layer] })
   loaded = raise_load(piles, [0, 1], loads.permanent_only, 100.0).reached
-  expect height(loaded) == 1000 and piles.balance([0, 1], 1250, loaded) is none
+  expect height(loaded) == 1000 and balance.solve(piles, [0, 1], 1250, loaded) is none
   expect raise_load(piles, [0, 1], loads.as_given, 100.0).obstacle is none
 }
 
 test "a balance with an unstable pile is no balance, whatever its usage" {
   piles = Group(two_piles(0.0, 100.0))
-  var state = piles.balance([0, 1], loads.as_given, none) else panic("it should balance")
+  var state = balance.solve(piles, [0, 1], loads.as_given) else panic("it should balance")
   expect find_obstacle(piles, state, 100.0) is none
   state.shares[each(0, 1)].reduced.is_stable = false
   expect find_obstacle(piles, state, 100.0) == :no_balance
@@ -253,7 +253,7 @@ fn expect_no_missed_overload(wall: Wall) {
   var states = List<Equilibrium>()
   for part in 1..=40 {
     intensity = loads.permanent_only + (highest - loads.permanent_only) * part / 40
-    found = piles.balance(piles.all_piles(), intensity, states.last(), method: :short_steps)
+    found = balance.solve(piles, piles.all_piles(), intensity, states.last(), method: :short_steps)
     expect found is not none
     if found is some(state) { states.push(state) }
   }

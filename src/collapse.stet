@@ -1,6 +1,7 @@
 // The order in which piles fail as the load rises.
 import ./climb { Climb, Obstacle }
-import ./group { Equilibrium, Group, Piles }
+import ./equilibrium { Equilibrium }
+import ./group { Group, Piles }
 import ./loads { Intensity }
 import ./strength { Mode }
 
@@ -32,7 +33,7 @@ pub spec fn is_orderly(failures: [Failure]) -> Bool {
 
 // The state is safe, however far the cap has moved, and rests on just the piles that aren't gone.
 pub spec fn holds_without(piles: Group, gone: [Size], state: Equilibrium) -> Bool {
-  climb.is_safe(piles, state, F64.infinity()) and piles.stands_without(gone, state)
+  climb.is_safe(piles, state, F64.infinity()) and state.stands_without(piles, gone)
 }
 
 // Before this failure, a lower load was held by just the piles that hadn't failed earlier. That's
@@ -90,7 +91,7 @@ pub fn trace_collapse(piles: Group, intact: Climb) -> Collapse {
     invariant climb.is_climb(piles, standing, run, F64.infinity())
     invariant every at, failure in failures { held_before(piles, failure, failures[..at]) }
     invariant if run.reached is some(state) {
-      piles.stands_without(failures.map(failure => failure.pile), state)
+      state.stands_without(piles, failures.map(failure => failure.pile))
     }
 
     invariant if run.reached is some(state) {
@@ -117,7 +118,7 @@ pub fn trace_collapse(piles: Group, intact: Climb) -> Collapse {
     match obstacle.reason {
       :pile_fails(pile, mode) => {
         failures.push(Failure { pile, mode, intensity: peak, before: run.reached })
-        standing = piles.piles_without(failures.map(failure => failure.pile))
+        standing = equilibrium.piles_without(piles, failures.map(failure => failure.pile))
         run = climb.raise_load(piles, standing, loads.highest, F64.infinity(), straight_to: peak)
       }
       :no_balance => return Collapse { failures, no_balance_at: peak }
@@ -143,7 +144,7 @@ pub fn Collapse.state_at(self, piles: Group, intensity: Intensity) -> Equilibriu
   if @no_balance_at is some(end) and end <= intensity { return none }
 
   // This takes the same path as `trace_collapse` did on these piles.
-  standing = piles.piles_without(@failed_by(intensity))
+  standing = equilibrium.piles_without(piles, @failed_by(intensity))
   straight_to = @failures.last_where(failure => failure.intensity <= intensity)?.intensity else 0
   run = climb.raise_load(piles, standing, intensity, F64.infinity(), straight_to: straight_to)
   if run.obstacle is none { run.reached } else { none }

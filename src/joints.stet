@@ -1,6 +1,7 @@
 // Joints that the cap pulls on, though the file doesn't say how much they can take.
 import ./beam { along }
-import ./group { Equilibrium, Group, Share }
+import ./equilibrium { Equilibrium, Share }
+import ./group { Group }
 
 // Positions in the wall's list of piles.
 pub type Joints = Set<Size>

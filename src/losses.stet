@@ -4,7 +4,8 @@
 // of them are tried: every single pile, then every pair, and so on.
 import parallel
 import ./climb { Climb, Obstacle }
-import ./group { Equilibrium, Group, Piles }
+import ./equilibrium { Equilibrium }
+import ./group { Group, Piles }
 import ./joints { Joints }
 import ./loads
 import ./traffic
@@ -33,7 +34,7 @@ pub fn attempt_without(piles: Group, lost: [Size]) -> Attempt {
       and pulls_only(piles, lost, loads.as_given, result.pulled)
   }
 
-  standing = piles.piles_without(lost)
+  standing = equilibrium.piles_without(piles, lost)
   max_movement_mm = piles.wall.max_movement_mm
   first = climb.raise_load(piles, standing, loads.permanent_only, max_movement_mm)
   if first.obstacle is not none { return Attempt { run: first, pulled: Set() } }
@@ -52,7 +53,7 @@ pub spec fn obstacle_without(piles: Group, lost: [Size]) -> Obstacle? {
 pub spec fn carries_without(piles: Group, lost: [Size], state: Equilibrium) -> Bool {
   state.is_at(loads.as_given)
     and climb.is_safe(piles, state, piles.wall.max_movement_mm)
-    and piles.stands_without(lost, state)
+    and state.stands_without(piles, lost)
 }
 
 pub spec fn survives(piles: Group, lost: [Size]) -> Bool {
@@ -73,7 +74,7 @@ pub spec fn pulls_only(piles: Group, lost: [Size], intensity: Int, named: Joints
   any state: Equilibrium {
     state.is_at(intensity)
       and climb.is_safe(piles, state, piles.wall.max_movement_mm)
-      and piles.stands_without(lost, state)
+      and state.stands_without(piles, lost)
       and every share in state.shares {
         if joints.is_unchecked_pull(piles, share) { named.has(share.pile) }
       }

@@ -26,6 +26,13 @@ pub fn pile_at(x_m: F64) -> Pile {
   Pile { name: "at {x_m}", x_m, head_m: 0, ground_m: 0, tip_m: -10, diameter_mm: 200.0 }
 }
 
+pub fn row_of_three() -> List<Pile> { [pile_at(-1.0), pile_at(0.0), pile_at(1.0)] }
+
+pub fn expect_near(values: [F64], expected: [F64], within: F64 = 0.01) {
+  expect values.size == expected.size
+  for at, value in values { expect value.is_near(expected[at], within) }
+}
+
 pub fn is_within_percent(value: F64, expected: F64, percent: F64) -> Bool {
   value.is_near(expected, expected.abs() * percent / 100.0)
 }

@@ -1,5 +1,7 @@
 import math { pi }
-import ./group { Equilibrium, Group }
+import ./balance
+import ./equilibrium { Equilibrium }
+import ./group { Group }
 import ./loads
 import ./samples {
   elastic, firm_soil, is_within_percent, no_resistance, pile_at, timber, truck, uniform_soil,
@@ -21,7 +23,7 @@ fn Usage.is_about(self, ratio: F64, mode: Mode) -> Bool {
 // The usage of the middle one of three piles, where the outer two are stout.
 fn middle_usage(layer: Layer, middle: Pile, down_kn: F64) -> (Usage, F64) {
   group = Group(wall_on(layer, [pile_at(-1.0), middle, pile_at(1.0)], [truck(0.0, down_kn)]))
-  state = group.balance([0, 1, 2], loads.as_given, none) else panic("it should balance")
+  state = balance.solve(group, [0, 1, 2], loads.as_given) else panic("it should balance")
   share = state.shares[1]
   (usage(group.members[1].beam, share.shape, timber), share.head_force()[along])
 }
@@ -73,7 +75,7 @@ test "a pile that has bowed out under its buckling load has failed, though it's 
   thin = Pile { ..pile_at(0.0), ground_m: -8, tip_m: -9, diameter_mm: 60.0 }
   group = Group(wall_on(rock, [pile_at(-1.0), thin, pile_at(1.0)], [truck(0.0, 2000.0, 200.0)]))
   var state: Equilibrium? = none
-  for intensity in 1010..=2000 by 10 { state = group.balance([0, 1, 2], intensity, state) }
+  for intensity in 1010..=2000 by 10 { state = balance.solve(group, [0, 1, 2], intensity, state) }
 
   share = (state else panic("it should balance")).shares[1]
   expect is_within_percent(share.head_force()[along], 1.575, 1.0)  // Euler's load

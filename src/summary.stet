@@ -4,7 +4,8 @@ import ./assessment { Assessment }
 import ./beam { across, along, turning }
 import ./climb { Obstacle }
 import ./collapse
-import ./group { Equilibrium, Group, Share }
+import ./equilibrium { Equilibrium, Share }
+import ./group { Group }
 import ./joints { Joints }
 import ./loads { Factors, factors }
 import ./losses
