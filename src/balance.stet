@@ -4,9 +4,9 @@ import ./group { Group }
 import ./loads { Stage }
 import ./newton
 
-const max_iterations = 25
-const max_short_iterations = 100  // if steps are cut short
-const max_splits = 6              // of a rise in load
+const max_whole_steps = 24
+const max_short_steps = 99
+const max_splits = 6  // of a rise in load
 
 // Ways to look for a balance, from the quickest to the surest.
 pub type Method =
@@ -17,6 +17,8 @@ pub type Method =
   | short_steps
   // The rise in load is split as well, for a cap that rocks a long way under very little.
   | in_parts
+
+pub data Found { state: Equilibrium, took_parts: Bool }
 
 // The piles hold the cap under this load. One of them may be unstable, so that it's seen to buckle.
 pub spec fn is_balance(piles: Group, standing: [Size], stage: Stage, state: Equilibrium) -> Bool {
@@ -32,9 +34,9 @@ pub fn find(
   standing: [Size],
   from: Equilibrium,
   stage: Stage,
-  method: Method = :whole_steps,
-) -> Equilibrium? {
-  claim if result is some(state) { is_balance(piles, standing, stage, state) }
+  methods: [Method],
+) -> Found? {
+  claim if result is some(found) { is_balance(piles, standing, stage, found.state) }
 
   var start = Equilibrium { ..from, stage }
 
@@ -42,33 +44,47 @@ pub fn find(
   if start.is_converged(piles) {
     shapes = start.shares.map(share => share.shape)
     start.shares = equilibrium.attach_all(piles, standing, shapes, start.cap)
-    if start.is_converged(piles) and start.holds_cap(piles) { return start }
+    if start.is_converged(piles) and start.holds_cap(piles) {
+      return Found { state: start, took_parts: false }
+    }
   }
 
-  match method {
-    :whole_steps => iterate(piles, standing, start, cuts_steps: false)
-    :short_steps => iterate(piles, standing, start, cuts_steps: true)
-    :in_parts => iterate_in_parts(piles, standing, start, from.stage)
-  }
+  try_in_turn(methods, piles, standing, start, from.stage)
 }
 
-// Looks for the balance halfway between the loads of two others, by each method in turn.
-pub fn between(
-  piles: Group,
-  standing: [Size],
-  low: Equilibrium,
-  high: Equilibrium,
-) -> Equilibrium? {
-  claim if result is some(state) { state.rests_on(standing) }
+// Looks for the balance halfway between two others. Unlike `find`, this always takes a step, since
+// `low` over again would show nothing new about the loads in between.
+pub fn between(piles: Group, standing: [Size], low: Equilibrium, high: Equilibrium) -> Found? {
+  claim if result is some(found) { found.state.rests_on(standing) }
 
   start = Equilibrium { ..low, stage: high.stage.halfway_from(low.stage) }
-  iterate(piles, standing, start, cuts_steps: false)
-    else iterate(piles, standing, start, cuts_steps: true)
-    else iterate_in_parts(piles, standing, start, low.stage)
+  try_in_turn(Method.all, piles, standing, start, low.stage)
 }
 
-// The piles in `state` still stand as they did under the `lower` load. This puts on half of the
-// rise at a time, and splits again any half that's too much.
+// The piles in `start` still stand as they did under the `lower` load.
+fn try_in_turn(
+  methods: [Method],
+  piles: Group,
+  standing: [Size],
+  start: Equilibrium,
+  lower: Stage,
+) -> Found? {
+  claim if result is some(found) { is_balance(piles, standing, start.stage, found.state) }
+
+  for method in methods {
+    outcome = match method {
+      :whole_steps => iterate(piles, standing, start, cuts_steps: false)
+      :short_steps => iterate(piles, standing, start, cuts_steps: true)
+      :in_parts => iterate_in_parts(piles, standing, start, lower)
+    }
+
+    if take outcome is some(state) { return Found { state, took_parts: method is :in_parts } }
+  }
+
+  none
+}
+
+// Puts on half of the rise from `lower` at a time, and splits again any half that's too much.
 fn iterate_in_parts(
   piles: Group,
   standing: [Size],
@@ -83,33 +99,33 @@ fn iterate_in_parts(
   middle = state.stage.halfway_from(lower)
   for (from, to) in [(lower, middle), (middle, state.stage)] {
     state.stage = to
-    state = try (iterate(piles, standing, copy state, cuts_steps: true)
+    state = try (iterate(piles, standing, state, cuts_steps: true)
       else iterate_in_parts(piles, standing, state, from, splits - 1))
   }
 
   state
 }
 
-fn iterate(
-  piles: Group,
-  standing: [Size],
-  take state: Equilibrium,
-  cuts_steps: Bool,
-) -> Equilibrium? {
-  if not state.holds_cap(piles) { return none }
+fn iterate(piles: Group, standing: [Size], start: Equilibrium, cuts_steps: Bool) -> Equilibrium? {
+  claim if result is some(found) { is_balance(piles, standing, start.stage, found) }
 
-  for _ in 1..if cuts_steps { max_short_iterations } else { max_iterations } {
-    step = newton.step_to(piles, state, state.load())
-    fraction = if cuts_steps {
-      try newton.fraction_to_take(piles, standing, state, step)
-    } else {
-      1.0
-    }
+  if not start.holds_cap(piles) { return none }
 
-    state = newton.moved(piles, standing, state, step, fraction)
-    if not state.holds_cap(piles) { return none }
-    if state.is_converged(piles) { return state }
+  max_steps = if cuts_steps { max_short_steps } else { max_whole_steps }
+  var state = try advance(piles, standing, start, cuts_steps), steps = 1
+  while not state.is_converged(piles) {
+    if steps == max_steps { return none }
+    state = try advance(piles, standing, state, cuts_steps)
+    steps += 1
   }
 
-  none
+  state
+}
+
+// Takes one step, unless the piles would no longer hold the cap.
+fn advance(piles: Group, standing: [Size], from: Equilibrium, cuts_steps: Bool) -> Equilibrium? {
+  step = newton.step_to(piles, from, from.load())
+  fraction = if cuts_steps { try newton.fraction_to_take(piles, standing, from, step) } else { 1.0 }
+  state = newton.moved(piles, standing, from, step, fraction)
+  if state.holds_cap(piles) { state } else { none }
 }

@@ -15,7 +15,8 @@ pub fn solve(
   near: Equilibrium? = none,
   method: Method = :whole_steps,
 ) -> Equilibrium? {
-  find(piles, standing, near else equilibrium.at_rest(piles, standing), Stage { intensity }, method)
+  from = near else equilibrium.at_rest(piles, standing)
+  find(piles, standing, from, Stage { intensity }, [method])?.state
 }
 
 pub fn solve_wall(wall: Wall, intensity: Intensity = loads.as_given) -> Equilibrium? {

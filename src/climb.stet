@@ -1,8 +1,8 @@
 // Raises the load from zero, and finds the first thing that goes wrong.
-import ./balance
+import ./balance { Method }
 import ./beam { Shape, Triple, along }
 import ./equilibrium { Equilibrium, Share }
-import ./forecast { Forecast }
+import ./forecast { Forecast, PileForecast }
 import ./group { Group }
 import ./loads { Intensity, Stage }
 import ./movement
@@ -15,7 +15,9 @@ const slight_overload = 1.002
 // A stride that the forecasts don't follow is halved this many times, whatever they say of it. A
 // lifting tip makes a corner, which no amount of halving would straighten.
 const halvings_to_straighten = 3
-const max_halvings = 20
+
+// This leaves a millionth of a stride, which is as fine as the solver's tolerance.
+const max_stride_halvings = 20
 
 pub type Reason = no_balance | pile_fails(pile: Size, mode: Mode) | moves_too_far
 pub data Obstacle { intensity: Intensity, reason: Reason }
@@ -128,11 +130,7 @@ pub fn raise_load(
 
     from = if reached is some(state) { state } else { rest }
     stage = Stage { intensity: target, straight_to }
-    var found = balance.find(piles, standing, from, stage)
-    if found is none and target == done + 1 {
-      found = search_thoroughly(piles, standing, from, stage)
-    }
-
+    found = solve_stride(piles, standing, from, stage, is_shortest: target == done + 1)
     var met = find_obstacle(piles, found, max_movement_mm)
     if met is none and found is some(end) {
       met = obstacle_between(piles, standing, from, end, max_movement_mm)
@@ -164,18 +162,28 @@ fn next_stride(done: Intensity) -> Int {
   }
 }
 
-// Tries the slower methods. A wall that gives way can be followed a long way in parts, until some
-// pile fails, but it has lost its balance by then. So that method only counts if no pile does.
-fn search_thoroughly(
+// Looks for the balance at the end of a stride. A longer stride that whole steps miss is bisected,
+// so only the shortest is worth the slower methods.
+//
+// Nothing shows yet that the wall stands at this load. One that gives way can be followed a long
+// way in parts, until some pile fails, but it has lost its balance by then. So a balance that took
+// parts counts here only if no pile fails in it.
+fn solve_stride(
   piles: Group,
   standing: [Size],
   from: Equilibrium,
   stage: Stage,
+  is_shortest: Bool,
 ) -> Equilibrium? {
-  if balance.find(piles, standing, from, stage, :short_steps) is some(found) { return found }
+  claim if result is some(state) { balance.is_balance(piles, standing, stage, state) }
 
-  found = balance.find(piles, standing, from, stage, :in_parts)
-  if find_obstacle(piles, found, F64.infinity()) is none { found } else { none }
+  methods: List<Method> = if is_shortest { Method.all } else { [:whole_steps] }
+  found = try balance.find(piles, standing, from, stage, methods)
+  if found.took_parts and find_obstacle(piles, found.state, F64.infinity()) is not none {
+    return none
+  }
+
+  found.state
 }
 
 // A rising load may strain a pile and then relieve it, so safe ends don't make a stride safe. This
@@ -190,13 +198,17 @@ fn obstacle_between(
 ) -> Reason? {
   claim if result is some(:pile_fails(pile, _)) { standing.has(pile) }
 
-  if halvings == max_halvings { return none }
+  // Both ends are safe, and by now the solver can't tell their loads apart. A forecast that still
+  // objects has met a jump, as in the usage by buckling, and no load is left to try in between.
+  if halvings == max_stride_halvings { return none }
   if looks_clear(piles, low, high, max_movement_mm, halvings)
       and looks_clear(piles, high, low, max_movement_mm, halvings) {
     return none
   }
 
-  middle = balance.between(piles, standing, low, high) else return :no_balance
+  // The wall stands at both ends, so it isn't giving way, and any method's balance counts.
+  balance.Found { state: middle, .. } =
+    balance.between(piles, standing, low, high) else return :no_balance
   find_obstacle(piles, middle, max_movement_mm)
     else obstacle_between(piles, standing, low, middle, max_movement_mm, halvings + 1)
     else obstacle_between(piles, standing, middle, high, max_movement_mm, halvings + 1)
@@ -215,10 +227,14 @@ fn looks_clear(
   expected = Forecast(piles, from, to.load())
   (halvings >= halvings_to_straighten or expected.follows(from, to))
     and movement.largest_mm(piles, expected.cap) <= slight_overload * max_movement_mm
-    and expected.piles.all(guess => {
-      used = usage_in(piles, guess.pile, guess.shape, guess.head_force, slight_overload)
-      used.ratio <= slight_overload
-    })
+    and expected.piles.all(guess => looks_safe(piles, guess))
+}
+
+// The usage by buckling takes a slow bisection. All that matters here is whether it's above the
+// limit, so that's also the floor below which it isn't worked out.
+fn looks_safe(piles: Group, guess: PileForecast) -> Bool {
+  used = usage_in(piles, guess.pile, guess.shape, guess.head_force, buckling_floor: slight_overload)
+  used.ratio <= slight_overload
 }
 
 // If several piles fail at once, this names the one that's furthest gone, or the first of equals.

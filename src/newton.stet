@@ -5,7 +5,7 @@ import ./equilibrium { Equilibrium }
 import ./group { Group }
 import ./loads { Factors }
 
-const max_halvings = 30  // of a step
+const max_fractions_tried = 30  // for one step
 
 // A change in the cap's movement, and in the shape of each pile that stands.
 pub data Step { cap: Triple, shapes: List<Shape> }
@@ -59,7 +59,7 @@ pub fn fraction_to_take(piles: Group, standing: [Size], from: Equilibrium, step:
   if work_in(piles, moved(piles, standing, from, step, 1.0), step) >= -slack { return 1.0 }
 
   var fraction = 0.5, change = 0.25
-  for _ in 0..max_halvings {
+  for _ in 0..max_fractions_tried {
     work = work_in(piles, moved(piles, standing, from, step, fraction), step)
     if work.abs() <= slack { return fraction }
     fraction += if work > 0.0 { change } else { -change }
