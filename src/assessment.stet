@@ -101,7 +101,7 @@ pub fn assess(piles: Group, max_trials: Size = losses.default_trials) -> Assessm
   }
 
   // No unchecked joint is left out that's pulled with all piles, or without any such choice.
-  claim if result.losses is some(counted) { losses.names_every_pull(piles, counted) }
+  claim if result.losses is some(counted) { names_every_pull(piles, counted) }
 
   // A choice that it can't lose has one pile more, and does meet the obstacle that's named.
   claim if result.losses is some(counted) and counted.end is :fatal(lost, overload) {
@@ -121,6 +121,14 @@ pub fn assess(piles: Group, max_trials: Size = losses.default_trials) -> Assessm
     given: worst.given else traced.state_at(governing, loads.as_given),
     collapse: traced,
     losses: if is_allowable { losses.count_losses(piles, max_trials, pulled) } else { none },
+  }
+}
+
+spec fn names_every_pull(piles: Group, counted: Losses) -> Bool {
+  joints.needs_only(piles, [], counted.pulled) and every lost: Piles {
+    if losses.is_choice(piles, lost) and 1 <= lost.size <= counted.count {
+      joints.needs_only(piles, lost, counted.pulled)
+    }
   }
 }
 
@@ -151,7 +159,7 @@ pub data Outline {
 
 pub fn outline(piles: Group, max_trials: Size) -> Outline {
   claim (result.losses is not none) == (result.height >= loads.as_given)
-  claim if result.losses is some(counted) { losses.names_every_pull(piles, counted) }
+  claim if result.losses is some(counted) { names_every_pull(piles, counted) }
 
   (vehicles, worst, pulled) = lowest_rating(piles)
   Outline {
@@ -195,12 +203,12 @@ fn lowest_rating(piles: Group) -> (Vehicles, Rating, Joints) {
     }
   }
 
-  claim if result.1.height() >= loads.as_given { losses.needs_only(piles, [], result.2) }
+  claim if result.1.height() >= loads.as_given { joints.needs_only(piles, [], result.2) }
 
   ratings = parallel.map(traffic.choices(piles.wall), chosen => (chosen, rate(piles.under(chosen))))
   pulled = joints.union_of(ratings.map(((_, rating)) => rating.pulled))
   prove every pair in ratings { pulled.has_all(pair.1.pulled) }
-  proof losses.more_may_be_named(piles, [], pulled)
+  proof joints.more_may_be_named(piles, [], pulled)
 
   (vehicles, worst) =
     ratings.min_by(((_, rating)) => rating.height()) else panic("a wall has traffic")
@@ -211,8 +219,8 @@ fn lowest_rating(piles: Group) -> (Vehicles, Rating, Joints) {
 fn rate(piles: Group) -> Rating {
   claim if result.height() >= loads.as_given { losses.survives(piles, []) }
   claim if result.height() >= loads.as_given {
-    losses.pulls_only(piles, [], loads.permanent_only, result.pulled)
-      and losses.pulls_only(piles, [], loads.as_given, result.pulled)
+    joints.pulls_only(piles, [], loads.permanent_only, result.pulled)
+      and joints.pulls_only(piles, [], loads.as_given, result.pulled)
   }
 
   claim (result.given is not none) == (result.height() >= loads.as_given)

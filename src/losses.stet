@@ -30,8 +30,8 @@ pub data Attempt { run: Climb, pulled: Joints }
 pub fn attempt_without(piles: Group, lost: [Size]) -> Attempt {
   claim if result.run.obstacle is none { survives(piles, lost) }
   claim if result.run.obstacle is none {
-    pulls_only(piles, lost, loads.permanent_only, result.pulled)
-      and pulls_only(piles, lost, loads.as_given, result.pulled)
+    joints.pulls_only(piles, lost, loads.permanent_only, result.pulled)
+      and joints.pulls_only(piles, lost, loads.as_given, result.pulled)
   }
 
   standing = equilibrium.piles_without(piles, lost)
@@ -69,41 +69,6 @@ pub spec fn can_lose(piles: Group, lost: [Size]) -> Bool {
   }
 }
 
-// Without these piles the wall is safe under this load, and pulls no other unchecked joint.
-pub spec fn pulls_only(piles: Group, lost: [Size], intensity: Int, named: Joints) -> Bool {
-  any state: Equilibrium {
-    state.is_at(intensity)
-      and climb.is_safe(piles, state, piles.wall.max_movement_mm)
-      and state.stands_without(piles, lost)
-      and every share in state.shares {
-        if joints.is_unchecked_pull(piles, share) { named.has(share.pile) }
-      }
-  }
-}
-
-// The same under the permanent loads alone, and under the given load with any of the vehicles.
-pub spec fn needs_only(piles: Group, lost: [Size], named: Joints) -> Bool {
-  every present: Vehicles {
-    if piles.wall.has_any(present) {
-      pulls_only(piles.under(present), lost, loads.permanent_only, named)
-        and pulls_only(piles.under(present), lost, loads.as_given, named)
-    }
-  }
-}
-
-// Naming more joints never leaves out one that's pulled.
-pub proof fn more_may_be_named(piles: Group, lost: [Size], named: Joints) {
-  claim every present: Vehicles {
-    every intensity: Int {
-      every fewer: Joints {
-        if named.has_all(fewer) and pulls_only(piles.under(present), lost, intensity, fewer) {
-          pulls_only(piles.under(present), lost, intensity, named)
-        }
-      }
-    }
-  }
-}
-
 // Without these piles, its vehicles do meet its obstacle, and no others meet one at a lower load.
 pub spec fn governs_without(piles: Group, lost: [Size], overload: Overload) -> Bool {
   piles.wall.has_any(overload.vehicles)
@@ -123,7 +88,7 @@ fn overload_without(piles: Group, lost: [Size], edit pulled: Joints) -> Overload
     some(overload) => governs_without(piles, lost, overload)
   }
 
-  claim pulled.has_all(old pulled) and if result is none { needs_only(piles, lost, pulled) }
+  claim pulled.has_all(old pulled) and if result is none { joints.needs_only(piles, lost, pulled) }
 
   attempts = parallel.map(traffic.choices(piles.wall), vehicles => {
     (vehicles, attempt_without(piles.under(vehicles), lost))
@@ -131,7 +96,7 @@ fn overload_without(piles: Group, lost: [Size], edit pulled: Joints) -> Overload
 
   pulled.add_all(joints.union_of(attempts.map(((_, attempt)) => attempt.pulled)))
   prove every pair in attempts { pulled.has_all(pair.1.pulled) }
-  proof more_may_be_named(piles, lost, pulled)
+  proof joints.more_may_be_named(piles, lost, pulled)
   overloads = attempts.filter_map(((vehicles, attempt)) => {
     attempt.run.obstacle.map(obstacle => Overload { vehicles, obstacle })
   })
@@ -144,14 +109,6 @@ pub spec fn is_choice(piles: Group, lost: [Size]) -> Bool {
   (every pile in lost {
     pile < piles.wall.piles.size and not piles.wall.piles[pile].sound
   }) and every at in 1..lost.size { lost[at - 1] < lost[at] }
-}
-
-pub spec fn names_every_pull(piles: Group, counted: Losses) -> Bool {
-  needs_only(piles, [], counted.pulled) and every lost: Piles {
-    if is_choice(piles, lost) and 1 <= lost.size <= counted.count {
-      needs_only(piles, lost, counted.pulled)
-    }
-  }
 }
 
 pub fn decayed_count(piles: Group) -> Size { piles.wall.piles.count(pile => not pile.sound) }
@@ -172,7 +129,7 @@ pub fn count_losses(piles: Group, max_trials: Size, take pulled: Joints = Set())
   claim result.pulled.has_all(old pulled)
   claim every lost: Piles {
     if is_choice(piles, lost) and 1 <= lost.size <= result.count {
-      needs_only(piles, lost, result.pulled)
+      joints.needs_only(piles, lost, result.pulled)
     }
   }
 
@@ -182,7 +139,9 @@ pub fn count_losses(piles: Group, max_trials: Size, take pulled: Joints = Set())
   var trials_left = max_trials
   for count in 0..decayed_count(piles) {
     invariant pulled.has_all(old pulled) and every lost: Piles {
-      if is_choice(piles, lost) and 1 <= lost.size <= count { needs_only(piles, lost, pulled) }
+      if is_choice(piles, lost) and 1 <= lost.size <= count {
+        joints.needs_only(piles, lost, pulled)
+      }
     }
 
     // These only count if the wall can lose every choice of this size.
@@ -215,7 +174,7 @@ fn try_choices(
   claim if result is none {
     every lost: Piles {
       if is_choice(piles, lost) and extends(lost, chosen, size) {
-        can_lose(piles, lost) and needs_only(piles, lost, pulled)
+        can_lose(piles, lost) and joints.needs_only(piles, lost, pulled)
       }
     }
   }
@@ -238,7 +197,7 @@ fn try_choices(
   for next in first..piles.wall.piles.size {
     invariant every lost: Piles {
       if is_choice(piles, lost) and extends(lost, chosen, size) and lost[chosen.size] < next {
-        can_lose(piles, lost) and needs_only(piles, lost, pulled)
+        can_lose(piles, lost) and joints.needs_only(piles, lost, pulled)
       }
     }
 
