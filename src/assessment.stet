@@ -1,13 +1,12 @@
 // The verdict on a wall, and everything else that's worked out about it.
-import parallel
 import ./climb { Climb }
 import ./collapse { Collapse }
 import ./equilibrium { Equilibrium }
 import ./group { Group, Piles }
-import ./joints { Joints }
+import ./joints
 import ./loads
 import ./losses { Losses }
-import ./traffic
+import ./rating { Governing }
 import ./wall { Vehicles }
 
 // All but the losses are under the governing vehicles, whose highest allowable load is lowest.
@@ -24,16 +23,18 @@ pub fn assess(piles: Group, max_trials: Size = losses.default_trials) -> Assessm
   // An allowable wall carries the given load, whichever of its vehicles are there.
   claim if result.is_allowable {
     every present: Vehicles {
-      if piles.wall.has_any(present) { losses.survives(piles.under(present), []) }
+      if piles.wall.has_any(present) { rating.survives(piles.under(present), []) }
     }
   }
 
   // No choice of vehicles has a lower highest allowable load than the one that's named.
   spec loaded = piles.under(result.vehicles)
-  claim piles.wall.has_any(result.vehicles) and identical(result.limit, rate(loaded).limit)
+  claim piles.wall.has_any(result.vehicles)
+    and identical(result.limit, rating.rate(loaded, [], loads.highest).limit)
   claim every present: Vehicles {
     if piles.wall.has_any(present) {
-      climb.height(result.limit.reached) <= rate(piles.under(present)).height()
+      climb.height(result.limit.reached)
+        <= rating.rate(piles.under(present), [], loads.highest).height()
     }
   }
 
@@ -110,18 +111,22 @@ pub fn assess(piles: Group, max_trials: Size = losses.default_trials) -> Assessm
       and losses.governs_without(piles, lost, overload)
   }
 
-  (vehicles, worst, pulled) = lowest_rating(piles)
-  governing = piles.under(vehicles)
-  traced = collapse.trace_collapse(governing, worst.limit)
-  is_allowable = worst.given is not none
+  worst = rating.governing(piles, [], loads.highest)
+  governed = piles.under(worst.vehicles)
+  traced = collapse.trace_collapse(governed, worst.rating.limit)
   Assessment {
-    is_allowable,
-    vehicles,
-    limit: worst.limit,
-    given: worst.given else traced.state_at(governing, loads.as_given),
+    is_allowable: worst.rating.given is not none,
+    vehicles: worst.vehicles,
+    limit: worst.rating.limit,
+    given: worst.rating.given else traced.state_at(governed, loads.as_given),
     collapse: traced,
-    losses: if is_allowable { losses.count_losses(piles, max_trials, pulled) } else { none },
+    losses: losses_if_allowable(piles, worst, max_trials),
   }
+}
+
+fn losses_if_allowable(piles: Group, intact: Governing, max_trials: Size) -> Losses? {
+  if intact.rating.given is none { return none }
+  losses.count_losses(piles, max_trials, intact.pulled)
 }
 
 spec fn names_every_pull(piles: Group, counted: Losses) -> Bool {
@@ -161,15 +166,11 @@ pub fn outline(piles: Group, max_trials: Size) -> Outline {
   claim (result.losses is not none) == (result.height >= loads.as_given)
   claim if result.losses is some(counted) { names_every_pull(piles, counted) }
 
-  (vehicles, worst, pulled) = lowest_rating(piles)
+  worst = rating.governing(piles, [], loads.highest)
   Outline {
-    vehicles,
-    height: worst.height(),
-    losses: if worst.given is not none {
-      losses.count_losses(piles, max_trials, pulled)
-    } else {
-      none
-    },
+    vehicles: worst.vehicles,
+    height: worst.rating.height(),
+    losses: losses_if_allowable(piles, worst, max_trials),
   }
 }
 
@@ -181,63 +182,4 @@ pub proof fn outline_agrees(piles: Group, max_trials: Size, other_trials: Size) 
       and (brief.losses is not none) == full.is_allowable
       and if max_trials == other_trials { brief.losses == full.losses }
   }
-}
-
-// `given` is the balance under the given load, if that's allowable.
-data Rating { given: Equilibrium?, limit: Climb, pulled: Joints }
-
-fn Rating.height(self) -> loads.Intensity { climb.height(@limit.reached) }
-
-// The governing vehicles, how much of them the wall carries, and the unchecked joints that any
-// choice of vehicles pulls.
-fn lowest_rating(piles: Group) -> (Vehicles, Rating, Joints) {
-  claim piles.wall.has_any(result.0)
-  claim rate(piles.under(result.0)) returns _ and identical(result.1, rate(piles.under(result.0)))
-  claim every present: Vehicles {
-    if piles.wall.has_any(present) { result.1.height() <= rate(piles.under(present)).height() }
-  }
-
-  claim if result.1.height() >= loads.as_given {
-    every present: Vehicles {
-      if piles.wall.has_any(present) { losses.survives(piles.under(present), []) }
-    }
-  }
-
-  claim if result.1.height() >= loads.as_given { joints.needs_only(piles, [], result.2) }
-
-  ratings = parallel.map(traffic.choices(piles.wall), chosen => (chosen, rate(piles.under(chosen))))
-  pulled = joints.union_of(ratings.map(((_, rating)) => rating.pulled))
-  prove every pair in ratings { pulled.has_all(pair.1.pulled) }
-  proof joints.more_may_be_named(piles, [], pulled)
-
-  (vehicles, worst) =
-    ratings.min_by(((_, rating)) => rating.height()) else panic("a wall has traffic")
-  (vehicles, worst, pulled)
-}
-
-// Raises all of the traffic that's on these piles together.
-fn rate(piles: Group) -> Rating {
-  claim if result.height() >= loads.as_given { losses.survives(piles, []) }
-  claim if result.height() >= loads.as_given {
-    joints.pulls_only(piles, [], loads.permanent_only, result.pulled)
-      and joints.pulls_only(piles, [], loads.as_given, result.pulled)
-  }
-
-  claim (result.given is not none) == (result.height() >= loads.as_given)
-  claim if result.given is some(state) {
-    losses.carries_without(piles, [], state) and state.rests_on(piles.all_piles())
-  }
-
-  claim climb.is_climb(piles, piles.all_piles(), result.limit, piles.wall.max_movement_mm)
-  claim if result.limit.obstacle is none { result.height() == loads.highest }
-  claim if result.limit.reached is some(state) {
-    state.stage.straight_to == 0 and state.stands_without(piles, [])
-  }
-
-  max_movement_mm = piles.wall.max_movement_mm
-  losses.Attempt { run, pulled } = losses.attempt_without(piles, [])
-  if run.obstacle is not none { return Rating { given: none, limit: run, pulled } }
-
-  limit = climb.raise_load(piles, piles.all_piles(), loads.highest, max_movement_mm, run.reached)
-  Rating { given: run.reached, limit, pulled }
 }

@@ -2,13 +2,11 @@
 //
 // Losing a pile can also relieve its neighbors, so no choice of piles stands for another, and all
 // of them are tried: every single pile, then every pair, and so on.
-import parallel
-import ./climb { Climb, Obstacle }
-import ./equilibrium { Equilibrium }
+import ./climb { Obstacle }
 import ./group { Group, Piles }
 import ./joints { Joints }
 import ./loads
-import ./traffic
+import ./rating
 import ./wall { Vehicles }
 
 // This is enough to try every choice from ten decayed piles.
@@ -23,48 +21,17 @@ pub type End = none_left | fatal(lost: Piles, overload: Overload) | out_of_trial
 // `pulled` has the unchecked joints that the wall needs, with all its piles or up to `count` lost.
 pub data Losses { count: Size, end: End, pulled: Joints = Set() }
 
-// A climb to the given load. If it gets there, `pulled` has the unchecked joints that are pulled
-// under that load, or under the permanent loads alone.
-pub data Attempt { run: Climb, pulled: Joints }
-
-pub fn attempt_without(piles: Group, lost: [Size]) -> Attempt {
-  claim if result.run.obstacle is none { survives(piles, lost) }
-  claim if result.run.obstacle is none {
-    joints.pulls_only(piles, lost, loads.permanent_only, result.pulled)
-      and joints.pulls_only(piles, lost, loads.as_given, result.pulled)
-  }
-
-  standing = equilibrium.piles_without(piles, lost)
-  max_movement_mm = piles.wall.max_movement_mm
-  first = climb.raise_load(piles, standing, loads.permanent_only, max_movement_mm)
-  if first.obstacle is not none { return Attempt { run: first, pulled: Set() } }
-
-  run = climb.raise_load(piles, standing, loads.as_given, max_movement_mm, first.reached)
-  pulled =
-    joints.unchecked_pulls(piles, first.reached).union(joints.unchecked_pulls(piles, run.reached))
-  Attempt { run, pulled }
-}
-
 // What keeps the wall from carrying the given load without these piles, if anything.
 pub spec fn obstacle_without(piles: Group, lost: [Size]) -> Obstacle? {
-  attempt_without(piles, lost).run.obstacle
-}
-
-pub spec fn carries_without(piles: Group, lost: [Size], state: Equilibrium) -> Bool {
-  state.is_at(loads.as_given)
-    and climb.is_safe(piles, state, piles.wall.max_movement_mm)
-    and state.stands_without(piles, lost)
-}
-
-pub spec fn survives(piles: Group, lost: [Size]) -> Bool {
-  any state: Equilibrium { carries_without(piles, lost, state) }
+  rating.rate(piles, lost, loads.as_given).limit.obstacle
 }
 
 // Without these piles, the wall carries the given load whichever of its vehicles are there.
 pub spec fn can_lose(piles: Group, lost: [Size]) -> Bool {
   every present: Vehicles {
     if piles.wall.has_any(present) {
-      obstacle_without(piles.under(present), lost) is none and survives(piles.under(present), lost)
+      obstacle_without(piles.under(present), lost) is none
+        and rating.survives(piles.under(present), lost)
     }
   }
 }
@@ -90,18 +57,10 @@ fn overload_without(piles: Group, lost: [Size], edit pulled: Joints) -> Overload
 
   claim pulled.has_all(old pulled) and if result is none { joints.needs_only(piles, lost, pulled) }
 
-  attempts = parallel.map(traffic.choices(piles.wall), vehicles => {
-    (vehicles, attempt_without(piles.under(vehicles), lost))
-  })
-
-  pulled.add_all(joints.union_of(attempts.map(((_, attempt)) => attempt.pulled)))
-  prove every pair in attempts { pulled.has_all(pair.1.pulled) }
+  worst = rating.governing(piles, lost, loads.as_given)
+  pulled.add_all(worst.pulled)
   proof joints.more_may_be_named(piles, lost, pulled)
-  overloads = attempts.filter_map(((vehicles, attempt)) => {
-    attempt.run.obstacle.map(obstacle => Overload { vehicles, obstacle })
-  })
-
-  overloads.min_by(overload => overload.obstacle.intensity)
+  Overload { vehicles: worst.vehicles, obstacle: try worst.rating.limit.obstacle }
 }
 
 // Some of the decayed piles, in the order of the file.

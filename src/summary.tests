@@ -1,6 +1,7 @@
 // The numbers that are reported, for whole walls, against statics and against a second model.
 import random
 import ./frame_model { FrameResult }
+import ./rating
 import ./report
 import ./samples { between }
 import ./soil { Level }
@@ -589,7 +590,8 @@ fn model_losses(described: Wall, max_trials: Size) -> Losses {
 
     if not counted.is_exact { return counted }
     met = cases.filter_map(case => {
-      losses.attempt_without(Group(case.file), lost).run.obstacle.map(obstacle => (case, obstacle))
+      rating.rate(Group(case.file), lost, loads.as_given).limit.obstacle
+        .map(obstacle => (case, obstacle))
     })
 
     (worst, obstacle) = met.min_by(pair => pair.1.intensity) else continue
