@@ -6,6 +6,9 @@ import ./group { Group }
 import ./loads
 import ./wall { Vehicles }
 
+// The report gives an axial force in kN to this many places, and a pull counts only if it shows.
+pub const axial_places = 1
+
 // Positions in the wall's list of piles.
 pub type Joints = Set<Size>
 
@@ -14,8 +17,7 @@ pub spec fn is_unchecked_pull(piles: Group, share: Share) -> Bool {
     and prints_as_pull(share.head_force()[along])
 }
 
-// The report gives an axial force to a tenth of a kilonewton.
-fn prints_as_pull(axial_kn: F64) -> Bool { axial_kn.round_to(1) < 0.0 }
+fn prints_as_pull(axial_kn: F64) -> Bool { axial_kn.round_to(axial_places) < 0.0 }
 
 pub fn unchecked_pulls(piles: Group, found: Equilibrium?) -> Joints {
   claim every pile: Size {

@@ -10,7 +10,7 @@ import ./group { Group }
 import ./losses
 import ./parking
 import ./report
-import ./summary
+import ./summary { Findings }
 import ./wall { BedShift, Wall }
 
 const exit_allowable: u8 = 0
@@ -82,13 +82,13 @@ fn main() -> u8 {
   }
 
   piles = Group(described)
-  var found = if piles.wall.parking is some(strip) {
-    summary.summarize_strip(piles, strip, parking.survey(piles.wall, strip, options.trials))
+  findings: Findings = if piles.wall.parking is some(strip) {
+    :parked(strip, parking.survey(piles.wall, strip, options.trials))
   } else {
-    summary.summarize(piles, assessment.assess(piles, options.trials))
+    :fixed(assessment.assess(piles, options.trials))
   }
 
-  found.bed_m = options.bed
+  found = summary.summarize(piles, options.bed, findings)
   output = if options.json { json.pretty(json.encode(found)) + "\n" } else { report.render(found) }
   io.with_stdout(add => add(output)) catch e {
     return report_error(exit_lost_output, "the output is incomplete: {e}")

@@ -1,6 +1,7 @@
 // The report that a person reads.
 import printf
 import unicode { Align }
+import ./joints
 import ./loads { Factors }
 import ./strip { Spot }
 import ./summary { Forces, Limit, Parking, SpotResult, State, Summary }
@@ -101,29 +102,16 @@ fn describe_state(state: State) -> Text {
     + "down, and tilts {fixed(cap.tilt_mrad, 2)} mrad.\n"
     + "Its largest movement {place} is {fixed(cap.largest_mm, 1)} mm.\n"
     + unicode.format_table(rows, alignments)
-    + unchecked_joints(state)
-}
-
-// This goes by the table, so a pull that's printed as 0.0 doesn't count.
-fn unchecked_joints(state: State) -> Text {
-  pulled = state.piles.filter(pile => {
-    not pile.has_joint_limit
-      and pile.forces is some(carried)
-      and axial_cell(carried).starts_with("-")
-  })
-
-  joints_line("Joints in tension that weren't checked", pulled.map(pile => pile.name))
+    + joints_line("Joints in tension that weren't checked", state.unchecked_pulls)
 }
 
 fn joints_line(words: Str, names: [Text]) -> Text {
   if names.is_empty() { "" } else { "{words}: {printable(names.join(", "))}.\n" }
 }
 
-fn axial_cell(carried: Forces) -> Text { fixed(carried.axial_kn, 1) }
-
 fn force_cells(carried: Forces) -> List<Text> {
   [
-    axial_cell(carried),
+    fixed(carried.axial_kn, joints.axial_places),
     fixed(carried.shear_kn, 1),
     fixed(carried.head_moment_knm, 2),
     fixed(carried.peak_moment_knm, 2),

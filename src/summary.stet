@@ -38,9 +38,15 @@ pub data Forces {
 }
 
 // A pile that has failed has no forces.
-pub data PileState { name: Text, forces: Forces?, has_joint_limit: Bool = false }
+pub data PileState { name: Text, forces: Forces? }
 
-pub data State { load: Factors, cap: CapMovement, piles: List<PileState> }
+pub data State {
+  load: Factors,
+  cap: CapMovement,
+  piles: List<PileState>,
+  unchecked_pulls: List<Text> = [],  // the piles whose unchecked joints are pulled in this state
+}
+
 pub data PileFailure { pile: Text, mode: Mode }
 pub type Cause = no_balance | pile_fails(PileFailure) | moves_too_far
 pub data Limit { load: Factors, cause: Cause }
@@ -48,7 +54,7 @@ pub data Failure { pile: Text, mode: Mode, load: Factors, before: State? }
 
 // A choice of piles that the wall can't lose, the vehicles that govern without them, and what goes
 // wrong.
-pub data FatalLoss { piles: List<Text>, vehicles: Vehicles, spot_m: Spot? = none, limit: Limit }
+pub data FatalLoss { piles: List<Text>, vehicles: Vehicles, spot_m: Spot?, limit: Limit }
 
 // If `is_exact` is false the trials ran out, and the wall may be able to lose more.
 pub data Losses { decayed: Int, can_lose: Int, is_exact: Bool, fatal: FatalLoss? }
@@ -71,10 +77,10 @@ pub data Parking {
 
 pub data Summary {
   wall: Text,
-  bed_m: BedShift = 0,  // how far the bed was moved
+  bed_m: BedShift,  // how far the bed was moved
   allowable: Bool,
   vehicles: Vehicles,                  // those that govern
-  spot_m: Spot? = none,                // if the vehicle that moves is among them
+  spot_m: Spot?,                       // if the vehicle that moves is among them
   has_several_vehicles: Bool = false,  // in the file
   unchecked_joints: List<Text>,        // that are pulled in some accepted case
   max_movement_mm: F64,
@@ -85,17 +91,12 @@ pub data Summary {
   failures: List<Failure>,
   no_balance_at: Factors?,
   losses: Losses?,
-  parking: Parking? = none,
+  parking: Parking?,
 }
 
 pub Summary is Json {
   writes_null = true
   skip has_several_vehicles
-}
-
-pub PileState is Json {
-  writes_null = true
-  skip has_joint_limit
 }
 
 pub Parking is Json {
@@ -104,11 +105,16 @@ pub Parking is Json {
 }
 
 pub CapMovement is Json { skip is_under_weight }
+pub State is Json { skip unchecked_pulls }
+pub PileState is Json { writes_null = true }
 pub Failure is Json { writes_null = true }
 pub FatalLoss is Json { writes_null = true }
 pub Losses is Json { writes_null = true }
 pub SpotResult is Json { writes_null = true }
 pub Cause is Json { tag = :member("kind") }
+
+// What was found for the wall as its file has it, or with a vehicle at each spot of its strip.
+pub type Findings = fixed(Assessment) | parked(Strip, Survey)
 
 // Each pile has a row under its own name, with its own forces, or with none if it has no share.
 spec fn shows_state(shown: State, piles: Group, state: Equilibrium) -> Bool {
@@ -147,25 +153,50 @@ spec fn shows_joints(shown: Summary, piles: Group, pulled: Joints) -> Bool {
   }
 }
 
-pub fn summarize(piles: Group, found: Assessment) -> Summary {
-  claim result.allowable == found.is_allowable and result.vehicles == found.vehicles
-  claim shows(result.given, piles, found.given)
-  claim shows(result.highest_allowable, piles, found.limit.reached)
-  claim result.failures.size == found.collapse.failures.size
-    and every at, failure in found.collapse.failures {
+spec fn shows_survey(shown: Summary, piles: Group, strip: Strip, survey: Survey) -> Bool {
+  advice = shown.parking else return false
+  shown.spot_m == (if shown.vehicles.has(strip.vehicle) { survey.governing_spot } else { none })
+    and advice.may_park == survey.may_park
+    and advice.spots.size == survey.rows.size
+    and every at, row in survey.rows {
+      advice.spots[at].spot_m == row.spot
+        and advice.spots[at].allowable == (row.found.height >= loads.as_given)
+        and advice.spots[at].can_lose == row.found.losses?.count
+        and if row.found.losses is some(counted) { shows_joints(shown, piles, counted.pulled) }
+    }
+}
+
+pub fn summarize(piles: Group, bed_m: BedShift, findings: Findings) -> Summary {
+  spec worst = match findings {
+    :fixed(assessed) => assessed
+    :parked(_, survey) => survey.worst
+  }
+
+  claim result.allowable == worst.is_allowable and result.vehicles == worst.vehicles
+  claim shows(result.given, piles, worst.given)
+  claim shows(result.highest_allowable, piles, worst.limit.reached)
+  claim result.failures.size == worst.collapse.failures.size
+    and every at, failure in worst.collapse.failures {
       shows_failure(result.failures[at], piles, failure)
     }
 
-  claim if found.losses is some(counted) { shows_joints(result, piles, counted.pulled) }
-  claim result.losses?.can_lose == found.losses?.count
-  claim if found.losses?.end is some(:out_of_trials) { result.losses?.is_exact == false }
+  claim result.losses?.can_lose == worst.losses?.count
+  claim if worst.losses?.end is some(:out_of_trials) { result.losses?.is_exact == false }
+  claim if findings is :fixed(assessed) and assessed.losses is some(counted) {
+    shows_joints(result, piles, counted.pulled)
+  }
 
+  claim if findings is :parked(strip, survey) { shows_survey(result, piles, strip, survey) }
+
+  found = findings.worst()
   Summary {
     wall: piles.wall.name,
+    bed_m,
     allowable: found.is_allowable,
     vehicles: found.vehicles,
+    spot_m: findings.governing_spot(),
     has_several_vehicles: piles.wall.vehicles().size > 1,
-    unchecked_joints: names_of(piles, found.losses?.pulled else Set()),
+    unchecked_joints: names_of(piles, findings.pulled()),
     max_movement_mm: piles.wall.max_movement_mm,
     center: Center { x_m: piles.center.x, level_m: piles.center.level },
     given: found.given.map(state => state_of(piles, state)),
@@ -173,62 +204,66 @@ pub fn summarize(piles: Group, found: Assessment) -> Summary {
     limit: found.limit.obstacle.map(obstacle => limit_of(piles, obstacle)),
     failures: found.collapse.failures.map(failure => failure_of(piles, failure)),
     no_balance_at: found.collapse.no_balance_at.map(intensity => factors(intensity)),
-    losses: found.losses.map(counted => losses_of(piles, counted)),
+    losses: found.losses.map(counted => losses_of(piles, counted, findings)),
+    parking: if findings is :parked(strip, survey) { parking_of(strip, survey) } else { none },
   }
 }
 
-pub fn summarize_strip(piles: Group, strip: Strip, found: Survey) -> Summary {
-  claim result.allowable == found.worst.is_allowable
-
-  spec worst = summarize(piles, found.worst)
-  claim identical(result, Summary {
-    ..worst,
-    spot_m: result.spot_m,
-    unchecked_joints: result.unchecked_joints,
-    losses: result.losses,
-    parking: result.parking,
-  })
-
-  claim result.losses?.can_lose == worst.losses?.can_lose
-    and result.losses?.is_exact == worst.losses?.is_exact
-  claim every row in found.rows {
-    if row.found.losses is some(counted) { shows_joints(result, piles, counted.pulled) }
+// Apart from its spots, its joints and its advice, a strip shows just what its worst case would.
+pub proof fn strip_shows_its_worst(piles: Group, bed_m: BedShift, strip: Strip, survey: Survey) {
+  claim if summarize(piles, bed_m, :parked(strip, survey)) returns shown
+      and summarize(piles, bed_m, :fixed(survey.worst)) returns worst {
+    identical(shown, Summary {
+      ..worst,
+      spot_m: shown.spot_m,
+      unchecked_joints: shown.unchecked_joints,
+      losses: shown.losses,
+      parking: shown.parking,
+    })
+      and shown.losses?.can_lose == worst.losses?.can_lose
+      and shown.losses?.is_exact == worst.losses?.is_exact
   }
+}
 
-  claim result.spot_m
-    == if result.vehicles.has(strip.vehicle) { found.governing_spot } else { none }
-  claim result.parking is some(advice)
-    and advice.may_park == found.may_park
-    and advice.spots.size == found.rows.size
-    and every at, row in found.rows {
-      advice.spots[at].spot_m == row.spot
-        and advice.spots[at].allowable == (row.found.height >= loads.as_given)
-        and advice.spots[at].can_lose == row.found.losses?.count
-    }
-
-  var shown = summarize(piles, found.worst)
-  if shown.vehicles.has(strip.vehicle) { shown.spot_m = found.governing_spot }
-  if edit shown.losses is some(counted)
-      and edit counted.fatal is some(fatal)
-      and fatal.vehicles.has(strip.vehicle) {
-    fatal.spot_m = found.weakest_spot
+fn Findings.worst(self) -> read Assessment {
+  match self {
+    :fixed(assessed) => assessed
+    :parked(_, survey) => survey.worst
   }
+}
 
-  pulled = joints.union_of(found.rows.map(row => row.found.losses?.pulled else Set()))
-  shown.unchecked_joints = names_of(piles, pulled)
-  shown.parking = Parking {
-    vehicle: strip.vehicle,
-    spots: found.rows.map(spot_result_of),
-    may_park: found.may_park,
-    spare_piles: strip.spare_piles.units,
+// A spot is shown only beside vehicles that include the one that moves.
+fn Findings.governing_spot(self) -> Spot? {
+  :parked(strip, survey) = self else return none
+  if survey.worst.vehicles.has(strip.vehicle) { survey.governing_spot } else { none }
+}
+
+fn Findings.weakest_spot(self, vehicles: Vehicles) -> Spot? {
+  :parked(strip, survey) = self else return none
+  if vehicles.has(strip.vehicle) { survey.weakest_spot } else { none }
+}
+
+// The unchecked joints that the wall rests on if it's allowable, or that its allowable spots do.
+fn Findings.pulled(self) -> Joints {
+  match self {
+    :fixed(assessed) => assessed.losses?.pulled else Set()
+    :parked(_, survey) =>
+      joints.union_of(survey.rows.map(row => row.found.losses?.pulled else Set()))
   }
-
-  shown
 }
 
 // In the order of the file.
 fn names_of(piles: Group, pulled: Joints) -> List<Text> {
   piles.all_piles().filter(pile => pulled.has(pile)).map(pile => piles.wall.piles[pile].name)
+}
+
+fn parking_of(strip: Strip, survey: Survey) -> Parking {
+  Parking {
+    vehicle: strip.vehicle,
+    spots: survey.rows.map(spot_result_of),
+    may_park: survey.may_park,
+    spare_piles: strip.spare_piles.units,
+  }
 }
 
 fn spot_result_of(row: Row) -> SpotResult {
@@ -263,11 +298,12 @@ fn failure_of(piles: Group, failure: collapse.Failure) -> Failure {
   }
 }
 
-fn losses_of(piles: Group, counted: losses.Losses) -> Losses {
+fn losses_of(piles: Group, counted: losses.Losses, findings: Findings) -> Losses {
   fatal: FatalLoss? = if counted.end is :fatal(lost, overload) {
     FatalLoss {
       piles: lost.map(pile => piles.wall.piles[pile].name),
       vehicles: overload.vehicles,
+      spot_m: findings.weakest_spot(overload.vehicles),
       limit: limit_of(piles, overload.obstacle),
     }
   } else {
@@ -285,12 +321,7 @@ fn losses_of(piles: Group, counted: losses.Losses) -> Losses {
 fn state_of(piles: Group, state: Equilibrium) -> State {
   claim shows_state(result, piles, state)
 
-  var rows = piles.wall.piles.map(pile => PileState {
-    name: pile.name,
-    forces: none,
-    has_joint_limit: pile.joint_tension_kn is not none,
-  })
-
+  var rows = piles.wall.piles.map(pile => PileState { name: pile.name, forces: none })
   for share in state.shares { rows[share.pile].forces = forces_of(piles, share) }
 
   cap = CapMovement {
@@ -301,7 +332,8 @@ fn state_of(piles: Group, state: Equilibrium) -> State {
     is_under_weight: movement.is_largest_under_weight(piles, state.cap),
   }
 
-  State { load: state.load(), cap, piles: rows }
+  unchecked_pulls = names_of(piles, joints.unchecked_pulls(piles, state))
+  State { load: state.load(), cap, piles: rows, unchecked_pulls }
 }
 
 fn forces_of(piles: Group, share: Share) -> Forces {

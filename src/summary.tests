@@ -11,8 +11,9 @@ const canal: [u8] = embed "../examples/canal.json"
 
 fn summary_of(described: Wall, max_trials: Size = losses.default_trials) -> Summary {
   piles = Group(described)
-  strip = described.parking else return summarize(piles, assessment.assess(piles, max_trials))
-  summarize_strip(piles, strip, parking.survey(described, strip, max_trials))
+  strip =
+    described.parking else return summarize(piles, 0, :fixed(assessment.assess(piles, max_trials)))
+  summarize(piles, 0, :parked(strip, parking.survey(described, strip, max_trials)))
 }
 
 fn decimeters(count: Int) -> Level { soil.Meters.units(count * 100) }
