@@ -90,7 +90,7 @@ pub fn assess(piles: Group, max_trials: Size = losses.default_trials) -> Assessm
 
   // The wall carries the given load without any choice of as many piles as it's said to spare.
   claim if result.losses is some(counted) {
-    counted.count <= losses.decayed_count(piles) and every lost: Piles {
+    counted.count <= piles.wall.decayed_count() and every lost: Piles {
       if losses.is_choice(piles, lost) and 1 <= lost.size <= counted.count {
         losses.can_lose(piles, lost)
       }
@@ -98,7 +98,7 @@ pub fn assess(piles: Group, max_trials: Size = losses.default_trials) -> Assessm
   }
 
   claim if result.losses is some(counted) and counted.end is :none_left {
-    counted.count == losses.decayed_count(piles)
+    counted.count == piles.wall.decayed_count()
   }
 
   // No unchecked joint is left out that's pulled with all piles, or without any such choice.

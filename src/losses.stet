@@ -70,8 +70,6 @@ pub spec fn is_choice(piles: Group, lost: [Size]) -> Bool {
   }) and every at in 1..lost.size { lost[at - 1] < lost[at] }
 }
 
-pub fn decayed_count(piles: Group) -> Size { piles.wall.piles.count(pile => not pile.sound) }
-
 // The wall has to be allowable with all of its piles, and `pulled` has the unchecked joints that it
 // needs then. A trial is one choice of piles to lose, under every choice of vehicles.
 pub fn count_losses(piles: Group, max_trials: Size, take pulled: Joints = Set()) -> Losses {
@@ -92,11 +90,11 @@ pub fn count_losses(piles: Group, max_trials: Size, take pulled: Joints = Set())
     }
   }
 
-  claim result.count <= decayed_count(piles)
-  claim (result.end is :none_left) == (result.count == decayed_count(piles))
+  claim result.count <= piles.wall.decayed_count()
+  claim (result.end is :none_left) == (result.count == piles.wall.decayed_count())
 
   var trials_left = max_trials
-  for count in 0..decayed_count(piles) {
+  for count in 0..piles.wall.decayed_count() {
     invariant pulled.has_all(old pulled) and every lost: Piles {
       if is_choice(piles, lost) and 1 <= lost.size <= count {
         joints.needs_only(piles, lost, pulled)
@@ -112,7 +110,7 @@ pub fn count_losses(piles: Group, max_trials: Size, take pulled: Joints = Set())
     pulled.add_all(more)
   }
 
-  Losses { count: decayed_count(piles), end: :none_left, pulled }
+  Losses { count: piles.wall.decayed_count(), end: :none_left, pulled }
 }
 
 spec fn extends(lost: [Size], chosen: [Size], size: Int) -> Bool {

@@ -3,6 +3,7 @@ import parallel
 import ./assessment { Assessment, Outline }
 import ./climb
 import ./group { Group, Piles }
+import ./loads { Intensity }
 import ./strip { Spot, Strip, has_spots_of_stretch }
 import ./traffic
 import ./wall { Vehicles, Wall }
@@ -59,7 +60,7 @@ pub fn survey(described: Wall, strip: Strip, max_trials: Size) -> Survey {
   governing = rows.min_by(
     row => (row.found.height, tie_break(choices, row.found.vehicles, row.spot))
   ) else panic("a strip has a spot")
-  weakest = rows.min_by(row => rank_by_losses(row, choices)) else panic("a strip has a spot")
+  weakest = weakest_row(rows, choices)
 
   // The losses have been counted already, so this needs no trials.
   detailed = assessment.assess(parked(described, strip.vehicle, governing.spot), max_trials: 0)
@@ -185,11 +186,28 @@ fn tie_break(choices: [Vehicles], chosen: Vehicles, spot: Spot) -> (Int, Int) {
 }
 
 // Every spot tries the same choices of piles in the same order, so one search of all the spots
-// would end where the earliest of theirs did. This ranks a spot by how far its search came, and
-// then by the load at which the wall fails there. A spot that isn't allowable comes first.
-fn rank_by_losses(row: Row, choices: [Vehicles]) -> (Int, Bool, Piles, Int, (Int, Int)) {
-  counted = row.found.losses else return (-1, false, [], 0, (0, 0))
-  :fatal(lost, overload) = counted.end else return (counted.count, true, [], 0, (0, 0))
-  tie = tie_break(choices, overload.vehicles, row.spot)
-  (counted.count, false, lost, overload.obstacle.intensity, tie)
+// would end where the earliest of theirs did. That's among the spots that can lose fewest, and one
+// that met a fatal choice ended sooner than one whose trials ran out.
+fn weakest_row(rows: [Row], choices: [Vehicles]) -> Row {
+  if rows.first_where(row => row.found.losses is none) is some(refused) { return refused }
+
+  fewest = rows.min_by(row => row.found.losses?.count else panic("every spot is allowable"))
+    else panic("a strip has a spot")
+  ranked = rows
+    .filter(row => row.found.losses?.count == fewest.found.losses?.count)
+    .filter_map(row => row.fatal_rank(choices).map(rank => (row, rank)))
+  (first, _) = ranked.min_by(((_, rank)) => rank) else return fewest
+  first
+}
+
+// Fatal choices of one size rank by the order of the trials, and then by the load at which the wall
+// fails without them.
+data FatalRank { lost: Piles, fails_at: Intensity, tie: (Int, Int) }
+
+FatalRank is Ordered
+
+fn Row.fatal_rank(self, choices: [Vehicles]) -> FatalRank? {
+  some(:fatal(lost, overload)) = @found.losses?.end else return none
+  tie = tie_break(choices, overload.vehicles, @spot)
+  FatalRank { lost, fails_at: overload.obstacle.intensity, tie }
 }

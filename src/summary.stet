@@ -311,7 +311,7 @@ fn losses_of(piles: Group, counted: losses.Losses, findings: Findings) -> Losses
   }
 
   Losses {
-    decayed: losses.decayed_count(piles),
+    decayed: piles.wall.decayed_count(),
     can_lose: counted.count,
     is_exact: counted.end is not :out_of_trials,
     fatal,

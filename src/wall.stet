@@ -68,6 +68,8 @@ pub data Wall is Json {
   parking: Strip? = none,
 }
 
+pub fn Wall.decayed_count(self) -> Size { @piles.count(pile => not pile.sound) }
+
 // Traffic loads that have the same name are one vehicle, and come and go together.
 pub type Vehicles = List<Text>
 
@@ -239,7 +241,7 @@ pub fn parse(source: [u8], bed: BedShift = 0) -> Wall {
 fn check_strip(wall: Wall, strip: Strip) {
   if strip.spot_count() > max_spots { fail Problem.too_many_spots(strip.spot_count()) }
 
-  decayed = wall.piles.count(pile => not pile.sound)
+  decayed = wall.decayed_count()
   if strip.spare_piles.units > decayed { fail Problem.too_many_spare_piles(decayed) }
 
   for spot in strip.spots() { _ = wall.parked_at(strip.vehicle, spot) }
