@@ -124,6 +124,13 @@ fn iterate(piles: Group, standing: [Size], start: Equilibrium, cuts_steps: Bool)
 
 // Takes one step, unless the piles would no longer hold the cap.
 fn advance(piles: Group, standing: [Size], from: Equilibrium, cuts_steps: Bool) -> Equilibrium? {
+  claim if result is some(next) {
+    next.holds_cap(piles)
+      and identical(next.stage, from.stage)
+      and next.rests_on(standing)
+      and every share in next.shares { share.follows_cap(piles, next.cap) }
+  }
+
   step = newton.step_to(piles, from, from.load())
   fraction = if cuts_steps { try newton.fraction_to_take(piles, standing, from, step) } else { 1.0 }
   state = newton.moved(piles, standing, from, step, fraction)
