@@ -113,6 +113,7 @@ pub fn assess(piles: Group, max_trials: Size = losses.default_trials) -> Assessm
 
   worst = rating.governing(piles, [], loads.highest)
   governed = piles.under(worst.vehicles)
+  prove equilibrium.piles_without(governed, []) == governed.all_piles()
   traced = collapse.trace_collapse(governed, worst.rating.limit)
   Assessment {
     is_allowable: worst.rating.given is not none,
@@ -125,8 +126,15 @@ pub fn assess(piles: Group, max_trials: Size = losses.default_trials) -> Assessm
 }
 
 fn losses_if_allowable(piles: Group, intact: Governing, max_trials: Size) -> Losses? {
+  claim if result is some(found) and joints.needs_only(piles, [], intact.pulled) {
+    names_every_pull(piles, found)
+  }
+
   if intact.rating.given is none { return none }
-  losses.count_losses(piles, max_trials, intact.pulled)
+
+  counted = losses.count_losses(piles, max_trials, intact.pulled)
+  proof joints.more_may_be_named(piles, [], counted.pulled)
+  counted
 }
 
 spec fn names_every_pull(piles: Group, counted: Losses) -> Bool {

@@ -91,13 +91,8 @@ pub fn governing(piles: Group, lost: [Size], until: Intensity) -> Governing {
 
   (vehicles, lowest) =
     ratings.min_by(((_, rating)) => rating.height()) else panic("a wall has traffic")
-  prove every pair in ratings {
-    if lowest.height() >= loads.as_given {
-      joints.pulls_only(piles.under(pair.0), lost, loads.permanent_only, pulled)
-        and joints.pulls_only(piles.under(pair.0), lost, loads.as_given, pulled)
-    }
-  }
 
+  // Any vehicles that are present load the wall as one of the choices does.
   prove every present: Vehicles {
     if piles.wall.has_any(present) {
       any pair in ratings { identical(piles.under(pair.0), piles.under(present)) }
