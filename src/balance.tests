@@ -1,8 +1,8 @@
 import ./beam { across, along, turning }
 import ./loads { Intensity }
 import ./samples {
-  elastic, expect_near, firm_soil, is_within_percent, no_resistance, pile_at, row_of_three, truck,
-  uniform_soil, wall_on,
+  canal, elastic, expect_near, firm_soil, is_within_percent, no_resistance, permanent, pile_at,
+  row_of_three, truck, uniform_soil, wall_on,
 }
 import ./spring { Curve }
 import ./wall { Load, Pile, Wall }
@@ -43,7 +43,7 @@ test "a push above the heads, and a moment, press down the pile nearest the cana
 }
 
 test "the permanent load goes on first, and then only the traffic rises" {
-  weight = Load { ..truck(0.0, 6.0), kind: :permanent }
+  weight = permanent(0.0, 6.0)
   wall = wall_on(firm_soil(), row_of_three(), [weight, truck(0.0, 3.0)])
   expect_near(head_forces(wall, along, 500), [1.0, 1.0, 1.0])
   expect_near(head_forces(wall, along, 1000), [2.0, 2.0, 2.0])
@@ -87,7 +87,7 @@ test "one fixed pile holds a cap by its moment" {
 }
 
 test "a balance stays as it is under a rise in load that's within the tolerance" {
-  weight = Load { ..truck(0.5, 60.0), kind: :permanent }
+  weight = permanent(0.5, 60.0)
   piles = Group(wall_on(firm_soil(), row_of_three(), [weight, truck(0.0, 1e-4)]))
   before = solve(piles, [0, 1, 2], loads.permanent_only) else panic("it should balance")
   expect solve(piles, [0, 1, 2], 1001, before)

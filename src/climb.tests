@@ -2,8 +2,8 @@ import random
 import ./mesh
 import ./soil
 import ./samples {
-  between, elastic, firm_soil, is_within_percent, no_resistance, pile_at, truck, uniform_soil,
-  wall_on,
+  between, elastic, firm_soil, is_within_percent, no_resistance, permanent, pile_at, rock, truck,
+  uniform_soil, wall_on,
 }
 import ./spring { Curve }
 import ./wall { Joint, Load, Pile, Timber, Wall }
@@ -14,36 +14,36 @@ fn climb_on(wall: Wall, until: Intensity = loads.highest) -> Climb {
 }
 
 // Statics gives the second pile three quarters of the load, and it's crushed at 314.16 kN.
-fn two_piles(permanent_kn: F64, traffic_kn: F64) -> Wall {
-  weight = Load { ..truck(0.5, permanent_kn), kind: :permanent }
+fn off_center_pair(permanent_kn: F64, traffic_kn: F64) -> Wall {
+  weight = permanent(0.5, permanent_kn)
   wall_on(firm_soil(), [pile_at(-1.0), pile_at(1.0)], [weight, truck(0.5, traffic_kn)])
 }
 
 test "the first failure is found to a thousandth of the traffic" {
-  climb = climb_on(two_piles(200.0, 100.0))
+  climb = climb_on(off_center_pair(200.0, 100.0))
   expect climb.obstacle == Obstacle { intensity: 3189, reason: :pile_fails(1, :crushing) }
   expect height(climb.reached) == 3188
 }
 
 test "a pile may fail before all of the permanent load is on, or under the first thousandth" {
-  expect climb_on(two_piles(1000.0, 100.0)).obstacle?.intensity == 419
-  climb = climb_on(two_piles(5e5, 100.0))
+  expect climb_on(off_center_pair(1000.0, 100.0)).obstacle?.intensity == 419
+  climb = climb_on(off_center_pair(5e5, 100.0))
   expect climb.obstacle?.intensity == 1 and climb.reached is none
 }
 
 test "a climb that meets nothing ends at the load that was asked for" {
   until = each(1, 1234, loads.as_given, loads.highest)
-  climb = climb_on(two_piles(0.0, 1e-4), until)
+  climb = climb_on(off_center_pair(0.0, 1e-4), until)
   expect climb.obstacle is none and height(climb.reached) == until
 }
 
 test "traffic that lifts the wall doesn't hide a failure under the permanent load" {
-  expect climb_on(two_piles(420.0, -420.0)).obstacle?.intensity == 998
-  expect climb_on(two_piles(400.0, -400.0), loads.as_given).obstacle is none
+  expect climb_on(off_center_pair(420.0, -420.0)).obstacle?.intensity == 998
+  expect climb_on(off_center_pair(400.0, -400.0), loads.as_given).obstacle is none
 }
 
 test "the limit on movement stops the climb where it's reached" {
-  wall = Wall { ..two_piles(0.0, 100.0), max_movement_mm: 2.0 }
+  wall = Wall { ..off_center_pair(0.0, 100.0), max_movement_mm: 2.0 }
   climb = climb_on(wall)
   state = climb.reached else panic("a light load is fine")
   expect climb.obstacle?.reason == :moves_too_far
@@ -51,9 +51,8 @@ test "the limit on movement stops the climb where it's reached" {
 }
 
 test "a wall that sways over has no balance, though each pile alone would stand" {
-  rock = uniform_soil(elastic(1e7), elastic(1e7), elastic(1e7))
   stilts = [-1.0, 1.0].map(x => Pile { ..pile_at(x), ground_m: -8, tip_m: -10 })
-  obstacle = climb_on(wall_on(rock, stilts, [truck(0.0, 10.0)])).obstacle else panic("it sways")
+  obstacle = climb_on(wall_on(rock(), stilts, [truck(0.0, 10.0)])).obstacle else panic("it sways")
 
   // Two of Euler's cantilevers, clamped 0.188 m below the ground, carry 46.25 kN.
   expect obstacle.reason is :no_balance and (obstacle.intensity - 5625).abs() <= 5
@@ -77,7 +76,8 @@ test "a wall topples when its load times its height outgrows the piles' resistan
 
 test "a cap on one hinge has no balance, even if its load hangs below the hinge" {
   load = Load { ..truck(each(0.0, 0.1), 100.0), level_m: -2 }
-  wall = wall_on(firm_soil(), [pile_at(0.0)], [Load { ..load, kind: :permanent }, load])
+  wall =
+    wall_on(firm_soil(), [pile_at(0.0)], [Load { ..permanent(load.x_m, 100.0), level_m: -2 }, load])
   expect climb_on(wall).obstacle == Obstacle { intensity: 1, reason: :no_balance }
 }
 
@@ -85,14 +85,14 @@ test "a stride that Newton's method can't take is split, and the climb goes on" 
   // The traffic unloads springs that have all but yielded, so a whole stride overshoots.
   shaft = Curve { stiffness_kn_m3: 1e6, limit_kpa: 20.0 }
   layer = uniform_soil(elastic(20000.0), shaft, no_resistance)
-  piles = Group(Wall { ..two_piles(165.0, -300.0), layers: [layer] })
+  piles = Group(Wall { ..off_center_pair(165.0, -300.0), layers: [layer] })
   loaded = raise_load(piles, [0, 1], loads.permanent_only, 100.0).reached
   expect height(loaded) == 1000 and balance.solve(piles, [0, 1], 1250, loaded) is none
   expect raise_load(piles, [0, 1], loads.as_given, 100.0).obstacle is none
 }
 
 test "a balance with an unstable pile is no balance, whatever its usage" {
-  piles = Group(two_piles(0.0, 100.0))
+  piles = Group(off_center_pair(0.0, 100.0))
   var state = balance.solve(piles, [0, 1], loads.as_given) else panic("it should balance")
   expect find_obstacle(piles, state, 100.0) is none
   state.shares[each(0, 1)].reduced.is_stable = false
@@ -100,7 +100,7 @@ test "a balance with an unstable pile is no balance, whatever its usage" {
 }
 
 test "a climb that goes on from an earlier one meets the same obstacle" {
-  piles = Group(two_piles(200.0, 100.0))
+  piles = Group(off_center_pair(200.0, 100.0))
   start = raise_load(piles, [0, 1], each(1, 1234, loads.as_given, 3188), 100.0).reached
   expect raise_load(piles, [0, 1], loads.highest, 100.0, start).obstacle
     == Obstacle { intensity: 3189, reason: :pile_fails(1, :crushing) }
@@ -109,16 +109,16 @@ test "a climb that goes on from an earlier one meets the same obstacle" {
 // Statics has the back pile pushed down by 20 kN, less 5 kN for each time the traffic.
 test "a pile detaches at the load that pulls its joint too hard, to a thousandth" {
   (joint_tension_kn, intensity) = each((0.0125, 5003), (10.0025, 7001))
-  weight = Load { ..truck(0.0, 40.0), kind: :permanent }
+  weight = permanent(0.0, 40.0)
   back = Pile { ..pile_at(-1.0), joint_tension_kn }
   wall = wall_on(firm_soil(), [back, pile_at(1.0)], [weight, truck(2.0, 10.0)])
   expect climb_on(wall).obstacle == Obstacle { intensity, reason: :pile_fails(0, :detaching) }
 }
 
 test "a joint that's only pushed changes nothing, however weak it is" {
-  var wall = two_piles(200.0, 100.0)
+  var wall = off_center_pair(200.0, 100.0)
   for edit pile in wall.piles { pile.joint_tension_kn = 0.01 }
-  expect climb_on(wall) == climb_on(two_piles(200.0, 100.0))
+  expect climb_on(wall) == climb_on(off_center_pair(200.0, 100.0))
 }
 
 test "a joint, pinned or fixed, holds just its limit and no more" {
@@ -154,8 +154,7 @@ fn end_bearing_wall(seed: u32, truck_kn: F64) -> Wall {
   layer = uniform_soil(curve(5000.0, 270.0), curve(30000.0, friction_kpa), curve(1.5e6, 8000.0))
   piles = random_piles(edit rng, 2 + rng.below(3))
   weight = Load {
-    ..truck(between(edit rng, -0.8, -0.2), between(edit rng, 15.0, 60.0)),
-    kind: :permanent,
+    ..permanent(between(edit rng, -0.8, -0.2), between(edit rng, 15.0, 60.0)),
     level_m: 1,
     toward_canal_kn: between(edit rng, 4.0, 14.0),
   }
@@ -192,7 +191,9 @@ test "no wall is refused a balance that another weight of its truck shows it has
   expect_no_false_refusal(truck_kn => end_bearing_wall(seed, truck_kn))
 }
 
-test "nor is a wall that rocks on one row" (seed: u32) {
+test "no wall that rocks on one row is refused a balance that another truck shows it has" (
+  seed: u32,
+) {
   expect_no_false_refusal(truck_kn => rocking_wall(seed, truck_kn))
 }
 
@@ -209,7 +210,7 @@ fn yielding_wall(seed: u32) -> Wall {
   layer = uniform_soil(curve(2000.0, between(edit rng, 40.0, 200.0)), shaft, curve(15000.0, 300.0))
   piles = random_piles(edit rng, 3 + rng.below(2))
   back_m = 1.0 - F64(piles.size)
-  weight = Load { ..truck(back_m / 2.0, 30.0, between(edit rng, 0.0, 6.0)), kind: :permanent }
+  weight = permanent(back_m / 2.0, 30.0, between(edit rng, 0.0, 6.0))
   truck_kn = between(edit rng, 100.0, 800.0)
   traffic = truck(between(edit rng, back_m, 0.0), truck_kn, between(edit rng, 0.0, 0.12) * truck_kn)
   with_limit(wall_on(layer, piles, [weight, traffic]), :timber, 100.0)
@@ -274,6 +275,6 @@ test "no load on the way up to an allowable one is more than 1% over a limit" (s
 }
 
 // Only about one wall in four has such a peak, and a quick run draws just a few.
-test "nor is it on the first fifty of those walls" {
+test "no load on the way up is more than 1% over a limit, on fifty walls that yield" {
   expect_no_missed_overload(yielding_wall(u32(each(0..50))))
 }

@@ -1,5 +1,7 @@
 import ./beam { along }
-import ./samples { elastic, firm_soil, no_resistance, pile_at, truck, uniform_soil, wall_on }
+import ./samples {
+  elastic, firm_soil, no_resistance, permanent, pile_at, rock, truck, uniform_soil, wall_on,
+}
 import ./soil
 import ./wall { Load, Pile }
 
@@ -93,7 +95,7 @@ test "the order of failure ignores the limit on movement" {
 fn overhanging(traffic_kn: F64) -> Group {
   slender = Pile { ..pile_at(-1.0), ground_m: -3, diameter_mm: 45.0 }
   thin = Pile { ..pile_at(-1.0), diameter_mm: 60.0 }
-  weight = Load { ..truck(0.2, 120.0), kind: :permanent }
+  weight = permanent(0.2, 120.0)
   piles = [pile_at(0.0), pile_at(0.0), slender, thin]
   Group(wall_on(firm_soil(), piles, [weight, truck(-1.0, traffic_kn)]))
 }

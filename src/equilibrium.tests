@@ -1,9 +1,6 @@
 import ./balance { solve_wall }
 import ./beam { along }
-import ./samples {
-  elastic, firm_soil, is_within_percent, pile_at, row_of_three, truck, uniform_soil, wall_on,
-}
-import ./soil
+import ./samples { firm_soil, is_within_percent, pile_at, rock, row_of_three, truck, wall_on }
 import ./wall { Pile }
 
 test "the check rejects forces that are a little off, or that aren't numbers" {
@@ -20,8 +17,6 @@ test "the check rejects forces that are a little off, or that aren't numbers" {
 
   expect not state.is_converged(Group(wall))
 }
-
-fn rock() -> soil.Layer { uniform_soil(elastic(1e7), elastic(1e7), elastic(1e7)) }
 
 test "a straight pile is stable up to Euler's load, and not above it" {
   thin = Pile { ..pile_at(0.0), ground_m: -8, tip_m: -9, diameter_mm: 60.0 }

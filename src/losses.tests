@@ -2,7 +2,8 @@ import ./samples { firm_soil, pile_at, truck, vehicle, wall_on }
 import ./wall { Pile, Wall }
 
 // Two rows of four piles, each of which is crushed at 314 kN. Each row carries half of the load.
-fn two_rows(traffic_kn: F64, sound: [Size] = []) -> Group {
+// The piles at even positions in the file are the back row.
+fn alternating_rows(traffic_kn: F64, sound: [Size] = []) -> Group {
   piles = List.filled_by(8, at => Pile {
     ..pile_at(if at % 2 == 0 { -1.0 } else { 1.0 }),
     sound: sound.has(at),
@@ -16,35 +17,36 @@ fn Losses.fatal_piles(self) -> Piles? {
 }
 
 test "the count is for the worst choice of piles" {
-  expect count_losses(two_rows(2000.0), 1000).count == 0
-  expect count_losses(two_rows(1400.0), 1000).count == 1
-  found = count_losses(two_rows(1000.0), 1000)
+  expect count_losses(alternating_rows(2000.0), 1000).count == 0
+  expect count_losses(alternating_rows(1400.0), 1000).count == 1
+  found = count_losses(alternating_rows(1000.0), 1000)
   expect found.count == 2 and found.fatal_piles() == [0, 2, 4]
 }
 
 test "losing a whole row leaves no balance" {
-  found = count_losses(two_rows(100.0), 1000)
+  found = count_losses(alternating_rows(100.0), 1000)
   expect found.count == 3
     and found.end is :fatal(_, overload)
     and overload.obstacle.reason is :no_balance
 }
 
 test "sound piles aren't lost" {
-  expect count_losses(two_rows(1000.0, [0, 2]), 1000).fatal_piles() == [1, 3, 5]
-  expect count_losses(two_rows(1000.0, [0, 1, 2, 3]), 1000) == Losses { count: 4, end: :none_left }
-  expect count_losses(two_rows(1000.0, [0, 1, 2, 3, 4, 5, 6, 7]), 0)
+  expect count_losses(alternating_rows(1000.0, [0, 2]), 1000).fatal_piles() == [1, 3, 5]
+  expect count_losses(alternating_rows(1000.0, [0, 1, 2, 3]), 1000)
+    == Losses { count: 4, end: :none_left }
+  expect count_losses(alternating_rows(1000.0, [0, 1, 2, 3, 4, 5, 6, 7]), 0)
     == Losses { count: 0, end: :none_left }
 }
 
 test "a size counts only once all of its choices have been tried" {
-  piles = two_rows(100.0)
+  piles = alternating_rows(100.0)
   expect count_losses(piles, 7) == Losses { count: 0, end: :out_of_trials }
   expect count_losses(piles, 8 + 27) == Losses { count: 1, end: :out_of_trials }
   expect count_losses(piles, 8 + 28) == Losses { count: 2, end: :out_of_trials }
 }
 
 test "the limit on movement holds after a loss too" {
-  var wall = copy two_rows(100.0).wall
+  var wall = copy alternating_rows(100.0).wall
   wall.max_movement_mm = 0.4  // Four piles in a row settle 0.22 mm, three 0.30 and two 0.44.
   found = count_losses(Group(wall), 1000)
   expect found.count == 1
@@ -55,7 +57,7 @@ test "the limit on movement holds after a loss too" {
 // The van overhangs the front row and the crane the back row, so each relieves the other's.
 fn van_and_crane(sound: [Size]) -> Group {
   traffic = [vehicle("van", 1.2, 700.0), vehicle("crane", -1.2, 800.0)]
-  Group(Wall { ..two_rows(1.0, sound).wall, loads: traffic })
+  Group(Wall { ..alternating_rows(1.0, sound).wall, loads: traffic })
 }
 
 test "losses count under every choice of vehicles, and name the one that governs without the piles" {

@@ -1,17 +1,16 @@
 // These tests run the real main on a simulated machine.
 import server/scenarios { CommandResult, run_command, start_command }
-import ./samples { firm_soil, pile_at, truck, vehicle, wall_on }
+import ./samples { canal, canal_file, firm_soil, permanent, pile_at, truck, vehicle, wall_on }
 import ./soil { Layer }
 import ./spring { Curve }
 import ./strip { Strip }
 import ./wall { Load, Pile }
 
-const canal_bytes: [u8] = embed "../examples/canal.json"
 const canal_report: [u8] = embed "../examples/canal.txt"
 
 const expected_files = embed "expected/"
 
-fn canal() -> Text { canal_bytes.utf8_lossy() }
+fn canal_text() -> Text { canal_file.utf8_lossy() }
 
 // A run that prints just this file of expected/.
 fn prints(file: Str, exit_code: Int = 0) -> CommandResult {
@@ -20,18 +19,18 @@ fn prints(file: Str, exit_code: Int = 0) -> CommandResult {
 }
 
 fn with_tool(scene: fn()) {
-  scenarios.run(main, autostart: false, files: [("canal.json", canal())], scene)
+  scenarios.run(main, autostart: false, files: [("canal.json", canal_text())], scene)
 }
 
 // Expects the example to be refused with this message, once `from` has been replaced with `to`.
 fn expect_refusal(from: Str, to: Str, message: Str) {
-  expect run_command("-", input: canal().replace(from, to))
+  expect run_command("-", input: canal_text().replace(from, to))
     == CommandResult { exit_code: 2, stderr: "quay: {message}\n" }
 }
 
 // Returns the report on the example, once `from` has been replaced with `to`.
 fn report_with(from: Str, to: Str, exit_code: Int) -> Text {
-  run = run_command("-", input: canal().replace(from, to))
+  run = run_command("-", input: canal_text().replace(from, to))
   expect run.exit_code == exit_code and run.stderr == ""
   run.stdout
 }
@@ -45,14 +44,14 @@ test "the example's report" with scenarios {
 test "a rotten pile fails under the wall's own weight, is listed once and carries nothing"
     with scenarios {
   with_tool(() => {
-    expect run_command("-", input: canal().replace(": 140", ": 25"))
+    expect run_command("-", input: canal_text().replace(": 140", ": 25"))
       == prints("rotten_pile.txt", exit_code: 1)
   })
 }
 
 test "timber that's weak in shear fails by shearing" with scenarios {
   with_tool(() => {
-    var described = Wall { ..wall.parse(canal_bytes), name: "weak in shear" }
+    var described = Wall { ..canal(), name: "weak in shear" }
     described.timber.shear_mpa = 0.4
     for at in 0..4 { described.piles[at].lateral_factor = 0.5 }
     expect run_on(described) == prints("weak_in_shear.txt")
@@ -63,14 +62,14 @@ test "a thin pile that holds the floor down fails by tearing" with scenarios {
   with_tool(() => {
     a = Pile { ..pile_at(0.0), name: "A", head_m: -1, ground_m: -1, tip_m: -14, sound: true }
     described = Wall {
-      ..wall.parse(canal_bytes),
+      ..canal(),
       name: "a thin anchor pile",
       piles: [
         Pile { ..a, diameter_mm: 300.0 },
         Pile { ..a, name: "B", x_m: -1.0, diameter_mm: 60.0 },
       ],
       loads: [
-        Load { ..truck(-0.1, 50.0), kind: :permanent, level_m: -1 },
+        Load { ..permanent(-0.1, 50.0), level_m: -1 },
         Load { ..vehicle("crane", 0.5, 40.0), level_m: -1 },
       ],
     }
@@ -82,12 +81,11 @@ test "a thin pile that holds the floor down fails by tearing" with scenarios {
 test "a wall in deep water sways over before any pile fails" with scenarios {
   with_tool(() => {
     a = Pile { ..pile_at(0.0), name: "A", head_m: -1, ground_m: -5, tip_m: -13, sound: true }
-    traffic = Load { ..truck(-1.0, 40.0), level_m: -1 }
     described = Wall {
-      ..wall.parse(canal_bytes),
+      ..canal(),
       name: "piles in deep water",
       piles: [a, Pile { ..a, name: "B", x_m: -2.0 }],
-      loads: [Load { ..traffic, kind: :permanent }, traffic],
+      loads: [permanent(-1.0, 40.0), truck(-1.0, 40.0)].map(load => Load { ..load, level_m: -1 }),
     }
 
     expect run_on(described) == prints("deep_water.txt")
@@ -113,7 +111,7 @@ test "a load that brings the wall down has no forces to report" with scenarios {
 
 test "a wall with no balance at all has no allowable load" with scenarios {
   with_tool(() => {
-    var hinged = wall.parse(canal_bytes)
+    var hinged = canal()
     hinged.piles.truncate(2)
     expected = """
       An invented canal wall, a slice of 2.2 m
@@ -150,7 +148,7 @@ test "a count of losses says so if the trials ran out" with scenarios {
 
 test "a wall of sound piles has none to lose" with scenarios {
   with_tool(() => {
-    var sound = wall.parse(canal_bytes)
+    var sound = canal()
     for edit pile in sound.piles { pile.sound = true }
     expect run_command("-", input: json.encode(sound)).stdout.ends_with("\nNo pile is decayed.\n")
   })
@@ -172,7 +170,7 @@ test "--json gives the same results, with null for a pile that has failed" with 
       .is_near(31.1, 0.05)
     expect intact.at("losses").at("can_lose").int() == 3
 
-    run = run_command("--json -", input: canal().replace(": 140", ": 25"))
+    run = run_command("--json -", input: canal_text().replace(": 140", ": 25"))
     rotten = json.parse(run.stdout)
     expect run.exit_code == 1 and not rotten.at("allowable").bool()
     expect rotten.at("limit").at("cause").at("pile").text() == "A1"
@@ -183,7 +181,7 @@ test "--json gives the same results, with null for a pile that has failed" with 
 
 test "--json has null for each result that a wall with no balance lacks" with scenarios {
   with_tool(() => {
-    var hinged = Wall { ..wall.parse(canal_bytes), name: "one row" }
+    var hinged = Wall { ..canal(), name: "one row" }
     hinged.piles.truncate(2)
     expect run_on(hinged, "--json") == prints("one_row.json", exit_code: 1)
   })
@@ -249,9 +247,9 @@ test "a reader that goes away ends the tool with 141" with scenarios {
 
 // The example's wall, with other traffic.
 fn canal_under(traffic: List<Load>, max_movement_mm: F64 = 50.0) -> Wall {
-  example = wall.parse(canal_bytes)
-  permanent = example.loads.filter(load => load.kind is :permanent)
-  Wall { ..example, max_movement_mm, loads: permanent + traffic }
+  example = canal()
+  weights = example.loads.filter(load => load.kind is :permanent)
+  Wall { ..example, max_movement_mm, loads: weights + traffic }
 }
 
 fn run_on(described: Wall, options: Str = "") -> CommandResult {
@@ -1137,7 +1135,7 @@ test "a bed that reaches a tip, leaves its range or rises out of the layers is r
 
 test "a bed that's raised into an overlap is refused" with scenarios {
   with_tool(() => {
-    var silted = wall.parse(canal_bytes)
+    var silted = canal()
     silted.layers.push(Layer { ..silted.layers[0], name: "silt", top_m: 0, bottom_m: -1.1 })
     expect_bed_refused(
       "0.101",
@@ -1338,8 +1336,7 @@ test "each spot of a strip is assessed with the bed moved" with scenarios {
       """
     fields =
       `"vehicle": "parked truck", "from_m": -2.6, "to_m": 0, "step_m": 0.75, "spare_piles": 3`
-    expect run_parked(wall.parse(canal_bytes), fields, "--bed -0.25")
-      == CommandResult { stdout: expected }
+    expect run_parked(canal(), fields, "--bed -0.25") == CommandResult { stdout: expected }
   })
 }
 
@@ -1367,7 +1364,7 @@ test "apart from bed_m, the JSON is that of the file with every ground_m edited 
 // Three sound piles stand on the example's sand, with no shaft friction. The earth pressure lifts
 // B and C off their tips, and the truck sets them down again.
 fn end_bearing(truck_kn: F64) -> Wall {
-  var described = Wall { ..wall.parse(canal_bytes), name: "end-bearing piles" }
+  var described = Wall { ..canal(), name: "end-bearing piles" }
   described.layers.remove(0)
   described.layers[0].top_m = -1
   for edit layer in described.layers { layer.shaft.limit_kpa = 0.0 }
@@ -1387,7 +1384,7 @@ fn end_bearing(truck_kn: F64) -> Wall {
     Pile { ..a, name: "B", x_m: -1.0 },
     Pile { ..a, name: "C", x_m: -2.0, joint: :fixed },
   ]
-  described.loads = [Load { ..truck(-0.5, 30.0, 10.0), kind: :permanent }, truck(-1.5, truck_kn)]
+  described.loads = [permanent(-0.5, 30.0, 10.0), truck(-1.5, truck_kn)]
   described
 }
 
@@ -1479,14 +1476,14 @@ fn in_clay(name: Str, piles: List<Pile>, loads: List<Load>) -> Wall {
     tip: Curve { stiffness_kn_m3: 15000.0, limit_kpa: 300.0 },
   }
 
-  Wall { ..wall.parse(canal_bytes), name, layers: [clay], piles, loads }
+  Wall { ..canal(), name, layers: [clay], piles, loads }
 }
 
 // The truck bends B more and more, until A begins to sink and the cap's tilt relieves it.
 fn three_piles(truck_kn: F64) -> Wall {
   a = Pile { name: "A", x_m: 0.0, head_m: -1, ground_m: -1.5, tip_m: -10, diameter_mm: 220.0 }
   b = Pile { ..a, name: "B", x_m: -1.0, diameter_mm: 180.0, joint: :fixed }
-  weight = Load { ..truck(-1.0, 30.0, 5.0), kind: :permanent }
+  weight = permanent(-1.0, 30.0, 5.0)
   var described = in_clay(
     "three piles",
     [a, b, Pile { ..a, name: "C", x_m: -2.0 }],
@@ -1605,7 +1602,7 @@ test "a wall isn't allowable for a truck if a lighter one pulls a joint apart" w
       Pile { ..a, name: "C", x_m: -2.0, diameter_mm: 220.0, slant_degrees: 20.0 },
       Pile { ..a, name: "D", x_m: -3.0, diameter_mm: 280.0, slant_degrees: 8.0, joint: :fixed },
     ]
-    weight = Load { ..truck(-1.5, 30.0, 2.0), kind: :permanent }
+    weight = permanent(-1.5, 30.0, 2.0)
     described = in_clay("four piles", piles, [weight, truck(-3.0, 140.0, 14.0)])
     expect run_on(described) == CommandResult { exit_code: 1, stdout: expected }
   })
@@ -1621,7 +1618,7 @@ test "a lighter truck counts even if it's less than a thousandth of the given on
 }
 
 // The example without its two front rows, so that its masonry stands 1.5 m beyond the piles.
-fn two_rows_gone(max_movement_mm: F64) -> Wall {
+fn front_rows_gone(max_movement_mm: F64) -> Wall {
   described = canal_under([truck(-2.6, 60.0)], max_movement_mm)
   Wall { ..described, name: "two rows gone", piles: described.piles[4..] }
 }
@@ -1655,22 +1652,22 @@ test "a wall isn't allowable if it moves too far under a weight beyond its piles
       The wall has no reserve, since the load isn't allowable.
 
       """
-    expect run_on(two_rows_gone(25.0)) == CommandResult { exit_code: 1, stdout: expected }
+    expect run_on(front_rows_gone(25.0)) == CommandResult { exit_code: 1, stdout: expected }
   })
 }
 
 test "the movement under a weight is in the JSON, and counts in the losses and at each spot"
     with scenarios {
   with_tool(() => {
-    cap = json.parse(run_on(two_rows_gone(50.0), "--json").stdout).at("given").at("cap")
+    cap = json.parse(run_on(front_rows_gone(50.0), "--json").stdout).at("given").at("cap")
     expect cap.at("largest_mm").float().is_near(36.8, 0.05)
 
     fields = `"vehicle": "truck", "from_m": -2.6, "to_m": -2.6`
-    expect run_parked(two_rows_gone(25.0), fields).stdout
+    expect run_parked(front_rows_gone(25.0), fields).stdout
       .contains("\n-2.600  no         0.689 x permanent")
 
     // With B2 the wall holds. Without it, B2's head moves 32 mm, and the masonry 41 mm.
-    var described = two_rows_gone(35.0)
+    var described = front_rows_gone(35.0)
     for edit pile in described.piles { pile.sound = true }
     described.piles.push(one_truck().piles[3])
     run = run_on(described)
@@ -1683,13 +1680,13 @@ test "the movement under a weight is in the JSON, and counts in the losses and a
 test "only a permanent weight beyond the outermost heads counts, on either side" with scenarios {
   with_tool(() => {
     side = each(-1.0, 1.0)
-    weight = Load { ..truck(3.0 * side, 1.0), kind: :permanent }
+    weight = permanent(3.0 * side, 1.0)
     (load, place) = each(
       (weight, "under a weight"),
       (Load { ..weight, x_m: 1.001 * side }, "under a weight"),
       (Load { ..weight, x_m: side }, "at a pile head"),
       (Load { ..weight, x_m: -1.5 * side }, "at a pile head"),
-      (Load { ..weight, kind: :traffic }, "at a pile head"),
+      (truck(3.0 * side, 1.0), "at a pile head"),
       (Load { ..weight, down_kn: 0.0, toward_canal_kn: 1.0 }, "at a pile head"),
       (Load { ..weight, down_kn: -1.0 }, "at a pile head"),
     )
@@ -1702,7 +1699,7 @@ test "only a permanent weight beyond the outermost heads counts, on either side"
 
 test "a cap that sinks without tilting moves most at a pile head" with scenarios {
   with_tool(() => {
-    weights = [-3.3, 3.3].map(x_m => Load { ..truck(x_m, 7.0), kind: :permanent })
+    weights = [-3.3, 3.3].map(x_m => permanent(x_m, 7.0))
     piles = [pile_at(-0.7), pile_at(0.7)]
     text = run_on(wall_on(firm_soil(), piles, weights[..] + [truck(0.0, 100.0)])).stdout
     expect text.contains("\nIts largest movement at a pile head is ")
@@ -1739,7 +1736,7 @@ test "the verdict names the unchecked joints that it rests on" with scenarios {
       No pile is decayed.
 
       """
-    var described = two_rows_gone(50.0)
+    var described = front_rows_gone(50.0)
     for edit pile in described.piles { pile.sound = true }
     expect run_on(described) == CommandResult { stdout: expected }
   })
@@ -1813,7 +1810,7 @@ test "unchecked joints count under the permanent loads alone, unless the pull pr
   with_tool(() => {
     // By statics, the back pile is pulled with a tenth of the weight, until the truck comes.
     (down_kn, is_named) = each((0.4, false), (0.6, true))
-    weight = Load { ..truck(1.2, down_kn), kind: :permanent }
+    weight = permanent(1.2, down_kn)
     text =
       run_on(wall_on(firm_soil(), [pile_at(-1.0), pile_at(1.0)], [weight, truck(0.0, 9.0)])).stdout
     expect text.contains("\n{rests_on} at -1.\n\n") == is_named and not text.contains(unchecked)

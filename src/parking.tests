@@ -1,15 +1,19 @@
-import ./samples { firm_soil, pile_at, truck, vehicle, wall_on }
+import ./samples { canal, firm_soil, permanent, pile_at, truck, vehicle, wall_on }
 import ./wall { Load, Pile }
 import ./losses
 import ./soil
 
 // Two rows of four piles, each of which is crushed at 314 kN. The back row is first in the file.
-fn two_rows(loads: [Load]) -> Wall {
+fn back_row_then_front(loads: [Load]) -> Wall {
   wall_on(firm_soil(), List.filled_by(8, at => pile_at(if at < 4 { -1.0 } else { 1.0 })), loads)
 }
 
 fn surveyed(loads: [Load], from_m: Spot, to_m: Spot, max_trials: Size = 1000) -> Survey {
-  survey(two_rows(loads), Strip { vehicle: "truck", from_m, to_m, step_m: 0.5 }, max_trials)
+  survey(
+    back_row_then_front(loads),
+    Strip { vehicle: "truck", from_m, to_m, step_m: 0.5 },
+    max_trials,
+  )
 }
 
 fn Survey.fatal_piles(self) -> Piles? {
@@ -56,7 +60,7 @@ test "each spot gets all of the trials, and one that finds a fatal choice settle
 }
 
 test "if a loss is fatal under the permanent load, all the vehicles govern, nearest the canal" {
-  weight = Load { ..truck(0.0, 2000.0), kind: :permanent }
+  weight = Load { ..permanent(0.0, 2000.0), name: "truck" }
   found = surveyed([weight, truck(0.0, 10.0), vehicle("van", 0.0, 10.0)], -1, 0)
   expect found.worst.losses?.end is some(:fatal(_, overload))
     and overload.vehicles == ["truck", "van"]

@@ -4,6 +4,11 @@ import ./soil { Layer }
 import ./spring { Curve }
 import ./wall { Load, Pile, Timber, Wall }
 
+pub const canal_file: [u8] = embed "../examples/canal.json"
+
+// The example's wall.
+pub fn canal() -> Wall { wall.parse(canal_file) }
+
 pub const timber = Timber {
   modulus_mpa: 8000.0,
   bending_mpa: 16.0,
@@ -43,6 +48,12 @@ pub fn wall_on(layer: Layer, piles: [Pile], loads: [Load] = []) -> Wall {
 
 pub fn firm_soil() -> Layer {
   uniform_soil(elastic(20000.0), elastic(20000.0), elastic(1e6))
+}
+
+pub fn rock() -> Layer { uniform_soil(elastic(1e7), elastic(1e7), elastic(1e7)) }
+
+pub fn permanent(x_m: F64, down_kn: F64, toward_canal_kn: F64 = 0.0) -> Load {
+  Load { name: "weight", kind: :permanent, x_m, level_m: 0, down_kn, toward_canal_kn }
 }
 
 pub fn truck(x_m: F64, down_kn: F64, toward_canal_kn: F64 = 0.0) -> Load {

@@ -4,7 +4,7 @@ import ./equilibrium { Equilibrium }
 import ./group { Group }
 import ./loads
 import ./samples {
-  elastic, firm_soil, is_within_percent, no_resistance, pile_at, timber, truck, uniform_soil,
+  elastic, firm_soil, is_within_percent, no_resistance, pile_at, rock, timber, truck, uniform_soil,
   wall_on,
 }
 import ./soil { Layer }
@@ -53,7 +53,6 @@ test "a pile fails when its tip has moved a tenth of its diameter" {
 }
 
 test "a thin pile in deep water buckles at Euler's load, and is seen to be past it" {
-  rock = uniform_soil(elastic(1e7), elastic(1e7), elastic(1e7))
   thin = Pile {
     ..pile_at(0.0),
     ground_m: -8,
@@ -62,7 +61,7 @@ test "a thin pile in deep water buckles at Euler's load, and is seen to be past 
     joint: each(:pinned, :fixed),
   }
 
-  (found, force) = middle_usage(rock, thin, each(1000.0, 2000.0))
+  (found, force) = middle_usage(rock(), thin, each(1000.0, 2000.0))
 
   // The pile acts as if it were clamped at a depth of (4 EI / k)^(1/4), which is 7.6 cm.
   length = 8.076 * if thin.joint is :pinned { 0.6992 } else { 0.5 }
@@ -71,9 +70,8 @@ test "a thin pile in deep water buckles at Euler's load, and is seen to be past 
 }
 
 test "a pile that has bowed out under its buckling load has failed, though it's in balance" {
-  rock = uniform_soil(elastic(1e7), elastic(1e7), elastic(1e7))
   thin = Pile { ..pile_at(0.0), ground_m: -8, tip_m: -9, diameter_mm: 60.0 }
-  group = Group(wall_on(rock, [pile_at(-1.0), thin, pile_at(1.0)], [truck(0.0, 2000.0, 200.0)]))
+  group = Group(wall_on(rock(), [pile_at(-1.0), thin, pile_at(1.0)], [truck(0.0, 2000.0, 200.0)]))
   var state: Equilibrium? = none
   for intensity in 1010..=2000 by 10 { state = balance.solve(group, [0, 1, 2], intensity, state) }
 

@@ -3,11 +3,9 @@ import random
 import ./frame_model { FrameResult }
 import ./rating
 import ./report
-import ./samples { between }
+import ./samples { between, canal, permanent, truck }
 import ./soil { Level }
 import ./wall { Load, Pile, Wall }
-
-const canal: [u8] = embed "../examples/canal.json"
 
 fn summary_of(described: Wall, max_trials: Size = losses.default_trials) -> Summary {
   piles = Group(described)
@@ -20,7 +18,7 @@ fn decimeters(count: Int) -> Level { soil.Meters.units(count * 100) }
 
 // Three or four piles of every kind, in the example's peat and clay.
 fn random_wall(seed: u32) -> Wall {
-  var rng = random.new(seed), described = wall.parse(canal)
+  var rng = random.new(seed), described = canal()
   described.piles.clear()
   for row in 0..3 + rng.below(2) {
     described.piles.push(Pile {
@@ -98,7 +96,7 @@ fn expect_same_as_model(described: Wall) {
   expect_same_state(state, model else panic("the model stands too"))
 }
 
-test "the example matches the frame model" { expect_same_as_model(wall.parse(canal)) }
+test "the example matches the frame model" { expect_same_as_model(canal()) }
 
 test "random walls match the frame model" { expect_same_as_model(random_wall(u32(each(0..30)))) }
 
@@ -268,7 +266,7 @@ test "each pile fails in the frame model too, in the same mode and within 2% of 
 
 // A wall that overhangs its front row, so that the traffic first relieves its rotten back row.
 fn overhanging_wall(seed: u32) -> Wall {
-  var rng = random.new(seed), described = wall.parse(canal)
+  var rng = random.new(seed), described = canal()
   front = Pile { name: "A", x_m: 0.0, head_m: -1, ground_m: -1.5, tip_m: -13, diameter_mm: 300.0 }
   described.piles = [front]
   for name in ["B", "C", "D"] {
@@ -281,10 +279,9 @@ fn overhanging_wall(seed: u32) -> Wall {
     })
   }
 
-  weight = Load { name: "wall", kind: :permanent, x_m: 0.2, level_m: 0, down_kn: 120.0 }
   described.loads = [
-    Load { ..weight, x_m: between(edit rng, 0.15, 0.35) },
-    Load { ..weight, kind: :traffic, x_m: -1.0, down_kn: between(edit rng, 30.0, 70.0) },
+    permanent(between(edit rng, 0.15, 0.35), 120.0),
+    truck(-1.0, between(edit rng, 30.0, 70.0)),
   ]
   described
 }
@@ -309,7 +306,7 @@ test "a pile is listed at a load that it can't carry, and so is the wall's end" 
 }
 
 test "a wall that has lost piles under the given load matches the frame model" {
-  var described = wall.parse(canal)
+  var described = canal()
   for at in [0, 3] { described.piles[at].diameter_mm = 20.0 }
   state = summary_of(described).given else panic("the other piles hold")
   expect state.piles.filter(pile => pile.forces is none).map(pile => pile.name) == ["A1", "B2"]
@@ -329,7 +326,7 @@ fn wide_wall(seed: u32) -> Wall {
   var rng = random.new(~seed), described = random_wall(seed)
   described.max_movement_mm = between(edit rng, 3.0, 15.0)
   x_m = between(edit rng, -6.0, 3.0)
-  described.loads.push(Load { name: "ledge", kind: :permanent, x_m, level_m: 1, down_kn: 3.0 })
+  described.loads.push(Load { ..permanent(x_m, 3.0), level_m: 1 })
   described
 }
 
@@ -354,7 +351,7 @@ fn choices_of_piles(described: Wall) -> List<List<Text>> {
 
 test "the frame model can lose any choice of as many piles, and not the choice that's named" {
   set_time_limit(120s)
-  described = each(wall.parse(canal), rotten_wall(2), rotten_wall(4), rotten_wall(11))
+  described = each(canal(), rotten_wall(2), rotten_wall(4), rotten_wall(11))
   counted = summary_of(described).losses else panic("the wall is allowable")
   for gone in choices_of_piles(described).filter(choice => choice.size <= counted.can_lose) {
     expect is_sound(model_without(described, gone, given_load), described.max_movement_mm)

@@ -1,4 +1,4 @@
-import ./samples { firm_soil, vehicle, wall_on }
+import ./samples { firm_soil, permanent, vehicle, wall_on }
 import ./wall { Load }
 
 fn named(name: Str) -> Load { vehicle(name, 0.0, 1.0) }
@@ -10,7 +10,7 @@ test "choices with most vehicles come first, and then those whose vehicles do in
 }
 
 test "traffic loads are one vehicle only if their names are exactly the same" {
-  weight = Load { ..named("b"), kind: :permanent }
+  weight = Load { ..permanent(0.0, 1.0), name: "b" }
   described = wall_on(firm_soil(), [], [weight] + ["a", "b", "a", "A", "a "].map(named))
   expect described.vehicles() == ["a", "b", "A", "a "]
   expect described.under(["a"]).loads == [weight, named("a"), named("a")]

@@ -1,25 +1,23 @@
-import ./samples { firm_soil, truck, vehicle, wall_on }
-
-const canal: [u8] = embed "../examples/canal.json"
+import ./samples { canal, canal_file, firm_soil, permanent, truck, vehicle, wall_on }
 
 test "a pile is upright, pinned and decayed unless the file says otherwise" {
-  pile = parse(canal).piles[2]
+  pile = canal().piles[2]
   expect pile.slant_degrees == 0.0 and pile.joint is :pinned and not pile.sound
 }
 
 test "a wall needs a pile" {
-  expect parse(json.encode(Wall { ..parse(canal), piles: [] })) fails Problem.no_piles
+  expect parse(json.encode(Wall { ..canal(), piles: [] })) fails Problem.no_piles
 }
 
 test "a pile whose head is underground needs no soil above its head" {
-  var wall = parse(canal)
+  var wall = canal()
   wall.piles[0].ground_m = 2
   expect parse(json.encode(wall)).piles[0].buried_top() == -1
 }
 
 // Changes one byte of a valid file, or cuts the file there.
 test "a damaged file is read or refused, without a panic" (position: u16, new_byte: u8?) {
-  var source = copy canal
+  var source = copy canal_file
   index = Int(position) % source.size
   if new_byte is some(byte) { source[index] = byte } else { source.truncate(index) }
   _ = parse(source) catch _ { return }
@@ -28,7 +26,7 @@ test "a damaged file is read or refused, without a panic" (position: u16, new_by
 fn under_loads(loads: [Load]) -> Wall { wall_on(firm_soil(), [], loads) }
 
 test "parking moves a vehicle by its load nearest the canal, and changes nothing else" {
-  weight = Load { ..truck(0.5, 50.0), kind: :permanent }
+  weight = Load { ..permanent(0.5, 50.0), name: "truck" }
   skip = vehicle("skip", 0.7, 30.0)
   rear = Load { ..truck(-2.0, 10.0, 3.0), level_m: 1, moment_knm: 4.0 }
   expect under_loads([weight, rear, skip, truck(-0.6, 0.0)]).parked_at("truck", -1.2)
@@ -43,23 +41,25 @@ test "a load may be parked on the very end of its range, and no further" {
 
 // The example's wall, as a file that has these levels of ground in place of its own.
 fn canal_with_ground(levels: List<Level>) -> Wall {
-  var wall = parse(canal)
+  var wall = canal()
   for at, level in levels { wall.piles[at].ground_m = level }
   wall
 }
 
 test "moving the bed changes every pile's ground, and nothing else" {
-  expect parse(canal, -0.5) == canal_with_ground([-2.9, -2.9, -2.5, -2.5, -2.1, -2.1, -1.7, -1.7])
-  expect parse(canal, 0.3) == canal_with_ground([-2.1, -2.1, -1.7, -1.7, -1.3, -1.3, -0.9, -0.9])
-  expect parse(canal, 0) == json.decode_strict<Wall>(canal)
+  expect parse(canal_file, -0.5)
+    == canal_with_ground([-2.9, -2.9, -2.5, -2.5, -2.1, -2.1, -1.7, -1.7])
+  expect parse(canal_file, 0.3)
+    == canal_with_ground([-2.1, -2.1, -1.7, -1.7, -1.3, -1.3, -0.9, -0.9])
+  expect parse(canal_file, 0) == json.decode_strict<Wall>(canal_file)
 }
 
 test "a bed that rises above the heads needs no soil there" {
-  expect parse(canal, 20).piles.all(pile => pile.buried_top() == -1)
+  expect parse(canal_file, 20).piles.all(pile => pile.buried_top() == -1)
 }
 
 test "the bed has to stay above every tip, and the first pile that it doesn't is named" {
-  var wall = parse(canal)
+  var wall = canal()
   wall.piles[3].tip_m = -6
   wall.piles[5].tip_m = -5.7
   wall.piles[6].tip_m = -5.2
@@ -76,7 +76,7 @@ test "the bed may take the ground to the very end of its range, and no further" 
 }
 
 test "a bed below the range of levels still names the first pile whose tip it reaches" {
-  var wall = parse(canal)
+  var wall = canal()
   wall.layers[2].bottom_m = -1000
   wall.piles[1].tip_m = -1000
   wall.piles[1].ground_m = -999
@@ -85,14 +85,14 @@ test "a bed below the range of levels still names the first pile whose tip it re
 }
 
 test "a raised bed is refused if it buries a pile where there's no layer" {
-  var wall = parse(canal)
+  var wall = canal()
   wall.layers[0].top_m = -1.1
   expect parse(json.encode(wall), 0.1).piles[6].buried_top() == -1.1
   expect parse(json.encode(wall), 0.101) fails Problem.with_moved_bed(:gap("D1", -1.099))
 }
 
 test "a raised bed is refused if it buries a pile where layers overlap" {
-  var wall = parse(canal)
+  var wall = canal()
   wall.layers.push(Layer { ..wall.layers[0], name: "silt", top_m: 0, bottom_m: -1.1 })
   expect parse(json.encode(wall), 0.1).piles[6].buried_top() == -1.1
   expect parse(json.encode(wall), 0.101) fails Problem.with_moved_bed(:overlap("D1", -1.099, [
@@ -101,7 +101,7 @@ test "a raised bed is refused if it buries a pile where layers overlap" {
 }
 
 test "layers need to reach only as high as a lowered bed" {
-  var wall = parse(canal)
+  var wall = canal()
   wall.layers[0].top_m = -1.5
   expect parse(json.encode(wall), -0.3).piles[6].buried_top() == -1.5
   expect parse(json.encode(wall), -0.299) fails Problem.with_moved_bed(:gap("D1", -1.499))
