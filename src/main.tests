@@ -113,25 +113,7 @@ test "a wall with no balance at all has no allowable load" with scenarios {
   with_tool(() => {
     var hinged = canal()
     hinged.piles.truncate(2)
-    expected = """
-      An invented canal wall, a slice of 2.2 m
-
-      The given load is NOT ALLOWABLE.
-      Highest allowable load: none.
-      At 0.001 x permanent, no traffic, the solution doesn't converge to a stable balance.
-
-      No balance was found under the given load.
-
-      Order of failure as the load rises
-      No pile fails while the wall has a balance.
-      The wall has no balance at 0.001 x permanent, no traffic.
-
-      Loss of decayed piles under the given load
-      The wall has no reserve, since the load isn't allowable.
-
-      """
-    expect run_command("-", input: json.encode(hinged))
-      == CommandResult { exit_code: 1, stdout: expected }
+    expect run_command("-", input: json.encode(hinged)) == prints("one_row.txt", exit_code: 1)
   })
 }
 
@@ -260,131 +242,21 @@ fn skip() -> Load { vehicle("skip", -0.2, 60.0) }
 
 test "a wall that holds a truck only while a skip stays isn't allowable" with scenarios {
   with_tool(() => {
-    expected = """
-      An invented canal wall, a slice of 2.2 m
-
-      The given load is NOT ALLOWABLE.
-      Highest allowable load: permanent + 0.829 x traffic.
-      At permanent + 0.830 x traffic, the cap moves more than 20 mm.
-      Governing traffic: truck.
-
-      Under the given load
-      The cap moves 22.8 mm toward the canal and 1.9 mm down, and tilts -1.66 mrad.
-      Its largest movement at a pile head is 23.2 mm.
-      Pile  Axial kN  Shear kN  Head kNm  Peak kNm  Peak at m  Usage  Nearest failure
-      A1        29.3       0.3      0.00      1.03      -2.68    41%  bending
-      A2        39.1       0.7      0.00      1.71      -2.73    41%  bending
-      B1        12.9       1.3      0.00      1.74      -2.40    36%  bending
-      B2        17.0       2.0      0.00      2.68      -2.40    35%  bending
-      C1        38.0       2.9      0.00      3.01      -2.23    50%  bending
-      C2        43.9       3.6      0.00      3.74      -2.30    49%  bending
-      D1        62.8       7.9      0.00      5.49      -2.09    52%  bending
-      D2        62.8       7.9      0.00      5.49      -2.09    52%  bending
-
-      Order of failure as the load rises
-         Pile  Fails by  At
-      1  D1    bending   permanent + 2.105 x traffic
-      2  D2    bending   the same load
-      3  C1    bending   the same load
-      4  C2    bending   the same load
-      5  B1    bending   the same load
-      6  B2    bending   the same load
-      The wall has no balance at permanent + 2.105 x traffic.
-
-      Loss of decayed piles under the given load
-      The wall has no reserve, since the load isn't allowable.
-
-      """
     expect run_on(canal_under([skip(), truck(-2.4, 120.0, 18.0)], 20.0))
-      == CommandResult { exit_code: 1, stdout: expected }
+      == prints("truck_without_skip.txt", exit_code: 1)
   })
 }
 
 test "other vehicles may govern once piles are lost" with scenarios {
   with_tool(() => {
-    expected = """
-      An invented canal wall, a slice of 2.2 m
-
-      The given load is ALLOWABLE.
-      Highest allowable load: permanent + 4.199 x traffic.
-      At permanent + 4.200 x traffic, the cap moves more than 50 mm.
-      Governing traffic: truck.
-      These results rest on unchecked joints in tension: D1, D2.
-
-      Under the given load
-      The cap moves 14.2 mm toward the canal and 1.6 mm down, and tilts -0.72 mrad.
-      Its largest movement at a pile head is 14.4 mm.
-      Pile  Axial kN  Shear kN  Head kNm  Peak kNm  Peak at m  Usage  Nearest failure
-      A1        27.0       0.2      0.00      0.64      -2.68    31%  crushing
-      A2        35.9       0.4      0.00      1.06      -2.73    30%  crushing
-      B1        15.6       0.8      0.00      1.10      -2.40    26%  bending
-      B2        20.4       1.3      0.00      1.71      -2.40    26%  bending
-      C1        28.9       2.0      0.00      1.91      -2.08    34%  bending
-      C2        33.4       2.4      0.00      2.39      -2.14    33%  bending
-      D1        42.2       5.6      0.00      3.55      -2.09    34%  bending
-      D2        42.2       5.6      0.00      3.55      -2.09    34%  bending
-
-      Order of failure as the load rises
-         Pile  Fails by  At
-      1  D1    bending   permanent + 4.210 x traffic
-      2  D2    bending   the same load
-      3  C1    bending   the same load
-      4  C2    bending   the same load
-      5  B1    bending   the same load
-      6  B2    bending   the same load
-      The wall has no balance at permanent + 4.210 x traffic.
-
-      Loss of decayed piles under the given load
-      The wall can lose any 2 of its 6 decayed piles.
-      It can't lose A1 + A2 + B2 under skip + truck.
-      At permanent + 0.785 x traffic, pile B1 fails by crushing.
-
-      """
-    expect run_on(canal_under([skip(), truck(-2.4, 60.0, 9.0)]))
-      == CommandResult { stdout: expected }
+    expect run_on(canal_under([skip(), truck(-2.4, 60.0, 9.0)])) == prints("truck_and_skip.txt")
   })
 }
 
 test "loads with one name come and go together, and the report doesn't name them" with scenarios {
   with_tool(() => {
-    expected = """
-      An invented canal wall, a slice of 2.2 m
-
-      The given load is ALLOWABLE.
-      Highest allowable load: permanent + 1.029 x traffic.
-      At permanent + 1.030 x traffic, the cap moves more than 20 mm.
-
-      Under the given load
-      The cap moves 19.2 mm toward the canal and 2.6 mm down, and tilts -0.74 mrad.
-      Its largest movement at a pile head is 19.5 mm.
-      Pile  Axial kN  Shear kN  Head kNm  Peak kNm  Peak at m  Usage  Nearest failure
-      A1        41.9       0.2      0.00      0.88      -2.55    45%  crushing
-      A2        55.7       0.4      0.00      1.45      -2.73    44%  crushing
-      B1        27.3       1.0      0.00      1.50      -2.40    39%  bending
-      B2        35.5       1.5      0.00      2.31      -2.40    38%  bending
-      C1        43.0       2.4      0.00      2.57      -2.23    47%  bending
-      C2        49.6       3.0      0.00      3.20      -2.14    46%  bending
-      D1        56.5       7.0      0.00      4.70      -2.09    45%  bending
-      D2        56.5       7.0      0.00      4.70      -2.09    45%  bending
-
-      Order of failure as the load rises
-         Pile  Fails by  At
-      1  C1    bending   permanent + 2.375 x traffic
-      2  C2    bending   the same load
-      3  D1    bending   the same load
-      4  D2    bending   the same load
-      5  B1    bending   the same load
-      6  B2    bending   the same load
-      The wall has no balance at permanent + 2.375 x traffic.
-
-      Loss of decayed piles under the given load
-      The wall can't be relied on to lose even 1 of its 6 decayed piles.
-      It can't lose A1.
-      At permanent + 0.820 x traffic, the cap moves more than 20 mm.
-
-      """
     expect run_on(canal_under([truck(-0.2, 60.0), truck(-2.4, 120.0, 18.0)], 20.0))
-      == CommandResult { stdout: expected }
+      == prints("two_loads_one_name.txt")
   })
 }
 
@@ -432,41 +304,7 @@ fn under_crane(joint_tension_kn: F64?) -> Wall {
 
 test "a wall isn't allowable if its floor would lift off a pile" with scenarios {
   with_tool(() => {
-    expected = """
-      An invented canal wall, a slice of 2.2 m
-
-      The given load is NOT ALLOWABLE.
-      Highest allowable load: permanent + 0.848 x traffic.
-      At permanent + 0.849 x traffic, pile D1 fails by detaching.
-
-      Under the given load
-      The cap moves -1.6 mm toward the canal and 2.5 mm down, and tilts 3.11 mrad.
-      Its largest movement at a pile head is 6.7 mm.
-      Pile  Axial kN  Shear kN  Head kNm  Peak kNm  Peak at m  Usage  Nearest failure
-      A1        58.1       0.0      0.00      0.12      -2.55    37%  crushing
-      A2        77.0       0.0      0.00      0.20      -2.59    36%  crushing
-      B1        47.6      -0.1      0.00      0.14      -2.26    25%  crushing
-      B2        61.7      -0.1      0.00      0.21      -2.40    24%  crushing
-      C1        19.5      -0.3      0.00      0.23      -2.08    10%  crushing
-      C2        22.5      -0.3      0.00      0.29      -2.14    10%  crushing
-      D1         0.0       0.0      0.00      0.00                    has failed
-      D2         0.0       0.0      0.00      0.00                    has failed
-
-      Order of failure as the load rises
-         Pile  Fails by   At
-      1  D1    detaching  permanent + 0.849 x traffic
-      2  D2    detaching  the same load
-      3  A1    crushing   permanent + 1.940 x traffic
-      4  A2    crushing   the same load
-      5  B1    crushing   the same load
-      6  B2    crushing   the same load
-      The wall has no balance at permanent + 1.940 x traffic.
-
-      Loss of decayed piles under the given load
-      The wall has no reserve, since the load isn't allowable.
-
-      """
-    expect run_on(under_crane(2.0)) == CommandResult { exit_code: 1, stdout: expected }
+    expect run_on(under_crane(2.0)) == prints("floor_lifts_off.txt", exit_code: 1)
     found = json.parse(run_on(under_crane(2.0), "--json").stdout)
     expect found.at("failures").item(0).at("mode").text() == "detaching"
   })
@@ -475,43 +313,7 @@ test "a wall isn't allowable if its floor would lift off a pile" with scenarios 
 test "a joint that holds the given load still limits the highest load and the losses"
     with scenarios {
   with_tool(() => {
-    expected = """
-      An invented canal wall, a slice of 2.2 m
-
-      The given load is ALLOWABLE.
-      Highest allowable load: permanent + 1.132 x traffic.
-      At permanent + 1.133 x traffic, pile D1 fails by detaching.
-
-      Under the given load
-      The cap moves 0.1 mm toward the canal and 2.8 mm down, and tilts 2.40 mrad.
-      Its largest movement at a pile head is 5.9 mm.
-      Pile  Axial kN  Shear kN  Head kNm  Peak kNm  Peak at m  Usage  Nearest failure
-      A1        55.3       0.0      0.00      0.04      -2.55    34%  crushing
-      A2        73.3       0.0      0.00      0.06      -2.59    32%  crushing
-      B1        47.3       0.0      0.00      0.01      -2.26    23%  crushing
-      B2        61.3       0.0      0.00      0.01      -2.40    22%  crushing
-      C1        28.6       0.0      0.00      0.01      -2.08    11%  crushing
-      C2        33.0       0.0      0.00      0.01      -2.14    11%  crushing
-      D1        -6.3       0.0      0.00      0.02      -1.95    63%  detaching
-      D2        -6.3       0.0      0.00      0.02      -1.95    63%  detaching
-
-      Order of failure as the load rises
-         Pile  Fails by   At
-      1  D1    detaching  permanent + 1.133 x traffic
-      2  D2    detaching  the same load
-      3  A1    crushing   permanent + 1.940 x traffic
-      4  A2    crushing   the same load
-      5  B1    crushing   the same load
-      6  B2    crushing   the same load
-      The wall has no balance at permanent + 1.940 x traffic.
-
-      Loss of decayed piles under the given load
-      The wall can't be relied on to lose even 1 of its 6 decayed piles.
-      It can't lose A1.
-      At permanent + 0.827 x traffic, pile D1 fails by detaching.
-
-      """
-    expect run_on(under_crane(10.0)) == CommandResult { stdout: expected }
+    expect run_on(under_crane(10.0)) == prints("joint_holds.txt")
   })
 }
 
@@ -534,45 +336,7 @@ const unchecked = "Joints in tension that weren't checked:"
 
 test "joints that are pulled and have no limit are named below the table" with scenarios {
   with_tool(() => {
-    expected = """
-      An invented canal wall, a slice of 2.2 m
-
-      The given load is ALLOWABLE.
-      Highest allowable load: permanent + 3.148 x traffic.
-      At permanent + 3.149 x traffic, pile A1 fails by crushing.
-      These results rest on unchecked joints in tension: D1, D2.
-
-      Under the given load
-      The cap moves 0.1 mm toward the canal and 2.8 mm down, and tilts 2.40 mrad.
-      Its largest movement at a pile head is 5.9 mm.
-      Pile  Axial kN  Shear kN  Head kNm  Peak kNm  Peak at m  Usage  Nearest failure
-      A1        55.3       0.0      0.00      0.04      -2.55    34%  crushing
-      A2        73.3       0.0      0.00      0.06      -2.59    32%  crushing
-      B1        47.3       0.0      0.00      0.01      -2.26    23%  crushing
-      B2        61.3       0.0      0.00      0.01      -2.40    22%  crushing
-      C1        28.6       0.0      0.00      0.01      -2.08    11%  crushing
-      C2        33.0       0.0      0.00      0.01      -2.14    11%  crushing
-      D1        -6.3       0.0      0.00      0.02      -1.95     3%  tearing
-      D2        -6.3       0.0      0.00      0.02      -1.95     3%  tearing
-      Joints in tension that weren't checked: D1, D2.
-
-      Order of failure as the load rises
-         Pile  Fails by     At
-      1  A1    crushing     permanent + 3.149 x traffic
-      2  A2    crushing     the same load
-      3  B1    crushing     the same load
-      4  D1    pulling out  the same load
-      5  D2    pulling out  the same load
-      6  B2    crushing     the same load
-      The wall has no balance at permanent + 3.149 x traffic.
-
-      Loss of decayed piles under the given load
-      The wall can lose any 2 of its 6 decayed piles.
-      It can't lose A1 + A2 + B1.
-      At permanent + 0.912 x traffic, pile B2 fails by crushing.
-
-      """
-    expect run_on(under_crane(none)) == CommandResult { stdout: expected }
+    expect run_on(under_crane(none)) == prints("unchecked_joints.txt")
 
     var mixed = under_crane(none)
     mixed.piles[6].joint_tension_kn = 10.0
@@ -755,319 +519,51 @@ test "the name of the vehicle that parks can't forge a line of the report" with 
 test "a truck's worst spot governs, and it may park where the wall has piles to spare"
     with scenarios {
   with_tool(() => {
-    expected = """
-      An invented canal wall, a slice of 2.2 m
-
-      The given load is ALLOWABLE.
-      Highest allowable load: permanent + 3.957 x traffic.
-      At permanent + 3.958 x traffic, pile D1 fails by bending.
-      Governing traffic: truck at -2.600 m.
-      These results rest on unchecked joints in tension: D1, D2.
-
-      Under the given load
-      The cap moves 14.6 mm toward the canal and 1.6 mm down, and tilts -0.86 mrad.
-      Its largest movement at a pile head is 14.8 mm.
-      Pile  Axial kN  Shear kN  Head kNm  Peak kNm  Peak at m  Usage  Nearest failure
-      A1        25.6       0.2      0.00      0.66      -2.68    30%  bending
-      A2        34.0       0.5      0.00      1.09      -2.73    30%  bending
-      B1        14.5       0.8      0.00      1.13      -2.40    26%  bending
-      B2        18.9       1.3      0.00      1.75      -2.40    26%  bending
-      C1        29.4       2.0      0.00      1.97      -2.08    34%  bending
-      C2        34.0       2.5      0.00      2.45      -2.14    34%  bending
-      D1        44.6       5.7      0.00      3.65      -2.09    35%  bending
-      D2        44.6       5.7      0.00      3.65      -2.09    35%  bending
-
-      Order of failure as the load rises
-         Pile  Fails by  At
-      1  D1    bending   permanent + 3.958 x traffic
-      2  D2    bending   the same load
-      3  C1    bending   the same load
-      4  C2    bending   the same load
-      5  B1    bending   the same load
-      6  B2    bending   the same load
-      The wall has no balance at permanent + 3.958 x traffic.
-
-      Loss of decayed piles under the given load
-      The wall can lose any 2 of its 6 decayed piles.
-      It can't lose A1 + A2 + B2 under truck at 0.000 m.
-      At permanent + 0.756 x traffic, pile B1 fails by crushing.
-
-      Parking of truck
-      Spot m  Allowable  Highest allowable load       Can lose
-      -2.600  yes        permanent + 3.957 x traffic  3
-      -1.850  yes        permanent + 4.843 x traffic  3
-      -1.100  yes        permanent + 5.417 x traffic  3
-      -0.350  yes        permanent + 5.302 x traffic  2
-       0.000  yes        permanent + 5.236 x traffic  2
-      It may park from -2.600 to -1.100 m with 3 piles to spare.
-
-      """
     described = one_truck()
     fields = `"vehicle": "truck", "from_m": -2.6, "to_m": 0, "step_m": 0.75, "spare_piles": 3`
-    expect run_parked(described, fields) == CommandResult { stdout: expected }
+    expect run_parked(described, fields) == prints("strip_with_spare_piles.txt")
   })
 }
 
 test "a truck on two axles may park only in the middle of its strip" with scenarios {
   with_tool(() => {
-    expected = """
-      An invented canal wall, a slice of 2.2 m
-
-      The given load is NOT ALLOWABLE.
-      Highest allowable load: permanent + 0.893 x traffic.
-      At permanent + 0.894 x traffic, the cap moves more than 50 mm.
-      Governing traffic: truck at -1.200 m.
-
-      No balance was found under the given load.
-
-      Under the highest allowable load
-      The cap moves 49.4 mm toward the canal and 3.3 mm down, and tilts -2.99 mrad.
-      Its largest movement at a pile head is 49.9 mm.
-      Pile  Axial kN  Shear kN  Head kNm  Peak kNm  Peak at m  Usage  Nearest failure
-      A1        54.4       0.0      0.00      2.27      -2.55    85%  bending
-      A2        72.7       0.6      0.00      3.73      -2.73    84%  bending
-      B1        16.1       2.5      0.00      3.57      -2.40    69%  bending
-      B2        21.7       3.8      0.00      5.44      -2.56    67%  bending
-      C1        57.1       4.9      0.00      6.10      -2.23    94%  bending
-      C2        66.5       6.1      0.00      7.57      -2.30    92%  bending
-      D1        94.0      12.6      0.00     10.75      -2.23    96%  bending
-      D2        94.0      12.6      0.00     10.75      -2.23    96%  bending
-
-      Order of failure as the load rises
-         Pile  Fails by  At
-      1  D1    bending   permanent + 0.932 x traffic
-      2  D2    bending   the same load
-      3  C1    bending   the same load
-      4  C2    bending   the same load
-      5  B1    bending   the same load
-      6  B2    bending   the same load
-      The wall has no balance at permanent + 0.932 x traffic.
-
-      Loss of decayed piles under the given load
-      The wall has no reserve, since the load isn't allowable.
-
-      Parking of truck
-      Spot m  Allowable  Highest allowable load       Can lose
-      -1.200  no         permanent + 0.893 x traffic  -
-      -0.950  no         permanent + 0.957 x traffic  -
-      -0.700  yes        permanent + 1.020 x traffic  0
-      -0.450  yes        permanent + 1.014 x traffic  0
-      -0.200  yes        permanent + 1.008 x traffic  0
-       0.050  yes        permanent + 1.001 x traffic  0
-       0.300  no         permanent + 0.993 x traffic  -
-      It may park from -0.700 to 0.050 m.
-
-      """
     described = canal_under([truck(-2.0, 162.5, 24.0), truck(-0.6, 162.5, 24.0)])
     fields = `"vehicle": "truck", "from_m": -1.2, "to_m": 0.3`
-    expect run_parked(described, fields) == CommandResult { exit_code: 1, stdout: expected }
+    expect run_parked(described, fields) == prints("strip_for_two_axles.txt", exit_code: 1)
   })
 }
 
 test "other vehicles and another spot may govern once piles are lost" with scenarios {
   with_tool(() => {
-    expected = """
-      An invented canal wall, a slice of 2.2 m
-
-      The given load is ALLOWABLE.
-      Highest allowable load: permanent + 1.574 x traffic.
-      At permanent + 1.575 x traffic, the cap moves more than 20 mm.
-      Governing traffic: truck at -2.600 m.
-      These results rest on unchecked joints in tension: D1, D2.
-
-      Under the given load
-      The cap moves 14.6 mm toward the canal and 1.6 mm down, and tilts -0.86 mrad.
-      Its largest movement at a pile head is 14.8 mm.
-      Pile  Axial kN  Shear kN  Head kNm  Peak kNm  Peak at m  Usage  Nearest failure
-      A1        25.6       0.2      0.00      0.66      -2.68    30%  bending
-      A2        34.0       0.5      0.00      1.09      -2.73    30%  bending
-      B1        14.5       0.8      0.00      1.13      -2.40    26%  bending
-      B2        18.9       1.3      0.00      1.75      -2.40    26%  bending
-      C1        29.4       2.0      0.00      1.97      -2.08    34%  bending
-      C2        34.0       2.5      0.00      2.45      -2.14    34%  bending
-      D1        44.6       5.7      0.00      3.65      -2.09    35%  bending
-      D2        44.6       5.7      0.00      3.65      -2.09    35%  bending
-
-      Order of failure as the load rises
-         Pile  Fails by  At
-      1  D1    bending   permanent + 3.958 x traffic
-      2  D2    bending   the same load
-      3  C1    bending   the same load
-      4  C2    bending   the same load
-      5  B1    bending   the same load
-      6  B2    bending   the same load
-      The wall has no balance at permanent + 3.958 x traffic.
-
-      Loss of decayed piles under the given load
-      The wall can lose any 1 of its 6 decayed piles.
-      It can't lose A1 + A2 under truck at -0.200 m + skip.
-      At permanent + 0.333 x traffic, the cap moves more than 20 mm.
-
-      Parking of truck
-      Spot m  Allowable  Highest allowable load       Can lose
-      -2.600  yes        permanent + 1.574 x traffic  1
-      -1.400  yes        permanent + 2.234 x traffic  1
-      -0.200  yes        permanent + 3.323 x traffic  1
-      It may park from -2.600 to -0.200 m.
-
-      """
     described = canal_under([truck(-2.4, 60.0, 9.0), skip()], 20.0)
     fields = `"vehicle": "truck", "from_m": -2.6, "to_m": -0.2, "step_m": 1.2`
-    expect run_parked(described, fields) == CommandResult { stdout: expected }
+    expect run_parked(described, fields) == prints("strip_and_skip.txt")
   })
 }
 
 test "a spot's count says so if its trials ran out" with scenarios {
   with_tool(() => {
-    expected = """
-      An invented canal wall, a slice of 2.2 m
-
-      The given load is NOT ALLOWABLE.
-      Highest allowable load: permanent + 0.778 x traffic.
-      At permanent + 0.779 x traffic, pile D1 fails by detaching.
-      Governing traffic: crane at 0.600 m.
-
-      Under the given load
-      The cap moves -1.6 mm toward the canal and 2.5 mm down, and tilts 3.11 mrad.
-      Its largest movement at a pile head is 6.7 mm.
-      Pile  Axial kN  Shear kN  Head kNm  Peak kNm  Peak at m  Usage  Nearest failure
-      A1        58.1       0.0      0.00      0.12      -2.55    37%  crushing
-      A2        77.0       0.0      0.00      0.20      -2.59    36%  crushing
-      B1        47.6      -0.1      0.00      0.14      -2.26    25%  crushing
-      B2        61.7      -0.1      0.00      0.21      -2.40    24%  crushing
-      C1        19.5      -0.3      0.00      0.23      -2.08    10%  crushing
-      C2        22.5      -0.3      0.00      0.29      -2.14    10%  crushing
-      D1         0.0       0.0      0.00      0.00                    has failed
-      D2         0.0       0.0      0.00      0.00                    has failed
-
-      Order of failure as the load rises
-         Pile  Fails by   At
-      1  D1    detaching  permanent + 0.779 x traffic
-      2  D2    detaching  permanent + 0.787 x traffic
-      3  C1    detaching  permanent + 1.526 x traffic
-      4  C2    detaching  the same load
-      5  A1    bending    the same load
-      6  A2    bending    the same load
-      The wall has no balance at permanent + 1.526 x traffic.
-
-      Loss of decayed piles under the given load
-      The wall has no reserve, since the load isn't allowable.
-
-      Parking of crane
-      Spot m  Allowable  Highest allowable load       Can lose
-      -1.000  yes        permanent + 7.325 x traffic  1 or more
-      -0.600  yes        permanent + 5.542 x traffic  1 or more
-      -0.200  yes        permanent + 1.892 x traffic  0
-       0.200  yes        permanent + 1.104 x traffic  0
-       0.600  no         permanent + 0.778 x traffic  -
-      It may park from -1.000 to -0.600 m with 1 pile to spare.
-
-      """
     var described = canal_under([vehicle("crane", -1.0, 100.0)])
     for edit pile in described.piles { pile.joint_tension_kn = 0.01 }
     fields = `"vehicle": "crane", "from_m": -1, "to_m": 0.6, "step_m": 0.4, "spare_piles": 1`
     expect run_parked(described, fields, "--trials 6")
-      == CommandResult { exit_code: 1, stdout: expected }
+      == prints("strip_out_of_trials.txt", exit_code: 1)
   })
 }
 
 test "a vehicle may park nowhere on a wall that can't carry its permanent load" with scenarios {
   with_tool(() => {
-    expected = """
-      An invented canal wall, a slice of 2.2 m
-
-      The given load is NOT ALLOWABLE.
-      Highest allowable load: 0.729 x permanent, no traffic.
-      At 0.730 x permanent, no traffic, the cap moves more than 5 mm.
-      Governing traffic: skip + truck at -1.000 m.
-
-      Under the given load
-      The cap moves 9.9 mm toward the canal and 2.1 mm down, and tilts 0.69 mrad.
-      Its largest movement at a pile head is 10.3 mm.
-      Pile  Axial kN  Shear kN  Head kNm  Peak kNm  Peak at m  Usage  Nearest failure
-      A1        42.8       0.1      0.00      0.44      -2.55    36%  crushing
-      A2        56.8       0.2      0.00      0.73      -2.59    35%  crushing
-      B1        30.6       0.5      0.00      0.79      -2.40    28%  crushing
-      B2        39.7       0.8      0.00      1.22      -2.40    28%  crushing
-      C1        28.8       1.4      0.00      1.36      -2.08    27%  bending
-      C2        33.2       1.8      0.00      1.70      -2.14    26%  bending
-      D1        22.0       4.2      0.00      2.52      -2.09    22%  bending
-      D2        22.0       4.2      0.00      2.52      -2.09    22%  bending
-
-      Order of failure as the load rises
-         Pile  Fails by     At
-      1  A1    crushing     permanent + 5.035 x traffic
-      2  A2    crushing     the same load
-      3  B1    crushing     the same load
-      4  B2    crushing     the same load
-      5  D1    pulling out  the same load
-      6  D2    pulling out  the same load
-      The wall has no balance at permanent + 5.035 x traffic.
-
-      Loss of decayed piles under the given load
-      The wall has no reserve, since the load isn't allowable.
-
-      Parking of truck
-      Spot m  Allowable  Highest allowable load         Can lose
-      -2.000  no         0.729 x permanent, no traffic  -
-      -1.500  no         0.729 x permanent, no traffic  -
-      -1.000  no         0.729 x permanent, no traffic  -
-      It may park nowhere in this strip.
-
-      """
     described = canal_under([vehicle("skip", -0.2, 30.0), truck(-1.8, 60.0, 9.0)], 5.0)
     fields = `"vehicle": "truck", "from_m": -2, "to_m": -1, "step_m": 0.5`
-    expect run_parked(described, fields) == CommandResult { exit_code: 1, stdout: expected }
+    expect run_parked(described, fields) == prints("strip_on_weak_wall.txt", exit_code: 1)
   })
 }
 
 test "the traffic that governs may leave out the vehicle that parks" with scenarios {
   with_tool(() => {
-    expected = """
-      An invented canal wall, a slice of 2.2 m
-
-      The given load is ALLOWABLE.
-      Highest allowable load: permanent + 1.310 x traffic.
-      At permanent + 1.311 x traffic, the cap moves more than 25 mm.
-      Governing traffic: bus.
-
-      Under the given load
-      The cap moves 19.8 mm toward the canal and 1.8 mm down, and tilts -1.33 mrad.
-      Its largest movement at a pile head is 20.1 mm.
-      Pile  Axial kN  Shear kN  Head kNm  Peak kNm  Peak at m  Usage  Nearest failure
-      A1        28.5       0.3      0.00      0.89      -2.68    38%  bending
-      A2        37.9       0.6      0.00      1.48      -2.73    37%  bending
-      B1        13.9       1.1      0.00      1.52      -2.40    33%  bending
-      B2        18.2       1.7      0.00      2.34      -2.40    32%  bending
-      C1        34.9       2.6      0.00      2.62      -2.23    44%  bending
-      C2        40.4       3.2      0.00      3.26      -2.14    43%  bending
-      D1        56.0       7.1      0.00      4.82      -2.09    46%  bending
-      D2        56.0       7.1      0.00      4.82      -2.09    46%  bending
-
-      Order of failure as the load rises
-         Pile  Fails by  At
-      1  D1    bending   permanent + 2.526 x traffic
-      2  D2    bending   the same load
-      3  C1    bending   the same load
-      4  C2    bending   the same load
-      5  B1    bending   the same load
-      6  B2    bending   the same load
-      The wall has no balance at permanent + 2.526 x traffic.
-
-      Loss of decayed piles under the given load
-      The wall can lose any 1 of its 6 decayed piles.
-      It can't lose A1 + A2 under bus + skip at -0.300 m.
-      At permanent + 0.567 x traffic, the cap moves more than 25 mm.
-
-      Parking of skip
-      Spot m  Allowable  Highest allowable load       Can lose
-      -0.300  yes        permanent + 1.310 x traffic  1
-      It may park nowhere in this strip with 3 piles to spare.
-
-      """
     described = bus_and_skip()
     fields = `"vehicle": "skip", "from_m": -0.3, "to_m": -0.3, "spare_piles": 3`
-    expect run_parked(described, fields) == CommandResult { stdout: expected }
+    expect run_parked(described, fields) == prints("strip_for_skip.txt")
   })
 }
 
@@ -1157,186 +653,27 @@ test "a bed a millimeter above the tips is assessed, and isn't allowable" with s
 
 test "a lower bed lowers the highest allowable load and the count of losses" with scenarios {
   with_tool(() => {
-    expected = """
-      An invented canal wall, a slice of 2.2 m
-      The canal bed is 0.500 m lower than in the file.
-
-      The given load is ALLOWABLE.
-      Highest allowable load: permanent + 2.669 x traffic.
-      At permanent + 2.670 x traffic, the cap moves more than 50 mm.
-
-      Under the given load
-      The cap moves 24.8 mm toward the canal and 1.4 mm down, and tilts -0.80 mrad.
-      Its largest movement at a pile head is 24.9 mm.
-      Pile  Axial kN  Shear kN  Head kNm  Peak kNm  Peak at m  Usage  Nearest failure
-      A1        37.0       0.0      0.00      0.85      -3.06    42%  crushing
-      A2        49.2       0.2      0.00      1.45      -3.02    41%  crushing
-      B1        11.5       0.7      0.00      1.43      -2.81    30%  bending
-      B2        15.1       1.2      0.00      2.28      -2.87    30%  bending
-      C1        25.1       1.6      0.00      2.56      -2.54    40%  bending
-      C2        29.1       2.1      0.00      3.24      -2.62    39%  bending
-      D1        39.5       4.5      0.00      5.08      -2.36    44%  bending
-      D2        39.5       4.5      0.00      5.08      -2.36    44%  bending
-
-      Order of failure as the load rises
-         Pile  Fails by  At
-      1  D1    bending   permanent + 3.404 x traffic
-      2  D2    bending   the same load
-      3  C1    bending   the same load
-      4  C2    bending   the same load
-      5  B1    bending   the same load
-      6  B2    bending   the same load
-      The wall has no balance at permanent + 3.404 x traffic.
-
-      Loss of decayed piles under the given load
-      The wall can lose any 1 of its 6 decayed piles.
-      It can't lose A1 + A2.
-      At permanent + 0.759 x traffic, the cap moves more than 50 mm.
-
-      """
-    expect run_command("--bed -0.5 canal.json") == CommandResult { stdout: expected }
+    expect run_command("--bed -0.5 canal.json") == prints("bed_lowered.txt")
   })
 }
 
 test "a higher bed may bury piles from their heads" with scenarios {
   with_tool(() => {
-    expected = """
-      An invented canal wall, a slice of 2.2 m
-      The canal bed is 0.300 m higher than in the file.
-
-      The given load is ALLOWABLE.
-      Highest allowable load: permanent + 6.229 x traffic.
-      At permanent + 6.230 x traffic, pile C1 fails by bending.
-      These results rest on unchecked joints in tension: D1, D2.
-
-      Under the given load
-      The cap moves 9.0 mm toward the canal and 1.8 mm down, and tilts -0.13 mrad.
-      Its largest movement at a pile head is 9.2 mm.
-      Pile  Axial kN  Shear kN  Head kNm  Peak kNm  Peak at m  Usage  Nearest failure
-      A1        29.1       0.2      0.00      0.49      -2.42    28%  crushing
-      A2        38.7       0.4      0.00      0.79      -2.45    28%  crushing
-      B1        21.6       0.8      0.00      0.85      -2.12    25%  bending
-      B2        28.0       1.2      0.00      1.28      -2.25    24%  bending
-      C1        28.4       2.1      0.00      1.40      -1.92    27%  bending
-      C2        32.8       2.6      0.00      1.72      -1.97    27%  bending
-      D1        33.6       5.1      0.00      2.37      -2.09    24%  bending
-      D2        33.6       5.1      0.00      2.37      -2.09    24%  bending
-
-      Order of failure as the load rises
-         Pile  Fails by  At
-      1  C1    bending   permanent + 6.230 x traffic
-      2  C2    bending   the same load
-      3  D1    bending   the same load
-      4  D2    bending   the same load
-      5  B1    bending   the same load
-      6  B2    bending   the same load
-      The wall has no balance at permanent + 6.230 x traffic.
-
-      Loss of decayed piles under the given load
-      The wall can lose any 3 of its 6 decayed piles.
-      It can't lose A1 + A2 + B1 + B2.
-      At permanent + 0.655 x traffic, the cap moves more than 50 mm.
-
-      """
-    expect run_command("--bed 0.3 canal.json") == CommandResult { stdout: expected }
+    expect run_command("--bed 0.3 canal.json") == prints("bed_raised.txt")
   })
 }
 
 test "a bed that's low enough leaves the wall not allowable" with scenarios {
   with_tool(() => {
-    expected = """
-      An invented canal wall, a slice of 2.2 m
-      The canal bed is 1.500 m lower than in the file.
-
-      The given load is NOT ALLOWABLE.
-      Highest allowable load: permanent + 0.692 x traffic.
-      At permanent + 0.693 x traffic, the cap moves more than 50 mm.
-
-      Under the given load
-      The cap moves 59.6 mm toward the canal and 0.8 mm down, and tilts -2.25 mrad.
-      Its largest movement at a pile head is 59.7 mm.
-      Pile  Axial kN  Shear kN  Head kNm  Peak kNm  Peak at m  Usage  Nearest failure
-      A1        53.7      -0.6      0.00      1.27      -3.45    61%  crushing
-      A2        71.7      -0.6      0.00      2.19      -3.89    62%  bending
-      B1       -10.3       1.0      0.00      2.03      -3.65    41%  bending
-      B2       -12.7       1.5      0.00      3.33      -3.81    43%  bending
-      C1        18.5       1.2      0.00      3.68      -3.31    51%  bending
-      C2        21.7       1.7      0.00      4.78      -3.43    51%  bending
-      D1        51.7       2.7      0.00      7.42      -3.05    67%  bending
-      D2        51.7       2.7      0.00      7.42      -3.05    67%  bending
-      Joints in tension that weren't checked: B1, B2.
-
-      Order of failure as the load rises
-         Pile  Fails by  At
-      1  D1    bending   permanent + 1.888 x traffic
-      2  D2    bending   the same load
-      3  C2    bending   the same load
-      4  C1    bending   the same load
-      5  B2    bending   the same load
-      6  B1    bending   the same load
-      The wall has no balance at permanent + 1.888 x traffic.
-
-      Loss of decayed piles under the given load
-      The wall has no reserve, since the load isn't allowable.
-
-      """
-    expect run_command("--bed -1.5 canal.json") == CommandResult { exit_code: 1, stdout: expected }
+    expect run_command("--bed -1.5 canal.json") == prints("bed_too_low.txt", exit_code: 1)
   })
 }
 
 test "each spot of a strip is assessed with the bed moved" with scenarios {
   with_tool(() => {
-    expected = """
-      An invented canal wall, a slice of 2.2 m
-      The canal bed is 0.250 m lower than in the file.
-
-      The given load is ALLOWABLE.
-      Highest allowable load: permanent + 2.970 x traffic.
-      At permanent + 2.971 x traffic, the cap moves more than 50 mm.
-      Governing traffic: parked truck at -2.600 m.
-      These results rest on unchecked joints in tension: D1, D2.
-
-      Under the given load
-      The cap moves 20.5 mm toward the canal and 1.4 mm down, and tilts -1.11 mrad.
-      Its largest movement at a pile head is 20.7 mm.
-      Pile  Axial kN  Shear kN  Head kNm  Peak kNm  Peak at m  Usage  Nearest failure
-      A1        28.6       0.2      0.00      0.80      -2.81    36%  bending
-      A2        38.1       0.4      0.00      1.36      -2.88    35%  bending
-      B1        10.6       0.9      0.00      1.37      -2.53    28%  bending
-      B2        13.9       1.4      0.00      2.14      -2.56    28%  bending
-      C1        28.3       1.9      0.00      2.42      -2.38    39%  bending
-      C2        32.7       2.4      0.00      3.04      -2.30    39%  bending
-      D1        46.8       5.3      0.00      4.68      -2.23    43%  bending
-      D2        46.8       5.3      0.00      4.68      -2.23    43%  bending
-
-      Order of failure as the load rises
-         Pile  Fails by  At
-      1  D1    bending   permanent + 3.205 x traffic
-      2  D2    bending   the same load
-      3  C1    bending   the same load
-      4  C2    bending   the same load
-      5  B1    bending   the same load
-      6  B2    bending   the same load
-      The wall has no balance at permanent + 3.205 x traffic.
-
-      Loss of decayed piles under the given load
-      The wall can lose any 2 of its 6 decayed piles.
-      It can't lose A1 + A2 + B1 under parked truck at 0.000 m.
-      At permanent + 0.830 x traffic, pile B2 fails by crushing.
-
-      Parking of parked truck
-      Spot m  Allowable  Highest allowable load       Can lose
-      -2.600  yes        permanent + 2.970 x traffic  3
-      -1.850  yes        permanent + 3.583 x traffic  2
-      -1.100  yes        permanent + 4.432 x traffic  2
-      -0.350  yes        permanent + 4.608 x traffic  2
-       0.000  yes        permanent + 4.603 x traffic  2
-      It may park from -2.600 to -2.600 m with 3 piles to spare.
-
-      """
     fields =
       `"vehicle": "parked truck", "from_m": -2.6, "to_m": 0, "step_m": 0.75, "spare_piles": 3`
-    expect run_parked(canal(), fields, "--bed -0.25") == CommandResult { stdout: expected }
+    expect run_parked(canal(), fields, "--bed -0.25") == prints("bed_and_strip.txt")
   })
 }
 
@@ -1390,64 +727,15 @@ fn end_bearing(truck_kn: F64) -> Wall {
 
 test "a wall on end-bearing piles keeps its balance as a lifted pile comes down" with scenarios {
   with_tool(() => {
-    expected = """
-      end-bearing piles
-
-      The given load is ALLOWABLE.
-      Highest allowable load: permanent + 1.981 x traffic.
-      At permanent + 1.982 x traffic, pile C fails by bending.
-
-      Under the given load
-      The cap moves 10.8 mm toward the canal and 3.5 mm down, and tilts -0.76 mrad.
-      Its largest movement at a pile head is 11.7 mm.
-      Pile  Axial kN  Shear kN  Head kNm  Peak kNm  Peak at m  Usage  Nearest failure
-      A         34.4       1.8      0.00      2.30      -2.35    28%  bending
-      B         43.4       1.7      0.00      2.31      -2.35    31%  bending
-      C         52.2       6.6     -7.23      7.23      -1.00    73%  bending
-
-      Order of failure as the load rises
-         Pile  Fails by  At
-      1  C     bending   permanent + 1.982 x traffic
-      The wall has no balance at permanent + 1.982 x traffic.
-
-      Loss of decayed piles under the given load
-      No pile is decayed.
-
-      """
-    expect run_on(end_bearing(100.0)) == CommandResult { stdout: expected }
+    expect run_on(end_bearing(100.0)) == prints("end_bearing.txt")
   })
 }
 
 test "a wall can lose a pile that leaves it on end-bearing piles" with scenarios {
   with_tool(() => {
-    expected = """
-      end-bearing piles
-
-      The given load is ALLOWABLE.
-      Highest allowable load: permanent + 2.179 x traffic.
-      At permanent + 2.180 x traffic, pile C fails by bending.
-
-      Under the given load
-      The cap moves 8.6 mm toward the canal and 2.6 mm down, and tilts -1.33 mrad.
-      Its largest movement at a pile head is 9.5 mm.
-      Pile  Axial kN  Shear kN  Head kNm  Peak kNm  Peak at m  Usage  Nearest failure
-      A         18.3       1.5      0.00      1.82      -2.35    20%  bending
-      B         34.7       1.4      0.00      1.83      -2.35    25%  bending
-      C         50.4       5.7     -6.41      6.41      -1.00    66%  bending
-      D         26.6       1.4      0.00      1.83      -2.35    22%  bending
-
-      Order of failure as the load rises
-         Pile  Fails by  At
-      1  C     bending   permanent + 2.180 x traffic
-      The wall has no balance at permanent + 2.180 x traffic.
-
-      Loss of decayed piles under the given load
-      The wall can lose any 1 of its 1 decayed pile.
-
-      """
     var described = end_bearing(100.0)
     described.piles.push(Pile { ..described.piles[0], name: "D", x_m: -0.5, sound: false })
-    expect run_on(described) == CommandResult { stdout: expected }
+    expect run_on(described) == prints("end_bearing_with_decayed_pile.txt")
   })
 }
 
@@ -1496,105 +784,21 @@ fn three_piles(truck_kn: F64) -> Wall {
 
 test "a wall isn't allowable for a truck if a lighter one brings it down" with scenarios {
   with_tool(() => {
-    expected = """
-      three piles
-
-      The given load is NOT ALLOWABLE.
-      Highest allowable load: permanent + 0.756 x traffic.
-      At permanent + 0.757 x traffic, pile B fails by bending.
-
-      No balance was found under the given load.
-
-      Under the highest allowable load
-      The cap moves 24.6 mm toward the canal and 2.6 mm down, and tilts 2.40 mrad.
-      Its largest movement at a pile head is 25.1 mm.
-      Pile  Axial kN  Shear kN  Head kNm  Peak kNm  Peak at m  Usage  Nearest failure
-      A         75.6       3.8      0.00      4.46      -2.50    48%  bending
-      B         49.1       6.5     -6.47      6.47      -1.00   100%  bending
-      C          4.4       4.5      0.00      4.22      -2.50    30%  bending
-
-      Order of failure as the load rises
-         Pile  Fails by  At
-      1  B     bending   permanent + 0.757 x traffic
-      2  A     sinking   the same load
-      The wall has no balance at permanent + 0.757 x traffic.
-
-      Loss of decayed piles under the given load
-      The wall has no reserve, since the load isn't allowable.
-
-      """
-    expect run_on(three_piles(131.0)) == CommandResult { exit_code: 1, stdout: expected }
+    expect run_on(three_piles(131.0)) == prints("lighter_truck_breaks_pile.txt", exit_code: 1)
   })
 }
 
 test "a wall can't lose a pile if a lighter truck then brings it down" with scenarios {
   with_tool(() => {
-    expected = """
-      three piles
-
-      The given load is ALLOWABLE.
-      Highest allowable load: permanent + 1.077 x traffic.
-      At permanent + 1.078 x traffic, pile B fails by bending.
-
-      Under the given load
-      The cap moves 22.8 mm toward the canal and 1.7 mm down, and tilts 1.36 mrad.
-      Its largest movement at a pile head is 23.0 mm.
-      Pile  Axial kN  Shear kN  Head kNm  Peak kNm  Peak at m  Usage  Nearest failure
-      A         64.4       3.7      0.00      4.11      -2.50    43%  bending
-      B         36.4       6.5     -6.41      6.41      -1.00    94%  bending
-      C          2.9       4.2      0.00      3.91      -2.50    27%  bending
-      D         57.3       3.7      0.00      4.09      -2.50    41%  bending
-
-      Order of failure as the load rises
-         Pile  Fails by  At
-      1  B     bending   permanent + 1.078 x traffic
-      2  A     sinking   permanent + 1.334 x traffic
-      3  D     sinking   the same load
-      The wall has no balance at permanent + 1.334 x traffic.
-
-      Loss of decayed piles under the given load
-      The wall can't be relied on to lose even 1 of its 1 decayed pile.
-      It can't lose D.
-      At permanent + 0.757 x traffic, pile B fails by bending.
-
-      """
     var described = three_piles(131.0)
     d = Pile { ..described.piles[0], name: "D", x_m: -0.5 }
     described.piles = described.piles.map(pile => Pile { ..pile, sound: true }) + [d]
-    expect run_on(described) == CommandResult { stdout: expected }
+    expect run_on(described) == prints("lighter_truck_after_loss.txt")
   })
 }
 
 test "a wall isn't allowable for a truck if a lighter one pulls a joint apart" with scenarios {
   with_tool(() => {
-    expected = """
-      four piles
-
-      The given load is NOT ALLOWABLE.
-      Highest allowable load: permanent + 0.781 x traffic.
-      At permanent + 0.782 x traffic, pile B fails by detaching.
-
-      Under the given load
-      The cap moves -44.7 mm toward the canal and 15.3 mm down, and tilts -10.08 mrad.
-      Its largest movement at a pile head is 54.0 mm.
-      Pile  Axial kN  Shear kN  Head kNm  Peak kNm  Peak at m  Usage  Nearest failure
-      A         -8.9      -3.1      0.00      3.68      -2.67    44%  bending
-      B          0.0       0.0      0.00      0.00                    has failed
-      C         67.7      -3.7      0.00      7.29      -2.80    58%  bending
-      D        112.9     -16.4     21.09     21.09      -1.00    79%  sinking
-      Joints in tension that weren't checked: A.
-
-      Order of failure as the load rises
-         Pile  Fails by   At
-      1  B     detaching  permanent + 0.782 x traffic
-      2  D     sinking    permanent + 1.050 x traffic
-      3  C     bending    the same load
-      The wall has no balance at permanent + 1.050 x traffic.
-
-      Loss of decayed piles under the given load
-      The wall has no reserve, since the load isn't allowable.
-
-      """
     a = Pile { name: "A", x_m: 0.0, head_m: -1, ground_m: -2, tip_m: -10, diameter_mm: 180.0 }
     piles: List<Pile> = [
       a,
@@ -1604,7 +808,7 @@ test "a wall isn't allowable for a truck if a lighter one pulls a joint apart" w
     ]
     weight = permanent(-1.5, 30.0, 2.0)
     described = in_clay("four piles", piles, [weight, truck(-3.0, 140.0, 14.0)])
-    expect run_on(described) == CommandResult { exit_code: 1, stdout: expected }
+    expect run_on(described) == prints("lighter_truck_pulls_joint.txt", exit_code: 1)
   })
 }
 
@@ -1625,34 +829,7 @@ fn front_rows_gone(max_movement_mm: F64) -> Wall {
 
 test "a wall isn't allowable if it moves too far under a weight beyond its piles" with scenarios {
   with_tool(() => {
-    expected = """
-      two rows gone
-
-      The given load is NOT ALLOWABLE.
-      Highest allowable load: 0.689 x permanent, no traffic.
-      At 0.690 x permanent, no traffic, the cap moves more than 25 mm.
-
-      Under the given load
-      The cap moves 18.2 mm toward the canal and 4.9 mm down, and tilts 13.96 mrad.
-      Its largest movement under a weight is 36.8 mm.
-      Pile  Axial kN  Shear kN  Head kNm  Peak kNm  Peak at m  Usage  Nearest failure
-      C1       135.9       1.3      0.00      2.67      -2.08    83%  crushing
-      C2       156.6       1.8      0.00      3.31      -2.14    81%  crushing
-      D1       -23.8       7.5      0.00      4.30      -2.09    37%  bending
-      D2       -23.8       7.5      0.00      4.30      -2.09    37%  bending
-      Joints in tension that weren't checked: D1, D2.
-
-      Order of failure as the load rises
-         Pile  Fails by  At
-      1  D1    sinking   permanent + 8.120 x traffic
-      2  D2    sinking   the same load
-      The wall has no balance at permanent + 8.120 x traffic.
-
-      Loss of decayed piles under the given load
-      The wall has no reserve, since the load isn't allowable.
-
-      """
-    expect run_on(front_rows_gone(25.0)) == CommandResult { exit_code: 1, stdout: expected }
+    expect run_on(front_rows_gone(25.0)) == prints("weight_beyond_piles.txt", exit_code: 1)
   })
 }
 
@@ -1708,90 +885,17 @@ test "a cap that sinks without tilting moves most at a pile head" with scenarios
 
 test "the verdict names the unchecked joints that it rests on" with scenarios {
   with_tool(() => {
-    expected = """
-      two rows gone
-
-      The given load is ALLOWABLE.
-      Highest allowable load: permanent + 8.119 x traffic.
-      At permanent + 8.120 x traffic, pile D1 fails by sinking.
-      These results rest on unchecked joints in tension: D1, D2.
-
-      Under the given load
-      The cap moves 18.2 mm toward the canal and 4.9 mm down, and tilts 13.96 mrad.
-      Its largest movement under a weight is 36.8 mm.
-      Pile  Axial kN  Shear kN  Head kNm  Peak kNm  Peak at m  Usage  Nearest failure
-      C1       135.9       1.3      0.00      2.67      -2.08    83%  crushing
-      C2       156.6       1.8      0.00      3.31      -2.14    81%  crushing
-      D1       -23.8       7.5      0.00      4.30      -2.09    37%  bending
-      D2       -23.8       7.5      0.00      4.30      -2.09    37%  bending
-      Joints in tension that weren't checked: D1, D2.
-
-      Order of failure as the load rises
-         Pile  Fails by  At
-      1  D1    sinking   permanent + 8.120 x traffic
-      2  D2    sinking   the same load
-      The wall has no balance at permanent + 8.120 x traffic.
-
-      Loss of decayed piles under the given load
-      No pile is decayed.
-
-      """
     var described = front_rows_gone(50.0)
     for edit pile in described.piles { pile.sound = true }
-    expect run_on(described) == CommandResult { stdout: expected }
+    expect run_on(described) == prints("verdict_rests_on_joints.txt")
   })
 }
 
 test "it names unchecked joints that are pulled at a spot which doesn't govern" with scenarios {
   with_tool(() => {
-    expected = """
-      An invented canal wall, a slice of 2.2 m
-
-      The given load is ALLOWABLE.
-      Highest allowable load: permanent + 1.187 x traffic.
-      At permanent + 1.188 x traffic, pile D1 fails by bending.
-      Governing traffic: parked truck at -2.600 m.
-      These results rest on unchecked joints in tension: D1, D2.
-
-      Under the given load
-      The cap moves 39.4 mm toward the canal and 2.4 mm down, and tilts -3.75 mrad.
-      Its largest movement at a pile head is 40.1 mm.
-      Pile  Axial kN  Shear kN  Head kNm  Peak kNm  Peak at m  Usage  Nearest failure
-      A1        28.7       0.6      0.00      1.76      -2.68    58%  bending
-      A2        38.4       1.1      0.00      2.91      -2.73    58%  bending
-      B1         3.3       2.3      0.00      2.86      -2.40    50%  bending
-      B2         4.9       3.5      0.00      4.37      -2.56    49%  bending
-      C1        53.2       4.2      0.00      5.00      -2.23    79%  bending
-      C2        61.8       5.2      0.00      6.20      -2.30    77%  bending
-      D1        97.8      10.9      0.00      8.96      -2.23    84%  bending
-      D2        97.8      10.9      0.00      8.96      -2.23    84%  bending
-
-      Order of failure as the load rises
-         Pile  Fails by  At
-      1  D1    bending   permanent + 1.188 x traffic
-      2  D2    bending   the same load
-      3  C1    bending   the same load
-      4  C2    bending   the same load
-      5  B1    bending   the same load
-      6  B2    bending   the same load
-      The wall has no balance at permanent + 1.188 x traffic.
-
-      Loss of decayed piles under the given load
-      The wall can't be relied on to lose even 1 of its 6 decayed piles.
-      It can't lose A2 under parked truck at 0.000 m.
-      At permanent + 0.867 x traffic, pile A1 fails by crushing.
-
-      Parking of parked truck
-      Spot m  Allowable  Highest allowable load       Can lose
-      -2.600  yes        permanent + 1.187 x traffic  1
-      -1.300  yes        permanent + 1.632 x traffic  1
-       0.000  yes        permanent + 1.571 x traffic  0
-      It may park from -2.600 to 0.000 m.
-
-      """
     var described = canal_under([Load { ..truck(-1.8, 200.0, 30.0), name: "parked truck" }])
     described.parking = Strip { vehicle: "parked truck", from_m: -2.6, to_m: 0, step_m: 1.3 }
-    expect run_on(described) == CommandResult { stdout: expected }
+    expect run_on(described) == prints("joints_at_another_spot.txt")
   })
 }
 
