@@ -3,7 +3,7 @@ import server/scenarios { CommandResult, run_command, start_command }
 import ./samples { canal, canal_file, firm_soil, permanent, pile_at, truck, vehicle, wall_on }
 import ./soil { Layer }
 import ./spring { Curve }
-import ./strip { Strip }
+import ./strip { Spot, Strip }
 import ./wall { Load, Pile }
 
 const canal_report: [u8] = embed "../examples/canal.txt"
@@ -22,10 +22,13 @@ fn with_tool(scene: fn()) {
   scenarios.run(main, autostart: false, files: [("canal.json", canal_text())], scene)
 }
 
+fn refused(message: Str) -> CommandResult {
+  CommandResult { exit_code: 2, stderr: "quay: {message}\n" }
+}
+
 // Expects the example to be refused with this message, once `from` has been replaced with `to`.
 fn expect_refusal(from: Str, to: Str, message: Str) {
-  expect run_command("-", input: canal_text().replace(from, to))
-    == CommandResult { exit_code: 2, stderr: "quay: {message}\n" }
+  expect run_command("-", input: canal_text().replace(from, to)) == refused(message)
 }
 
 // Returns the report on the example, once `from` has been replaced with `to`.
@@ -213,8 +216,7 @@ test "a wall that makes no sense is refused" with scenarios {
 
 test "a missing file is refused, and there is help" with scenarios {
   with_tool(() => {
-    expect run_command("x")
-      == CommandResult { exit_code: 2, stderr: "quay: \"x\": no such file or folder\n" }
+    expect run_command("x") == refused(`"x": no such file or folder`)
     expect run_command("--help").stdout.contains("usage")
   })
 }
@@ -286,10 +288,8 @@ fn cars(count: Int) -> List<Load> {
 test "seven vehicles are refused, but not six with many loads" with scenarios {
   set_time_limit(120s)
   with_tool(() => {
-    expect run_on(canal_under(cars(7))) == CommandResult {
-      exit_code: 2,
-      stderr: "quay: there are 7 vehicles, and at most 6 can be assessed\n",
-    }
+    expect run_on(canal_under(cars(7)))
+      == refused("there are 7 vehicles, and at most 6 can be assessed")
 
     expect run_on(canal_under(cars(6) + cars(6)), "--trials 0").exit_code == 0
   })
@@ -363,28 +363,30 @@ test "joints are also named below the forces under the highest allowable load" w
   })
 }
 
-fn with_parking(described: Wall, fields: Str) -> Text {
-  "{json.encode(described).trim_suffix("}")}, \"parking\": \{{fields}}}"
-}
-
-fn run_parked(described: Wall, fields: Str, options: Str = "") -> CommandResult {
-  run_command("{options} -", input: with_parking(described, fields))
+fn run_parked(described: Wall, strip: Strip, options: Str = "") -> CommandResult {
+  run_on(Wall { ..described, parking: strip }, options)
 }
 
 fn one_truck() -> Wall { canal_under([truck(-1.8, 60.0, 9.0)]) }
 
-fn expect_strip_refused(fields: Str, message: Str, described: Wall = one_truck()) {
-  expect run_parked(described, fields)
-    == CommandResult { exit_code: 2, stderr: "quay: {message}\n" }
+// A file whose strip is in order, for a test to edit.
+fn strip_file() -> Text {
+  strip = Strip { vehicle: "truck", from_m: -0.5, to_m: 0 }
+  json.encode(Wall { ..one_truck(), parking: strip })
+}
+
+// Runs that file with one of its strip's numbers written as `value`.
+fn run_edited(field: Str, value: Str) -> CommandResult {
+  (before, some(rest)) = strip_file().cut_text("\"{field}\":") else panic("a strip has that field")
+  end = rest.find_in(ascii_set(",}")) else panic("the strip ends")
+  run_command("--trials 0 -", input: "{before}\"{field}\":{value}{rest[end..]}")
 }
 
 test "a strip has to name a vehicle" with scenarios {
   with_tool(() => {
     name = each("masonry", "Truck", "truck ")
-    expect_strip_refused(
-      "\"vehicle\": \"{name}\", \"from_m\": -2, \"to_m\": 0",
-      "parking: no vehicle is named {name}",
-    )
+    expect run_parked(one_truck(), Strip { vehicle: name, from_m: -2, to_m: 0 })
+      == refused("parking: no vehicle is named {name}")
   })
 }
 
@@ -392,63 +394,66 @@ test "a strip's ends are in order, its step is positive, and all three are in mi
     with scenarios {
   with_tool(() => {
     too_fine = "must have at most 3 digits after the point"
-    for (fields, message) in [
-      (`"from_m": 0.001, "to_m": 0`, `"parking": from_m can't be above to_m`),
-      (`"from_m": -2, "to_m": 0, "step_m": 0`, `"parking.step_m": must be above 0`),
-      (`"from_m": 0, "to_m": 0, "step_m": -1`, `"parking.step_m": must be above 0`),
-      (`"from_m": -2.0001, "to_m": 0`, "\"parking.from_m\": {too_fine}"),
-      (`"from_m": -2, "to_m": 0.0001`, "\"parking.to_m\": {too_fine}"),
-      (`"from_m": -2, "to_m": 0, "step_m": 0.2501`, "\"parking.step_m\": {too_fine}"),
+    for (field, value, message) in [
+      ("from_m", "0.001", `"parking": from_m can't be above to_m`),
+      ("step_m", "0", `"parking.step_m": must be above 0`),
+      ("step_m", "-1", `"parking.step_m": must be above 0`),
+      ("from_m", "-2.0001", "\"parking.from_m\": {too_fine}"),
+      ("to_m", "0.0001", "\"parking.to_m\": {too_fine}"),
+      ("step_m", "0.2501", "\"parking.step_m\": {too_fine}"),
     ] {
-      expect_strip_refused(`"vehicle": "truck", ` + fields, message)
+      expect run_edited(field, value) == refused(message)
     }
+  })
+}
+
+test "a strip's step is 0.25 m and it spares no piles, unless the file says otherwise"
+    with scenarios {
+  with_tool(() => {
+    defaults = `,"step_m":0.250,"spare_piles":0`
+    expect strip_file().contains(defaults)
+    run = run_command("--trials 0 -", input: strip_file().replace(defaults, ""))
+    expect run.exit_code == 0 and run == run_command("--trials 0 -", input: strip_file())
   })
 }
 
 test "51 spots are refused, but not 50" with scenarios {
   with_tool(() => {
-    fields = `"vehicle": "truck", "to_m": 0, "step_m": 0.05, "from_m": `
-    expect_strip_refused(
-      fields + "-2.451",
-      "parking: there are 51 spots, and at most 50 can be assessed",
-    )
-    expect run_parked(one_truck(), fields + "-2.45", "--trials 0").exit_code == 0
+    strip = Strip { vehicle: "truck", from_m: -2.45, to_m: 0, step_m: 0.05 }
+    expect run_parked(one_truck(), Strip { ..strip, from_m: -2.451 })
+      == refused("parking: there are 51 spots, and at most 50 can be assessed")
+    expect run_parked(one_truck(), strip, "--trials 0").exit_code == 0
   })
 }
 
 test "a spot that takes a load out of range is refused" with scenarios {
   with_tool(() => {
-    expect_strip_refused(
-      `"vehicle": "truck", "from_m": 1000, "to_m": 1000.001`,
-      `"parking.to_m": must be from -1,000 to 1,000`,
-    )
-    expect_strip_refused(
-      `"vehicle": "truck", "from_m": -999, "to_m": -998`,
-      "parking: at -999.000 m, a load's x_m would be below -1,000",
-      canal_under([truck(-2.0, 30.0), truck(-0.6, 30.0)]),
-    )
+    expect run_edited("to_m", "1000.001") == refused(`"parking.to_m": must be from -1,000 to 1,000`)
+
+    two_axles = canal_under([truck(-2.0, 30.0), truck(-0.6, 30.0)])
+    expect run_parked(two_axles, Strip { vehicle: "truck", from_m: -999, to_m: -998 })
+      == refused("parking: at -999.000 m, a load's x_m would be below -1,000")
   })
 }
 
 test "spare_piles is a whole number from 0 to the number of decayed piles" with scenarios {
   with_tool(() => {
-    fields = `"vehicle": "truck", "from_m": -1, "to_m": -1, "spare_piles": `
-    expect_strip_refused(fields + "-1", `"parking.spare_piles": can't be negative`)
-    expect_strip_refused(fields + "1.5", `"parking.spare_piles": must be a whole number`)
-    expect_strip_refused(
-      fields + "7",
-      "parking: spare_piles must be from 0 to 6, the number of decayed piles",
-    )
-    for count in ["0", "3.0", "6"] {
-      expect run_parked(one_truck(), fields + count, "--trials 0").exit_code == 0
+    for (count, message) in [
+      ("-1", `"parking.spare_piles": can't be negative`),
+      ("1.5", `"parking.spare_piles": must be a whole number`),
+      ("7", "parking: spare_piles must be from 0 to 6, the number of decayed piles"),
+    ] {
+      expect run_edited("spare_piles", count) == refused(message)
     }
+
+    for count in ["0", "3.0", "6"] { expect run_edited("spare_piles", count).exit_code == 0 }
   })
 }
 
 test "the report names the spots that govern, even for one vehicle" with scenarios {
   with_tool(() => {
     text =
-      run_parked(one_truck(), `"vehicle": "truck", "from_m": -2.6, "to_m": 0, "step_m": 3`).stdout
+      run_parked(one_truck(), Strip { vehicle: "truck", from_m: -2.6, to_m: 0, step_m: 3 }).stdout
     expect text.contains("\nGoverning traffic: truck at -2.600 m.\n")
     expect text.contains("\nIt can't lose A1 + A2 + B2 under truck at 0.000 m.\n")
   })
@@ -461,8 +466,8 @@ fn bus_and_skip() -> Wall {
 test "--json has a spot beside the vehicles only if the one that moves is among them"
     with scenarios {
   with_tool(() => {
-    fields = `"vehicle": "skip", "from_m": -0.3, "to_m": -0.3`
-    found = json.parse(run_parked(bus_and_skip(), fields, "--json").stdout)
+    strip = Strip { vehicle: "skip", from_m: -0.3, to_m: -0.3 }
+    found = json.parse(run_parked(bus_and_skip(), strip, "--json").stdout)
     expect found.at("vehicles").json() == `["bus"]` and found.at("spot_m").json() == "null"
     expect found.at("losses").at("fatal").at("spot_m").float() == -0.3
 
@@ -474,9 +479,9 @@ test "--json has a spot beside the vehicles only if the one that moves is among 
 
 test "--json has a row for each spot, with null for what it lacks" with scenarios {
   with_tool(() => {
-    fields = `"vehicle": "crane", "from_m": -1, "to_m": 0.6, "step_m": 2`
+    strip = Strip { vehicle: "crane", from_m: -1, to_m: 0.6, step_m: 2 }
     var described = under_crane(2.0)
-    found = json.parse(run_parked(described, fields, "--json --trials 6").stdout)
+    found = json.parse(run_parked(described, strip, "--json --trials 6").stdout)
     expect found.at("spot_m").float() == 0.6 and found.at("parking").at("vehicle").text() == "crane"
     expect found.at("parking").at("spots").json()
       == `[{"spot_m":-1.000,"allowable":true,"highest_load":{"permanent":1,"traffic":7.325},`
@@ -486,7 +491,7 @@ test "--json has a row for each spot, with null for what it lacks" with scenario
     expect found.at("parking").at("may_park").json() == `{"from_m":-1.000,"to_m":-1.000}`
 
     described.piles.truncate(2)
-    hinged = json.parse(run_parked(described, fields, "--json").stdout)
+    hinged = json.parse(run_parked(described, strip, "--json").stdout)
     expect hinged.at("parking").at("spots").item(0).at("highest_load").json() == "null"
     expect hinged.at("parking").at("may_park").json() == "null"
   })
@@ -503,7 +508,7 @@ test "a spot with no allowable load shows none" with scenarios {
       It may park nowhere in this strip.
 
       """
-    run = run_parked(hinged, `"vehicle": "truck", "from_m": -10, "to_m": -10`)
+    run = run_parked(hinged, Strip { vehicle: "truck", from_m: -10, to_m: -10 })
     expect run.exit_code == 1 and run.stdout.ends_with(expected)
   })
 }
@@ -511,7 +516,7 @@ test "a spot with no allowable load shows none" with scenarios {
 test "the name of the vehicle that parks can't forge a line of the report" with scenarios {
   with_tool(() => {
     described = canal_under([vehicle("\nforged", -1.0, 60.0)])
-    text = run_parked(described, `"vehicle": "\nforged", "from_m": 0, "to_m": 0`).stdout
+    text = run_parked(described, Strip { vehicle: "\nforged", from_m: 0, to_m: 0 }).stdout
     expect text.count("forged") == 3 and not text.contains("\nforged")
   })
 }
@@ -520,24 +525,24 @@ test "a truck's worst spot governs, and it may park where the wall has piles to 
     with scenarios {
   with_tool(() => {
     described = one_truck()
-    fields = `"vehicle": "truck", "from_m": -2.6, "to_m": 0, "step_m": 0.75, "spare_piles": 3`
-    expect run_parked(described, fields) == prints("strip_with_spare_piles.txt")
+    strip = Strip { vehicle: "truck", from_m: -2.6, to_m: 0, step_m: 0.75, spare_piles: 3 }
+    expect run_parked(described, strip) == prints("strip_with_spare_piles.txt")
   })
 }
 
 test "a truck on two axles may park only in the middle of its strip" with scenarios {
   with_tool(() => {
     described = canal_under([truck(-2.0, 162.5, 24.0), truck(-0.6, 162.5, 24.0)])
-    fields = `"vehicle": "truck", "from_m": -1.2, "to_m": 0.3`
-    expect run_parked(described, fields) == prints("strip_for_two_axles.txt", exit_code: 1)
+    strip = Strip { vehicle: "truck", from_m: -1.2, to_m: 0.3 }
+    expect run_parked(described, strip) == prints("strip_for_two_axles.txt", exit_code: 1)
   })
 }
 
 test "other vehicles and another spot may govern once piles are lost" with scenarios {
   with_tool(() => {
     described = canal_under([truck(-2.4, 60.0, 9.0), skip()], 20.0)
-    fields = `"vehicle": "truck", "from_m": -2.6, "to_m": -0.2, "step_m": 1.2`
-    expect run_parked(described, fields) == prints("strip_and_skip.txt")
+    strip = Strip { vehicle: "truck", from_m: -2.6, to_m: -0.2, step_m: 1.2 }
+    expect run_parked(described, strip) == prints("strip_and_skip.txt")
   })
 }
 
@@ -545,8 +550,8 @@ test "a spot's count says so if its trials ran out" with scenarios {
   with_tool(() => {
     var described = canal_under([vehicle("crane", -1.0, 100.0)])
     for edit pile in described.piles { pile.joint_tension_kn = 0.01 }
-    fields = `"vehicle": "crane", "from_m": -1, "to_m": 0.6, "step_m": 0.4, "spare_piles": 1`
-    expect run_parked(described, fields, "--trials 6")
+    strip = Strip { vehicle: "crane", from_m: -1, to_m: 0.6, step_m: 0.4, spare_piles: 1 }
+    expect run_parked(described, strip, "--trials 6")
       == prints("strip_out_of_trials.txt", exit_code: 1)
   })
 }
@@ -554,16 +559,16 @@ test "a spot's count says so if its trials ran out" with scenarios {
 test "a vehicle may park nowhere on a wall that can't carry its permanent load" with scenarios {
   with_tool(() => {
     described = canal_under([vehicle("skip", -0.2, 30.0), truck(-1.8, 60.0, 9.0)], 5.0)
-    fields = `"vehicle": "truck", "from_m": -2, "to_m": -1, "step_m": 0.5`
-    expect run_parked(described, fields) == prints("strip_on_weak_wall.txt", exit_code: 1)
+    strip = Strip { vehicle: "truck", from_m: -2, to_m: -1, step_m: 0.5 }
+    expect run_parked(described, strip) == prints("strip_on_weak_wall.txt", exit_code: 1)
   })
 }
 
 test "the traffic that governs may leave out the vehicle that parks" with scenarios {
   with_tool(() => {
     described = bus_and_skip()
-    fields = `"vehicle": "skip", "from_m": -0.3, "to_m": -0.3, "spare_piles": 3`
-    expect run_parked(described, fields) == prints("strip_for_skip.txt")
+    strip = Strip { vehicle: "skip", from_m: -0.3, to_m: -0.3, spare_piles: 3 }
+    expect run_parked(described, strip) == prints("strip_for_skip.txt")
   })
 }
 
@@ -592,8 +597,7 @@ test "--json always has bed_m" with scenarios {
 }
 
 fn expect_bed_refused(bed: Str, message: Str, described: Wall = one_truck()) {
-  expect run_on(described, "--bed {bed}")
-    == CommandResult { exit_code: 2, stderr: "quay: {message}\n" }
+  expect run_on(described, "--bed {bed}") == refused(message)
 }
 
 test "--bed is a number from -20 to 20 with at most three decimals" with scenarios {
@@ -671,9 +675,8 @@ test "a bed that's low enough leaves the wall not allowable" with scenarios {
 
 test "each spot of a strip is assessed with the bed moved" with scenarios {
   with_tool(() => {
-    fields =
-      `"vehicle": "parked truck", "from_m": -2.6, "to_m": 0, "step_m": 0.75, "spare_piles": 3`
-    expect run_parked(canal(), fields, "--bed -0.25") == prints("bed_and_strip.txt")
+    strip = Strip { vehicle: "parked truck", from_m: -2.6, to_m: 0, step_m: 0.75, spare_piles: 3 }
+    expect run_parked(canal(), strip, "--bed -0.25") == prints("bed_and_strip.txt")
   })
 }
 
@@ -748,8 +751,8 @@ test "the wall on end-bearing piles carries every truck up to 198 kN" with scena
 
 test "a truck may park anywhere between end-bearing piles" with scenarios {
   with_tool(() => {
-    fields = `"vehicle": "truck", "from_m": -1.8, "to_m": -0.6, "step_m": 0.1`
-    run = run_parked(end_bearing(100.0), fields)
+    strip = Strip { vehicle: "truck", from_m: -1.8, to_m: -0.6, step_m: 0.1 }
+    run = run_parked(end_bearing(100.0), strip)
     expect run.exit_code == 0 and run.stdout.ends_with("It may park from -1.800 to -0.600 m.\n")
   })
 }
@@ -839,8 +842,8 @@ test "the movement under a weight is in the JSON, and counts in the losses and a
     cap = json.parse(run_on(front_rows_gone(50.0), "--json").stdout).at("given").at("cap")
     expect cap.at("largest_mm").float().is_near(36.8, 0.05)
 
-    fields = `"vehicle": "truck", "from_m": -2.6, "to_m": -2.6`
-    expect run_parked(front_rows_gone(25.0), fields).stdout
+    strip = Strip { vehicle: "truck", from_m: -2.6, to_m: -2.6 }
+    expect run_parked(front_rows_gone(25.0), strip).stdout
       .contains("\n-2.600  no         0.689 x permanent")
 
     // With B2 the wall holds. Without it, B2's head moves 32 mm, and the masonry 41 mm.
@@ -893,9 +896,9 @@ test "the verdict names the unchecked joints that it rests on" with scenarios {
 
 test "it names unchecked joints that are pulled at a spot which doesn't govern" with scenarios {
   with_tool(() => {
-    var described = canal_under([Load { ..truck(-1.8, 200.0, 30.0), name: "parked truck" }])
-    described.parking = Strip { vehicle: "parked truck", from_m: -2.6, to_m: 0, step_m: 1.3 }
-    expect run_on(described) == prints("joints_at_another_spot.txt")
+    described = canal_under([Load { ..truck(-1.8, 200.0, 30.0), name: "parked truck" }])
+    strip = Strip { vehicle: "parked truck", from_m: -2.6, to_m: 0, step_m: 1.3 }
+    expect run_parked(described, strip) == prints("joints_at_another_spot.txt")
   })
 }
 
@@ -924,9 +927,9 @@ test "unchecked joints count under the permanent loads alone, unless the pull pr
 test "unchecked joints count at an allowable spot, even if the wall isn't allowable"
     with scenarios {
   with_tool(() => {
-    fields = `"vehicle": "crane", "to_m": 8, "step_m": 9, "from_m": `
-    (from_m, is_named) = each((0.6, true), (-1.0, false))
-    run = run_parked(under_crane(none), fields + "{from_m}", "--trials 0")
+    (from_m, is_named) = each((Spot(0.6), true), (Spot(-1), false))
+    strip = Strip { vehicle: "crane", from_m, to_m: 8, step_m: 9 }
+    run = run_parked(under_crane(none), strip, "--trials 0")
     expect run.exit_code == 1 and run.stdout.contains(rests_on) == is_named
   })
 }
