@@ -65,3 +65,31 @@ pub fn vehicle(name: Str, x_m: F64, down_kn: F64) -> Load { Load { ..truck(x_m, 
 pub fn between(edit rng: random.Rng, low: F64, high: F64) -> F64 {
   low + (high - low) * rng.float()
 }
+
+// The example's wall, with other traffic.
+pub fn canal_under(traffic: List<Load>, max_movement_mm: F64 = 50.0) -> Wall {
+  example = canal()
+  weights = example.loads.filter(load => load.kind is :permanent)
+  Wall { ..example, max_movement_mm, loads: weights + traffic }
+}
+
+pub fn skip() -> Load { vehicle("skip", -0.2, 60.0) }
+
+// A crane overhangs the canal, and lifts the back of the floor off D1 and D2.
+pub fn under_crane(joint_tension_kn: F64?) -> Wall {
+  var described = canal_under([vehicle("crane", 0.6, 100.0)])
+  for at in [6, 7] { described.piles[at].joint_tension_kn = joint_tension_kn }
+  described
+}
+
+pub fn one_truck() -> Wall { canal_under([truck(-1.8, 60.0, 9.0)]) }
+
+pub fn bus_and_skip() -> Wall {
+  canal_under([Load { ..truck(-2.4, 100.0, 15.0), name: "bus" }, vehicle("skip", -1.5, 20.0)], 25.0)
+}
+
+// The example without its two front rows, so that its masonry stands 1.5 m beyond the piles.
+pub fn front_rows_gone(max_movement_mm: F64) -> Wall {
+  described = canal_under([truck(-2.6, 60.0)], max_movement_mm)
+  Wall { ..described, name: "two rows gone", piles: described.piles[4..] }
+}
