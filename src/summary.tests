@@ -1,106 +1,19 @@
-// The numbers that are reported, for whole walls, against statics and against a second model.
-import random
-import ./frame_model { FrameResult }
+// The results for whole walls, compared with statics and with the results for simpler files.
+import ./drawn_walls {
+  as_one_vehicle, busy_wall, choices_of_piles, lifting_wall, narrow_wall, random_wall,
+  vehicle_choices, vehicle_names, wall_with_strip, without_vehicles,
+}
 import ./rating
 import ./report
-import ./samples { between, canal, permanent, truck }
 import ./soil { Level }
-import ./wall { Load, Pile, Wall }
+import ./wall { Wall }
 
-fn summary_of(described: Wall, max_trials: Size = losses.default_trials) -> Summary {
+pub fn summary_of(described: Wall, max_trials: Size = losses.default_trials) -> Summary {
   piles = Group(described)
   strip =
     described.parking else return summarize(piles, 0, :fixed(assessment.assess(piles, max_trials)))
   summarize(piles, 0, :parked(strip, parking.survey(described, strip, max_trials)))
 }
-
-fn decimeters(count: Int) -> Level { soil.Meters.units(count * 100) }
-
-// Three or four piles of every kind, in the example's peat and clay.
-fn random_wall(seed: u32) -> Wall {
-  var rng = random.new(seed), described = canal()
-  described.piles.clear()
-  for row in 0..3 + rng.below(2) {
-    described.piles.push(Pile {
-      name: "P{row}",
-      x_m: between(edit rng, -0.3, 0.3) - F64(row),
-      head_m: decimeters(-5 - rng.below(5)),
-      ground_m: decimeters(-10 - rng.below(15)),
-      tip_m: decimeters(-70 - rng.below(20)),
-      diameter_mm: between(edit rng, 150.0, 260.0),
-      tip_diameter_mm: if rng.chance(0.5) { 140.0 } else { none },
-      slant_degrees: if rng.chance(0.5) { between(edit rng, -20.0, 20.0) } else { 0.0 },
-      joint: if rng.chance(0.5) { :pinned } else { :fixed },
-      lateral_factor: between(edit rng, 0.4, 1.0),
-    })
-  }
-
-  described.loads = wall.LoadKind.all.map(kind => Load {
-    name: "load",
-    kind,
-    x_m: between(edit rng, -1.6, -0.6),
-    level_m: decimeters(rng.below(10)),
-    down_kn: between(edit rng, 5.0, 20.0),
-    toward_canal_kn: between(edit rng, -1.0, 3.0),
-    moment_knm: between(edit rng, -3.0, 3.0),
-  })
-
-  described
-}
-
-// A tall wall on fixed piles that stand close together, so that it tilts easily.
-fn narrow_wall(seed: u32) -> Wall {
-  var described = random_wall(seed)
-  for edit pile in described.piles {
-    pile.x_m /= 50.0
-    pile.joint = :fixed
-  }
-
-  for edit load in described.loads {
-    load.x_m /= 50.0
-    load.level_m += 2
-    load.toward_canal_kn /= 5.0
-    load.moment_knm /= 5.0
-  }
-
-  described
-}
-
-fn expect_close(value: F64, expected: F64, percent: F64, slack: F64) {
-  expect value.is_near(expected, expected.abs() * percent / 100.0 + slack)
-}
-
-fn expect_same_state(state: State, model: FrameResult) {
-  expect_close(state.cap.toward_canal_mm, model.toward_canal_mm, 1.0, 0.01)
-  expect_close(state.cap.down_mm, model.down_mm, 1.0, 0.01)
-  expect_close(state.cap.tilt_mrad, model.tilt_mrad, 1.0, 0.01)
-  expect_close(state.cap.largest_mm, model.largest_mm, 1.0, 0.01)
-  standing = state.piles.filter_map(pile => pile.forces)
-  expect standing.size == model.piles.size
-  for at, carried in standing {
-    expected = model.piles[at]
-    expect_close(carried.axial_kn, expected.compression, 1.0, 0.01)
-    expect_close(carried.shear_kn, expected.shear, 1.0, 0.01)
-    expect_close(carried.head_moment_knm, expected.head_moment, 1.0, 0.01)
-    expect_close(carried.peak_moment_knm, expected.peak_moment, 2.0, 0.01)
-    expect_close(carried.usage, expected.usage(), 2.0, 0.001)
-    expect expected.usages.get(carried.nearest_failure.name) is some(usage)
-      and usage >= 0.98 * expected.usage()
-  }
-}
-
-fn expect_same_as_model(described: Wall) {
-  found = summary_of(described)
-  state = found.given else panic("the wall stands under these loads")
-  model = frame_model.solve(described, found.center.x_m, found.center.level_m)
-  expect_same_state(state, model else panic("the model stands too"))
-}
-
-test "the example matches the frame model" { expect_same_as_model(canal()) }
-
-test "random walls match the frame model" { expect_same_as_model(random_wall(u32(each(0..30)))) }
-
-test "narrow walls match the frame model" { expect_same_as_model(narrow_wall(u32(each(0..30)))) }
 
 // A force's moment about the origin, once the point where it acts has tilted with the cap. The
 // cap's sliding is left out, since that moves all of the forces alike.
@@ -181,214 +94,6 @@ test "a wall and its mirror image fail alike" (seed: u32) {
     == mirror.failures.map(failure => failure.pile)
 }
 
-// A random wall with a thin twin beside each pile. Between them, such walls fail in every mode.
-fn rotten_wall(seed: u32) -> Wall {
-  var rng = random.new(~seed), described = random_wall(seed)
-  if rng.chance(0.2) { described.timber.shear_mpa = 0.3 }
-  if rng.chance(0.2) { described.loads[1].down_kn *= -1.0 }
-  for pile in copy described.piles {
-    diameter_mm = between(edit rng, 40.0, 130.0)
-    described.piles.push(Pile { ..pile, name: "{pile.name}b", diameter_mm, tip_diameter_mm: none })
-  }
-
-  if rng.chance(0.7) {
-    for edit pile in described.piles { pile.tip_m = -13 }
-  }
-
-  described
-}
-
-// Solves the frame model without the piles that are gone, under `scale` times this load.
-fn model_without(described: Wall, gone: [Text], at: Factors, scale: F64 = 1.0) -> FrameResult? {
-  var changed = copy described
-  changed.piles.retain(pile => not gone.has(pile.name))
-  for edit load in changed.loads {
-    factor = scale * if load.kind is :traffic { at.traffic } else { at.permanent }
-    load.down_kn *= factor
-    load.toward_canal_kn *= factor
-    load.moment_knm *= factor
-  }
-
-  center = Group(described).center
-  frame_model.solve(changed, center.x, center.level)
-}
-
-fn is_sound(model: FrameResult?, max_movement_mm: F64) -> Bool {
-  model is some(solved)
-    and solved.largest_mm <= max_movement_mm
-    and solved.piles.all(pile => pile.usage() <= 1.0)
-}
-
-const given_load = Factors { permanent: 1.0, traffic: 1.0 }
-
-// The load one step above the last balance before this failure, on the way to the one listed.
-fn next_load(held: Factors, listed: Factors) -> Factors {
-  part = 0.001 / (listed.permanent - held.permanent + listed.traffic - held.traffic)
-  Factors {
-    permanent: held.permanent + part * (listed.permanent - held.permanent),
-    traffic: held.traffic + part * (listed.traffic - held.traffic),
-  }
-}
-
-// A random wall whose traffic overhangs its front row, and lifts the floor off weak joints.
-fn lifting_wall(seed: u32) -> Wall {
-  var rng = random.new(~seed), described = random_wall(seed)
-  described.loads[1].x_m = between(edit rng, 0.5, 1.5)
-  for edit pile in described.piles {
-    pile.joint_tension_kn = if rng.chance(0.3) { 0.01 } else { between(edit rng, 0.01, 5.0) }
-  }
-
-  described
-}
-
-test "each pile fails in the frame model too, in the same mode and within 2% of the load" {
-  set_time_limit(120s)
-  var modes = List<Mode>()
-  rotten = [0, 1, 2, 4, 6, 18].map(seed => rotten_wall(u32(seed)))
-  for described in rotten + [0, 1, 2].map(seed => lifting_wall(u32(seed))) {
-    var gone = List<Text>()
-    for failure in summary_of(described).failures {
-      held = failure.before else panic("the wall holds some load")
-      expect is_sound(model_without(described, gone, held.load, 0.98), F64.infinity())
-
-      above = model_without(described, gone, next_load(held.load, failure.load), 1.02)
-        else panic("it balances")
-      standing = described.piles.filter(pile => not gone.has(pile.name))
-      at = standing.find_where(pile => pile.name == failure.pile) else panic("the pile stands")
-      expect above.piles[at].usages.get(failure.mode.name) is some(usage) and usage > 1.0
-      gone.push(failure.pile)
-      modes.push(failure.mode)
-    }
-  }
-
-  expect Mode.all.all(mode => modes.has(mode))
-}
-
-// A wall that overhangs its front row, so that the traffic first relieves its rotten back row.
-fn overhanging_wall(seed: u32) -> Wall {
-  var rng = random.new(seed), described = canal()
-  front = Pile { name: "A", x_m: 0.0, head_m: -1, ground_m: -1.5, tip_m: -13, diameter_mm: 300.0 }
-  described.piles = [front]
-  for name in ["B", "C", "D"] {
-    described.piles.push(Pile {
-      ..front,
-      name,
-      x_m: -1.0,
-      ground_m: decimeters(-11 - rng.below(25)),
-      diameter_mm: between(edit rng, 40.0, 75.0),
-    })
-  }
-
-  described.loads = [
-    permanent(between(edit rng, 0.15, 0.35), 120.0),
-    truck(-1.0, between(edit rng, 30.0, 70.0)),
-  ]
-  described
-}
-
-test "a pile is listed at a load that it can't carry, and so is the wall's end" {
-  set_time_limit(120s)
-  described = overhanging_wall(u32(each(0..12)))
-  found = summary_of(described)
-  var gone = List<Text>()
-  for failure in found.failures {
-    if model_without(described, gone, failure.load, 1.02) is some(model) {
-      standing = described.piles.filter(pile => not gone.has(pile.name))
-      at = standing.find_where(pile => pile.name == failure.pile) else panic("the pile stands")
-      expect model.piles[at].usage() > 1.0
-    }
-
-    gone.push(failure.pile)
-  }
-
-  end = found.no_balance_at else panic("the wall falls")
-  expect not is_sound(model_without(described, gone, end, 1.02), F64.infinity())
-}
-
-test "a wall that has lost piles under the given load matches the frame model" {
-  var described = canal()
-  for at in [0, 3] { described.piles[at].diameter_mm = 20.0 }
-  state = summary_of(described).given else panic("the other piles hold")
-  expect state.piles.filter(pile => pile.forces is none).map(pile => pile.name) == ["A1", "B2"]
-  model = model_without(described, ["A1", "B2"], given_load) else panic("the model stands too")
-  expect_same_state(state, model)
-}
-
-test "the frame model finds the same highest allowable load, to 2%" {
-  described = Wall { ..rotten_wall(u32(each(0..6))), max_movement_mm: each(10.0, 50.0) }
-  highest = summary_of(described).highest_allowable else panic("the wall holds some load")
-  expect is_sound(model_without(described, [], highest.load, 0.98), described.max_movement_mm)
-  expect not is_sound(model_without(described, [], highest.load, 1.02), described.max_movement_mm)
-}
-
-// A random wall with a light weight that may stand beyond its piles, on either side.
-fn wide_wall(seed: u32) -> Wall {
-  var rng = random.new(~seed), described = random_wall(seed)
-  described.max_movement_mm = between(edit rng, 3.0, 15.0)
-  x_m = between(edit rng, -6.0, 3.0)
-  described.loads.push(Load { ..permanent(x_m, 3.0), level_m: 1 })
-  described
-}
-
-test "no weight beyond the piles moves too far in the frame model, under an allowable load" (
-  seed: u32,
-) {
-  described = wide_wall(seed)
-  highest = summary_of(described, 0).highest_allowable else return
-  model = model_without(described, [], highest.load) else panic("the model stands too")
-  expect model.largest_mm <= 1.01 * described.max_movement_mm
-  expect_close(highest.cap.largest_mm, model.largest_mm, 1.0, 0.01)
-}
-
-fn choices_of_piles(described: Wall) -> List<List<Text>> {
-  var choices: List<List<Text>> = [[]]
-  for pile in described.piles {
-    if not pile.sound { choices += choices.map(choice => choice + [pile.name]) }
-  }
-
-  choices
-}
-
-test "the frame model can lose any choice of as many piles, and not the choice that's named" {
-  set_time_limit(120s)
-  described = each(canal(), rotten_wall(2), rotten_wall(4), rotten_wall(11))
-  counted = summary_of(described).losses else panic("the wall is allowable")
-  for gone in choices_of_piles(described).filter(choice => choice.size <= counted.can_lose) {
-    expect is_sound(model_without(described, gone, given_load), described.max_movement_mm)
-  }
-
-  fatal = counted.fatal else panic("the wall can't lose every decayed pile")
-  expect fatal.piles.size == counted.can_lose + 1
-  expect not is_sound(model_without(described, fatal.piles, given_load), described.max_movement_mm)
-}
-
-const vehicle_names: List<Text> = ["van", "skip", "crane"]
-
-// Three vehicles that stand anywhere and push either way, so that one often relieves another. The
-// van has two axles, which aren't next to each other in the file.
-fn busy_wall(seed: u32) -> Wall {
-  var rng = random.new(~seed), described = random_wall(seed)
-  described.max_movement_mm = between(edit rng, 10.0, 60.0)
-  described.piles += described.piles.map(pile => Pile { ..pile, name: "{pile.name}b" })
-  described.loads.retain(load => load.kind is :permanent)
-  for name in vehicle_names + ["van"] {
-    described.loads.push(Load {
-      name,
-      kind: :traffic,
-      x_m: between(edit rng, -3.0, 0.5),
-      level_m: 0,
-      down_kn: between(edit rng, 0.0, 20.0),
-      toward_canal_kn: between(edit rng, -6.0, 6.0),
-    })
-  }
-
-  described
-}
-
-fn without_vehicles(described: Wall, gone: [Text]) -> Wall {
-  Wall { ..described, loads: described.loads.filter(load => not gone.has(load.name)) }
-}
-
 fn Summary.highest_load(self) -> F64 {
   @highest_allowable.map(state => state.load.permanent + state.load.traffic) else 0.0
 }
@@ -410,24 +115,6 @@ test "taking a vehicle out of the file never makes a wall worse" (seed: u32, max
   }
 }
 
-// The choices from a busy wall's vehicles, in the order in which equally bad ones govern.
-const vehicle_choices: List<Vehicles> = [
-  ["van", "skip", "crane"],
-  ["van", "skip"],
-  ["van", "crane"],
-  ["skip", "crane"],
-  ["van"],
-  ["skip"],
-  ["crane"],
-]
-
-// A file with just these vehicles' loads, under one name.
-fn as_one_vehicle(described: Wall, chosen: Vehicles) -> Wall {
-  var joined = without_vehicles(described, vehicle_names.filter(name => not chosen.has(name)))
-  for edit load in joined.loads { load.name = "all" }
-  joined
-}
-
 test "the results are those of the worst file with one choice of the vehicles" (seed: u32) {
   set_time_limit(120s)
   described = busy_wall(seed)
@@ -440,60 +127,6 @@ test "the results are those of the worst file with one choice of the vehicles" (
   unchecked_joints: List<Text> =
     described.piles.filter(pile => worst.allowable and pulled.has(pile.name)).map(pile => pile.name)
   expect found == Summary { ..worst, vehicles, has_several_vehicles: true, unchecked_joints }
-}
-
-// The limit on movement also holds at the heads of the piles that are gone.
-fn model_carries(described: Wall, gone: [Text]) -> Bool {
-  model = model_without(described, gone, given_load) else return false
-  center = Group(described).center
-  is_sound(model, described.max_movement_mm) and described.piles.all(pile => {
-    out_mm = model.toward_canal_mm + model.tilt_mrad * (soil.meters(pile.head_m) - center.level)
-    down_mm = model.down_mm + model.tilt_mrad * (pile.x_m - center.x)
-    out_mm.hypot(down_mm) <= described.max_movement_mm
-  })
-}
-
-test "the frame model can lose as many piles under any vehicles, and not under those named" {
-  set_time_limit(120s)
-  described = busy_wall(each(0, 2, 4))
-  counted = summary_of(described).losses else panic("the wall is allowable")
-  for gone in choices_of_piles(described).filter(choice => choice.size <= counted.can_lose) {
-    for chosen in vehicle_choices {
-      expect model_carries(as_one_vehicle(described, chosen), gone)
-    }
-  }
-
-  fatal = counted.fatal else panic("the wall can't lose every decayed pile")
-  expect not model_carries(as_one_vehicle(described, fatal.vehicles), fatal.piles)
-}
-
-test "no load up to the highest allowable one pulls a joint too hard in the frame model" (
-  seed: u32,
-) {
-  described = lifting_wall(seed)
-  highest = summary_of(described, 0).highest_allowable else return
-  for tenths in 0..=10 {
-    load = Factors { ..highest.load, traffic: highest.load.traffic * F64(tenths) / 10.0 }
-    model = model_without(described, [], load, 1.0) else panic("the model stands too")
-    for at, pile in described.piles {
-      limit = pile.joint_tension_kn else panic("each joint has a limit")
-      expect -model.piles[at].compression <= 1.01 * limit + 0.01
-    }
-  }
-}
-
-// A busy wall without its crane, whose van may park at two to four spots.
-fn wall_with_strip(seed: u32) -> Wall {
-  var rng = random.new(seed ^ 1)
-  from_m = decimeters(-rng.below(35))
-  strip = Strip {
-    vehicle: "van",
-    from_m,
-    to_m: from_m + decimeters(1 + rng.below(30)),
-    step_m: decimeters(10 + rng.below(10)),
-  }
-
-  Wall { ..without_vehicles(busy_wall(seed), ["crane"]), parking: strip }
 }
 
 fn Wall.strip(self) -> Strip { @parking else panic("the wall has a strip") }

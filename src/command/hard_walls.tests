@@ -1,5 +1,4 @@
-// Walls that once misled the solver: piles that lift off their tips, and overloads that come and
-// go.
+// Walls that once misled the solver, whose piles lift off or whose overloads come and go.
 import server/scenarios
 import ../main { prints, run_on, run_parked, with_tool }
 import ../samples { canal, permanent, truck }
