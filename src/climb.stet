@@ -26,6 +26,11 @@ pub data Obstacle { intensity: Intensity, reason: Reason }
 pub data Climb { reached: Equilibrium?, obstacle: Obstacle? }
 
 pub fn usage(piles: Group, share: Share) -> Usage {
+  claim if result.ratio <= 1.0 {
+    strength.usage(piles.members[share.pile].beam, share.shape, piles.wall.timber).ratio <= 1.0
+      and joint_holds(piles, share.pile, share.head_force())
+  }
+
   usage_in(piles, share.pile, share.shape, share.head_force())
 }
 

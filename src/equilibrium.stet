@@ -15,8 +15,10 @@ pub fn Share.head_force(self) -> Triple { @reduced.force }
 // The pile's head is where the cap puts it, and the rest of the share is what its shape gives.
 pub spec fn Share.follows_cap(self, piles: Group, cap: Triple) -> Bool {
   member = piles.members.get(@pile) else return false
+  reduced = member.beam.reduce(@shape)
   member.beam.has_head_at(@shape, member.head_movement(cap))
-    and identical(@reduced, member.beam.reduce(@shape))
+    and identical(@reduced, reduced)
+    and identical(@head_force(), reduced.force)
 }
 
 // `cap` is the cap's movement toward the canal, its settlement, and its tilt toward the canal.
