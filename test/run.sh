@@ -23,6 +23,9 @@ example=$(dirname "$0")/../examples/canal.json
 expect_exit 0 "$PROGRAM" "$example"
 diff "${example%.json}.txt" out
 
+# README.md shows that report.
+sed -n '/^```text$/,/^```$/p' "$(dirname "$0")/../README.md" | grep -v '^```' | diff - out
+
 sed 's/"down_kn": 60/"down_kn": 2000/' "$example" > heavy.json
 expect_exit 1 "$PROGRAM" - < heavy.json
 expect_text out 'NOT ALLOWABLE'
