@@ -136,7 +136,7 @@ A solution is *safe* if it passes three checks, which are made on every solution
 
 These are proved:
 - A wall is assessed only if its piles' names differ, and each pile's buried length lies in exactly one layer at every level. Those two checks refuse no other wall.
-- The piles that are assessed are the file's, with `--bed` added to every `ground_m` and nothing else changed. That's refused just if some ground would be at or below its tip, or above 1,000 m.
+- The piles that are assessed are the file's, with `--bed` added to every `ground_m` and nothing else changed. A wall isn't assessed if some ground would then be at or below its tip, or above 1,000 m, and that check refuses no other wall.
 - In a safe solution, each pile's head is exactly where the cap puts it, and its forces and usage come from the same deflected shape.
 - The given load is allowable only if it has a safe solution with every pile standing, under every choice of vehicles. Apart from `--help`, only then is the exit code 0.
 - The highest allowable load has a safe solution under the governing vehicles, and no choice of vehicles has a lower one. It reaches the given load just when that's allowable.
